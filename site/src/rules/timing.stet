@@ -1,0 +1,139 @@
+// Shares a caption's frames among the parts of its template. This file knows nothing of layers or
+// text, only of how long things last.
+
+// A `hold` is a stretchable part in which nothing moves, and a `drift` is one in which something
+// does. A `cycle` is a repeating part.
+pub type Pace = fixed | hold | drift | cycle
+
+// A part lasts at most a minute at the highest frame rate.
+pub const longest_part = 3600
+pub type Length = Int where 1 <= it <= longest_part, "A part lasts from 1 to 3,600 frames."
+
+// A part of the template, as far as timing goes. `frames` is how long the designer drew it.
+pub data Beat { pace: Pace, frames: Length }
+
+// What one part gets in a caption. It plays for `playing` frames, and is then still for `held`.
+pub data Span { playing: Int, held: Int = 0 }
+
+pub fn Span.frames(self) -> Int { @playing + @held }
+
+// These are the rules for one part of one caption.
+pub fn Span.suits(self, beat: Beat) -> Bool {
+  match beat.pace {
+    :fixed => @playing == beat.frames and @held == 0
+    :hold => @playing >= 0 and @held == 0
+    :drift => @playing >= beat.frames and @held == 0
+    :cycle => @playing >= 0 and @playing % beat.frames == 0 and 0 <= @held < beat.frames
+  }
+}
+
+// A long caption makes every flexible part grow. A shorter one takes frames from the holds, and
+// only when they're gone does it give up its cycles.
+type Squeeze = grow | trim_holds | drop_cycles
+
+table kept(squeeze: Squeeze, pace: Pace, frames: Length) -> Int {
+  :trim_holds  | :hold           | _ => 0
+  :drop_cycles | :hold or :cycle | _ => 0
+  _            | _               | _ => frames
+}
+
+// The frames that no part has kept are shared in proportion to these.
+table weight(squeeze: Squeeze, pace: Pace, frames: Length) -> Int {
+  :grow        | :hold or :drift or :cycle | _ => frames
+  :trim_holds  | :hold                     | _ => frames
+  :drop_cycles | :cycle                    | _ => frames
+  _            | _                         | _ => 0
+}
+
+fn total_kept(beats: [Beat], squeeze: Squeeze) -> Int {
+  beats.sum(beat => kept(squeeze, beat.pace, beat.frames))
+}
+
+fn total_weight(beats: [Beat], squeeze: Squeeze) -> Int {
+  beats.sum(beat => weight(squeeze, beat.pace, beat.frames))
+}
+
+// The fewest frames that a caption can have without anything in it being sped up.
+pub fn shortest(beats: [Beat]) -> Int {
+  beats.sum(beat => if beat.pace is :fixed | :drift { beat.frames } else { 0 })
+}
+
+pub fn can_stretch(beats: [Beat]) -> Bool { beats.any(beat => beat.pace != :fixed) }
+
+// Gives each beat its span in a caption of `duration` frames. Returns none if that would mean
+// speeding something up, or lengthening a fixed part.
+pub fn lay_out(beats: [Beat], duration: Int) -> List<Span>? {
+  claim (result is none)
+    == (duration < shortest(beats) or (duration > shortest(beats) and not can_stretch(beats)))
+  claim if result is some(spans) {
+    spans.size == beats.size and spans.sum(span => span.frames()) == duration
+  }
+
+  claim if result is some(spans) {
+    every i in 0..beats.size { spans[i].suits(beats[i]) }
+  }
+
+  if duration < shortest(beats) { return none }
+  if duration > shortest(beats) and not can_stretch(beats) { return none }
+  proof squeezes_meet(beats)
+  share_out(beats, squeeze_for(beats, duration), duration)
+}
+
+fn squeeze_for(beats: [Beat], duration: Int) -> Squeeze {
+  if duration >= total_kept(beats, :grow) { return :grow }
+  if duration >= total_kept(beats, :trim_holds) { :trim_holds } else { :drop_cycles }
+}
+
+// Each squeeze takes over exactly where the one before it runs out.
+proof fn squeezes_meet(beats: [Beat]) {
+  claim total_kept(beats, :drop_cycles) == shortest(beats)
+  claim total_kept(beats, :trim_holds) == shortest(beats) + total_weight(beats, :drop_cycles)
+  claim total_kept(beats, :grow)
+    == total_kept(beats, :trim_holds) + total_weight(beats, :trim_holds)
+  claim total_weight(beats, :grow) >= 0 and (total_weight(beats, :grow) > 0) == can_stretch(beats)
+
+  if beats.size > 0 { squeezes_meet(beats[1..]) }
+}
+
+fn share_out(beats: [Beat], squeeze: Squeeze, duration: Int) -> List<Span> {
+  proved require duration >= total_kept(beats, squeeze)
+  proved require duration == total_kept(beats, squeeze) or total_weight(beats, squeeze) > 0
+  claim result.size == beats.size and result.sum(span => span.frames()) == duration
+  claim every i in 0..beats.size { result[i].suits(beats[i]) }
+
+  var spare = duration - total_kept(beats, squeeze)
+  var weight_left = total_weight(beats, squeeze)
+  var spans = List<Span>()
+  for at, beat in beats {
+    invariant weight_left == total_weight(beats[at..], squeeze)
+    invariant spare >= 0 and (spare == 0 or weight_left > 0)
+    invariant spans.sum(span => span.frames()) + total_kept(beats[at..], squeeze) + spare
+      == duration
+    invariant spans.size == at and every i in 0..at { spans[i].suits(beats[i]) }
+
+    own_weight = weight(squeeze, beat.pace, beat.frames)
+    extra = share(spare, own_weight, weight_left)
+    spans.push(fill(beat, kept(squeeze, beat.pace, beat.frames) + extra))
+    spare -= extra
+    weight_left -= own_weight
+  }
+
+  spans
+}
+
+// Shares round down, and the last one takes all that's left, so no frame goes missing.
+fn share(spare: Int, own_weight: Int, weight_left: Int) -> Int {
+  proved require spare >= 0 and 0 <= own_weight <= weight_left
+  claim 0 <= result <= spare
+  claim if own_weight == 0 { result == 0 } else if own_weight == weight_left { result == spare }
+
+  if own_weight == 0 { 0 } else { spare * own_weight / weight_left }
+}
+
+fn fill(beat: Beat, frames: Int) -> Span {
+  claim result.frames() == frames
+  claim if beat.pace == :cycle and frames >= 0 { result.suits(beat) }
+
+  if beat.pace != :cycle { return Span { playing: frames } }
+  Span { playing: frames / beat.frames * beat.frames, held: frames % beat.frames }
+}
