@@ -1,8 +1,4 @@
-import ./track { Keyframe }
-
-fn linear(keys: [(Int, Value)]) -> Track {
-  Track { keys: keys.map(((frame, value)) => Keyframe { frame, value, ease: :linear }) }
-}
+import ./samples { linear }
 
 fn Phrase.played(self, beat: Beat, span: Span) -> Text {
   List.filled_by(span.frames(), offset => @value_in(beat, span, offset).to_fixed(0)).join(" ")

@@ -32,6 +32,11 @@ pub fn Track.is_animated(self) -> Bool { not @keys.is_empty() }
 
 pub fn Track.key_at(self, frame: Int) -> Keyframe? { @keys.first_where(key => key.frame == frame) }
 
+// A new keyframe takes the ease of the move that it interrupts.
+pub fn Track.ease_at(self, frame: Int) -> Ease {
+  @keys.first_where(key => key.frame >= frame)?.ease else :smooth
+}
+
 // The value that the latest keyframe has left, whatever move may have begun since.
 pub fn Track.settled_at(self, frame: Int) -> Value {
   if @keys.last_where(key => key.frame <= frame) is some(key) { return key.value }
@@ -39,6 +44,7 @@ pub fn Track.settled_at(self, frame: Int) -> Value {
 }
 
 // Adds a keyframe, in place of any that's on the same frame.
+// allow(slow-guard): a track has a handful of keyframes.
 pub fn Track.put(edit self, key: Keyframe) {
   before = @keys.filter(other => other.frame < key.frame)
   after = @keys.filter(other => other.frame > key.frame)
@@ -84,6 +90,7 @@ pub fn Track.respace(edit self, start: Int, old_frames: Int, new_frames: Int) {
 }
 
 // Takes out a part's keyframes, and closes the gap.
+// allow(slow-guard): a track has a handful of keyframes.
 pub fn Track.cut_out(edit self, start: Int, frames: Int) {
   if @is_animated() { @still = @settled_at(start) }
   @keys = @keys.filter(key => key.frame <= start) + @shifted_after(start + frames, -frames)

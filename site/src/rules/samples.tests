@@ -1,0 +1,68 @@
+// A small template whose numbers are easy to work out by hand.
+import colors
+import ./layer { Layer, Property }
+import ./template { Part, Template, Words }
+import ./track { Keyframe, Track, Value }
+
+pub const name_id = 1
+pub const dot_id = 2
+pub const plate_id = 3
+
+pub fn linear(keys: [(Int, Value)]) -> Track {
+  Track { keys: keys.map(((frame, value)) => Keyframe { frame, value, ease: :linear }) }
+}
+
+pub fn animate(edit template: Template, id: Int, property: Property, keys: [(Int, Value)]) {
+  template.change_layer(id, layer => layer.tracks[property] = linear(keys))
+}
+
+// The name fades in for 10 frames and out for 5. In between are a hold of 20 frames, and a cycle of
+// 20 in which a dot at the end of the name blinks. The plate is 40 pixels wider than the name.
+pub fn plain() -> Template {
+  white = colors.rgb(255, 255, 255)
+  var template = Template {
+    parts: [
+      Part { name: "In", kind: :fixed, frames: 10 },
+      Part { name: "Hold", kind: :stretch, frames: 20 },
+      Part { name: "Blink", kind: :repeat, frames: 20 },
+      Part { name: "Out", kind: :fixed, frames: 5 },
+    ],
+    layers: [
+      Layer {
+        id: name_id,
+        name: "Title",
+        content: :name_text,
+        color: white,
+        height: 40,
+        background: plate_id,
+      },
+      Layer {
+        id: dot_id,
+        name: "Dot",
+        content: :box,
+        color: white,
+        height: 10,
+        width: 10,
+        follows: :name_text,
+      },
+      Layer {
+        id: plate_id,
+        name: "Plate",
+        content: :box,
+        color: colors.rgb(0, 0, 80),
+        height: 60,
+        width: 40,
+        fits: :name_text,
+      },
+    ],
+    sample: Words { name: "Ada Byron", role: "" },
+    origin_x: 200,
+    origin_y: 900,
+    reading_speed: 10,
+  }
+
+  animate(edit template, name_id, :opacity, [(0, 0), (10, 100), (55, 0)])
+  animate(edit template, dot_id, :opacity, [(30, 100), (40, 0), (50, 100)])
+  template.set_value(plate_id, :x, 0, -20)
+  template
+}
