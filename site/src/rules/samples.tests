@@ -1,8 +1,8 @@
 // A small template whose numbers are easy to work out by hand.
 import colors
 import ./layer { Layer, Property }
-import ./template { Part, Template, Words }
-import ./track { Keyframe, Track, Value }
+import ./template { Kind, Part, Template, Words }
+import ./track { Ease, Keyframe, Track, Value }
 
 pub const name_id = 1
 pub const dot_id = 2
@@ -65,4 +65,39 @@ pub fn plain() -> Template {
   animate(edit template, dot_id, :opacity, [(30, 100), (40, 0), (50, 100)])
   template.set_value(plate_id, :x, 0, -20)
   template
+}
+
+// Generated tests make their templates from these. Each number is wrapped into its range.
+pub type Edit =
+  | add_key(layer: u8, property: Property, frame: u8, value: i8, ease: Ease)
+  | key_at_boundary(layer: u8, property: Property, part: u8, value: i8)
+  | split(frame: u8)
+  | mark(part: u8, kind: Kind)
+  | resize(part: u8, frames: u8)
+  | remove(part: u8)
+
+pub fn edited(edits: [Edit]) -> Template {
+  var template = plain()
+  for change in edits {
+    (parts, frames) = (template.parts.size, template.frames() + 1)
+    match change {
+      :add_key(layer, property, frame, value, ease) =>
+        put_key(edit template, layer, property, Keyframe { frame: frame % frames, value, ease })
+      :key_at_boundary(layer, property, part, value) => {
+        frame = template.start_of(part % (parts + 1))
+        put_key(edit template, layer, property, Keyframe { frame, value })
+      }
+      :split(frame) => template.split_at(frame % frames)
+      :mark(part, kind) => template.parts[part % parts].kind = kind
+      :resize(part, wanted) => template.resize_part(part % parts, wanted % 40)
+      :remove(part) => template.remove_part(part % parts)
+    }
+  }
+
+  template
+}
+
+fn put_key(edit template: Template, layer: Int, property: Property, key: Keyframe) {
+  value = key.value.clamp(property.least, property.most)
+  template.layers[layer % 3].change_track(property, track => track.put(Keyframe { ..key, value }))
 }

@@ -1,0 +1,106 @@
+// A template that's been cut into phrases, ready to play at any length.
+import ./layer { Property }
+import ./phrase { Phrase }
+import ./template { Kind, Template }
+import ./timing { Beat, Pace, Span }
+
+// One layer's properties at one frame.
+pub data Pose { x: F64, y: F64, wipe: F64, scale: F64, rotation: F64, opacity: F64 }
+
+fn Pose.of(value_of: fn(Property) -> F64) -> Pose {
+  Pose {
+    x: value_of(:x),
+    y: value_of(:y),
+    wipe: value_of(:wipe),
+    scale: value_of(:scale),
+    rotation: value_of(:rotation),
+    opacity: value_of(:opacity),
+  }
+}
+
+// What one layer does during one part. It has a phrase for each property.
+pub type Motion { phrases: List<Phrase> }
+
+pub fn Motion.phrase(self, property: Property) -> read Phrase { @phrases[Int(property)] }
+
+pub fn Motion.pose_at(self, offset: Int) -> Pose {
+  Pose.of(property => property.limit(@phrase(property).value_at(offset)))
+}
+
+// Whether anything changes between this frame and the next.
+pub fn Motion.is_moving_at(self, offset: Int) -> Bool {
+  @phrases.any(phrase => phrase.moves.any(move => move.start <= offset < move.end))
+}
+
+fn Motion.has_moves(self) -> Bool { @phrases.any(phrase => not phrase.moves.is_empty()) }
+
+table pace_of(kind: Kind, has_moves: Bool) -> Pace {
+  :fixed   | _     => :fixed
+  :stretch | false => :hold
+  :stretch | true  => :drift
+  :repeat  | _     => :cycle
+}
+
+// `motions` has a list for each part, with an item for each layer.
+pub type Rig {
+  pub readonly template: Template,
+  pub readonly beats: List<Beat>,
+  pub readonly motions: List<List<Motion>>,
+}
+  // The timing rules see each part just as the designer marked it.
+  claim @beats.size == @template.parts.size
+  claim every i, part in @template.parts {
+    @beats[i].frames == part.frames
+      and (@beats[i].pace == :fixed) == (part.kind == :fixed)
+      and (@beats[i].pace == :cycle) == (part.kind == :repeat)
+  }
+
+pub fn Rig.new(template: Template) -> Rig {
+  motions = List.filled_by(template.parts.size, index => motions_in(template, index))
+  beats = List.filled_by(template.parts.size, index => {
+    part = template.parts[index]
+    Beat { pace: pace_of(part.kind, motions[index].any(it => it.has_moves())), frames: part.frames }
+  })
+
+  Rig { template, beats, motions }
+}
+
+fn motions_in(template: Template, index: Int) -> List<Motion> {
+  template.layers.map(layer => Motion {
+    phrases: Property.all.map(property => template.phrase(layer, property, index)),
+  })
+}
+
+// The spans of the original, in which every part plays once at its own length.
+pub fn Rig.as_drawn(self) -> List<Span> { @beats.map(beat => Span { playing: beat.frames }) }
+
+// Returns the index of the span that a frame is in, and how far into it that is. A frame past the
+// end is at the very end.
+pub fn locate(spans: [Span], frame: Int) -> (Int, Int) {
+  var offset = frame
+  for index, span in spans {
+    if offset < span.frames() { return (index, offset) }
+    offset -= span.frames()
+  }
+
+  (spans.size - 1, spans[spans.size - 1].frames())
+}
+
+// Every layer's pose at a frame of a caption.
+pub fn Rig.scene(self, spans: [Span], frame: Int) -> List<Pose> {
+  (index, offset) = locate(spans, frame)
+  (beat, span) = (@beats[index], spans[index])
+  @motions[index].map(
+    motion => Pose.of(it => it.limit(motion.phrase(it).value_in(beat, span, offset)))
+  )
+}
+
+// The frame of the original that a frame of a caption comes from.
+pub fn Rig.source_frame(self, spans: [Span], frame: Int) -> Int {
+  (index, offset) = locate(spans, frame)
+  (beat, span) = (@beats[index], spans[index])
+  start = @template.start_of(index)
+  if offset >= span.playing { return start + beat.frames }
+  start
+    + if beat.pace == :cycle { offset % beat.frames } else { offset * beat.frames / span.playing }
+}
