@@ -137,3 +137,15 @@ fn fill(beat: Beat, frames: Int) -> Span {
   if beat.pace != :cycle { return Span { playing: frames } }
   Span { playing: frames / beat.frames * beat.frames, held: frames % beat.frames }
 }
+
+// The entrance is the fixed parts before the first flexible one, and the exit is those after the
+// last. Every other part is in the middle.
+pub fn is_in_middle(beats: [Beat], index: Int) -> Bool {
+  can_stretch(beats[..index + 1]) and can_stretch(beats[index..])
+}
+
+pub fn entrance_and_exit(beats: [Beat]) -> Int {
+  first = beats.find_where(beat => beat.pace != :fixed) else return beats.sum(beat => beat.frames)
+  last = beats.find_last_where(beat => beat.pace != :fixed) else first
+  beats[..first].sum(beat => beat.frames) + beats[last + 1..].sum(beat => beat.frames)
+}

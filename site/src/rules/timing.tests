@@ -36,3 +36,10 @@ test "a template that's all fixed has just one length" {
   expect laid_out([entrance, exit], 35) == "20 15"
   expect laid_out([entrance, exit], 36) == "refused"
 }
+
+test "a fixed part between two flexible ones is neither entrance nor exit" {
+  beats = [entrance, entrance, hold, exit, pulse, exit]
+  expect entrance_and_exit(beats) == 55
+  expect [0, 1, 2, 3, 4, 5].filter(index => is_in_middle(beats, index)) == [2, 3, 4]
+  expect entrance_and_exit([entrance, exit]) == 35 and entrance_and_exit([hold]) == 0
+}

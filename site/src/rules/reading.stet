@@ -1,0 +1,83 @@
+// How long a caption takes to read, and how long its words keep still.
+import unicode
+import ./layer { Content }
+import ./rig { Pose, Rig }
+import ./template { Template, Words }
+import ./timing { Beat, Span, is_in_middle }
+
+// Even the shortest name needs a second, for the eye to find it.
+pub fn frames_to_read(template: Template, words: Words) -> Int {
+  shown = Content.all.filter(content => template.layers.any(layer => layer.content == content))
+  characters = shown.sum(content => unicode.grapheme_count(words.text_for(content)))
+  rate = template.rate
+  max(rate.nominal(), (characters * rate.frames).ceil_div(template.reading_speed * rate.seconds))
+}
+
+pub fn is_legible(pose: Pose) -> Bool {
+  pose.wipe >= 100.0 and pose.opacity >= 50.0 and pose.scale >= 50.0
+}
+
+// A run of frames in a middle part, during which the name can be read and every layer has the pose
+// that's in `scene`. One that starts at the very end of its part is the pose that the part ends in.
+pub data Still { part: Int, start: Int, end: Int, has_role: Bool, scene: List<Pose> }
+
+pub fn find_stills(rig: Rig) -> List<Still> {
+  var stills = List<Still>()
+  for part, beat in rig.beats {
+    if not is_in_middle(rig.beats, part) { continue }
+    for offset in 0..=beat.frames {
+      if not can_read(rig, :name_text, part, offset) { continue }
+      add_frame(edit stills, Still {
+        part,
+        start: offset,
+        end: min(offset + 1, beat.frames),
+        has_role: can_read(rig, :role_text, part, offset),
+        scene: rig.motions[part].map(motion => motion.pose_at(offset)),
+      })
+    }
+  }
+
+  stills
+}
+
+// A frame that looks just like the one before it joins that one's run.
+fn add_frame(edit stills: List<Still>, take next: Still) {
+  if next.start < next.end and edit stills.last() is some(last) {
+    if last == (Still { ..next, start: last.start, end: next.start }) {
+      last.end = next.end
+      return
+    }
+  }
+
+  stills.push(next)
+}
+
+// One clear copy of a text is enough, so a faint shadow or a moving echo of it does no harm.
+fn can_read(rig: Rig, content: Content, part: Int, offset: Int) -> Bool {
+  var is_shown = false
+  for index, layer in rig.template.layers {
+    if layer.content != content { continue }
+    motion = rig.motions[part][index]
+    if is_legible(motion.pose_at(offset)) and not motion.is_moving_at(offset) { return true }
+    is_shown = true
+  }
+
+  not is_shown
+}
+
+// A caption with no role doesn't have to wait for the role's layer to settle.
+pub fn Still.shows(self, words: Words) -> Bool { @has_role or words.role.is_empty() }
+
+// How many frames of a caption have all of its words in view and at rest.
+pub fn still_frames(stills: [Still], words: Words, beats: [Beat], spans: [Span]) -> Int {
+  stills.sum(still => if still.shows(words) {
+    still.frames_in(beats[still.part], spans[still.part])
+  } else {
+    0
+  })
+}
+
+fn Still.frames_in(self, beat: Beat, span: Span) -> Int {
+  if @start == beat.frames { return span.held }
+  @end * span.playing / beat.frames - @start * span.playing / beat.frames
+}
