@@ -1,5 +1,6 @@
 // A small template whose numbers are easy to work out by hand.
 import colors
+import ./geometry { Measured, TextWidth }
 import ./layer { Layer, Property }
 import ./template { Kind, Part, Template, Words }
 import ./track { Ease, Keyframe, Track, Value }
@@ -100,4 +101,13 @@ pub fn edited(edits: [Edit]) -> Template {
 fn put_key(edit template: Template, layer: Int, property: Property, key: Keyframe) {
   value = key.value.clamp(property.least, property.most)
   template.layers[layer % 3].change_track(property, track => track.put(Keyframe { ..key, value }))
+}
+
+// Every character is half as wide as the font is high, which makes it 20 pixels in the sample.
+pub fn measured(name: Str, role: Str = "") -> Measured {
+  Measured { words: Words { name, role }, name: even_width(name), role: even_width(role) }
+}
+
+fn even_width(text: Str) -> TextWidth {
+  TextWidth { regular: F64(text.char_count()) * 0.5, bold: F64(text.char_count()) * 0.625 }
 }

@@ -1,0 +1,79 @@
+// How wide each layer is for a caption's words, and where that puts it in the picture.
+import ./layer { Content, Layer, Tie }
+import ./rig { Pose }
+import ./template { Template, Words }
+
+pub const picture_width = 1920
+pub const picture_height = 1080
+
+// The width of a text at a font size of one pixel.
+pub data TextWidth { regular: F64, bold: F64 }
+pub data Measured { words: Words, name: TextWidth, role: TextWidth }
+
+// A layer in one caption. Its animated X and Y count from `x` and `y`.
+pub data Place { text: Text, width: Int, x: Int, y: Int }
+
+// Returns a place for each layer.
+pub fn place_layers(template: Template, measured: Measured) -> List<Place> {
+  template.layers.map(layer => Place {
+    text: measured.words.text_for(layer.content),
+    width: width_of(layer, template, measured),
+    x: template.origin_x
+      + tied_width(layer.follows, template, measured) * layer.follow_percent / 100,
+    y: template.origin_y,
+  })
+}
+
+fn width_of(layer: Layer, template: Template, measured: Measured) -> Int {
+  if layer.is_text() { return text_width(layer, measured) }
+  tied = tied_width(layer.fits, template, measured)
+
+  // A caption with no role shouldn't show an empty stub of the role's background.
+  if layer.fits != :nothing and tied == 0 { 0 } else { tied + layer.width }
+}
+
+fn text_width(layer: Layer, measured: Measured) -> Int {
+  width = if layer.content == :name_text { measured.name } else { measured.role }
+  ((if layer.is_bold { width.bold } else { width.regular }) * F64(layer.height)).ceil()
+    .to_int_clamped()
+}
+
+fn tied_width(tie: Tie, template: Template, measured: Measured) -> Int {
+  var widest = 0
+  for layer in template.layers {
+    if is_tied(tie, layer.content) { widest = max(widest, text_width(layer, measured)) }
+  }
+
+  widest
+}
+
+table is_tied(tie: Tie, content: Content) -> Bool {
+  :name_text or :wider_text | :name_text => true
+  :role_text or :wider_text | :role_text => true
+  _                         | _          => false
+}
+
+pub data Bounds { left: F64, top: F64, right: F64, bottom: F64 }
+
+// Titles are safe within the middle 90% of the picture.
+pub const safe_area = Bounds { left: 96.0, top: 54.0, right: 1824.0, bottom: 1026.0 }
+
+// The upright rectangle round what shows of a layer, once it's been wiped, scaled and turned.
+pub fn Bounds.of(layer: Layer, place: Place, pose: Pose) -> Bounds {
+  width = F64(place.width) * pose.wipe / 100.0 * pose.scale / 100.0
+  height = F64(layer.height) * pose.scale / 100.0
+  (cos, sin) = (pose.rotation.to_radians().cos(), pose.rotation.to_radians().sin())
+  to_center = width * (0.5 - layer.anchor.share)
+  x = F64(place.x) + pose.x + to_center * cos
+  y = F64(place.y) + pose.y + to_center * sin
+  reach_x = (width * cos.abs() + height * sin.abs()) / 2.0
+  reach_y = (width * sin.abs() + height * cos.abs()) / 2.0
+  Bounds { left: x - reach_x, top: y - reach_y, right: x + reach_x, bottom: y + reach_y }
+}
+
+// How far this sticks out of `outer` on its worst side, to the nearest pixel.
+pub fn Bounds.overhang(self, outer: Bounds) -> Int {
+  across = max(outer.left - @left, @right - outer.right)
+  down = max(outer.top - @top, @bottom - outer.bottom)
+  max(across, down).round().to_int_clamped(low: 0)
+}

@@ -1,0 +1,28 @@
+import ./samples { measured, plain }
+
+test "the plate fits the name, and the dot follows its end" {
+  places = place_layers(plain(), measured("Ada Byron"))
+  expect places.map(place => (place.x, place.width)) == [(200, 180), (380, 10), (200, 220)]
+}
+
+test "a box can fit either text or the wider, and goes when its text is empty" {
+  (tie, role, width) = each(
+    (Tie.role_text, "Poet", 96 + 40),
+    (Tie.wider_text, "Poet", 125 + 40),
+    (Tie.wider_text, "Countess", 192 + 40),
+    (Tie.role_text, "", 0),
+    (Tie.nothing, "Poet", 40),
+  )
+  var template = plain()
+  template.layers[0].is_bold = true
+  template.layers[2].fits = tie
+  template.add_layer(:role_text)
+  expect place_layers(template, measured("Byron", role))[3].width == width
+}
+
+test "a layer is wiped, scaled and turned about its anchor" {
+  pose = Pose { x: 5.0, y: 0.0, wipe: 50.0, scale: 200.0, rotation: 90.0, opacity: 100.0 }
+  bounds = Bounds.of(plain().layers[2], Place { text: "", width: 100, x: 200, y: 900 }, pose)
+  edges = [bounds.left, bounds.top, bounds.right, bounds.bottom]
+  expect edges.map(edge => edge.round()) == [145.0, 900.0, 265.0, 1000.0]
+}
