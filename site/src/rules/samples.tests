@@ -1,7 +1,10 @@
 // A small template whose numbers are easy to work out by hand.
 import colors
+import ./caption { Caption }
 import ./geometry { Measured, TextWidth }
 import ./layer { Layer, Property }
+import ./reading { find_stills }
+import ./rig { Rig }
 import ./template { Kind, Part, Template, Words }
 import ./track { Ease, Keyframe, Track, Value }
 
@@ -110,4 +113,9 @@ pub fn measured(name: Str, role: Str = "") -> Measured {
 
 fn even_width(text: Str) -> TextWidth {
   TextWidth { regular: F64(text.char_count()) * 0.5, bold: F64(text.char_count()) * 0.625 }
+}
+
+pub fn caption_of(template: Template, name: Str, frames: Int?, number: Int = 1) -> Caption {
+  rig = Rig(template)
+  Caption(number, rig, find_stills(rig), measured(name), frames)
 }

@@ -1,0 +1,115 @@
+// Makes a caption from a template and one line of the list, and decides whether it's fit to show.
+import ./geometry { Measured, Place, place_layers }
+import ./overflow { Overflow, find_overflow }
+import ./reading { Still, frames_to_read, still_frames }
+import ./rig { Rig }
+import ./template { Words }
+import ./timing { Span, can_stretch, entrance_and_exit, lay_out, shortest }
+
+pub type TimeFlag = no_time | too_short | cannot_stretch | not_still_enough
+
+// `frames` is the screen time that was asked for, or none if that couldn't be read. A caption that
+// can't be that long has the `spans` of the nearest length that it can be, so that it can still be
+// looked at.
+pub data Schedule { frames: Int?, spans: List<Span>, still: Int, to_read: Int, flag: TimeFlag? }
+
+pub fn Schedule.played_frames(self) -> Int { @spans.sum(span => span.frames()) }
+
+// The fewest frames that hold the entrance, the reading time and the exit, with nothing sped up.
+pub fn least_frames(rig: Rig, words: Words) -> Int {
+  max(shortest(rig.beats), entrance_and_exit(rig.beats) + frames_to_read(rig.template, words))
+}
+
+fn Schedule.of(rig: Rig, stills: [Still], words: Words, frames: Int?) -> Schedule {
+  spans = nearest_spans(rig, frames else rig.template.frames())
+  still = still_frames(stills, words, rig.beats, spans)
+  to_read = frames_to_read(rig.template, words)
+  flag: TimeFlag? = match frames {
+    none => :no_time
+    some(asked) if asked > shortest(rig.beats) and not can_stretch(rig.beats) => :cannot_stretch
+    some(asked) if asked < least_frames(rig, words) => :too_short
+    some(_) if still < to_read => :not_still_enough
+    some(_) => none
+  }
+
+  Schedule { frames, spans, still, to_read, flag }
+}
+
+fn nearest_spans(rig: Rig, frames: Int) -> List<Span> {
+  if lay_out(rig.beats, frames) is some(spans) { return spans }
+  lay_out(rig.beats, shortest(rig.beats)) else panic("every template plays at its shortest length")
+}
+
+// Only `Caption.new` can make one, so its claims hold for every caption that's shown or exported.
+pub type Caption {
+  pub readonly number: Int,
+  pub readonly words: Words,
+  pub readonly places: List<Place>,
+  pub readonly schedule: Schedule,
+  pub readonly overflow: Overflow?,
+}
+
+pub fn Caption.is_ready(self) -> Bool {
+  @schedule.flag is none and @overflow is none and not @words.name.is_empty()
+}
+
+pub fn Caption.new(
+  number: Int,
+  rig: Rig,
+  stills: [Still],
+  measured: Measured,
+  frames: Int?,
+) -> Caption {
+  // Fixed parts last exactly as long as they were drawn, even in a caption that's flagged.
+  claim result.schedule.spans.size == rig.template.parts.size
+  claim every i, part in rig.template.parts {
+    if part.kind == :fixed { result.schedule.spans[i] == Span { playing: part.frames } }
+  }
+
+  // Repeating parts play whole cycles, and hold only what's too short for one more.
+  claim every i, part in rig.template.parts {
+    if part.kind == :repeat {
+      result.schedule.spans[i].playing % part.frames == 0
+        and 0 <= result.schedule.spans[i].held < part.frames
+    }
+  }
+
+  // A caption that's too short for its entrance, reading time and exit is flagged.
+  claim if frames is some(asked)
+      and asked < entrance_and_exit(rig.beats) + frames_to_read(rig.template, measured.words) {
+    not result.is_ready()
+  }
+
+  // One that's ready fills its slot in the edit to the frame, and keeps still for long enough.
+  claim if result.is_ready() {
+    frames == result.schedule.played_frames()
+      and still_frames(stills, measured.words, rig.beats, result.schedule.spans)
+        >= frames_to_read(rig.template, measured.words)
+  }
+
+  // A stretchable part that moves is never squeezed, however little time there is.
+  claim every i, beat in rig.beats {
+    if beat.pace == :drift { result.schedule.spans[i].playing >= beat.frames }
+  }
+
+  places = place_layers(rig.template, measured)
+  Caption {
+    number,
+    words: measured.words,
+    places,
+    schedule: Schedule.of(rig, stills, measured.words, frames),
+    overflow: find_overflow(rig.template.layers, places, stills, measured.words),
+  }
+}
+
+// The nearest longer screen time that would clear a caption's time flag, if any would.
+pub fn Caption.time_needed(self, rig: Rig, stills: [Still]) -> Int? {
+  if @schedule.flag is none or not stills.any(still => still.shows(@words)) { return none }
+  first = max(@schedule.frames else 0, least_frames(rig, @words))
+  for frames in first..=rig.template.rate.longest_caption() {
+    spans = try lay_out(rig.beats, frames)
+    if still_frames(stills, @words, rig.beats, spans) >= @schedule.to_read { return frames }
+  }
+
+  none
+}
