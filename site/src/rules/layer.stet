@@ -1,6 +1,6 @@
 // One thing that a caption draws: its name, its role, or a box.
 import colors { Color }
-import ./track { Track, Value, largest_value }
+import ./track { Ease, Keyframe, Track, Value, largest_value }
 
 pub table Property | label: Str | unit: Str | usual: Value | least: Value   | most: Value {
   x                | "X"        | "px"      | 0            | -largest_value | largest_value
@@ -73,4 +73,26 @@ pub fn Layer.change_track(edit self, property: Property, change: fn(edit Track))
 
 pub fn Layer.animated(self) -> List<Property> {
   Property.all.filter(it => @track(it).is_animated())
+}
+
+pub fn Layer.at(take self, x: Value, y: Value) -> Layer {
+  @tracks[:x] = Track { still: x }
+  @tracks[:y] = Track { still: y }
+  self
+}
+
+// Adds a move between two points, each of which is a frame and a value.
+pub fn Layer.moving(
+  take self,
+  property: Property,
+  from: (Int, Value),
+  to: (Int, Value),
+  ease: Ease,
+) -> Layer {
+  @change_track(property, track => {
+    track.put(Keyframe { frame: from.0, value: from.1, ease: track.ease_at(from.0) })
+    track.put(Keyframe { frame: to.0, value: to.1, ease })
+  })
+
+  self
 }

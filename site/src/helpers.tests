@@ -1,0 +1,26 @@
+// What the page tests share.
+import test_tabs { BrowserTab, css }
+import ./state/ruler { Ruler }
+
+// Every character is half as wide as the font is high, so widths can be worked out by hand.
+pub data EvenRuler {}
+
+pub EvenRuler is Ruler {
+  fn width(self, _font: Str, text: Str) -> F64 { F64(text.char_count()) * 500.0 }
+}
+
+// The ids of the first template's layers.
+pub const name_layer = 1
+pub const dot_layer = 3
+pub const plate_layer = 6
+
+// The width of a box, in the picture that's in `within`.
+pub fn box_width(tab: BrowserTab, within: Str, id: Int) -> Text? {
+  tab.attribute(css("{within} [data-layer='{id}'] rect"), "width")
+}
+
+pub fn drawn(tab: BrowserTab, within: Str, id: Int, attribute: Str) -> Text? {
+  tab.attribute(css("{within} [data-layer='{id}']"), attribute)
+}
+
+pub fn clock(tab: BrowserTab) -> Text { tab.texts(css(".clock b"))[0] }
