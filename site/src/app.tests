@@ -1,5 +1,5 @@
 import test_tabs { css, open_tab, wait }
-import ./helpers { EvenRuler, box_width, clock, dot_layer, drawn, plate_layer }
+import ./tests/helpers { EvenRuler, box_width, clock, dot_layer, drawn, plate_layer }
 
 test "the plate grows with the name, and the dot follows" with test_tabs, Ruler = EvenRuler {} {
   tab = open_tab("/")

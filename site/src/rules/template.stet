@@ -6,10 +6,10 @@ import ./rate { Rate }
 import ./timing { Length, longest_part }
 import ./track { Keyframe, Value }
 
-pub table Kind | label: Str {
-  fixed        | "Fixed"
-  stretch      | "Stretchable"
-  repeat       | "Repeating"
+pub table Kind | label: Str    | meaning: Str {
+  fixed        | "Fixed"       | "Lasts the same number of frames in every caption."
+  stretch      | "Stretchable" | "Fills spare time. Its moves may slow down, but never speed up."
+  repeat       | "Repeating"   | "Plays as many whole cycles as fit, and then holds still."
 }
 
 // For a repeating part, `frames` is one cycle.

@@ -11,14 +11,14 @@ pub view Stage() {
         "Try a name"
         <input
           value={project.template.sample.name}
-          on.input={project.change_template(it => it.sample.name = value)}
+          on.input={project.change_template(it => it.sample.name = value, field: "sample name")}
         />
       </label>
       <label>
         "and a role"
         <input
           value={project.template.sample.role}
-          on.input={project.change_template(it => it.sample.role = value)}
+          on.input={project.change_template(it => it.sample.role = value, field: "sample role")}
         />
       </label>
     </div>

@@ -2,17 +2,11 @@
 import icons { Icon }
 import ../state/player { player }
 import ../state/project
+import ./icon_button { IconButton }
 
 pub view Transport(playhead: player) {
   <div class="transport">
-    <button
-      class="ghost icon"
-      aria-label="Previous frame"
-      data-tip="Previous frame"
-      on.click={playhead.step(-1)}
-    >
-      <Icon name={icons.chevron_left}/>
-    </button>
+    <IconButton icon={icons.chevron_left} label="Previous frame" on.click={playhead.step(-1)}/>
     <button class="play" on.click={playhead.toggle()}>
       if playhead.is_playing {
         <Icon name={icons.pause}/>"Pause"
@@ -20,14 +14,7 @@ pub view Transport(playhead: player) {
         <Icon name={icons.play}/>"Play"
       }
     </button>
-    <button
-      class="ghost icon"
-      aria-label="Next frame"
-      data-tip="Next frame"
-      on.click={playhead.step(1)}
-    >
-      <Icon name={icons.chevron_right}/>
-    </button>
+    <IconButton icon={icons.chevron_right} label="Next frame" on.click={playhead.step(1)}/>
     <span class="clock">
       <b>"Frame {playhead.frame}"</b>" {project.template.rate.in_seconds(playhead.frame)}"
     </span>

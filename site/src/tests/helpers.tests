@@ -1,6 +1,6 @@
 // What the page tests share.
 import test_tabs { BrowserTab, css }
-import ./state/ruler { Ruler }
+import ../state/ruler { Ruler }
 
 // Every character is half as wide as the font is high, so widths can be worked out by hand.
 pub data EvenRuler {}

@@ -1,0 +1,30 @@
+// The keyboard's shortcuts.
+import widgets/shortcuts { Command }
+import ./editor
+import ./project
+
+pub type Action = play | previous_frame | next_frame | undo | redo | help
+
+pub const all: List<Command<Action>> = [
+  Command { id: :play, label: "Play or pause", keys: "space" },
+  Command { id: :previous_frame, label: "Go back a frame", keys: "left" },
+  Command { id: :next_frame, label: "Go on a frame", keys: "right" },
+  Command { id: :undo, label: "Undo", keys: "mod+z" },
+  Command { id: :redo, label: "Redo", keys: "mod+shift+z" },
+  Command { id: :help, label: "Show this help", keys: "?" },
+]
+
+pub var shows_help = false
+
+pub fn close_help() { @shows_help = false }
+
+pub fn run(chosen: Action) {
+  match chosen {
+    :play => editor.playhead.toggle()
+    :previous_frame => editor.playhead.step(-1)
+    :next_frame => editor.playhead.step(1)
+    :undo => project.undo()
+    :redo => project.redo()
+    :help => @shows_help = true
+  }
+}
