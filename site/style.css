@@ -20,3 +20,6 @@
 .kind-repeat { --kind: var(--repeat) }
 
 .app { display: grid; grid-template: auto minmax(0, 1fr) / minmax(0, 1fr); height: 100dvh }
+
+/* A row of the timeline has a label and then a lane. In a layer, the handle takes some of the label's room. */
+.timeline-row { display: grid; grid-template-columns: calc(var(--labels) - var(--indent, 0px)) minmax(0, 1fr) }

@@ -1,12 +1,10 @@
 import widgets/shortcuts
 import widgets/tooltips
 import ./state/commands
-import ./state/editor
 import ./state/ruler { CanvasRuler, Ruler }
+import ./views/design { Design }
 import ./views/help { Help }
-import ./views/stage { Stage }
 import ./views/top_bar { TopBar }
-import ./views/transport { Transport }
 import ./state/project
 
 with Ruler = CanvasRuler {}
@@ -20,8 +18,7 @@ view Page() {
     on.focusout={project.leave_field()}
   >
     <TopBar/>
-    <main><Stage/></main>
-    <Transport playhead={editor.playhead}/>
+    <main><Design/></main>
     if commands.shows_help { <Help/> }
     <tooltips.Tooltips/>
   </div>

@@ -4,7 +4,7 @@ import ./layer { Content, Layer, Property }
 import ./phrase { Phrase }
 import ./rate { Rate }
 import ./timing { Length, longest_part }
-import ./track { Keyframe, Value }
+import ./track { Keyframe, Track, Value }
 
 pub table Kind | label: Str    | meaning: Str {
   fixed        | "Fixed"       | "Lasts the same number of frames in every caption."
@@ -73,27 +73,38 @@ pub fn Template.change_layer(edit self, id: Int, change: fn(edit Layer)) {
   if edit @layers.first_where(layer => layer.id == id) is some(found) { change(edit found) }
 }
 
+pub fn Template.change_track(edit self, id: Int, property: Property, change: fn(edit Track)) {
+  @change_layer(id, layer => layer.change_track(property, change))
+}
+
 // An animated property gets a keyframe at this frame, and any other simply takes the value.
 pub fn Template.set_value(edit self, id: Int, property: Property, frame: Int, wanted: Int) {
   value = wanted.clamp(property.least, property.most)
-  @change_layer(id, layer => layer.change_track(property, track => {
+  @change_track(id, property, track => {
     if track.is_animated() {
       track.put(Keyframe { frame, value, ease: track.ease_at(frame) })
     } else {
       track.still = value
     }
-  }))
+  })
 }
 
 pub fn Template.toggle_key(edit self, id: Int, property: Property, frame: Int) {
   value = @value_at(@layer(id) else return, property, frame)
-  @change_layer(id, layer => layer.change_track(property, track => {
+  @change_track(id, property, track => {
     if track.key_at(frame) is none {
       track.put(Keyframe { frame, value, ease: track.ease_at(frame) })
     } else {
       track.remove(frame)
     }
-  }))
+  })
+}
+
+// Returns the frame that the keyframe ends up on.
+pub fn Template.slide_key(edit self, id: Int, property: Property, from: Int, to: Int) -> Int {
+  var landed = min(to, @frames())
+  @change_track(id, property, track => landed = track.slide(from, landed))
+  landed
 }
 
 pub fn Template.can_split_at(self, frame: Int) -> Bool {

@@ -1,9 +1,10 @@
 // The keyboard's shortcuts.
 import widgets/shortcuts { Command }
+import ./drag
 import ./editor
 import ./project
 
-pub type Action = play | previous_frame | next_frame | undo | redo | help
+pub type Action = play | previous_frame | next_frame | undo | redo | cancel_drag | help
 
 pub const all: List<Command<Action>> = [
   Command { id: :play, label: "Play or pause", keys: "space" },
@@ -11,6 +12,7 @@ pub const all: List<Command<Action>> = [
   Command { id: :next_frame, label: "Go on a frame", keys: "right" },
   Command { id: :undo, label: "Undo", keys: "mod+z" },
   Command { id: :redo, label: "Redo", keys: "mod+shift+z" },
+  Command { id: :cancel_drag, label: "Cancel a drag", keys: "escape" },
   Command { id: :help, label: "Show this help", keys: "?" },
 ]
 
@@ -25,6 +27,7 @@ pub fn run(chosen: Action) {
     :next_frame => editor.playhead.step(1)
     :undo => project.undo()
     :redo => project.redo()
+    :cancel_drag => drag.cancel()
     :help => @shows_help = true
   }
 }

@@ -1,4 +1,5 @@
 // Where the designer is in the template.
+import ../rules/layer { Content }
 import ./player { player }
 import ./project
 
@@ -10,3 +11,43 @@ pub live playhead = player(
 )
 
 pub live scene = project.rig.scene(project.rig.as_drawn(), @playhead.frame)
+
+// What the inspector is showing.
+pub table Subject | label: Str {
+  layer           | "Layer"
+  part            | "Part"
+  template        | "Template"
+}
+
+pub var subject = Subject.layer
+var chosen_layer: Int? = none
+var chosen_part = 0
+
+// An undo can take away what was chosen, so these fall back on something that's there.
+pub live layer = project.template.layers.first_where(it => it.id == @chosen_layer)
+  else project.template.layers.first()
+
+pub live part_index: Int = min(@chosen_part, project.template.parts.size - 1)
+
+pub fn inspect(chosen: Subject) { @subject = chosen }
+
+pub fn select_layer(id: Int) {
+  @chosen_layer = id
+  @subject = :layer
+}
+
+pub fn select_part(index: Int) {
+  @chosen_part = index
+  @subject = :part
+}
+
+pub fn add_layer(content: Content) {
+  select_layer(project.template.unused_layer_id())
+  project.change_template(it => it.add_layer(content))
+}
+
+pub fn split_at_playhead() {
+  frame = @playhead.frame
+  project.change_template(it => it.split_at(frame))
+  select_part(project.template.part_at(frame))
+}

@@ -29,9 +29,12 @@ var history = History<Project>.new(max_steps: 200)
 // The field that made the latest change. Its next one joins the same step of the history.
 var last_field: Text? = none
 
+var before_drag: Project? = none
+
 pub live template = @current.template
 pub live rig = Rig(@template)
 pub live sample_places = place_layers(@template, @widths.of(@template.sample))
+pub live saved_template = @saved.value.template
 pub live can_undo = @history.can_undo()
 pub live can_redo = @history.can_redo()
 
@@ -47,11 +50,13 @@ fn keep(take project: Project) {
 
 fn follow_other_tab() {
   @history.clear()
+  @before_drag = none
   @last_field = none
   show(@saved.value)
 }
 
 fn change(field: Str?, make_change: fn(edit Project)) {
+  cancel_drag()
   var next = @current
   make_change(edit next)
   if next == @current { return }
@@ -64,15 +69,38 @@ pub fn change_template(make_change: fn(edit Template), field: Str? = none) {
   change(field, project => make_change(edit project.template))
 }
 
+pub fn begin_drag() {
+  cancel_drag()
+  @before_drag = @current
+}
+
+// Each move starts again from the template as it was, so rounding doesn't build up.
+pub fn preview_drag(make_change: fn(edit Template)) {
+  var project = @before_drag else return
+  make_change(edit project.template)
+  show(project)
+}
+
+pub fn finish_drag() {
+  dragged = copy @current.template
+  change_template(it => it = copy dragged)
+}
+
+pub fn cancel_drag() {
+  if @before_drag.take() is some(project) { show(project) }
+}
+
 pub fn leave_field() { @last_field = none }
 
 pub fn undo() {
+  cancel_drag()
   var project = @current
   if @history.undo(edit project) { keep(project) }
   @last_field = none
 }
 
 pub fn redo() {
+  cancel_drag()
   var project = @current
   if @history.redo(edit project) { keep(project) }
   @last_field = none

@@ -1,0 +1,65 @@
+import test_tabs { BrowserTab, css, open_tab }
+import ../state/ruler { Ruler }
+import ./helpers { EvenRuler, clock, drawn, name_layer, parts }
+
+with test_tabs, Ruler = EvenRuler {}
+
+// Moves the pointer over a frame of the timeline, as that is while the template is 90 frames long.
+fn point_at_frame(tab: BrowserTab, frame: F64) {
+  tab.point_at(css(".ruler"), tab.bounding_box(css(".ruler")).width * frame / (90.0 * 1.06), 10.0)
+}
+
+fn start_drag(tab: BrowserTab, target: Str, to: F64) {
+  tab.hover(target)
+  tab.pointer_down()
+  point_at_frame(tab, to)
+}
+
+test "scrubbing the ruler poses the stage, until the pointer is let go" {
+  tab = open_tab("/")
+  start_drag(tab, css(".ruler"), 11.0)
+  tab.pointer_up()
+  point_at_frame(tab, 40.0)
+  expect clock(tab) == "Frame 11" and drawn(tab, ".stage", name_layer, "opacity") == "0.875"
+}
+
+test "dragging a part's end resizes it, in one step" {
+  tab = open_tab("/")
+  start_drag(tab, css("[data-part='0']"), 2.0)
+  point_at_frame(tab, 40.0)
+  tab.pointer_up()
+  expect parts(tab) == ["Fixed · 40 f", "Stretchable · 25 f", "Repeating · 30 f", "Fixed · 15 f"]
+  expect tab.is_visible("X keyframe at 12") and tab.is_visible("Opacity keyframe at 102")
+  tab.click("Undo")
+  expect parts(tab)[0] == "Fixed · 20 f" and tab.is_disabled("Undo")
+}
+
+test "a keyframe can be dragged, nudged and deleted, and its move is drawn to it" {
+  tab = open_tab("/")
+  start_drag(tab, "X keyframe at 18", 12.0)
+  tab.pointer_up()
+  tab.press("right")
+  expect tab.is_focused("X keyframe at 13") and clock(tab) == "Frame 13"
+  (move, diamond) =
+    (tab.bounding_box(css("[data-property=x] .move")), tab.bounding_box("X keyframe at 13"))
+  expect (move.x + move.width - diamond.x - diamond.width / 2.0).abs() < 1.0
+  tab.press("delete")
+  expect tab.count(css("[data-property=x] .diamond")) == 1
+}
+
+test "a drag that's interrupted changes nothing" {
+  tab = open_tab("/")
+  start_drag(tab, css("[data-part='0']"), 40.0)
+  expect parts(tab)[0] == "Fixed · 40 f"
+  tab.press(each("escape", "ctrl+z"))
+  point_at_frame(tab, 50.0)
+  tab.pointer_up()
+  expect parts(tab)[0] == "Fixed · 20 f" and tab.is_disabled("Undo")
+}
+
+test "a part is split at the playhead, but not twice" {
+  tab = open_tab("/")
+  tab.click("Split part here")
+  expect parts(tab)[2..4] == ["Repeating · 9 f", "Repeating · 21 f"]
+  expect tab.is_disabled("Split part here")
+}
