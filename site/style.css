@@ -23,3 +23,13 @@
 
 /* A row of the timeline has a label and then a lane. In a layer, the handle takes some of the label's room. */
 .timeline-row { display: grid; grid-template-columns: calc(var(--labels) - var(--indent, 0px)) minmax(0, 1fr) }
+
+/* The inspector's panels are groups of settings, each with its label beside its field. */
+.settings { display: grid; grid-template-columns: minmax(0, 1fr); gap: 0.45rem; padding: 0.9rem 1rem }
+.settings + .settings { border-top: 1px solid var(--border) }
+.settings h2 { margin: 0 0 0.2rem; font-size: 0.875rem }
+.setting { display: grid; grid-template-columns: var(--setting-label, 8rem) minmax(0, 1fr); align-items: center; gap: 0.5rem; font-weight: 400 }
+.setting > span:first-child { color: var(--muted-foreground) }
+.title-row { display: flex; align-items: center; gap: 0.3rem; margin-bottom: 0.3rem }
+.title-row input { min-width: 0; font-weight: 600 }
+.title-row input:not([type="color"]) { flex: 1 }

@@ -1,4 +1,3 @@
-import widgets/shortcuts
 import widgets/tooltips
 import ./state/commands
 import ./state/ruler { CanvasRuler, Ruler }
@@ -10,13 +9,7 @@ import ./state/project
 with Ruler = CanvasRuler {}
 
 view Page() {
-  var keys = shortcuts.Listener()
-
-  <div
-    class="app dark"
-    on.keydown={if @keys.press(event, commands.all) is some(chosen) { commands.run(chosen) }}
-    on.focusout={project.leave_field()}
-  >
+  <div class="app dark" on.keydown={commands.press(event)} on.focusout={project.leave_field()}>
     <TopBar/>
     <main><Design/></main>
     if commands.shows_help { <Help/> }

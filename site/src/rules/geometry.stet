@@ -2,6 +2,7 @@
 import ./layer { Content, Layer, Tie }
 import ./rig { Pose }
 import ./template { Template, Words }
+import ./track { largest_value }
 
 pub const picture_width = 1920
 pub const picture_height = 1080
@@ -21,6 +22,17 @@ pub fn place_layers(template: Template, measured: Measured) -> List<Place> {
     x: template.origin_x
       + tied_width(layer.follows, template, measured) * layer.follow_percent / 100,
     y: template.origin_y,
+  })
+}
+
+// Ties a box to a text, or frees it, and keeps it as wide as it was round these words if it can.
+pub fn tie_box(edit template: Template, id: Int, tie: Tie, measured: Measured) {
+  box = template.layer(id) else return
+  extra = box.width + tied_width(box.fits, template, measured) - tied_width(tie, template, measured)
+  template.change_layer(id, it => it = Layer {
+    ..it,
+    fits: tie,
+    width: extra.clamp(0, largest_value),
   })
 }
 

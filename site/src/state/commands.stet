@@ -20,6 +20,24 @@ pub var shows_help = false
 
 pub fn close_help() { @shows_help = false }
 
+var listener = shortcuts.Listener()
+
+pub fn press(event: KeyEvent) {
+  if is_for_focused_control(event.key) { return }
+  if @listener.press(event, all) is some(chosen) { run(chosen) }
+}
+
+// A plain button or a tab only selects something, which Enter does too, so there Space still plays.
+fn is_for_focused_control(pressed: Str) -> Bool {
+  controls = match pressed {
+    " " => "input, button:not(.plain):not([role=tab])"
+    "ArrowLeft" | "ArrowRight" => "input, [role=tab]"
+    else => return false
+  }
+
+  not Window.find(":is({controls}):focus", "id").is_empty()
+}
+
 pub fn run(chosen: Action) {
   match chosen {
     :play => editor.playhead.toggle()

@@ -46,6 +46,11 @@ pub fn add_layer(content: Content) {
   project.change_template(it => it.add_layer(content))
 }
 
+pub fn duplicate_layer(id: Int) {
+  select_layer(project.template.unused_layer_id())
+  project.change_template(it => it.duplicate_layer(id))
+}
+
 pub fn split_at_playhead() {
   frame = @playhead.frame
   project.change_template(it => it.split_at(frame))

@@ -2,7 +2,8 @@
 import json { Json }
 import storage
 import extra/undo { History }
-import ../rules/geometry { place_layers }
+import ../rules/geometry { place_layers, tie_box }
+import ../rules/layer { Tie }
 import ../rules/presets
 import ../rules/rig { Rig }
 import ../rules/template { Template }
@@ -67,6 +68,10 @@ fn change(field: Str?, make_change: fn(edit Project)) {
 
 pub fn change_template(make_change: fn(edit Template), field: Str? = none) {
   change(field, project => make_change(edit project.template))
+}
+
+pub fn tie_width(id: Int, tie: Tie) {
+  change_template(it => tie_box(edit it, id, tie, @widths.of(it.sample)))
 }
 
 pub fn begin_drag() {

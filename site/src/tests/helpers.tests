@@ -26,3 +26,5 @@ pub fn drawn(tab: BrowserTab, within: Str, id: Int, attribute: Str) -> Text? {
 pub fn clock(tab: BrowserTab) -> Text { tab.texts(css(".clock b"))[0] }
 
 pub fn parts(tab: BrowserTab) -> List<Text> { tab.texts(css(".part small")) }
+
+pub fn layers(tab: BrowserTab) -> List<Text> { tab.texts(css(".layer .name")) }

@@ -1,4 +1,5 @@
 import extra/panes { Pane, Panes }
+import ./inspector { Inspector }
 import ./stage { Stage }
 import ./timeline { Timeline }
 
@@ -16,5 +17,6 @@ pub view Design() {
         }
       </Panes>
     </div>
+    <Inspector/>
   </div>
 }

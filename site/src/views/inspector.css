@@ -1,0 +1,1 @@
+aside { overflow-y: auto; border-inline-start: 1px solid var(--border) }
