@@ -1,10 +1,10 @@
 import widgets/tooltips
 import ./state/commands
+import ./state/project
 import ./state/ruler { CanvasRuler, Ruler }
 import ./views/design { Design }
 import ./views/help { Help }
 import ./views/top_bar { TopBar }
-import ./state/project
 
 with Ruler = CanvasRuler {}
 

@@ -32,3 +32,12 @@ test "in a real browser, a plate is as much wider than its drawn text as was ask
     expect ((plate.width - text.width) / scale - 122.0).abs() < 3.0
   }
 }
+
+test "in a real browser, a font that's missing is pointed out" with test_tabs {
+  tab = open_tab("/")
+  tab.click("Template")
+  expect tab.count(css(".alert")) == 0
+  tab.type("Font", "No \"Such\" Grotesque")
+  tab.press("enter")
+  expect tab.has_text(css(".alert"), "can't find that font")
+}

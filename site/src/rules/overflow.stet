@@ -23,7 +23,10 @@ pub fn find_overflow(layers: [Layer], places: [Place], stills: [Still], words: W
 fn overflows_in(layers: [Layer], places: [Place], scene: [Pose]) -> List<Overflow> {
   var found = List<Overflow>()
   for index, layer in layers {
-    if not depends_on_words(layer) or not is_visible(places[index], scene[index]) { continue }
+    if not depends_on_words(layer) or places[index].width == 0 or not scene[index].is_visible() {
+      continue
+    }
+
     bounds = Bounds.of(layer, places[index], scene[index])
     found.push(Overflow { layer: layer.name, background: none, pixels: bounds.overhang(safe_area) })
     if layers.find_where(other => other.id == layer.background) is some(behind) {
@@ -38,8 +41,4 @@ fn overflows_in(layers: [Layer], places: [Place], scene: [Pose]) -> List<Overflo
 // Any other layer is the same in every caption, so if it runs off the picture, that's by design.
 fn depends_on_words(layer: Layer) -> Bool {
   layer.is_text() or layer.fits != :nothing or layer.follows != :nothing
-}
-
-fn is_visible(place: Place, pose: Pose) -> Bool {
-  place.width > 0 and pose.opacity > 0.0 and pose.wipe > 0.0 and pose.scale > 0.0
 }

@@ -18,6 +18,14 @@ fn Pose.of(value_of: fn(Property) -> F64) -> Pose {
   }
 }
 
+pub fn Pose.is_visible(self) -> Bool { @opacity > 0.0 and @wipe > 0.0 and @scale > 0.0 }
+
+fn Pose.looks_like(self, other: Pose) -> Bool {
+  if not @is_visible() and not other.is_visible() { return true }
+  turns = (other.rotation - @rotation) / 360.0
+  turns == turns.round() and self == Pose { ..other, rotation: @rotation }
+}
+
 // What one layer does during one part. It has a phrase for each property.
 pub type Motion { phrases: List<Phrase> }
 
@@ -103,4 +111,17 @@ pub fn Rig.source_frame(self, spans: [Span], frame: Int) -> Int {
   if offset >= span.playing { return start + beat.frames }
   start
     + if beat.pace == :cycle { offset % beat.frames } else { offset * beat.frames / span.playing }
+}
+
+// The names of the layers that would be seen to jump as a repeating part starts over.
+pub fn Rig.jumping_layers(self, index: Int) -> List<Text> {
+  var names = List<Text>()
+  if @beats[index].pace != :cycle { return names }
+  for at, motion in @motions[index] {
+    if not motion.pose_at(0).looks_like(motion.pose_at(@beats[index].frames)) {
+      names.push(@template.layers[at].name)
+    }
+  }
+
+  names
 }

@@ -36,6 +36,7 @@ pub live template = @current.template
 pub live rig = Rig(@template)
 pub live sample_places = place_layers(@template, @widths.of(@template.sample))
 pub live saved_template = @saved.value.template
+pub live has_font = @widths.has_font
 pub live can_undo = @history.can_undo()
 pub live can_redo = @history.can_redo()
 

@@ -29,7 +29,11 @@ pub fn font_family(font: Str, fallback: Str = "sans-serif") -> Text {
 }
 
 // The widths of some texts in one font.
-pub type Widths { font: Text = "", known: Map<Text, TextWidth> = Map() }
+pub type Widths {
+  font: Text = "",
+  pub readonly has_font: Bool = false,
+  known: Map<Text, TextWidth> = Map(),
+}
 
 pub fn Widths.new() -> Widths { Widths {} }
 
@@ -43,7 +47,13 @@ pub fn Widths.covering(self, font: Str, all_words: [Words]) -> Widths {
     }
   }
 
-  Widths { font, known }
+  Widths { font, has_font: if font == @font { @has_font } else { is_installed(font) }, known }
+}
+
+// A browser won't say which fonts it has, but only a missing one lets the fallback matter.
+fn is_installed(font: Str) -> Bool {
+  Ruler.width("100px {font_family(font, fallback: "serif")}", "Illimitable")
+    == Ruler.width("100px {font_family(font, fallback: "monospace")}", "Illimitable")
 }
 
 fn measure(font: Str, text: Str) -> TextWidth {

@@ -1,0 +1,68 @@
+// The settings that every layer and caption share.
+import ../rules/geometry { picture_height, picture_width }
+import ../rules/rate { Rate }
+import ../state/project
+import ./number_field { NumberField }
+
+const common_fonts: List<Text> = ["Arial", "Courier New", "Georgia", "Times New Roman", "Verdana"]
+
+pub view TemplatePanel() {
+  <div class="settings">
+    <h2>"Look"</h2>
+    <label class="setting">
+      <span>"Font"</span>
+      <input
+        list="fonts"
+        value={project.template.font}
+        on.change={project.change_template(it => it.font = value.trim())}
+      />
+    </label>
+    <datalist id="fonts">
+      for font in common_fonts { <option value={font}></option> }
+    </datalist>
+    if project.has_font {
+      <small class="muted">"Type the name of any font that's installed here."</small>
+    } else {
+      <p class="alert warning">
+        "This browser can't find that font, so text is drawn and measured in another."
+      </p>
+    }
+    <NumberField
+      label="From the left"
+      unit="px"
+      number={project.template.origin_x}
+      most={picture_width}
+      on.enter={project.change_template(it => it.origin_x = value)}
+    />
+    <NumberField
+      label="From the top"
+      unit="px"
+      number={project.template.origin_y}
+      most={picture_height}
+      on.enter={project.change_template(it => it.origin_y = value)}
+    />
+  </div>
+  <div class="settings">
+    <h2>"Timing"</h2>
+    <label class="setting">
+      <span>"Frame rate"</span>
+      <select
+        value={project.template.rate}
+        on.change={project.change_template(it => it.rate = value)}
+      >
+        for rate in Rate.all { <option value={rate.name}>"{rate.label} fps"</option> }
+      </select>
+    </label>
+    <NumberField
+      label="Reading speed"
+      unit="characters/s"
+      number={project.template.reading_speed}
+      least={1}
+      most={100}
+      on.enter={project.change_template(it => it.reading_speed = value)}
+    />
+    <small class="muted">
+      "The name and role have to keep still for long enough to be read at this speed, and for at least a second. The entrance and exit don't count."
+    </small>
+  </div>
+}
