@@ -29,6 +29,7 @@
 .settings + .settings { border-top: 1px solid var(--border) }
 .settings h2 { margin: 0 0 0.2rem; font-size: 0.875rem }
 .setting { display: grid; grid-template-columns: var(--setting-label, 8rem) minmax(0, 1fr); align-items: center; gap: 0.5rem; font-weight: 400 }
+.setting > * { grid-area: auto; order: 0 }
 .setting > span:first-child { color: var(--muted-foreground) }
 .title-row { display: flex; align-items: center; gap: 0.3rem; margin-bottom: 0.3rem }
 .title-row input { min-width: 0; font-weight: 600 }

@@ -83,6 +83,17 @@ pub fn Bounds.of(layer: Layer, place: Place, pose: Pose) -> Bounds {
   Bounds { left: x - reach_x, top: y - reach_y, right: x + reach_x, bottom: y + reach_y }
 }
 
+// The id of the front layer that shows at this point of the picture.
+pub fn layer_under(x: F64, y: F64, layers: [Layer], places: [Place], scene: [Pose]) -> Int? {
+  for index, layer in layers {
+    bounds = Bounds.of(layer, places[index], scene[index])
+    is_inside = bounds.left < x < bounds.right and bounds.top < y < bounds.bottom
+    if is_inside and scene[index].is_visible() { return layer.id }
+  }
+
+  none
+}
+
 // How far this sticks out of `outer` on its worst side, to the nearest pixel.
 pub fn Bounds.overhang(self, outer: Bounds) -> Int {
   across = max(outer.left - @left, @right - outer.right)

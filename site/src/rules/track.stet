@@ -68,6 +68,21 @@ pub fn Track.slide(edit self, from: Int, to: Int) -> Int {
   frame
 }
 
+// Adds to the keyframe that's on this frame or, if there's none, to the whole track.
+pub fn Track.raise(edit self, frame: Int, amount: Int) {
+  is_whole = @key_at(frame) is none
+  if not @is_animated() { @still = raised(@still, amount) }
+  @keys = @keys.map(key => if is_whole or key.frame == frame {
+    Keyframe { ..key, value: raised(key.value, amount) }
+  } else {
+    key
+  })
+}
+
+fn raised(value: Value, amount: Int) -> Value {
+  (value + amount).clamp(-largest_value, largest_value)
+}
+
 // A part owns the keyframes that its moves arrive at: those after its start, up to its very end.
 pub fn Track.keys_in(self, start: Int, frames: Int) -> List<Keyframe> {
   @keys.filter(key => start < key.frame <= start + frames)

@@ -7,6 +7,9 @@
 .room { container-type: size; display: grid; place-items: center }
 .room > svg { width: min(100cqw, 100cqh * 16 / 9); border-radius: 6px; box-shadow: 0 8px 40px #0009; touch-action: none }
 
+.room :global([data-layer]) { cursor: move }
+.selection { fill: none; stroke: #3aa0ff; stroke-width: 1.5; vector-effect: non-scaling-stroke; pointer-events: none }
+
 @media (width < 860px) {
   .sample label { flex: 1; flex-direction: column; align-items: stretch; gap: 0.2rem }
   .sample input { width: 100% }

@@ -1,8 +1,9 @@
 // The original in its picture, with fields for trying other words in it.
-import ../rules/geometry { picture_height, picture_width }
+import ../rules/geometry { Bounds, picture_height, picture_width }
+import ../state/drag
 import ../state/editor
 import ../state/project
-import ./picture { Footage, Layers }
+import ./picture { Footage, Frame, Layers }
 
 pub view Stage() {
   <section class="stage" aria-label="Stage">
@@ -27,10 +28,24 @@ pub view Stage() {
         viewBox="0 0 {picture_width} {picture_height}"
         role="img"
         aria-label="The original caption"
+        on.pointerdown={drag.press_stage(event)}
+        on.pointermove={drag.move_on_stage(event)}
+        on.pointerup={drag.release()}
+        on.pointercancel={drag.cancel()}
       >
         <Footage/>
         <Layers places={project.sample_places} scene={editor.scene}/>
+        if editor.subject == :layer and not editor.playhead.is_playing { <Selection/> }
       </svg>
     </div>
   </section>
+}
+
+view Selection() {
+  for index, layer in project.template.layers if layer.id == editor.layer?.id {
+    <Frame
+      class="selection"
+      bounds={Bounds.of(layer, project.sample_places[index], editor.scene[index])}
+    />
+  }
 }
