@@ -1,0 +1,77 @@
+// Reads a pasted list of names, roles and screen times. No line is dropped for being wrong: it
+// becomes a caption that's flagged, where it can be seen and mended.
+import csv
+import unicode
+import ./rate { Rate }
+import ./template { Words }
+
+// `time` is kept as it was written, so "4.5" stays 4.5 seconds if the frame rate changes.
+pub data Entry { name: Text, role: Text = "", time: Text = "" }
+
+pub fn Entry.words(self) -> Words { Words { name: tidy(@name), role: tidy(@role) } }
+
+fn tidy(text: Str) -> Text { unicode.words(text).join(" ") }
+
+pub fn read_list(pasted: Str) -> List<Entry> fails csv.ParseError {
+  separator = separator_of(pasted)
+
+  // People leave a space before a quoted cell, and put a nickname in quotes.
+  spaced = pasted.replace("{Char(separator)} \"", "{Char(separator)}\"")
+  var rows =
+    csv.rows(csv.repair(spaced, separator, csv.Leniency { quotes: :allow_bare }), separator)
+  rows.retain(cells => cells.any(cell => not tidy(cell).is_empty()))
+  header = Columns.named_by(rows.first() else return [])
+  rows[if header is none { 0 } else { 1 }..].map(
+    cells => (header else Columns.guessed_from(cells)).read(cells, separator)
+  )
+}
+
+// A tab only ever comes from a spreadsheet's columns, while a comma is often inside a role.
+fn separator_of(pasted: Str) -> csv.Separator {
+  if pasted.trim().has('\t') { '\t' } else { csv.guess_separator(pasted) }
+}
+
+// Which of a row's `count` cells has each field.
+type Columns { name: Int, role: Int?, time: Int?, count: Int }
+
+const name_headings: List<Text> = ["name", "full name", "speaker"]
+const role_headings: List<Text> = ["role", "job title", "job", "position", "title"]
+const time_headings: List<Text> = ["screen time", "duration", "length", "seconds", "time"]
+
+// A field whose heading isn't recognized takes the first column that's left.
+fn Columns.named_by(header: [Text]) -> Columns? {
+  headings = header.map(cell => tidy(cell).lower_ascii())
+  name = try find_heading(headings, name_headings)
+  (role, time) = (find_heading(headings, role_headings), find_heading(headings, time_headings))
+  var spare = List<Int>()
+  for index in reverse 0..header.size {
+    if index != name and index != role and index != time { spare.push(index) }
+  }
+
+  Columns { name, role: role else spare.pop(), time: time else spare.pop(), count: header.size }
+}
+
+fn find_heading(headings: [Text], known: [Text]) -> Int? {
+  Int(try known.filter_map(heading => headings.find(heading)).first())
+}
+
+fn Columns.guessed_from(cells: [Text]) -> Columns {
+  if cells is [_, second] and Rate.fps_60.read_time(second) is not none {
+    return Columns { name: 0, role: none, time: 1, count: 2 }
+  }
+
+  Columns { name: 0, role: 1, time: 2, count: 3 }
+}
+
+// Any cells too many are added to the time. That puts "4,5" back together, and makes any other
+// stray separator a time that can't be read, and not a wrong one.
+fn Columns.read(self, cells: [Text], separator: csv.Separator) -> Entry {
+  var time = cell_at(cells, @time)
+  for extra in cells[min(@count, cells.size)..] {
+    if not extra.is_blank() { time.add("{Char(separator)}{extra}") }
+  }
+
+  Entry { name: cell_at(cells, @name), role: cell_at(cells, @role), time: tidy(time) }
+}
+
+fn cell_at(cells: [Text], index: Int?) -> Text { tidy(cells.get(index else return "") else "") }

@@ -1,0 +1,35 @@
+fn read_back(pasted: Str) -> List<Text> {
+  read_list(pasted).map(it => "{it.name}|{it.role}|{it.time}")
+}
+
+test "a list may come from a spreadsheet or be typed" {
+  pasted = each(
+    "Ann Lee\tHead, Sales\t4.5\r\n\r\nBo\tCook\t3\r\n",
+    " Ann  Lee, \"Head, Sales\", 4.5\nBo, Cook, 3,\n,,",
+    "Ann Lee;Head, Sales;4.5\nBo;Cook;3",
+    "Ann Lee\t\"Head,\nSales\"\t4.5\nBo\tCook\t3",
+    "Duration\tNote\tName\tJob title\n4.5\tok\tAnn Lee\tHead, Sales\n3\t\tBo\tCook",
+    "Name\tWhat they do\tOn screen (s)\nAnn Lee\tHead, Sales\t4.5\nBo\tCook\t3",
+  )
+  expect read_back(pasted) == ["Ann Lee|Head, Sales|4.5", "Bo|Cook|3"]
+}
+
+test "a line that lacks something is kept" {
+  expect read_back("Ann, 4\nBo, Cook\nCy\n, Cook, 3") == ["Ann||4", "Bo|Cook|", "Cy||", "|Cook|3"]
+  expect read_back(" \n") == []
+}
+
+test "a stray comma doesn't make a wrong time" {
+  expect read_back("Ann, Channel, 4, 6\nBo, Cook, 4,5") == ["Ann|Channel|4, 6", "Bo|Cook|4,5"]
+  expect Rate.fps_25.read_time("4, 6") is none
+}
+
+test "a nickname keeps its quotes, but a quote that's never closed is refused" {
+  expect read_back("Al \"Ace\" Roy, Pilot, 4") == ["Al \"Ace\" Roy|Pilot|4"]
+  expect read_list("Bo, Cook, 3\n\"Al, Pilot, 4\nCy, Vet, 5") fails csv.ParseError { line: 2, .. }
+}
+
+test "any text is read or refused" (pasted: Text) {
+  entries = read_list(pasted) catch _ { return }
+  expect entries.all(entry => entry.name == entry.words().name)
+}
