@@ -20,6 +20,7 @@
 .kind-repeat { --kind: var(--repeat) }
 
 .app { display: grid; grid-template: auto minmax(0, 1fr) / minmax(0, 1fr); height: 100dvh }
+.screen { height: 100%; margin: 0; padding: 0; overflow-y: auto }
 
 /* A row of the timeline has a label and then a lane. In a layer, the handle takes some of the label's room. */
 .timeline-row { display: grid; grid-template-columns: calc(var(--labels) - var(--indent, 0px)) minmax(0, 1fr) }

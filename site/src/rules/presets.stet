@@ -1,6 +1,7 @@
 // Finished templates to start from.
 import colors { Color }
 import ./layer { Layer }
+import ./roster { Entry, read_list }
 import ./template { Part, Template, Words }
 
 fn hex(text: Str) -> Color { colors.parse(text) else panic("{text} is a color") }
@@ -94,4 +95,11 @@ pub fn newsroom() -> Template {
     origin_x: 160,
     origin_y: 840,
   }
+}
+
+const example_text: Str = embed "example_list.csv"
+
+// These forty people are made up. A few of their captions are wrong on purpose.
+pub fn example_list() -> List<Entry> {
+  read_list(example_text) catch _ { panic("the example is well formed") }
 }

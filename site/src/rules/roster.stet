@@ -40,6 +40,7 @@ const time_headings: List<Text> = ["screen time", "duration", "length", "seconds
 
 // A field whose heading isn't recognized takes the first column that's left.
 fn Columns.named_by(header: [Text]) -> Columns? {
+  if header.any(cell => is_time(cell)) { return none }
   headings = header.map(cell => tidy(cell).lower_ascii())
   name = try find_heading(headings, name_headings)
   (role, time) = (find_heading(headings, role_headings), find_heading(headings, time_headings))
@@ -56,7 +57,7 @@ fn find_heading(headings: [Text], known: [Text]) -> Int? {
 }
 
 fn Columns.guessed_from(cells: [Text]) -> Columns {
-  if cells is [_, second] and Rate.fps_60.read_time(second) is not none {
+  if cells is [_, second] and is_time(second) {
     return Columns { name: 0, role: none, time: 1, count: 2 }
   }
 
@@ -73,5 +74,7 @@ fn Columns.read(self, cells: [Text], separator: csv.Separator) -> Entry {
 
   Entry { name: cell_at(cells, @name), role: cell_at(cells, @role), time: tidy(time) }
 }
+
+fn is_time(cell: Str) -> Bool { Rate.fps_60.read_time(cell) is not none }
 
 fn cell_at(cells: [Text], index: Int?) -> Text { tidy(cells.get(index else return "") else "") }

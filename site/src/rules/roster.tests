@@ -19,6 +19,10 @@ test "a line that lacks something is kept" {
   expect read_back(" \n") == []
 }
 
+test "a first line that has a time isn't a header" {
+  expect read_back("Speaker, Title, 4") == ["Speaker|Title|4"]
+}
+
 test "a stray comma doesn't make a wrong time" {
   expect read_back("Ann, Channel, 4, 6\nBo, Cook, 4,5") == ["Ann|Channel|4, 6", "Bo|Cook|4,5"]
   expect Rate.fps_25.read_time("4, 6") is none

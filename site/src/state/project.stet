@@ -2,23 +2,26 @@
 import json { Json }
 import storage
 import extra/undo { History }
+import ../rules/caption { Caption }
 import ../rules/geometry { place_layers, tie_box }
 import ../rules/layer { Tie }
 import ../rules/presets
+import ../rules/reading { find_stills }
 import ../rules/rig { Rig }
+import ../rules/roster { Entry }
 import ../rules/template { Template }
 import ./ruler { Widths }
 
-data Project { template: Template }
+data Project { template: Template, entries: List<Entry> }
 Project is Json
 
 fn Project.measure(self, known: Widths) -> Widths {
-  known.covering(@template.font, [@template.sample])
+  known.covering(@template.font, [@template.sample] + @entries.map(entry => entry.words()))
 }
 
 live saved = storage.slot(
   "titles",
-  Project { template: presets.newsroom() },
+  Project { template: presets.newsroom(), entries: presets.example_list() },
   on.outside_change: follow_other_tab(),
 )
 
@@ -39,6 +42,14 @@ pub live saved_template = @saved.value.template
 pub live has_font = @widths.has_font
 pub live can_undo = @history.can_undo()
 pub live can_redo = @history.can_redo()
+
+pub live entries = @current.entries
+pub live stills = find_stills(@rig)
+
+pub live captions = List.filled_by(@entries.size, index => {
+  entry = @entries[index]
+  Caption(index + 1, @rig, @stills, @widths.of(entry.words()), @template.rate.read_time(entry.time))
+})
 
 fn show(take project: Project) {
   @widths = project.measure(@widths)

@@ -1,5 +1,5 @@
 // What the page tests share.
-import test_tabs { BrowserTab, css }
+import test_tabs { BrowserTab, css, open_tab }
 import ../state/ruler { Ruler }
 
 // Every character is half as wide as the font is high, so widths can be worked out by hand.
@@ -28,3 +28,17 @@ pub fn clock(tab: BrowserTab) -> Text { tab.texts(css(".clock b"))[0] }
 pub fn parts(tab: BrowserTab) -> List<Text> { tab.texts(css(".part small")) }
 
 pub fn layers(tab: BrowserTab) -> List<Text> { tab.texts(css(".layer .name")) }
+
+pub fn go_to(tab: BrowserTab, screen: Str) {
+  tab.click(css("header [role=tab] span", text: screen))
+}
+
+pub fn open_check() -> BrowserTab {
+  tab = open_tab("/")
+  go_to(tab, "Check")
+  tab
+}
+
+pub fn names(tab: BrowserTab) -> List<Text> { tab.texts(css(".who b")) }
+pub fn statuses(tab: BrowserTab) -> List<Text> { tab.texts(css("td .flags")) }
+pub fn counts(tab: BrowserTab) -> List<Text> { tab.texts(css(".segmented button")) }

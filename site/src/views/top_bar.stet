@@ -1,11 +1,29 @@
 import icons { Icon }
+import widgets/tabs
 import ../state/commands
 import ../state/project
+import ../state/review { Screen }
 import ./icon_button { IconButton }
 
 pub view TopBar() {
+  live flagged = project.captions.count(caption => not caption.is_ready())
+
   <header>
     <h1><img src="/icon.svg" alt="" width="24" height="24"/>"Stretchable Titles"</h1>
+    <tabs.Tabs
+      id="screens"
+      aria-label="Screens"
+      items={Screen.all}
+      selected={review.screen}
+      on.select={review.open(value)}
+    >
+      view label(screen) {
+        <span>{screen.label}</span>
+        if screen == :check and @flagged > 0 {
+          <span class="badge danger">"{@flagged} flagged"</span>
+        }
+      }
+    </tabs.Tabs>
     <div class="tools">
       <IconButton
         icon={icons.undo_2}

@@ -1,0 +1,14 @@
+.captions { display: grid; grid-template: auto minmax(0, 1fr) / minmax(0, 1fr); gap: 0.6rem; padding: 0.8rem 1rem 0 }
+.bar { display: flex; flex-wrap: wrap; justify-content: space-between; gap: 0.5rem }
+.scroller { max-height: 100% }
+.who { display: grid; grid-template-columns: 1.7rem minmax(0, 1fr); align-items: baseline; line-height: 1.3; overflow-wrap: anywhere }
+.who small { color: var(--muted-foreground); font-weight: 400 }
+.position { grid-row: span 2 }
+.time { display: grid; gap: 3px; width: clamp(4rem, 10vw, 10rem); text-align: start }
+.spans { display: flex; height: 5px }
+.spans i { background: var(--kind) }
+.flags { display: inline-grid; justify-items: start; gap: 2px }
+
+@media (width < 860px) {
+  .scroller { max-height: 38dvh }
+}

@@ -1,0 +1,100 @@
+// Every caption, with how its time is spent and whether it's ready.
+import fields
+import extra/data_table { column }
+import ../rules/caption { Caption }
+import ../rules/report { problems }
+import ../state/project
+import ../state/review { Filter }
+
+data Row { number: Int, name: Text, role: Text, frames: Int?, status: Text }
+pub Row is fields.Fields
+
+fn Row.of(caption: Caption) -> Row {
+  Row {
+    number: caption.number,
+    name: caption.words.name,
+    role: caption.words.role,
+    frames: caption.schedule.frames,
+    status: problems(caption, project.rig).map(problem => problem.title).join(" "),
+  }
+}
+
+// The bars share one scale, so that fixed parts can be seen to line up.
+live longest = project.captions.map(caption => caption.schedule.played_frames()).max() else 1
+
+pub view CaptionList() {
+  live columns = [
+    column("name", "Caption", cell_class: "wrap", also_shows: ["role"]),
+    column("frames", "Screen time", searchable: false),
+    column("status", "Status"),
+  ]
+  live table =
+    data_table.table(review.listed.map(Row.of), row => "{row.number}", @columns, is_paged: false)
+
+  <section class="captions" aria-label="Captions">
+    <div class="bar">
+      <FilterButtons/>
+      <data_table.Search table={@table}/>
+    </div>
+    <data_table.Table
+      table={@table}
+      label="Captions"
+      class="scroller"
+      cards={false}
+      empty="There are no captions here."
+    >
+      view cell(row, field) {
+        if project.captions.get(row.number - 1) is some(caption) {
+          match field {
+            "name" => <NameCell caption={caption}/>
+            "frames" => <TimeCell caption={caption}/>
+            else => <Status caption={caption}/>
+          }
+        }
+      }
+    </data_table.Table>
+  </section>
+}
+
+pub view FilterButtons() {
+  <div class="segmented" role="group" aria-label="Show">
+    for filter in Filter.all {
+      <button aria-pressed={review.filter == filter} on.click={review.set_filter(filter)}>
+        "{filter.label} {project.captions.count(caption => filter.admits(caption))}"
+      </button>
+    }
+  </div>
+}
+
+view NameCell(caption: Caption) {
+  <div class="who">
+    <small class="position">"{caption.number}"</small>
+    <b>{caption.words.name}</b>
+    <small>{caption.words.role}</small>
+  </div>
+}
+
+view TimeCell(caption: Caption) {
+  frames = caption.schedule.frames else return
+
+  <div class="time">
+    <span>{project.template.rate.in_seconds(frames)}</span>
+    <div class="spans">
+      for index, part in project.template.parts key index {
+        <i
+          class="kind-{part.kind.name}"
+          style.width="{F64(caption.schedule.spans[index].frames()) * 100.0 / F64(@longest)}%"
+        ></i>
+      }
+    </div>
+  </div>
+}
+
+pub view Status(caption: Caption) {
+  <span class="flags">
+    if caption.is_ready() { <span class="status success">"Ready"</span> }
+    for problem in problems(caption, project.rig) key problem.title {
+      <span class="badge danger">{problem.title}</span>
+    }
+  </span>
+}

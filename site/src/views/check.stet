@@ -1,0 +1,5 @@
+import ./caption_list { CaptionList }
+
+pub view Check() {
+  <div class="check"><CaptionList/></div>
+}
