@@ -1,8 +1,8 @@
 // The keyboard's shortcuts.
 import widgets/shortcuts { Command }
 import ./drag
-import ./editor
 import ./project
+import ./review
 
 pub type Action = play | previous_frame | next_frame | undo | redo | cancel_drag | help
 
@@ -30,7 +30,7 @@ pub fn press(event: KeyEvent) {
 // A plain button or a tab only selects something, which Enter does too, so there Space still plays.
 fn is_for_focused_control(pressed: Str) -> Bool {
   controls = match pressed {
-    " " => "input, button:not(.plain):not([role=tab])"
+    " " => "input:not([type=range]), button:not(.plain):not([role=tab])"
     "ArrowLeft" | "ArrowRight" => "input, [role=tab]"
     else => return false
   }
@@ -40,9 +40,9 @@ fn is_for_focused_control(pressed: Str) -> Bool {
 
 pub fn run(chosen: Action) {
   match chosen {
-    :play => editor.playhead.toggle()
-    :previous_frame => editor.playhead.step(-1)
-    :next_frame => editor.playhead.step(1)
+    :play => review.toggle_playing()
+    :previous_frame => review.step(-1)
+    :next_frame => review.step(1)
     :undo => project.undo()
     :redo => project.redo()
     :cancel_drag => drag.cancel()

@@ -1,6 +1,7 @@
 // Which screen is open, and which captions are being looked at.
 import ../rules/caption { Caption }
 import ./editor
+import ./player { player }
 import ./project
 
 pub table Screen | label: Str {
@@ -22,8 +23,36 @@ pub var screen = Screen.design
 pub var filter = Filter.everything
 pub live listed = project.captions.filter(caption => @filter.admits(caption))
 
+var chosen_number = 1
+pub live caption: Caption? = project.captions.get(@chosen_number - 1) else project.captions.last()
+live frames = @caption?.schedule.played_frames() else 0
+pub live playhead = player(@frames, project.template.rate.per_second(), first_shown: @frames / 2)
+pub live source_frame = @caption.map(it => project.rig.source_frame(it.schedule.spans, @playhead.frame)) else 0
+
+// A caption opens halfway through, where its words can be seen.
+pub fn select(number: Int) {
+  @chosen_number = number
+  if not @playhead.is_playing { @playhead.go_to(@frames / 2) }
+}
+
+// These two act on the playhead of the screen that's open.
+pub fn toggle_playing() {
+  match @screen {
+    :design => editor.playhead.toggle()
+    :check => @playhead.toggle()
+  }
+}
+
+pub fn step(distance: Int) {
+  match @screen {
+    :design => editor.playhead.step(distance)
+    :check => @playhead.step(distance)
+  }
+}
+
 pub fn open(chosen: Screen) {
   editor.playhead.pause()
+  @playhead.pause()
   @screen = chosen
 }
 

@@ -1,7 +1,7 @@
 .captions { display: grid; grid-template: auto minmax(0, 1fr) / minmax(0, 1fr); gap: 0.6rem; padding: 0.8rem 1rem 0 }
 .bar { display: flex; flex-wrap: wrap; justify-content: space-between; gap: 0.5rem }
 .scroller { max-height: 100% }
-.who { display: grid; grid-template-columns: 1.7rem minmax(0, 1fr); align-items: baseline; line-height: 1.3; overflow-wrap: anywhere }
+.who { display: grid; gap: 0; width: 100%; height: auto; padding: 0; background: none; text-align: start; white-space: normal; grid-template-columns: 1.7rem minmax(0, 1fr); align-items: baseline; line-height: 1.3; overflow-wrap: anywhere }
 .who small { color: var(--muted-foreground); font-weight: 400 }
 .position { grid-row: span 2 }
 .time { display: grid; gap: 3px; width: clamp(4rem, 10vw, 10rem); text-align: start }
