@@ -9,7 +9,7 @@ import ./template { Words }
 // A layer sticks out of its `background`, or out of the safe area if that's none.
 pub data Overflow { layer: Text, background: Text?, pixels: Int }
 
-// Returns the one that sticks out furthest.
+// Returns the one that sticks out furthest. In a tie that's the hindmost, which is the background.
 pub fn find_overflow(layers: [Layer], places: [Place], stills: [Still], words: Words) -> Overflow? {
   found = stills.flat_map(still => if still.shows(words) {
     overflows_in(layers, places, still.scene)
@@ -17,7 +17,7 @@ pub fn find_overflow(layers: [Layer], places: [Place], stills: [Still], words: W
     []
   })
 
-  try found.max_by(overflow => overflow.pixels)
+  try found.reversed().max_by(overflow => overflow.pixels)
 }
 
 fn overflows_in(layers: [Layer], places: [Place], scene: [Pose]) -> List<Overflow> {

@@ -82,6 +82,10 @@ pub fn change_template(make_change: fn(edit Template), field: Str? = none) {
   change(field, project => make_change(edit project.template))
 }
 
+pub fn change_entries(make_change: fn(edit List<Entry>), field: Str? = none) {
+  change(field, project => make_change(edit project.entries))
+}
+
 pub fn tie_width(id: Int, tie: Tie) {
   change_template(it => tie_box(edit it, id, tie, @widths.of(it.sample)))
 }

@@ -42,3 +42,4 @@ pub fn open_check() -> BrowserTab {
 pub fn names(tab: BrowserTab) -> List<Text> { tab.texts(css(".who b")) }
 pub fn statuses(tab: BrowserTab) -> List<Text> { tab.texts(css("td .flags")) }
 pub fn counts(tab: BrowserTab) -> List<Text> { tab.texts(css(".segmented button")) }
+pub fn verdict(tab: BrowserTab) -> List<Text> { tab.texts(css(".verdict p")) }

@@ -4,8 +4,8 @@
 .who { display: grid; gap: 0; width: 100%; height: auto; padding: 0; background: none; text-align: start; white-space: normal; grid-template-columns: 1.7rem minmax(0, 1fr); align-items: baseline; line-height: 1.3; overflow-wrap: anywhere }
 .who small { color: var(--muted-foreground); font-weight: 400 }
 .position { grid-row: span 2 }
-.time { display: grid; gap: 3px; width: clamp(4rem, 10vw, 10rem); text-align: start }
-.spans { display: flex; height: 5px }
+.time { display: grid; gap: 3px; width: 100% }
+.spans { display: flex; height: 5px; background: var(--muted) }
 .spans i { background: var(--kind) }
 .flags { display: inline-grid; justify-items: start; gap: 2px }
 

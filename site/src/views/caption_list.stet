@@ -25,8 +25,8 @@ live longest = project.captions.map(caption => caption.schedule.played_frames())
 pub view CaptionList() {
   live columns = [
     column("name", "Caption", cell_class: "wrap", also_shows: ["role"]),
-    column("frames", "Screen time", searchable: false),
-    column("status", "Status"),
+    column("frames", "Screen time", width: 150, searchable: false),
+    column("status", "Status", width: 110),
   ]
   live table =
     data_table.table(review.listed.map(Row.of), row => "{row.number}", @columns, is_paged: false)
