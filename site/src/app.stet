@@ -7,12 +7,18 @@ import ./state/ruler { CanvasRuler, Ruler }
 import ./views/check { Check }
 import ./views/design { Design }
 import ./views/help { Help }
+import ./views/paste_dialog { PasteDialog }
 import ./views/top_bar { TopBar }
 
 with Ruler = CanvasRuler {}
 
+// Text that's pasted outside any field is taken for a list.
+fn offer_list(event: TextEvent) {
+  if not event.in_text_field and not event.text.is_blank() { review.open_paste(event.text) }
+}
+
 view Page() {
-  <div class="app dark" on.keydown={commands.press(event)} on.focusout={project.leave_field()}>
+  <div class="app dark" on.keydown={commands.press(event)} on.paste={offer_list(event)} on.focusout={project.leave_field()}>
     <TopBar/>
     <main>
       <tabs.Panel id="screens" class="screen">
@@ -23,6 +29,7 @@ view Page() {
       </tabs.Panel>
     </main>
     if commands.shows_help { <Help/> }
+    if review.pasted is some(text) { <PasteDialog pasted={text}/> }
     <tooltips.Tooltips/>
   </div>
 }

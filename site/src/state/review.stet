@@ -3,6 +3,7 @@ import ../rules/caption { Caption }
 import ./editor
 import ./player { player }
 import ./project
+import ../rules/roster
 
 pub table Screen | label: Str {
   design         | "Design"
@@ -27,7 +28,9 @@ var chosen_number = 1
 pub live caption: Caption? = project.captions.get(@chosen_number - 1) else project.captions.last()
 live frames = @caption?.schedule.played_frames() else 0
 pub live playhead = player(@frames, project.template.rate.per_second(), first_shown: @frames / 2)
-pub live source_frame = @caption.map(it => project.rig.source_frame(it.schedule.spans, @playhead.frame)) else 0
+
+pub live source_frame =
+  @caption.map(it => project.rig.source_frame(it.schedule.spans, @playhead.frame)) else 0
 
 // A caption opens halfway through, where its words can be seen.
 pub fn select(number: Int) {
@@ -57,3 +60,22 @@ pub fn open(chosen: Screen) {
 }
 
 pub fn set_filter(chosen: Filter) { @filter = chosen }
+
+// The text that the dialog for a new list opened with, while it's open.
+pub var pasted: Text? = none
+
+// The table starts over with each list, so that an old search doesn't hide the new captions.
+pub var lists_taken = 0
+
+pub fn open_paste(text: Str) { @pasted = text }
+pub fn close_paste() { @pasted = none }
+
+pub fn take_list(entries: List<roster.Entry>, keeps_old: Bool = false) {
+  kept: List<roster.Entry> = if keeps_old { project.entries } else { [] }
+  project.change_entries(it => it = kept + entries)
+  @pasted = none
+  @lists_taken += 1
+  @filter = :everything
+  open(:check)
+  select(kept.size + 1)
+}

@@ -43,3 +43,11 @@ pub fn names(tab: BrowserTab) -> List<Text> { tab.texts(css(".who b")) }
 pub fn statuses(tab: BrowserTab) -> List<Text> { tab.texts(css("td .flags")) }
 pub fn counts(tab: BrowserTab) -> List<Text> { tab.texts(css(".segmented button")) }
 pub fn verdict(tab: BrowserTab) -> List<Text> { tab.texts(css(".verdict p")) }
+
+pub fn open_with_list(list: Str) -> BrowserTab {
+  tab = open_tab("/")
+  tab.click("Paste list")
+  tab.type("List", list)
+  tab.click("Replace the list")
+  tab
+}

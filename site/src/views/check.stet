@@ -5,7 +5,7 @@ import ./entry_editor { EntryFields, Verdict }
 
 pub view Check() {
   <div class="check">
-    <CaptionList/>
+    <CaptionList key={review.lists_taken}/>
     <section class="chosen" aria-label="The selected caption">
       if review.caption is some(caption) {
         <EntryFields caption={caption} key={caption.number}/>

@@ -38,6 +38,7 @@ pub view TopBar() {
         on.click={project.redo()}
       />
       <IconButton icon={icons.circle_question_mark} label="Help" on.click={commands.run(:help)}/>
+      <button on.click={review.open_paste("")}><Icon name={icons.clipboard_paste}/>"Paste list"</button>
     </div>
   </header>
 }
