@@ -108,7 +108,15 @@ pub fn Track.respace(edit self, start: Int, old_frames: Int, new_frames: Int) {
 // allow(slow-guard): a track has a handful of keyframes.
 pub fn Track.cut_out(edit self, start: Int, frames: Int) {
   if @is_animated() { @still = @settled_at(start) }
-  @keys = @keys.filter(key => key.frame <= start) + @shifted_after(start + frames, -frames)
+  var earlier = @keys.filter(key => key.frame <= start)
+  later = @shifted_after(start + frames, -frames)
+
+  // The next move still needs a value to start from.
+  if earlier.is_empty() and 0 < later.size < @keys.size {
+    earlier.push(Keyframe { frame: start, value: @settled_at(start + frames) })
+  }
+
+  @keys = earlier + later
 }
 
 fn Track.shifted_after(self, frame: Int, distance: Int) -> List<Keyframe> {

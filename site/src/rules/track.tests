@@ -50,3 +50,9 @@ test "cutting a part out closes the gap" {
   track.cut_out(10, 10)
   expect track.frames() == [0, 10, 16]
 }
+
+test "cutting a part out keeps the move that began at its end" {
+  var track = keyed_at([20, 26])
+  track.cut_out(10, 10)
+  expect track.keys.map(key => (key.frame, key.value)) == [(10, 200), (16, 260)]
+}
