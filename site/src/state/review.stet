@@ -1,9 +1,9 @@
 // Which screen is open, and which captions are being looked at.
 import ../rules/caption { Caption }
+import ../rules/roster { Entry }
 import ./editor
 import ./player { player }
 import ./project
-import ../rules/roster
 
 pub table Screen | label: Str {
   design         | "Design"
@@ -70,8 +70,8 @@ pub var lists_taken = 0
 pub fn open_paste(text: Str) { @pasted = text }
 pub fn close_paste() { @pasted = none }
 
-pub fn take_list(entries: List<roster.Entry>, keeps_old: Bool = false) {
-  kept: List<roster.Entry> = if keeps_old { project.entries } else { [] }
+pub fn take_list(entries: List<Entry>, keeps_old: Bool = false) {
+  kept: List<Entry> = if keeps_old { project.entries } else { [] }
   project.change_entries(it => it = kept + entries)
   @pasted = none
   @lists_taken += 1
