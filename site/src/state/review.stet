@@ -59,6 +59,11 @@ pub fn open(chosen: Screen) {
   @screen = chosen
 }
 
+pub fn look_at(number: Int) {
+  open(:check)
+  select(number)
+}
+
 pub fn set_filter(chosen: Filter) { @filter = chosen }
 
 // The text that the dialog for a new list opened with, while it's open.
@@ -76,6 +81,5 @@ pub fn take_list(entries: List<Entry>, keeps_old: Bool = false) {
   @pasted = none
   @lists_taken += 1
   @filter = :everything
-  open(:check)
-  select(kept.size + 1)
+  look_at(kept.size + 1)
 }

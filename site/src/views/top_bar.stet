@@ -3,9 +3,11 @@ import widgets/tabs
 import ../state/commands
 import ../state/project
 import ../state/review { Screen }
+import ./export_dialog { ExportDialog }
 import ./icon_button { IconButton }
 
 pub view TopBar() {
+  var is_exporting = false
   live flagged = project.captions.count(caption => not caption.is_ready())
 
   <header>
@@ -39,6 +41,8 @@ pub view TopBar() {
       />
       <IconButton icon={icons.circle_question_mark} label="Help" on.click={commands.run(:help)}/>
       <button on.click={review.open_paste("")}><Icon name={icons.clipboard_paste}/>"Paste list"</button>
+      <button class="primary" on.click={@is_exporting = true}><Icon name={icons.download}/>"Export"</button>
     </div>
   </header>
+  if @is_exporting { <ExportDialog on.close={@is_exporting = false}/> }
 }

@@ -1,0 +1,134 @@
+// The exported files. README.md describes them for whoever has to read one.
+import colors { Color }
+import csv
+import json { Json }
+import ./caption { Caption }
+import ./geometry { picture_height, picture_width }
+import ./layer { Anchor, Property }
+import ./report { problems }
+import ./retime { TimedKey, retime }
+import ./rig { Rig }
+import ./template { Kind }
+
+pub type Delivery {
+  width: Int,
+  height: Int,
+  frame_rate: (Int, Int),
+  font: Text,
+  captions: List<OutCaption>,
+  left_out: List<LeftOut>,
+}
+Delivery is Json
+
+data OutCaption { number: Int, name: Text, role: Text, frames: Int, parts: List<OutPart>, layers: List<OutLayer> }
+data OutPart { name: Text, kind: Kind, frames: Int, held: Int }
+data OutLayer {
+  name: Text,
+  text: Text?,
+  is_bold: Bool,
+  color: Color,
+  anchor: Anchor,
+  width: Int,
+  height: Int,
+  radius: Int,
+  keyframes: Map<Text, List<OutKey>>,
+}
+data OutKey { frame: Int, value: F64, bezier: List<F64>? }
+data LeftOut { number: Int, name: Text, problems: List<Text> }
+
+pub fn Delivery.new(rig: Rig, captions: [Caption]) -> Delivery {
+  // Just the captions that are ready are exported, in order, and each at its own length.
+  spec wanted = captions.filter(caption => caption.is_ready())
+  claim result.captions.size == wanted.size
+  claim every i, caption in wanted {
+    result.captions[i].number == caption.number and result.captions[i].frames == caption.schedule.played_frames()
+  }
+
+  Delivery {
+    width: picture_width,
+    height: picture_height,
+    frame_rate: (rig.template.rate.frames, rig.template.rate.seconds),
+    font: rig.template.font,
+    captions: captions.filter(caption => caption.is_ready()).map(caption => OutCaption.of(rig, caption)),
+    left_out: captions.filter(caption => not caption.is_ready()).map(caption => LeftOut.of(rig, caption)),
+  }
+}
+
+fn LeftOut.of(rig: Rig, caption: Caption) -> LeftOut {
+  LeftOut {
+    number: caption.number,
+    name: caption.words.name,
+    problems: problems(caption, rig).map(problem => "{problem.title}. {problem.detail}"),
+  }
+}
+
+fn OutCaption.of(rig: Rig, caption: Caption) -> OutCaption {
+  OutCaption {
+    number: caption.number,
+    name: caption.words.name,
+    role: caption.words.role,
+    frames: caption.schedule.played_frames(),
+    parts: List.filled_by(rig.template.parts.size, index => {
+      (part, span) = (rig.template.parts[index], caption.schedule.spans[index])
+      OutPart { name: part.name, kind: part.kind, frames: span.frames(), held: span.held }
+    }),
+    layers: List.filled_by(rig.template.layers.size, index => OutLayer.of(rig, caption, index)),
+  }
+}
+
+fn OutLayer.of(rig: Rig, caption: Caption, index: Int) -> OutLayer {
+  (layer, place) = (rig.template.layers[index], caption.places[index])
+  var keyframes = Map<Text, List<OutKey>>()
+  for property in Property.all {
+    offset = match property {
+      :x => place.x
+      :y => place.y
+      else => 0
+    }
+    keyframes[property.name] = retime(rig, caption.schedule.spans, index, property).map(key => OutKey.of(key, offset))
+  }
+
+  OutLayer {
+    name: layer.name,
+    text: if layer.is_text() { place.text } else { none },
+    is_bold: layer.is_bold,
+    color: layer.color,
+    anchor: layer.anchor,
+    width: place.width,
+    height: layer.height,
+    radius: layer.radius,
+    keyframes,
+  }
+}
+
+fn OutKey.of(key: TimedKey, offset: Int) -> OutKey {
+  OutKey {
+    frame: key.frame,
+    value: (key.value + F64(offset)).round_to(4),
+    bezier: key.ease.map(ease => [1.0 / 3.0, ease.first_handle, 2.0 / 3.0, ease.second_handle].map(it => it.round_to(4))),
+  }
+}
+
+pub fn Delivery.to_json_text(self) -> Text { json.encode(self) }
+
+// There's a row for each keyframe.
+pub fn Delivery.to_csv_text(self) -> Text {
+  var sheet = csv.Writer.for_people(',')
+  sheet.write_row(["caption", "name", "role", "frames", "layer", "width", "height", "property", "frame", "value", "bezier"])
+  for caption in @captions {
+    for layer in caption.layers { write_layer(edit sheet, caption, layer) }
+  }
+
+  // Without a byte-order mark, Excel garbles the accents in people's names.
+  "\u{feff}{sheet.take_text()}"
+}
+
+fn write_layer(edit sheet: csv.Writer, caption: OutCaption, layer: OutLayer) {
+  shared: List<Text> = ["{caption.number}", caption.name, caption.role, "{caption.frames}", layer.name, "{layer.width}", "{layer.height}"]
+  for property, keys in layer.keyframes {
+    for key in keys {
+      bezier = key.bezier.map(handles => handles.map(it => "{it}").join(" ")) else ""
+      sheet.write_row(copy shared + [property, "{key.frame}", "{key.value}", bezier])
+    }
+  }
+}

@@ -1,0 +1,63 @@
+import csv
+import json
+import test_tabs { css }
+import ../state/ruler { Ruler }
+import ./helpers { EvenRuler, open_with_list }
+
+with test_tabs, Ruler = EvenRuler {}
+
+fn frames_and_values(layer: json.Node, property: Str) -> Text {
+  var found = List<Text>()
+  for key in layer.at("keyframes").at(property).items() {
+    found.push("{key.at("frame").int()}={key.at("value").float()}")
+  }
+
+  found.join(" ")
+}
+
+test "the JSON has the ready captions' keyframes, and only the reasons for the rest" {
+  tab = open_with_list("Bo, Vet, 1\nAnn Lee, Cook, 7")
+  tab.click("Export")
+  expect tab.is_visible("Keyframes for 1 caption")
+    and tab.texts(css(".left-out button")) == ["1. Bo"]
+  tab.click("Download JSON")
+  file = json.parse(tab.downloads()[0].text())
+  expect file.at("captions").item(1).at("number").opt_int() is none
+  expect file.at("left_out").item(0).at("problems").item(0).text().starts_with("Too short.")
+  expect file.at("frame_rate").decode<List<Int>>() == [25, 1]
+
+  // The middle's 140 frames go 63 to the underline, and 77 to the pulse, which is two cycles.
+  caption = file.at("captions").item(0)
+  layers = caption.at("layers")
+  expect caption.at("number").int() == 2 and caption.at("frames").int() == 175
+  expect caption.at("parts").item(2).at("held").int() == 17
+  expect layers.item(0).at("text").text() == "Ann Lee"
+    and layers.item(5).at("width").int() == 7 * 34 + 122
+  expect frames_and_values(layers.item(0), "x") == "0=160 6=160 18=196"
+  expect frames_and_values(layers.item(1), "y") == "0=932"
+  expect frames_and_values(layers.item(2), "x") == "0={160 + 7 * 34 + 78}"
+  expect frames_and_values(layers.item(3), "scale") == "0=100 83=100 107=340 113=100 137=340"
+  expect frames_and_values(layers.item(4), "wipe") == "0=0 20=0 83=100 163=100 174=0"
+}
+
+test "the CSV has a row for each keyframe, and can't run a name as a formula" {
+  tab = open_with_list("=Ann, Cook, 7")
+  tab.click("Export")
+  tab.click("Download CSV")
+  file = tab.downloads()[0]
+  expect file.body.starts_with("\u{feff}")
+  expect csv.rows(file.text(), ',')[..4].map(cells => cells.join(",")) == [
+    "caption,name,role,frames,layer,width,height,property,frame,value,bezier",
+    "1,'=Ann,Cook,175,Name,136,68,x,0,160,",
+    "1,'=Ann,Cook,175,Name,136,68,x,6,160,0.3333 1 0.6667 1",
+    "1,'=Ann,Cook,175,Name,136,68,x,18,196,",
+  ]
+}
+
+test "with nothing ready there's nothing to download, and a flagged caption is a click away" {
+  tab = open_with_list("Bo, Vet, 1\nCy, Pilot")
+  tab.click("Export")
+  expect tab.is_disabled("Download JSON") and tab.is_disabled("Download CSV")
+  tab.click("2. Cy")
+  expect tab.value("Name") == "Cy"
+}
