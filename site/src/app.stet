@@ -9,6 +9,7 @@ import ./views/design { Design }
 import ./views/help { Help }
 import ./views/paste_dialog { PasteDialog }
 import ./views/top_bar { TopBar }
+import ./views/wall { Wall }
 
 with Ruler = CanvasRuler {}
 
@@ -25,6 +26,7 @@ view Page() {
         match review.screen {
           :design => <Design/>
           :check => <Check/>
+          :wall => <Wall/>
         }
       </tabs.Panel>
     </main>

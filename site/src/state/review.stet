@@ -8,6 +8,7 @@ import ./project
 pub table Screen | label: Str {
   design         | "Design"
   check          | "Check"
+  wall | "Wall"
 }
 
 pub table Filter | label: Str {
@@ -32,6 +33,9 @@ pub live playhead = player(@frames, project.template.rate.per_second(), first_sh
 pub live source_frame =
   @caption.map(it => project.rig.source_frame(it.schedule.spans, @playhead.frame)) else 0
 
+pub live longest = project.captions.map(it => it.schedule.played_frames()).max() else 1
+pub live wall_playhead = player(@longest, project.template.rate.per_second(), first_shown: project.template.frames() / 2)
+
 // A caption opens halfway through, where its words can be seen.
 pub fn select(number: Int) {
   @chosen_number = number
@@ -43,6 +47,7 @@ pub fn toggle_playing() {
   match @screen {
     :design => editor.playhead.toggle()
     :check => @playhead.toggle()
+    :wall => @wall_playhead.toggle()
   }
 }
 
@@ -50,13 +55,19 @@ pub fn step(distance: Int) {
   match @screen {
     :design => editor.playhead.step(distance)
     :check => @playhead.step(distance)
+    :wall => @wall_playhead.step(distance)
   }
 }
 
 pub fn open(chosen: Screen) {
   editor.playhead.pause()
   @playhead.pause()
+  @wall_playhead.pause()
   @screen = chosen
+  if chosen == :wall and not Window.matches_media("(prefers-reduced-motion: reduce)") {
+    @wall_playhead.go_to(0)
+    @wall_playhead.toggle()
+  }
 }
 
 pub fn look_at(number: Int) {

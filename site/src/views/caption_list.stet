@@ -19,9 +19,6 @@ fn Row.of(caption: Caption) -> Row {
   }
 }
 
-// The bars share one scale, so that fixed parts can be seen to line up.
-live longest = project.captions.map(caption => caption.schedule.played_frames()).max() else 1
-
 pub view CaptionList() {
   live columns = [
     column("name", "Caption", cell_class: "wrap", also_shows: ["role"]),
@@ -74,6 +71,7 @@ view NameCell(caption: Caption) {
   </button>
 }
 
+// The bars share one scale, so that fixed parts can be seen to line up.
 view TimeCell(caption: Caption) {
   frames = caption.schedule.frames else return
 
@@ -83,7 +81,7 @@ view TimeCell(caption: Caption) {
       for index, part in project.template.parts key index {
         <i
           class="kind-{part.kind.name}"
-          style.width="{F64(caption.schedule.spans[index].frames()) * 100.0 / F64(@longest)}%"
+          style.width="{F64(caption.schedule.spans[index].frames()) * 100.0 / F64(review.longest)}%"
         ></i>
       }
     </div>
