@@ -1,4 +1,5 @@
 import widgets/tabs
+import widgets/toasts
 import widgets/tooltips
 import ./state/commands
 import ./state/project
@@ -19,7 +20,12 @@ fn offer_list(event: TextEvent) {
 }
 
 view Page() {
-  <div class="app dark" on.keydown={commands.press(event)} on.paste={offer_list(event)} on.focusout={project.leave_field()}>
+  <div
+    class="app dark"
+    on.keydown={commands.press(event)}
+    on.paste={offer_list(event)}
+    on.focusout={project.leave_field()}
+  >
     <TopBar/>
     <main>
       <tabs.Panel id="screens" class="screen">
@@ -32,6 +38,7 @@ view Page() {
     </main>
     if commands.shows_help { <Help/> }
     if review.pasted is some(text) { <PasteDialog pasted={text}/> }
+    <toasts.ToastList/>
     <tooltips.Tooltips/>
   </div>
 }

@@ -18,10 +18,20 @@ pub type Delivery {
   captions: List<OutCaption>,
   left_out: List<LeftOut>,
 }
+
 Delivery is Json
 
-data OutCaption { number: Int, name: Text, role: Text, frames: Int, parts: List<OutPart>, layers: List<OutLayer> }
+data OutCaption {
+  number: Int,
+  name: Text,
+  role: Text,
+  frames: Int,
+  parts: List<OutPart>,
+  layers: List<OutLayer>,
+}
+
 data OutPart { name: Text, kind: Kind, frames: Int, held: Int }
+
 data OutLayer {
   name: Text,
   text: Text?,
@@ -33,6 +43,7 @@ data OutLayer {
   radius: Int,
   keyframes: Map<Text, List<OutKey>>,
 }
+
 data OutKey { frame: Int, value: F64, bezier: List<F64>? }
 data LeftOut { number: Int, name: Text, problems: List<Text> }
 
@@ -41,7 +52,8 @@ pub fn Delivery.new(rig: Rig, captions: [Caption]) -> Delivery {
   spec wanted = captions.filter(caption => caption.is_ready())
   claim result.captions.size == wanted.size
   claim every i, caption in wanted {
-    result.captions[i].number == caption.number and result.captions[i].frames == caption.schedule.played_frames()
+    result.captions[i].number == caption.number
+      and result.captions[i].frames == caption.schedule.played_frames()
   }
 
   Delivery {
@@ -49,8 +61,12 @@ pub fn Delivery.new(rig: Rig, captions: [Caption]) -> Delivery {
     height: picture_height,
     frame_rate: (rig.template.rate.frames, rig.template.rate.seconds),
     font: rig.template.font,
-    captions: captions.filter(caption => caption.is_ready()).map(caption => OutCaption.of(rig, caption)),
-    left_out: captions.filter(caption => not caption.is_ready()).map(caption => LeftOut.of(rig, caption)),
+    captions: captions
+      .filter(caption => caption.is_ready())
+      .map(caption => OutCaption.of(rig, caption)),
+    left_out: captions
+      .filter(caption => not caption.is_ready())
+      .map(caption => LeftOut.of(rig, caption)),
   }
 }
 
@@ -85,7 +101,9 @@ fn OutLayer.of(rig: Rig, caption: Caption, index: Int) -> OutLayer {
       :y => place.y
       else => 0
     }
-    keyframes[property.name] = retime(rig, caption.schedule.spans, index, property).map(key => OutKey.of(key, offset))
+
+    keyframes[property.name] =
+      retime(rig, caption.schedule.spans, index, property).map(key => OutKey.of(key, offset))
   }
 
   OutLayer {
@@ -105,7 +123,11 @@ fn OutKey.of(key: TimedKey, offset: Int) -> OutKey {
   OutKey {
     frame: key.frame,
     value: (key.value + F64(offset)).round_to(4),
-    bezier: key.ease.map(ease => [1.0 / 3.0, ease.first_handle, 2.0 / 3.0, ease.second_handle].map(it => it.round_to(4))),
+    bezier: key.ease.map(
+      ease => [1.0 / 3.0, ease.first_handle, 2.0 / 3.0, ease.second_handle].map(
+        it => it.round_to(4)
+      )
+    ),
   }
 }
 
@@ -114,7 +136,10 @@ pub fn Delivery.to_json_text(self) -> Text { json.encode(self) }
 // There's a row for each keyframe.
 pub fn Delivery.to_csv_text(self) -> Text {
   var sheet = csv.Writer.for_people(',')
-  sheet.write_row(["caption", "name", "role", "frames", "layer", "width", "height", "property", "frame", "value", "bezier"])
+  sheet.write_row([
+    "caption", "name", "role", "frames", "layer", "width", "height", "property", "frame", "value",
+    "bezier",
+  ])
   for caption in @captions {
     for layer in caption.layers { write_layer(edit sheet, caption, layer) }
   }
@@ -124,7 +149,15 @@ pub fn Delivery.to_csv_text(self) -> Text {
 }
 
 fn write_layer(edit sheet: csv.Writer, caption: OutCaption, layer: OutLayer) {
-  shared: List<Text> = ["{caption.number}", caption.name, caption.role, "{caption.frames}", layer.name, "{layer.width}", "{layer.height}"]
+  shared: List<Text> = [
+    "{caption.number}",
+    caption.name,
+    caption.role,
+    "{caption.frames}",
+    layer.name,
+    "{layer.width}",
+    "{layer.height}",
+  ]
   for property, keys in layer.keyframes {
     for key in keys {
       bezier = key.bezier.map(handles => handles.map(it => "{it}").join(" ")) else ""

@@ -15,6 +15,7 @@ pub fn segments(beats: [Beat], spans: [Span]) -> List<Segment> {
       frames = span.playing / pieces
       found.push(Segment { part, start: start + piece * frames, frames })
     }
+
     found.push(Segment { part, start: start + span.playing, frames: span.held, is_held: true })
     start += span.frames()
   }

@@ -56,6 +56,14 @@ pub fn Template.part_at(self, frame: Int) -> Int {
   @parts.size - 1
 }
 
+// The editor keeps these true, but a file may have been changed by hand.
+pub fn Template.is_sound(self) -> Bool {
+  Set.of(@layers.map(layer => layer.id)).size == @layers.size
+    and @layers.all(
+      layer => layer.tracks.all((_, track) => track.keys.all(key => 0 <= key.frame <= @frames()))
+    )
+}
+
 pub fn Template.phrase(self, layer: Layer, property: Property, index: Int) -> Phrase {
   Phrase.of(layer.track(property), @start_of(index), @parts[index].frames)
 }

@@ -1,4 +1,4 @@
-import ./samples { dot_id, name_id, plain, plate_id }
+import ./samples { Edit, dot_id, edited, name_id, plain, plate_id }
 
 fn Template.keys(self, id: Int, property: Property) -> List<(Int, Int)> {
   layer = @layer(id) else panic("the sample has this layer")
@@ -60,4 +60,8 @@ test "a new box doesn't become the background of a text whose own was deleted" {
   expect template.layers.map(layer => "{layer.id} {layer.name}")
     == ["3 Box", "1 Title", "4 Dot copy", "2 Dot"]
   expect template.layers[1].background is none
+}
+
+test "no edits make a template that would be refused as a file" (edits: List<Edit>) {
+  expect edited(edits).is_sound()
 }

@@ -1,5 +1,7 @@
 // Where the designer is in the template.
 import ../rules/layer { Content }
+import ../rules/presets { Preset }
+import ../rules/template { Template }
 import ./player { player }
 import ./project
 
@@ -39,6 +41,18 @@ pub fn select_layer(id: Int) {
 pub fn select_part(index: Int) {
   @chosen_part = index
   @subject = :part
+}
+
+// The frame rate and the reading speed belong to the job and not to the look, so they stay.
+pub fn start_from(preset: Preset) {
+  project.change_template(it => it = Template {
+    ..preset.template(),
+    sample: it.sample,
+    rate: it.rate,
+    reading_speed: it.reading_speed,
+  })
+
+  @playhead.go_to(project.template.frames() * 3 / 5)
 }
 
 pub fn add_layer(content: Content) {

@@ -90,6 +90,16 @@ pub fn tie_width(id: Int, tie: Tie) {
   change_template(it => tie_box(edit it, id, tie, @widths.of(it.sample)))
 }
 
+pub fn as_json() -> Text { json.encode(@current) }
+
+// Returns false, and changes nothing, if the text isn't a project.
+pub fn load(text: Str) -> Bool {
+  loaded = json.try_decode<Project>(text) else return false
+  if not loaded.template.is_sound() { return false }
+  change(none, project => project = copy loaded)
+  true
+}
+
 pub fn begin_drag() {
   cancel_drag()
   @before_drag = @current

@@ -8,7 +8,7 @@ import ./project
 pub table Screen | label: Str {
   design         | "Design"
   check          | "Check"
-  wall | "Wall"
+  wall           | "Wall"
 }
 
 pub table Filter | label: Str {
@@ -34,7 +34,9 @@ pub live source_frame =
   @caption.map(it => project.rig.source_frame(it.schedule.spans, @playhead.frame)) else 0
 
 pub live longest = project.captions.map(it => it.schedule.played_frames()).max() else 1
-pub live wall_playhead = player(@longest, project.template.rate.per_second(), first_shown: project.template.frames() / 2)
+
+pub live wall_playhead =
+  player(@longest, project.template.rate.per_second(), first_shown: project.template.frames() / 2)
 
 // A caption opens halfway through, where its words can be seen.
 pub fn select(number: Int) {

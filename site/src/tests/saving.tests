@@ -1,6 +1,6 @@
-import test_tabs { open_tab }
+import test_tabs { css, open_tab }
 import ../state/ruler { Ruler }
-import ./helpers { EvenRuler, box_width, clock, plate_layer }
+import ./helpers { EvenRuler, box_width, clock, parts, plate_layer }
 
 with test_tabs, Ruler = EvenRuler {}
 
@@ -41,4 +41,35 @@ test "the keys step and play, except while typing" {
   tab.press_in("Try a name", "space")
   tab.press_in("Try a name", "left")
   expect tab.is_visible("Play") and clock(tab) == "Frame 53"
+}
+
+test "a preset replaces the template until that's undone" {
+  tab = open_tab("/")
+  tab.type("Try a name", "Jo")
+  tab.click("Presets")
+  tab.click("Podcast")
+  expect parts(tab) == ["Fixed · 20 f", "Repeating · 18 f", "Fixed · 16 f"]
+  tab.click("Undo")
+  expect box_width(tab, ".stage", plate_layer) == "190"
+}
+
+test "a project goes to another browser as a file, and a damaged one is refused" {
+  (tab, other) = (open_tab("/"), open_tab("/", browser: "other"))
+  tab.type("Try a name", "Jo")
+  tab.click("Save the project as a file")
+  text = tab.downloads()[0].text()
+  for (good, bad) in [
+    (`"id":2`, `"id":1`),
+    (`"frames":20`, `"frames":0`),
+    (`"frame":18`, `"frame":1`),
+  ] {
+    other.add_file("bad.json", "application/json", text.replace(good, bad).bytes)
+    other.type(css("input[type=file]"), "bad.json")
+    expect other.is_visible("That isn't a project that this page saved.")
+      and other.is_disabled("Undo")
+  }
+
+  other.add_file("good.json", "application/json", text.bytes)
+  other.type(css("input[type=file]"), "good.json")
+  expect box_width(other, ".stage", plate_layer) == "190"
 }

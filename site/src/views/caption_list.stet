@@ -64,7 +64,12 @@ pub view FilterButtons() {
 }
 
 view NameCell(caption: Caption) {
-  <button class="plain row-link who" aria-label="Caption {caption.number}: {caption.words.name}" aria-current={if review.caption?.number == caption.number { "true" } else { none }} on.click={review.select(caption.number)}>
+  <button
+    class="plain row-link who"
+    aria-label="Caption {caption.number}: {caption.words.name}"
+    aria-current={if review.caption?.number == caption.number { "true" } else { none }}
+    on.click={review.select(caption.number)}
+  >
     <small class="position">"{caption.number}"</small>
     <b>{caption.words.name}</b>
     <small>{caption.words.role}</small>

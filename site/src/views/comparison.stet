@@ -12,8 +12,20 @@ import ./transport { Scrubber }
 
 pub view Comparison(caption: Caption) {
   <div class="monitors">
-    <Monitor class="original" heading="Original" places={project.sample_places} spans={project.rig.as_drawn()} frame={review.source_frame}/>
-    <Monitor class="result" heading="Caption {caption.number}" places={caption.places} spans={caption.schedule.spans} frame={review.playhead.frame}/>
+    <Monitor
+      class="original"
+      heading="Original"
+      places={project.sample_places}
+      spans={project.rig.as_drawn()}
+      frame={review.source_frame}
+    />
+    <Monitor
+      class="result"
+      heading="Caption {caption.number}"
+      places={caption.places}
+      spans={caption.schedule.spans}
+      frame={review.playhead.frame}
+    />
   </div>
   <Scrubber playhead={review.playhead}/>
   <Ribbon schedule={caption.schedule}/>

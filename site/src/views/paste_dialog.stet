@@ -30,12 +30,24 @@ pub view PasteDialog(pasted: Text) {
   <dialog.AlertDialog aria-label="Paste a list" class="paste" on.close={review.close_paste()}>
     <uploads.DropZone class="stack" on.files={for file in value { open_file(file) }}>
       <h2>"Paste a list"</h2>
-      <p class="muted">"Give each caption a line with a name, a role and a screen time. Cells from a spreadsheet work too. A time can be 4.5, 110f or 00:00:04:10."</p>
+      <p class="muted">
+        "Give each caption a line with a name, a role and a screen time. Cells from a spreadsheet work too. A time can be 4.5, 110f or 00:00:04:10."
+      </p>
       // A spreadsheet copies a picture with its cells, which the drop zone would take for a file.
-      <textarea aria-label="List" autofocus spellcheck="false" placeholder="Ingrid Solberg, Harbor pilot, 4.5" value={edit @text} on.input={@is_file_unreadable = false} on.paste={event.stop_propagation()}></textarea>
+      <textarea
+        aria-label="List"
+        autofocus
+        spellcheck="false"
+        placeholder="Ingrid Solberg, Harbor pilot, 4.5"
+        value={edit @text}
+        on.input={@is_file_unreadable = false}
+        on.paste={event.stop_propagation()}
+      ></textarea>
       <p class="found" role="status">
         if @is_file_unreadable {
-          <span class="danger">"That file isn't UTF-8 text. Copy its cells, and paste them here."</span>
+          <span class="danger">
+            "That file isn't UTF-8 text. Copy its cells, and paste them here."
+          </span>
         } else if @reading is :unreadable(line) {
           <span class="danger">"Line {line} can't be read. Check its quotation marks."</span>
         } else {
@@ -43,12 +55,28 @@ pub view PasteDialog(pasted: Text) {
         }
       </p>
       <footer class="row">
-        <uploads.FileButton class="ghost" accept=".csv,.tsv,.txt" multiple={false} on.files={for file in value { open_file(file) }}>
+        <uploads.FileButton
+          class="ghost"
+          accept=".csv,.tsv,.txt"
+          multiple={false}
+          on.files={for file in value { open_file(file) }}
+        >
           <Icon name={icons.file_up}/>"Open a file"
         </uploads.FileButton>
         <button class="ghost end" on.click={review.close_paste()}>"Cancel"</button>
-        <button disabled={@entries.is_empty()} on.click={review.take_list(@entries, keeps_old: true)}>"Add to the list"</button>
-        <button class="primary" disabled={@entries.is_empty()} on.click={review.take_list(@entries)}>"Replace the list"</button>
+        <button
+          disabled={@entries.is_empty()}
+          on.click={review.take_list(@entries, keeps_old: true)}
+        >
+          "Add to the list"
+        </button>
+        <button
+          class="primary"
+          disabled={@entries.is_empty()}
+          on.click={review.take_list(@entries)}
+        >
+          "Replace the list"
+        </button>
       </footer>
     </uploads.DropZone>
   </dialog.AlertDialog>
@@ -57,5 +85,9 @@ pub view PasteDialog(pasted: Text) {
 fn summary(entries: [Entry]) -> Text {
   found = "Found {entries.size.with_noun("caption", "captions")}"
   untimed = entries.count(entry => project.template.rate.read_time(entry.time) is none)
-  if untimed == 0 { "{found}." } else { "{found}, {untimed} without a screen time that can be read." }
+  if untimed == 0 {
+    "{found}."
+  } else {
+    "{found}, {untimed} without a screen time that can be read."
+  }
 }

@@ -5,6 +5,7 @@ import ../state/project
 import ../state/review { Screen }
 import ./export_dialog { ExportDialog }
 import ./icon_button { IconButton }
+import ./project_buttons { ProjectButtons }
 
 pub view TopBar() {
   var is_exporting = false
@@ -40,8 +41,13 @@ pub view TopBar() {
         on.click={project.redo()}
       />
       <IconButton icon={icons.circle_question_mark} label="Help" on.click={commands.run(:help)}/>
-      <button on.click={review.open_paste("")}><Icon name={icons.clipboard_paste}/>"Paste list"</button>
-      <button class="primary" on.click={@is_exporting = true}><Icon name={icons.download}/>"Export"</button>
+      <ProjectButtons/>
+      <button on.click={review.open_paste("")}>
+        <Icon name={icons.clipboard_paste}/>"Paste list"
+      </button>
+      <button class="primary" on.click={@is_exporting = true}>
+        <Icon name={icons.download}/>"Export"
+      </button>
     </div>
   </header>
   if @is_exporting { <ExportDialog on.close={@is_exporting = false}/> }

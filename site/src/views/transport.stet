@@ -24,6 +24,13 @@ pub view Transport(playhead: player) {
 pub view Scrubber(playhead: player) {
   <div class="scrubber">
     <Transport playhead={playhead}/>
-    <input type="range" aria-label="Playhead" min="0" max={playhead.last_frame} value={playhead.frame} on.input={playhead.go_to(value)}/>
+    <input
+      type="range"
+      aria-label="Playhead"
+      min="0"
+      max={playhead.last_frame}
+      value={playhead.frame}
+      on.input={playhead.go_to(value)}
+    />
   </div>
 }

@@ -31,11 +31,14 @@ pub view Wall() {
     <div class="bar">
       <FilterButtons/>
       <Scrubber playhead={review.wall_playhead}/>
-      if @page_count > 1 { <Pagination page={@page} page_count={@page_count} on.change={@wanted_page = value}/> }
+      if @page_count > 1 {
+        <Pagination page={@page} page_count={@page_count} on.change={@wanted_page = value}/>
+      }
     </div>
     if review.listed.is_empty() { <p class="empty">"There are no captions here."</p> }
     <div class="tiles">
-      for caption in review.listed[@first..min(@first + tiles_on_a_page, review.listed.size)] key caption.number {
+      for caption in review.listed[@first..min(@first + tiles_on_a_page, review.listed.size)]
+          key caption.number {
         <Tile caption={caption}/>
       }
     </div>
@@ -46,9 +49,15 @@ view Tile(caption: Caption) {
   live frames = caption.schedule.played_frames()
   live frame = min(review.wall_playhead.frame, @frames)
 
-  <button class="plain tile" aria-label="Caption {caption.number}: {caption.words.name}" on.click={review.look_at(caption.number)}>
+  <button
+    class="plain tile"
+    aria-label="Caption {caption.number}: {caption.words.name}"
+    on.click={review.look_at(caption.number)}
+  >
     <svg viewBox="0 {@band_top} {picture_width} {band_height}" aria-hidden="true">
-      if @frame < @frames { <Layers places={caption.places} scene={project.rig.scene(caption.schedule.spans, @frame)}/> }
+      if @frame < @frames {
+        <Layers places={caption.places} scene={project.rig.scene(caption.schedule.spans, @frame)}/>
+      }
     </svg>
     <i class="elapsed" style.scale="{F64(@frame) / F64(max(@frames, 1))} 1"></i>
     <small>"{caption.number}. {caption.words.name}"</small>
