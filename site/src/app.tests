@@ -1,5 +1,5 @@
 import test_tabs { css, open_tab, wait }
-import ./tests/helpers { EvenRuler, box_width, clock, dot_layer, drawn, plate_layer }
+import ./tests/helpers { EvenRuler, box_width, clock, dot_layer, drawn, go_to, plate_layer }
 
 test "the plate grows with the name, and the dot follows" with test_tabs, Ruler = EvenRuler {} {
   tab = open_tab("/")
@@ -40,4 +40,15 @@ test "in a real browser, a font that's missing is pointed out" with test_tabs {
   tab.type("Font", "No \"Such\" Grotesque")
   tab.press("enter")
   expect tab.has_text(css(".alert"), "can't find that font")
+}
+
+test "every screen fits a phone" with test_tabs {
+  set_time_limit(120s)
+  tab = open_tab("/")
+  tab.resize(390, 844)
+  for screen in ["Design", "Check", "Wall"] {
+    go_to(tab, screen)
+    expect not tab.overflows_horizontally(css("html"))
+      and not tab.overflows_horizontally(css(".screen"))
+  }
 }

@@ -24,10 +24,15 @@ pub fn segments(beats: [Beat], spans: [Span]) -> List<Segment> {
 }
 
 pub fn what_became_of(beat: Beat, span: Span) -> Text {
+  if span.frames() == 0 { return "No time for it" }
+  cycles = (span.playing / beat.frames).with_noun("cycle", "cycles")
   match beat.pace {
     :fixed => "Same as the original"
     :hold => "Held still"
+    :drift if span.playing == beat.frames => "At its shortest"
     :drift => "Stretched to {span.playing * 100 / beat.frames}%"
-    :cycle => "{(span.playing / beat.frames).with_noun("cycle", "cycles")}, then {span.held} held"
+    :cycle if span.playing == 0 => "Held, as no cycle fits"
+    :cycle if span.held == 0 => cycles
+    :cycle => "{cycles}, then {span.held} held"
   }
 }

@@ -25,7 +25,13 @@ pub fn drawn(tab: BrowserTab, within: Str, id: Int, attribute: Str) -> Text? {
 
 pub fn clock(tab: BrowserTab) -> Text { tab.texts(css(".clock b"))[0] }
 
-pub fn parts(tab: BrowserTab) -> List<Text> { tab.texts(css(".part small")) }
+// Each part's kind and length. These come from its label, since a narrow part hides its words.
+pub fn parts(tab: BrowserTab) -> List<Text> {
+  List.filled_by(tab.count(css(".part")), index => {
+    label = tab.name_of(css(".part:nth-of-type({index + 1})"))
+    (label.cut_text(", ").1 else "").replace(", ", " · ").replace(" frames", " f")
+  })
+}
 
 pub fn layers(tab: BrowserTab) -> List<Text> { tab.texts(css(".layer .name")) }
 
@@ -47,7 +53,7 @@ pub fn verdict(tab: BrowserTab) -> List<Text> { tab.texts(css(".verdict p")) }
 pub fn open_with_list(list: Str) -> BrowserTab {
   tab = open_tab("/")
   tab.click("Paste list")
-  tab.type("List", list)
+  tab.paste("List", list)
   tab.click("Replace the list")
   tab
 }

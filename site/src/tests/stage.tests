@@ -7,7 +7,7 @@ with test_tabs, Ruler = EvenRuler {}
 // In this window, the picture is drawn at exactly half of its size, so drags come out whole.
 fn open_at_half_size() -> BrowserTab {
   tab = open_tab("/")
-  tab.resize(1344, 1200)
+  tab.resize(1584, 1200)
   expect tab.bounding_box(css(".room > svg")).width == 960.0
   tab
 }

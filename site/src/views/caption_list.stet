@@ -23,7 +23,7 @@ pub view CaptionList() {
   live columns = [
     column("name", "Caption", cell_class: "wrap", also_shows: ["role"]),
     column("frames", "Screen time", width: 150, searchable: false),
-    column("status", "Status", width: 110),
+    column("status", "Status", width: 110, cell_class: "card-top"),
   ]
   live table =
     data_table.table(review.listed.map(Row.of), row => "{row.number}", @columns, is_paged: false)
@@ -37,7 +37,6 @@ pub view CaptionList() {
       table={@table}
       label="Captions"
       class="scroller"
-      cards={false}
       empty="There are no captions here."
     >
       view cell(row, field) {

@@ -83,6 +83,7 @@ pub view PasteDialog(pasted: Text) {
 }
 
 fn summary(entries: [Entry]) -> Text {
+  if entries.is_empty() { return "Paste above, or drop a CSV file here." }
   found = "Found {entries.size.with_noun("caption", "captions")}"
   untimed = entries.count(entry => project.template.rate.read_time(entry.time) is none)
   if untimed == 0 {

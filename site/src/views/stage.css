@@ -10,6 +10,10 @@
 .room :global([data-layer]) { cursor: move }
 .selection { fill: none; stroke: #3aa0ff; stroke-width: 1.5; vector-effect: non-scaling-stroke; pointer-events: none }
 
+@media (width >= 1200px) {
+  .stage { grid-template-columns: auto minmax(0, 1fr); column-gap: 1rem }
+}
+
 @media (width < 860px) {
   .sample label { flex: 1; flex-direction: column; align-items: stretch; gap: 0.2rem }
   .sample input { width: 100% }

@@ -4,9 +4,11 @@ import ../state/drag
 import ../state/editor
 import ../state/project
 import ./picture { Footage, Frame, Layers }
+import ./steps { Steps }
 
 pub view Stage() {
   <section class="stage" aria-label="Stage">
+    <Steps/>
     <div class="sample">
       <label>
         "Try a name"

@@ -85,7 +85,7 @@ view PartBlock(index: Int, part: Part) {
     on.pointerdown={event.stop_propagation()}
     on.click={editor.select_part(index)}
   >
-    <b><KindIcon kind={part.kind}/>{part.name}</b>
+    <b><KindIcon kind={part.kind}/><span>{part.name}</span></b>
     <small>"{part.kind.label} · {part.frames} f"</small>
   </button>
   <div

@@ -12,7 +12,10 @@ pub view TopBar() {
   live flagged = project.captions.count(caption => not caption.is_ready())
 
   <header>
-    <h1><img src="/icon.svg" alt="" width="24" height="24"/>"Stretchable Titles"</h1>
+    <h1 aria-label="Stretchable Titles">
+      <img src="/icon.svg" alt="" width="24" height="24"/>
+      <span class="wide-only">"Stretchable Titles"</span>
+    </h1>
     <tabs.Tabs
       id="screens"
       aria-label="Screens"
