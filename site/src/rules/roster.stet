@@ -14,16 +14,20 @@ fn tidy(text: Str) -> Text { unicode.words(text).join(" ") }
 
 pub fn read_list(pasted: Str) -> List<Entry> fails csv.ParseError {
   separator = separator_of(pasted)
-
-  // People leave a space before a quoted cell, and put a nickname in quotes.
-  spaced = pasted.replace("{Char(separator)} \"", "{Char(separator)}\"")
-  var rows =
-    csv.rows(csv.repair(spaced, separator, csv.Leniency { quotes: :allow_bare }), separator)
+  var rows = csv.rows(pasted, separator) catch _ { loose_rows(pasted, separator) }
   rows.retain(cells => cells.any(cell => not tidy(cell).is_empty()))
   header = Columns.named_by(rows.first() else return [])
   rows[if header is none { 0 } else { 1 }..].map(
     cells => (header else Columns.guessed_from(cells)).read(cells, separator)
   )
+}
+
+// People leave a space before a quoted cell, and put a nickname in quotes. A spreadsheet may copy
+// such quotes just as they are.
+fn loose_rows(pasted: Str, separator: csv.Separator) -> List<List<Text>> {
+  spaced = pasted.replace("{Char(separator)} \"", "{Char(separator)}\"")
+  leniency = csv.Leniency { quotes: if separator == '\t' { :off } else { :allow_bare } }
+  csv.rows(csv.repair(spaced, separator, leniency), separator)
 }
 
 // A tab only ever comes from a spreadsheet's columns, while a comma is often inside a role.

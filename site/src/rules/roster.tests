@@ -33,6 +33,11 @@ test "a nickname keeps its quotes, but a quote that's never closed is refused" {
   expect read_list("Bo, Cook, 3\n\"Al, Pilot, 4\nCy, Vet, 5") fails csv.ParseError { line: 2, .. }
 }
 
+test "quotes from a spreadsheet come through unchanged" {
+  expect read_back(`Al,"Author, ""Tides""",4`) == [`Al|Author, "Tides"|4`]
+  expect read_back("\"Ace\" Roy\tPilot\t4") == [`"Ace" Roy|Pilot|4`]
+}
+
 test "any text is read or refused" (pasted: Text) {
   entries = read_list(pasted) catch _ { return }
   expect entries.all(entry => entry.name == entry.words().name)
