@@ -87,6 +87,14 @@ pub fn Caption.new(
         >= frames_to_read(rig.template, measured.words)
   }
 
+  // Nor is a caption that has time for everything flagged for its timing.
+  claim if frames is some(asked)
+      and can_stretch(rig.beats)
+      and asked >= least_frames(rig, measured.words)
+      and result.schedule.still >= result.schedule.to_read {
+    result.schedule.flag is none
+  }
+
   // A stretchable part that moves is never squeezed, however little time there is.
   claim every i, beat in rig.beats {
     if beat.pace == :drift { result.schedule.spans[i].playing >= beat.frames }

@@ -56,11 +56,15 @@ pub type Rig {
   pub readonly motions: List<List<Motion>>,
 }
   // The timing rules see each part just as the designer marked it.
-  claim @beats.size == @template.parts.size
+  claim @beats.size == @template.parts.size and @motions.size == @beats.size
   claim every i, part in @template.parts {
     @beats[i].frames == part.frames
       and (@beats[i].pace == :fixed) == (part.kind == :fixed)
       and (@beats[i].pace == :cycle) == (part.kind == :repeat)
+  }
+  // Only a part in which nothing moves may be squeezed.
+  claim every i, beat in @beats {
+    if beat.pace == :hold { not @motions[i].any(motion => motion.has_moves()) }
   }
 
 pub fn Rig.new(template: Template) -> Rig {
