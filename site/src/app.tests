@@ -52,3 +52,11 @@ test "every screen fits a phone" with test_tabs {
       and not tab.overflows_horizontally(css(".screen"))
   }
 }
+
+test "clicking and typing at random breaks nothing" with test_tabs {
+  set_time_limit(240s)
+  tab = open_tab("/")
+  tab.set_frame_rate(4)
+  go_to(tab, each("Design", "Check"))
+  tab.run_random_steps(60)
+}
