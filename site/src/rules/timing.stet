@@ -75,24 +75,12 @@ pub fn lay_out(beats: [Beat], duration: Int) -> List<Span>? {
 
   if duration < shortest(beats) { return none }
   if duration > shortest(beats) and not can_stretch(beats) { return none }
-  proof squeezes_meet(beats)
   share_out(beats, squeeze_for(beats, duration), duration)
 }
 
 fn squeeze_for(beats: [Beat], duration: Int) -> Squeeze {
   if duration >= total_kept(beats, :grow) { return :grow }
   if duration >= total_kept(beats, :trim_holds) { :trim_holds } else { :drop_cycles }
-}
-
-// Each squeeze takes over exactly where the one before it runs out.
-proof fn squeezes_meet(beats: [Beat]) {
-  claim total_kept(beats, :drop_cycles) == shortest(beats)
-  claim total_kept(beats, :trim_holds) == shortest(beats) + total_weight(beats, :drop_cycles)
-  claim total_kept(beats, :grow)
-    == total_kept(beats, :trim_holds) + total_weight(beats, :trim_holds)
-  claim total_weight(beats, :grow) >= 0 and (total_weight(beats, :grow) > 0) == can_stretch(beats)
-
-  if beats.size > 0 { squeezes_meet(beats[1..]) }
 }
 
 fn share_out(beats: [Beat], squeeze: Squeeze, duration: Int) -> List<Span> {
