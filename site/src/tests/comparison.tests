@@ -36,6 +36,7 @@ test "scrubbing a caption shows the same moment of the original" {
 
   // By this frame the original would be over, if it weren't kept in step.
   tab.type("Playhead", "160")
+  expect tab.attribute(css(".needle"), "d") == "M250 24 V48 C250 94 800 94 800 140 v24"
   expect box_width(tab, ".original", plate_layer) == "530"
     and box_width(tab, ".result", plate_layer) == "598"
 }
@@ -45,6 +46,9 @@ test "a caption that's too short is shown at its true speed, running past its sc
   tab.click("Caption 10: Sam Cole")
   expect tab.texts(css(".fates b")) == ["20 frames", "25 frames", "0 frames", "15 frames"]
   expect tab.is_visible("The screen time ends at frame 30, before the animation does")
+  overrun = ["x", "width"].map(name => tab.attribute(css(".overrun"), name)?.to_float() else 0.0)
+  expect overrun.map(it => it.round_to(2)) == [333.33, 333.33]
+  expect tab.texts(css(".fates small"))[1..3] == ["At its shortest", "No time for it"]
 }
 
 test "the keys move the playhead of the screen that's open" {

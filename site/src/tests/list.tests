@@ -18,6 +18,7 @@ test "the captions that are too short or too wide are listed" {
 test "the flags follow the template" {
   tab = open_check()
   go_to(tab, "Design")
+  expect tab.is_visible("36 of 40 ready")
   tab.click("Template")
   tab.type("Reading speed", "30")
   go_to(tab, "Check")

@@ -35,3 +35,14 @@ test "a drag moves a layer's whole path, or just the keyframe that the playhead 
   tab.click("X keyframe at 6")
   expect tab.value("X") == "100"
 }
+
+test "a text is placed by its anchor, and wipes on from there" {
+  (anchor, text_left, shown_left) =
+    each(("Left", "0", "0"), ("Center", "-204", "-51"), ("Right", "-408", "-102"))
+  tab = open_tab("/")
+  tab.type("Anchor", anchor)
+  tab.type("Wipe", "25")
+  tab.press("enter")
+  expect tab.attribute(css("[data-layer='1'] text"), "x") == text_left
+  expect tab.attribute(css("[data-layer='1'] svg"), "viewBox") == "{shown_left} -68 102 136"
+}
