@@ -40,6 +40,11 @@ test "in a real browser, a font that's missing is pointed out" with test_tabs {
   tab.type("Font", "No \"Such\" Grotesque")
   tab.press("enter")
   expect tab.has_text(css(".alert"), "can't find that font")
+
+  // Each of Courier's characters is a hair over 0.6 of its size, so 12 of them take 490 pixels.
+  tab.press("down")
+  tab.click("Courier New")
+  expect tab.count(css(".alert")) == 0 and box_width(tab, ".stage", plate_layer) == "{490 + 122}"
 }
 
 test "every screen fits a phone" with test_tabs {

@@ -1,4 +1,5 @@
 // The settings that every layer and caption share.
+import widgets/combobox { Combobox }
 import ../rules/geometry { picture_height, picture_width }
 import ../rules/rate { Rate }
 import ../state/project
@@ -9,17 +10,7 @@ const common_fonts: List<Text> = ["Arial", "Courier New", "Georgia", "Times New 
 pub view TemplatePanel() {
   <div class="settings">
     <h2>"Look"</h2>
-    <label class="setting">
-      <span>"Font"</span>
-      <input
-        list="fonts"
-        value={project.template.font}
-        on.change={project.change_template(it => it.font = value.trim())}
-      />
-    </label>
-    <datalist id="fonts">
-      for font in common_fonts { <option value={font}></option> }
-    </datalist>
+    <FontField/>
     if project.has_font {
       <small class="muted">"Type the name of any font that's installed here."</small>
     } else {
@@ -64,5 +55,16 @@ pub view TemplatePanel() {
     <small class="muted">
       "The name and role have to keep still for long enough to be read at this speed, and for at least a second. The entrance and exit don't count."
     </small>
+  </div>
+}
+
+view FontField() {
+  fn set_font(font: Str) { project.change_template(it => it.font = font, field: "font") }
+
+  <div class="setting">
+    <span>"Font"</span>
+    <Combobox aria-label="Font" text={project.template.font} options={common_fonts} on.input={set_font(value)} on.pick={set_font(value)}>
+      view row(font) { {font} }
+    </Combobox>
   </div>
 }
