@@ -5,7 +5,7 @@ header :global([role="tablist"]) { margin: -0.4rem 0; border: 0; box-shadow: non
 header :global([role="tab"]) { gap: 0.4rem; height: 2.9rem }
 
 @media (width < 860px) {
-  header { gap: 0.7rem 1rem }
+  header { gap: 0.7rem 1rem; padding-inline: 0.5rem }
   .tools { flex-wrap: wrap }
 }
 
