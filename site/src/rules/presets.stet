@@ -188,6 +188,8 @@ fn sound_bar(index: Int, tallest: Pixels) -> Layer {
   bar.at(28 * (index - 1), 0)
     .moving(:wipe, (start, 45), (peak, 100), :smooth)
     .moving(:wipe, (peak, 100), (end, 45), :smooth)
+    .moving(:scale, (5 + index, 0), (12 + index, 100), :overshoot)
+    .moving(:scale, (43, 100), (48, 0), :ease_in)
 }
 
 fn blank() -> Template {
