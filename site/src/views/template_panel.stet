@@ -63,7 +63,13 @@ view FontField() {
 
   <div class="setting">
     <span>"Font"</span>
-    <Combobox aria-label="Font" text={project.template.font} options={common_fonts} on.input={set_font(value)} on.pick={set_font(value)}>
+    <Combobox
+      aria-label="Font"
+      text={project.template.font}
+      options={common_fonts}
+      on.input={set_font(value)}
+      on.pick={set_font(value)}
+    >
       view row(font) { {font} }
     </Combobox>
   </div>
