@@ -17,12 +17,6 @@ It's written in Stet, whose pages are experimental. It has only been tried in Ch
 
 Your work is kept in the browser, and can be saved as a file. Press `?` for the keys.
 
-## Open questions about the brief
-
-- **May a stretchable part be shorter than it was drawn?** Here, only if nothing moves in it, since its moves would otherwise be sped up. So draw a moving part at its quickest.
-- **Must a repeating part play at least once?** Here it needn't. If no cycle fits, it's held still throughout.
-- **How long is the reading time?** Here it's the name's and role's characters at 15 a second, which you can change, and at least a second.
-
 ## The rules that it keeps
 
 These are **proved**, for every template and screen time:
@@ -43,6 +37,9 @@ These are **only tested**:
 ## Smaller rules
 
 - The entrance is the fixed parts at the start, and the exit is those at the end. Still time is all the frames between them in which the name and the role are at rest, fully wiped on, and at no less than half opacity and scale. Other layers may move.
+- Reading time is the name's and role's characters at 15 a second, which you can change, and at least a second.
+- A stretchable part that has a move never gets shorter than it was drawn, so draw it at its quickest.
+- A repeating part may play no cycle. If none fits, it's held still throughout.
 - Spare frames are shared among the flexible parts in proportion to their lengths. A short caption loses its still stretchable parts before it loses a cycle.
 - A move never crosses from one part into the next. It begins at the keyframe before it, or at the start of its part if that's later.
 - A caption overflows if, while it's being read, a text leaves the box that it must fit inside, or a text or anything tied to one leaves the middle 90% of the 1920 × 1080 picture.
