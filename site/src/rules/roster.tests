@@ -42,3 +42,21 @@ test "any text is read or refused" (pasted: Text) {
   entries = read_list(pasted) catch _ { return }
   expect entries.all(entry => entry.name == entry.words().name)
 }
+
+// Reads a sheet once with commas, and once with tabs.
+fn read_sheet(lines: [Str]) -> List<Text> {
+  read_back(lines.join("\n").replace(",", each(",", "\t")))
+}
+
+test "a role or screen time with no known heading is left empty" {
+  expect read_sheet(["#,Name,Duration", "7,Ann Lee,5"]) == ["Ann Lee||5"]
+  expect read_sheet(["No.,Name,Organisation,Duration", "7,Ann Lee,RNLI,5"]) == ["Ann Lee||5"]
+  expect read_sheet(["Name,Role,In,Out", "Ann Lee,Cook,00:01:10:00,00:01:15:00"])
+    == ["Ann Lee|Cook|"]
+}
+
+test "three columns with the name first are all taken" {
+  expect read_sheet(["Name,What they do,How long", "Ann Lee,Cook,5"]) == ["Ann Lee|Cook|5"]
+  expect read_sheet(["Name,Duration,What they do", "Ann Lee,5,Cook"]) == ["Ann Lee|Cook|5"]
+  expect read_sheet(["Name,How long,Role", "Ann Lee,5,Cook"]) == ["Ann Lee|Cook|5"]
+}
