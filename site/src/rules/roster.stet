@@ -44,8 +44,16 @@ const time_headings: List<Text> = ["screen time", "duration", "length", "seconds
 
 // A field whose heading isn't recognized takes the first column that's left.
 fn Columns.named_by(header: [Text]) -> Columns? {
+  claim if result is some(columns) { is_headed(header, columns.name, name_headings) }
+
+  // Outside three columns with the name first, a field has a column just if a heading says so.
+  claim if result is some(columns) and not (header.size == 3 and columns.name == 0) {
+    is_headed(header, columns.role, role_headings)
+      and is_headed(header, columns.time, time_headings)
+  }
+
   if header.any(cell => is_time(cell)) { return none }
-  headings = header.map(cell => tidy(cell).lower_ascii())
+  headings = header.map(plain_heading)
   name = try find_heading(headings, name_headings)
   (role, time) = (find_heading(headings, role_headings), find_heading(headings, time_headings))
   var spare = List<Int>()
@@ -55,6 +63,16 @@ fn Columns.named_by(header: [Text]) -> Columns? {
 
   Columns { name, role: role else spare.pop(), time: time else spare.pop(), count: header.size }
 }
+
+// The column has one of the known headings, or else there's no column, and no such heading.
+spec fn is_headed(header: [Text], column: Int?, known: [Text]) -> Bool {
+  match column {
+    some(index) => 0 <= index < header.size and known.has(plain_heading(header[index]))
+    none => every heading in header { not known.has(plain_heading(heading)) }
+  }
+}
+
+fn plain_heading(heading: Str) -> Text { tidy(heading).lower_ascii() }
 
 fn find_heading(headings: [Text], known: [Text]) -> Int? {
   Int(try known.filter_map(heading => headings.find(heading)).first())
