@@ -17,6 +17,18 @@ It's written in Stet, whose pages are experimental. It has only been tried in Ch
 
 Your work is kept in the browser, and can be saved as a file. Press `?` for the keys.
 
+## A list's header
+
+The first line is a header if it has a heading for the name, and none of its cells is a screen time.
+
+| For | The known headings, best first |
+|-|-|
+| Name | Name, Full name, Speaker |
+| Role | Role, Job title, Job, Position, Title |
+| Screen time | Screen time, Duration, Length, Seconds, Time |
+
+- A role or screen time that has no known heading is left empty. The one exception is a header of exactly three columns with the name first. There the role, and then the screen time, takes the first column that's left if it has no known heading.
+
 ## The rules that it keeps
 
 These are **proved**, for every template and screen time:

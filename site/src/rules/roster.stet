@@ -42,7 +42,6 @@ const name_headings: List<Text> = ["name", "full name", "speaker"]
 const role_headings: List<Text> = ["role", "job title", "job", "position", "title"]
 const time_headings: List<Text> = ["screen time", "duration", "length", "seconds", "time"]
 
-// A field whose heading isn't recognized takes the first column that's left.
 fn Columns.named_by(header: [Text]) -> Columns? {
   claim if result is some(columns) { is_headed(header, columns.name, name_headings) }
 
@@ -56,6 +55,9 @@ fn Columns.named_by(header: [Text]) -> Columns? {
   headings = header.map(plain_heading)
   name = try find_heading(headings, name_headings)
   (role, time) = (find_heading(headings, role_headings), find_heading(headings, time_headings))
+  if header.size != 3 or name != 0 { return Columns { name, role, time, count: header.size } }
+
+  // This is laid out like a list with no header, so a field takes the first column that's left.
   var spare = List<Int>()
   for index in reverse 0..header.size {
     if index != name and index != role and index != time { spare.push(index) }
