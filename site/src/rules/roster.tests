@@ -60,3 +60,15 @@ test "three columns with the name first are all taken" {
   expect read_sheet(["Name,Duration,What they do", "Ann Lee,5,Cook"]) == ["Ann Lee|Cook|5"]
   expect read_sheet(["Name,How long,Role", "Ann Lee,5,Cook"]) == ["Ann Lee|Cook|5"]
 }
+
+test "a line that's longer than its header gets no time from another column" {
+  expect read_sheet(["Name,Role,Duration,Notes", "Ann,Cook,5,takes 2,3"]) == ["Ann|Cook|"]
+  expect read_sheet(["Name,Role,Scenes,Duration", "Ann,Cook,3,4,5"]) == ["Ann|Cook|"]
+  expect read_sheet(["Name,Role", "Ann,Cook,5"]) == ["Ann|Cook|"]
+  expect read_sheet(["Name,Duration", "Ann,110,f", "Bo,5,,"]) == ["Ann||", "Bo||5"]
+}
+
+test "a decimal comma in the last column is put back under a header too" {
+  expect read_back("Name,Role,Duration\nBo,Cook,4,5") == ["Bo|Cook|4,5"]
+  expect read_back("#,Name,Duration\n7,Bo,4,5 s") == ["Bo||4,5 s"]
+}
