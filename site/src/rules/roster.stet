@@ -16,10 +16,10 @@ pub fn read_list(pasted: Str) -> List<Entry> fails csv.ParseError {
   separator = separator_of(pasted)
   var rows = csv.rows(pasted, separator) catch _ { loose_rows(pasted, separator) }
   rows.retain(cells => cells.any(cell => not tidy(cell).is_empty()))
-  header = Columns.named_by(rows.first() else return [])
-  rows[if header is none { 0 } else { 1 }..].map(
-    cells => (header else Columns.guessed_from(cells)).read(cells, separator)
-  )
+  match Header.of(rows.first() else return []) {
+    some(header) => rows[1..].map(cells => header.read(cells, separator))
+    none => rows.map(cells => Columns.guessed_from(cells).read(cells, separator))
+  }
 }
 
 // People leave a space before a quoted cell, and put a nickname in quotes. A spreadsheet may copy
@@ -35,8 +35,37 @@ fn separator_of(pasted: Str) -> csv.Separator {
   if pasted.trim().has('\t') { '\t' } else { csv.guess_separator(pasted) }
 }
 
+type Header { headings: List<Text>, columns: Columns }
+
+fn Header.of(cells: [Text]) -> Header? {
+  Header { headings: cells, columns: try Columns.named_by(cells) }
+}
+
+fn Header.read(self, cells: [Text], separator: csv.Separator) -> Entry {
+  claim result.name == cell_at(cells, @columns.name)
+  claim result.role == cell_at(cells, @columns.role)
+  spec own_time = cell_at(cells, @columns.time)
+  claim if cells.size <= @columns.count { result.time == own_time }
+
+  // However long the line, the time has no other cell in it, unless that may be its own decimals.
+  claim @columns == usual_columns
+    or result.time == own_time
+    or result.time == ""
+    or (separator == ','
+      and @columns.time == @columns.count - 1
+      and not @columns.ignores(@columns.count - 2))
+
+  @columns.read(cells, separator)
+}
+
 // Which of a row's `count` cells has each field.
 type Columns { name: Int, role: Int?, time: Int?, count: Int }
+
+const usual_columns = Columns { name: 0, role: 1, time: 2, count: 3 }
+
+fn Columns.ignores(self, index: Int) -> Bool {
+  index != @name and index != @role and index != @time
+}
 
 const name_headings: List<Text> = ["name", "full name", "speaker"]
 const role_headings: List<Text> = ["role", "job title", "job", "position", "title"]
@@ -85,7 +114,7 @@ fn Columns.guessed_from(cells: [Text]) -> Columns {
     return Columns { name: 0, role: none, time: 1, count: 2 }
   }
 
-  Columns { name: 0, role: 1, time: 2, count: 3 }
+  usual_columns
 }
 
 // Any cells too many are added to the time. That puts "4,5" back together, and makes any other
