@@ -28,6 +28,7 @@ The first line is a header if it has a heading for the name, and none of its cel
 | Screen time | Screen time, Duration, Length, Seconds, Time |
 
 - A role or screen time that has no known heading is left empty. The one exception is a header of exactly three columns with the name first. There the role, and then the screen time, takes the first column that's left if it has no known heading.
+- A line with more cells than its header is flagged "No time", since its columns may have slipped. But a decimal comma, as in `4,5`, is put back if the screen time is the last column, and the one before it isn't ignored.
 
 ## The rules that it keeps
 

@@ -55,7 +55,14 @@ fn Header.read(self, cells: [Text], separator: csv.Separator) -> Entry {
       and @columns.time == @columns.count - 1
       and not @columns.ignores(@columns.count - 2))
 
-  @columns.read(cells, separator)
+  entry = @columns.read(cells, separator)
+  if @columns == usual_columns or entry.time == cell_at(cells, @columns.time) { return entry }
+
+  // The line has cells too many, and a separator inside any cell may have pushed the rest along.
+  last = @columns.count - 1
+  has_decimal_comma = separator == ',' and @columns.time == last and is_time(entry.time)
+  if has_decimal_comma and not @columns.ignores(last - 1) { return entry }
+  Entry { ..entry, time: "" }
 }
 
 // Which of a row's `count` cells has each field.
@@ -121,11 +128,9 @@ fn Columns.guessed_from(cells: [Text]) -> Columns {
 // stray separator a time that can't be read, and not a wrong one.
 fn Columns.read(self, cells: [Text], separator: csv.Separator) -> Entry {
   var time = cell_at(cells, @time)
-  for extra in cells[min(@count, cells.size)..] {
-    if not extra.is_blank() { time.add("{Char(separator)}{extra}") }
-  }
-
-  Entry { name: cell_at(cells, @name), role: cell_at(cells, @role), time: tidy(time) }
+  extras = cells[min(@count, cells.size)..].filter(cell => not cell.is_blank())
+  if not extras.is_empty() { time = tidy(([time] + extras).join("{Char(separator)}")) }
+  Entry { name: cell_at(cells, @name), role: cell_at(cells, @role), time }
 }
 
 fn is_time(cell: Str) -> Bool { Rate.fps_60.read_time(cell) is not none }
