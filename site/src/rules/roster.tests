@@ -73,3 +73,44 @@ test "a decimal comma in the last column is put back under a header too" {
   expect read_back("Name,Role,Duration\nBo,Cook,4,5") == ["Bo|Cook|4,5"]
   expect read_back("#,Name,Duration\n7,Bo,4,5 s") == ["Bo||4,5 s"]
 }
+
+fn frames_of(lines: [Str], rate: Rate = :fps_25) -> List<Int?> {
+  pasted = lines.join("\n").replace(",", each(",", "\t"))
+  read_list(pasted).map(entry => rate.read_time(entry.time))
+}
+
+test "a screen time's heading may end in a unit, or be one" {
+  expect frames_of(["#,Name,Role,Duration (s)", "7,Ann Lee,Cook,5", "8,Bo Yang,Vet,4"])
+    == [125, 100]
+  expect frames_of([
+    "Name,Role,TC In,TC Out,Duration (s)",
+    "Ann Lee,Cook,00:01:10:00,00:01:15:00,5",
+  ]) == [125]
+  expect read_sheet(["Name,Secs", "Ann Lee,5"]) == ["Ann Lee||5"]
+}
+
+test "under a heading of frames, a bare number counts frames" {
+  heading = each("Duration (frames)", "Frames", "How long (f)")
+  lines = ["Name,Role,{heading}", "Ann Lee,Cook,110", "Bo Yang,Vet,4 s", "Cy Roe,Pilot,4.5"]
+  expect frames_of(lines) == [110, 100, none]
+  expect frames_of(lines, rate: :fps_50) == [110, 200, none]
+}
+
+fn under_frames(cell: Str) -> Int? {
+  Rate.fps_25.read_time(read_list("Name\tFrames\nAnn\t{cell}")[0].time)
+}
+
+test under_frames {
+  "900"         => 900
+  "110.00"      => 110
+  "110,0"       => 110
+  "110.0001"    => none
+  "4,5"         => none
+  ".5"          => none
+  "0"           => none
+  ""            => none
+  "110 frames"  => 110
+  "4.0 s"       => 100
+  "0:04.0"      => 100
+  "00:00:04:10" => 110
+}
