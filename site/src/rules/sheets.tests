@@ -1,0 +1,104 @@
+// Generated sheets, and a plain model of README.md's rules for a header.
+import ./rate { Rate }
+import ./roster { read_list }
+
+pub type Field = person | role | time | unknown
+
+// Each field's headings are in order, best first.
+pub table Wording | text: Str        | field: Field {
+  plain_name      | "Name"           | :person
+  full_name       | "Full name"      | :person
+  speaker         | "Speaker"        | :person
+  role            | "Role"           | :role
+  job_title       | "Job title"      | :role
+  job             | "Job"            | :role
+  position        | "Position"       | :role
+  title           | "Title"          | :role
+  screen_time     | "Screen time"    | :time
+  duration        | "Duration"       | :time
+  length          | "Length"         | :time
+  seconds         | "Seconds"        | :time
+  on_screen       | "On screen"      | :time
+  secs            | "Secs"           | :time
+  frames          | "Frames"         | :time
+  time            | "Time"           | :time
+  number          | "#"              | :unknown
+  time_in         | "Time in"        | :unknown
+  minutes         | "Duration (min)" | :unknown
+  file_name       | "File name"      | :unknown
+  keyframes       | "Keyframes"      | :unknown
+}
+
+pub table Ending | text: Str {
+  bare           | ""
+  s              | "(s)"
+  sec            | "(sec)"
+  secs           | "(secs)"
+  seconds        | "(seconds)"
+  f              | "(f)"
+  frames         | "(frames)"
+}
+
+pub data Column { wording: Wording, ending: Ending, is_spaced: Bool, is_upper_case: Bool }
+
+pub fn Column.heading(self) -> Text {
+  heading = "{@wording.text}{if @is_spaced and @ending != :bare { " " } else { "" }}{@ending.text}"
+  if @is_upper_case { heading.upper_ascii() } else { heading }
+}
+
+pub type Few = List<Column> where it.size <= 3
+
+// There's a heading for the name between `before` and `after`, so the first line is a header.
+pub data Sheet { before: Few, after: Few, ending: Ending, has_tabs: Bool }
+
+pub fn Sheet.columns(self) -> List<Column> {
+  name = Column { wording: :full_name, ending: @ending, is_spaced: false, is_upper_case: false }
+  @before + [name] + @after
+}
+
+// Each cell is a different number, which would pass for any field, and tells which column it's
+// from.
+pub fn number_in(column: Int) -> Int { column + 11 }
+
+pub fn Sheet.text(self) -> Text {
+  separator = if @has_tabs { "\t" } else { "," }
+  headings = @columns().map(column => column.heading())
+  cells = List.filled_by(headings.size, column => "{number_in(column)}")
+  "{headings.join(separator)}\n{cells.join(separator)}"
+}
+
+fn best_for(field: Field, columns: [Column]) -> Int? {
+  var ranked = List<(Int, Bool, Int)>()
+  for index, column in columns {
+    is_plain_time = column.wording == :time and column.ending == :bare
+    if column.wording.field == field { ranked.push((Int(column.wording), is_plain_time, index)) }
+  }
+
+  (try ranked.min()).2
+}
+
+test "any header gives each field the column and the unit that the rules say" (sheet: Sheet) {
+  columns = sheet.columns()
+  name = best_for(:person, columns)
+  var role = best_for(:role, columns), time = best_for(:time, columns)
+  if columns.size == 3 and name == 0 {
+    if role is none {
+      role = if time == 1 { 2 } else { 1 }
+    }
+
+    if time is none {
+      time = if role == 1 { 2 } else { 1 }
+    }
+  }
+
+  entries = read_list(sheet.text())
+  expect entries.size == 1
+  entry = entries[0]
+  expect [entry.name, entry.role] == [name, role].map(it => it.map(at => "{number_in(at)}") else "")
+  if time is some(at) {
+    counts_frames = columns[at].wording == :frames or columns[at].ending is :f | :frames
+    expect Rate.fps_25.read_time(entry.time) == number_in(at) * (if counts_frames { 1 } else { 25 })
+  } else {
+    expect entry.time == ""
+  }
+}
