@@ -38,7 +38,18 @@ pub fn Rate.read_time(self, written: Str) -> Int? {
   if 1 <= frames <= @longest_caption() { frames } else { none }
 }
 
-fn without_unit(text: Str, units: [Str]) -> Text? {
+// Gives a bare number the unit of frames, after which it can only be read if it's whole.
+pub fn counted_in_frames(written: Str) -> Text {
+  if written.is_empty() or not written.bytes.all(byte => byte is '0'..='9' | '.' | ',') {
+    return written
+  }
+
+  pointed = written.replace(",", ".")
+  (whole, decimals) = pointed.cut('.')
+  if (decimals else "").bytes.all(byte => byte == '0') { "{whole}f" } else { "{written}f" }
+}
+
+pub fn without_unit(text: Str, units: [Str]) -> Text? {
   unit = try units.first_where(it => text.ends_with(it))
   (try text.strip_suffix(unit)).trim()
 }

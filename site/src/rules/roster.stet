@@ -2,7 +2,7 @@
 // becomes a caption that's flagged, where it can be seen and mended.
 import csv
 import unicode
-import ./rate { Rate }
+import ./rate { Rate, counted_in_frames, without_unit }
 import ./template { Words }
 
 // `time` is kept as it was written, so "4.5" stays 4.5 seconds if the frame rate changes.
@@ -17,7 +17,7 @@ pub fn read_list(pasted: Str) -> List<Entry> fails csv.ParseError {
   var rows = csv.rows(pasted, separator) catch _ { loose_rows(pasted, separator) }
   rows.retain(cells => cells.any(cell => not tidy(cell).is_empty()))
   match Header.of(rows.first() else return []) {
-    some(header) => rows[1..].map(cells => header.read(cells, separator))
+    some(header) => rows[1..].map(cells => header.with_unit(header.read(cells, separator)))
     none => rows.map(cells => Columns.guessed_from(cells).read(cells, separator))
   }
 }
@@ -35,10 +35,17 @@ fn separator_of(pasted: Str) -> csv.Separator {
   if pasted.trim().has('\t') { '\t' } else { csv.guess_separator(pasted) }
 }
 
-type Header { headings: List<Text>, columns: Columns }
+type Header { headings: List<Text>, columns: Columns, counts_frames: Bool }
 
 fn Header.of(cells: [Text]) -> Header? {
-  Header { headings: cells, columns: try Columns.named_by(cells) }
+  columns = try Columns.named_by(cells)
+  Header { headings: cells, columns, counts_frames: says_frames(cell_at(cells, columns.time)) }
+}
+
+// An entry outlives its header, so its time has to carry the heading's unit.
+fn Header.with_unit(self, take entry: Entry) -> Entry {
+  if @counts_frames { entry.time = counted_in_frames(entry.time) }
+  entry
 }
 
 fn Header.read(self, cells: [Text], separator: csv.Separator) -> Entry {
@@ -76,7 +83,13 @@ fn Columns.ignores(self, index: Int) -> Bool {
 
 const name_headings: List<Text> = ["name", "full name", "speaker"]
 const role_headings: List<Text> = ["role", "job title", "job", "position", "title"]
-const time_headings: List<Text> = ["screen time", "duration", "length", "seconds", "time"]
+
+const time_headings: List<Text> = [
+  "screen time", "duration", "length", "seconds", "on screen", "secs", "frames", "time",
+]
+
+const frames_endings = ["(f)", "(frames)"]
+const seconds_endings = ["(s)", "(sec)", "(secs)", "(seconds)"]
 
 fn Columns.named_by(header: [Text]) -> Columns? {
   claim if result is some(columns) { is_headed(header, columns.name, name_headings) }
@@ -88,9 +101,8 @@ fn Columns.named_by(header: [Text]) -> Columns? {
   }
 
   if header.any(cell => is_time(cell)) { return none }
-  headings = header.map(plain_heading)
-  name = try find_heading(headings, name_headings)
-  (role, time) = (find_heading(headings, role_headings), find_heading(headings, time_headings))
+  name = try find_heading(header, name_headings)
+  (role, time) = (find_heading(header, role_headings), find_time_heading(header))
   if header.size != 3 or name != 0 { return Columns { name, role, time, count: header.size } }
 
   // This is laid out like a list with no header, so a field takes the first column that's left.
@@ -110,10 +122,26 @@ spec fn is_headed(header: [Text], column: Int?, known: [Text]) -> Bool {
   }
 }
 
-fn plain_heading(heading: Str) -> Text { tidy(heading).lower_ascii() }
+fn plain_heading(heading: Str) -> Text {
+  lowered = tidy(heading).lower_ascii()
+  without_unit(lowered, frames_endings) else without_unit(lowered, seconds_endings) else lowered
+}
 
-fn find_heading(headings: [Text], known: [Text]) -> Int? {
+fn says_frames(heading: Str) -> Bool {
+  lowered = tidy(heading).lower_ascii()
+  plain_heading(heading) == "frames" or frames_endings.any(ending => lowered.ends_with(ending))
+}
+
+fn find_heading(header: [Text], known: [Text]) -> Int? {
+  headings = header.map(plain_heading)
   Int(try known.filter_map(heading => headings.find(heading)).first())
+}
+
+// "Time" with no unit may be when a caption appears, so even "Time (s)" comes before it.
+fn find_time_heading(header: [Text]) -> Int? {
+  best = try find_heading(header, time_headings)
+  if plain_heading(header[best]) != "time" { return best }
+  Int(header.find_where(cell => plain_heading(cell) == "time" and cell.has('(')) else return best)
 }
 
 fn Columns.guessed_from(cells: [Text]) -> Columns {

@@ -44,10 +44,10 @@ test "any text is read or refused" (pasted: Text) {
   expect entries.all(entry => entry.name == entry.words().name)
 }
 
-// Reads a sheet once with commas, and once with tabs.
-fn read_sheet(lines: [Str]) -> List<Text> {
-  read_back(lines.join("\n").replace(",", each(",", "\t")))
-}
+// A test that calls this runs once with commas, and once with tabs.
+fn sheet(lines: [Str]) -> Text { lines.join("\n").replace(",", each(",", "\t")) }
+
+fn read_sheet(lines: [Str]) -> List<Text> { read_back(sheet(lines)) }
 
 test "a role or screen time with no known heading is left empty" {
   expect read_sheet(["#,Name,Duration", "7,Ann Lee,5"]) == ["Ann Lee||5"]
@@ -75,8 +75,7 @@ test "a decimal comma in the last column is put back under a header too" {
 }
 
 fn frames_of(lines: [Str], rate: Rate = :fps_25) -> List<Int?> {
-  pasted = lines.join("\n").replace(",", each(",", "\t"))
-  read_list(pasted).map(entry => rate.read_time(entry.time))
+  read_list(sheet(lines)).map(entry => rate.read_time(entry.time))
 }
 
 test "a screen time's heading may end in a unit, or be one" {
