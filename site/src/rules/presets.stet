@@ -214,5 +214,6 @@ const example_text: Str = embed "example_list.csv"
 
 // These forty people are made up. A few of their captions are wrong on purpose.
 pub fn example_list() -> List<Entry> {
-  read_list(example_text) catch _ { panic("the example is well formed") }
+  example = read_list(example_text) catch _ { panic("the example is well formed") }
+  example.entries
 }

@@ -12,14 +12,19 @@ pub fn Entry.words(self) -> Words { Words { name: tidy(@name), role: tidy(@role)
 
 fn tidy(text: Str) -> Text { unicode.words(text).join(" ") }
 
-pub fn read_list(pasted: Str) -> List<Entry> fails csv.ParseError {
+// `header` is the one that the entries were read by.
+pub data Roster { entries: List<Entry> = [], header: Header? = none }
+
+pub fn read_list(pasted: Str) -> Roster fails csv.ParseError {
   separator = separator_of(pasted)
   var rows = csv.rows(pasted, separator) catch _ { loose_rows(pasted, separator) }
   rows.retain(cells => cells.any(cell => not tidy(cell).is_empty()))
-  match Header.of(rows.first() else return []) {
-    some(header) => rows[1..].map(cells => header.with_unit(header.read(cells, separator)))
-    none => rows.map(cells => Columns.guessed_from(cells).read(cells, separator))
+  if Header.of(rows.first() else return Roster {}) is some(header) {
+    entries = rows[1..].map(cells => header.with_unit(header.read(cells, separator)))
+    return Roster { entries, header }
   }
+
+  Roster { entries: rows.map(cells => Columns.guessed_from(cells).read(cells, separator)) }
 }
 
 // People leave a space before a quoted cell, and put a nickname in quotes. A spreadsheet may copy
@@ -35,11 +40,37 @@ fn separator_of(pasted: Str) -> csv.Separator {
   if pasted.trim().has('\t') { '\t' } else { csv.guess_separator(pasted) }
 }
 
-type Header { headings: List<Text>, columns: Columns, counts_frames: Bool }
+pub type Header {
+  headings: List<Text>,
+  pub readonly columns: Columns,
+  pub readonly counts_frames: Bool,
+}
 
 fn Header.of(cells: [Text]) -> Header? {
   columns = try Columns.named_by(cells)
-  Header { headings: cells, columns, counts_frames: says_frames(cell_at(cells, columns.time)) }
+  Header {
+    headings: cells.map(tidy),
+    columns,
+    counts_frames: says_frames(cell_at(cells, columns.time)),
+  }
+}
+
+pub fn Header.ignored(self) -> List<Int> {
+  // Every column either gives a field or is said to be ignored, and none is both.
+  claim every index in 0..@headings.size {
+    result.has(index)
+      != (index == @columns.name or index == @columns.role or index == @columns.time)
+  }
+
+  List.filled_by(@headings.size, index => Int(index)).filter(index => @columns.ignores(index))
+}
+
+// Names a column by its heading, or by its place where that doesn't tell it from the others.
+pub fn Header.label(self, index: Int) -> Text {
+  heading = @headings[index]
+  if heading.is_empty() { return "column {index + 1}" }
+  if @headings.count(other => other == heading) > 1 { return "“{heading}” (column {index + 1})" }
+  "“{heading}”"
 }
 
 // An entry outlives its header, so its time has to carry the heading's unit.
@@ -73,7 +104,7 @@ fn Header.read(self, cells: [Text], separator: csv.Separator) -> Entry {
 }
 
 // Which of a row's `count` cells has each field.
-type Columns { name: Int, role: Int?, time: Int?, count: Int }
+pub data Columns { name: Int, role: Int?, time: Int?, count: Int }
 
 const usual_columns = Columns { name: 0, role: 1, time: 2, count: 3 }
 

@@ -1,5 +1,5 @@
 fn read_back(pasted: Str) -> List<Text> {
-  read_list(pasted).map(it => "{it.name}|{it.role}|{it.time}")
+  read_list(pasted).entries.map(it => "{it.name}|{it.role}|{it.time}")
 }
 
 test "a list may come from a spreadsheet or be typed" {
@@ -40,8 +40,8 @@ test "quotes from a spreadsheet come through unchanged" {
 }
 
 test "any text is read or refused" (pasted: Text) {
-  entries = read_list(pasted) catch _ { return }
-  expect entries.all(entry => entry.name == entry.words().name)
+  list = read_list(pasted) catch _ { return }
+  expect list.entries.all(entry => entry.name == entry.words().name)
 }
 
 // A test that calls this runs once with commas, and once with tabs.
@@ -75,7 +75,7 @@ test "a decimal comma in the last column is put back under a header too" {
 }
 
 fn frames_of(lines: [Str], rate: Rate = :fps_25) -> List<Int?> {
-  read_list(sheet(lines)).map(entry => rate.read_time(entry.time))
+  read_list(sheet(lines)).entries.map(entry => rate.read_time(entry.time))
 }
 
 test "a screen time's heading may end in a unit, or be one" {
@@ -96,7 +96,7 @@ test "under a heading of frames, a bare number counts frames" {
 }
 
 fn under_frames(cell: Str) -> Int? {
-  Rate.fps_25.read_time(read_list("Name\tFrames\nAnn\t{cell}")[0].time)
+  Rate.fps_25.read_time(read_list("Name\tFrames\nAnn\t{cell}").entries[0].time)
 }
 
 test under_frames {

@@ -91,7 +91,7 @@ test "any header gives each field the column and the unit that the rules say" (s
     }
   }
 
-  entries = read_list(sheet.text())
+  entries = read_list(sheet.text()).entries
   expect entries.size == 1
   entry = entries[0]
   expect [entry.name, entry.role] == [name, role].map(it => it.map(at => "{number_in(at)}") else "")

@@ -2,22 +2,22 @@
 import icons { Icon }
 import uploads
 import widgets/dialog
-import ../rules/roster { Entry, read_list }
+import ../rules/roster { Entry, Header, Roster, read_list }
 import ../state/project
 import ../state/review
 
-type Reading = entries(List<Entry>) | unreadable(line: Int)
+type Reading = readable(Roster) | unreadable(line: Int)
 
 fn try_reading(text: Str) -> Reading {
-  entries = read_list(text) catch error { return :unreadable(error.line) }
-  :entries(entries)
+  found = read_list(text) catch error { return :unreadable(error.line) }
+  :readable(found)
 }
 
 pub view PasteDialog(pasted: Text) {
   var text = pasted
   var is_file_unreadable = false
   live reading = try_reading(@text)
-  live entries: List<Entry> = if @reading is :entries(found) { found } else { [] }
+  live entries: List<Entry> = if @reading is :readable(found) { found.entries } else { [] }
 
   action open_file(file: File) {
     restart if running
@@ -54,6 +54,9 @@ pub view PasteDialog(pasted: Text) {
           {summary(@entries)}
         }
       </p>
+      <div class="sources" role="status">
+        if @reading is :readable(found) and found.header is some(header) { <Sources header={header}/> }
+      </div>
       <footer class="row">
         <uploads.FileButton
           class="ghost"
@@ -80,6 +83,30 @@ pub view PasteDialog(pasted: Text) {
       </footer>
     </uploads.DropZone>
   </dialog.AlertDialog>
+}
+
+view Sources(header: Header) {
+  columns = header.columns
+  ignored = header.ignored().map(index => header.label(index))
+
+  <ul>
+    <li>"The name comes from {header.label(columns.name)}."</li>
+    if columns.role is some(role) {
+      <li>"The role comes from {header.label(role)}."</li>
+    } else {
+      <li class="warning">"Found no role column."</li>
+    }
+    if columns.time is some(time) {
+      unit = if header.counts_frames { ", in frames" } else { "" }
+      <li>"The screen time comes from {header.label(time)}{unit}."</li>
+    } else {
+      <li class="warning">"Found no screen time column."</li>
+    }
+    if not ignored.is_empty() { <li>"Ignored: {ignored.join(", ")}."</li> }
+  </ul>
+  if not ignored.is_empty() {
+    <p class="muted">"To use an ignored column, retype its heading above as Name, Role or Screen time."</p>
+  }
 }
 
 fn summary(entries: [Entry]) -> Text {
