@@ -86,6 +86,7 @@ fn Header.read(self, cells: [Text], separator: csv.Separator) -> Entry {
   claim if cells.size <= @columns.count { result.time == own_time }
 
   // However long the line, the time has no other cell in it, unless that may be its own decimals.
+  // The usual three columns are read as they are with no header.
   claim @columns == usual_columns
     or result.time == own_time
     or result.time == ""
@@ -98,7 +99,11 @@ fn Header.read(self, cells: [Text], separator: csv.Separator) -> Entry {
 
   // The line has cells too many, and a separator inside any cell may have pushed the rest along.
   last = @columns.count - 1
-  has_decimal_comma = separator == ',' and @columns.time == last and is_time(entry.time)
+  has_decimal_comma = separator == ','
+    and @columns.time == last
+    and is_time(entry.time)
+    and cell_at(cells, last) != ""
+    and cell_at(cells, last + 1) != ""
   if has_decimal_comma and not @columns.ignores(last - 1) { return entry }
   Entry { ..entry, time: "" }
 }

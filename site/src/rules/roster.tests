@@ -72,6 +72,7 @@ test "a line that's longer than its header gets no time from another column" {
 test "a decimal comma in the last column is put back under a header too" {
   expect read_back("Name,Role,Duration\nBo,Cook,4,5") == ["Bo|Cook|4,5"]
   expect read_back("#,Name,Duration\n7,Bo,4,5 s") == ["Bo||4,5 s"]
+  expect read_back("#,Name,Duration\n7,Bo,,5\n8,Cy,4,,5\n9,Di,4,ok") == ["Bo||", "Cy||", "Di||"]
 }
 
 fn frames_of(lines: [Str], rate: Rate = :fps_25) -> List<Int?> {
