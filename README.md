@@ -19,7 +19,7 @@ Your work is kept in the browser, and can be saved as a file. Press `?` for the 
 
 ## A list's header
 
-The first line is a header if it has a heading for the name, and none of its cells is a screen time.
+The first line is a header if it has a heading for the name, and none of its cells is a screen time. Otherwise it's a caption like the rest.
 
 | For | The known headings, best first |
 |-|-|
@@ -35,7 +35,7 @@ The first line is a header if it has a heading for the name, and none of its cel
 
 ## The rules that it keeps
 
-These are **proved**, for every template and screen time:
+These are **proved**, for every template, screen time and header:
 
 - A fixed part lasts exactly as many frames in every caption as in the original.
 - A repeating part gets only whole cycles. What's left over is shorter than a cycle, and no property changes during it. Finding the part that a frame is in is only tested.
@@ -44,10 +44,12 @@ These are **proved**, for every template and screen time:
 - A ready caption's parts add up to exactly its screen time.
 - The export is made from just the ready captions, each at its own length. Writing the files is only tested.
 - Each flagged caption has a reason, and no ready one has.
+- Outside a header of three columns with the name first, the name, role and screen time each get a column with a known heading, or none if there's no such heading. A line that's no longer than its header gets just those columns' cells, and every other column is listed as ignored. Telling a header from a caption, matching and ranking its headings, counting frames and the dialog's words are only tested.
 
 These are **only tested**:
 
 - On generated templates: fixed parts and cycles show the original's own frames, the still time matches a count of every frame, and the keyframes that are exported play back as the page shows them.
+- On generated headers: each field gets the column and the unit that the rules above say, and the paste dialog names the same columns.
 - On examples: text widths and overflow, reading lists and screen times, editing, undo, saving, and what the page draws.
 
 ## Smaller rules
