@@ -128,6 +128,7 @@ const frames_endings = ["(f)", "(frames)"]
 const seconds_endings = ["(s)", "(sec)", "(secs)", "(seconds)"]
 
 fn Columns.named_by(header: [Text]) -> Columns? {
+  claim if result is some(columns) { columns.count == header.size }
   claim if result is some(columns) { is_headed(header, columns.name, name_headings) }
 
   // Outside three columns with the name first, a field has a column just if a heading says so.

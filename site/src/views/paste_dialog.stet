@@ -55,7 +55,9 @@ pub view PasteDialog(pasted: Text) {
         }
       </p>
       <div class="sources" role="status">
-        if @reading is :readable(found) and found.header is some(header) { <Sources header={header}/> }
+        if @reading is :readable(found) and found.header is some(header) {
+          <Sources header={header}/>
+        }
       </div>
       <footer class="row">
         <uploads.FileButton
@@ -105,7 +107,9 @@ view Sources(header: Header) {
     if not ignored.is_empty() { <li>"Ignored: {ignored.join(", ")}."</li> }
   </ul>
   if not ignored.is_empty() {
-    <p class="muted">"To use an ignored column, retype its heading above as Name, Role or Screen time."</p>
+    <p class="muted">
+      "To use an ignored column, retype its heading above as Name, Role or Screen time."
+    </p>
   }
 }
 
