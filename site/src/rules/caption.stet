@@ -1,7 +1,7 @@
 // Makes a caption from a template and one line of the list, and decides whether it's fit to show.
 import ./geometry { Measured, Place, place_layers }
 import ./overflow { Overflow, find_overflow }
-import ./reading { Still, frames_to_read, still_frames }
+import ./reading { frames_to_read, still_frames }
 import ./rig { Rig }
 import ./template { Words }
 import ./timing { Span, can_stretch, entrance_and_exit, lay_out, shortest }
@@ -20,9 +20,9 @@ pub fn least_frames(rig: Rig, words: Words) -> Int {
   max(shortest(rig.beats), entrance_and_exit(rig.beats) + frames_to_read(rig.template, words))
 }
 
-fn Schedule.of(rig: Rig, stills: [Still], words: Words, frames: Int?) -> Schedule {
+fn Schedule.of(rig: Rig, words: Words, frames: Int?) -> Schedule {
   spans = nearest_spans(rig, frames else rig.template.frames())
-  still = still_frames(stills, words, rig.beats, spans)
+  still = still_frames(rig, words, spans)
   to_read = frames_to_read(rig.template, words)
   flag: TimeFlag? = match frames {
     none => :no_time
@@ -53,13 +53,7 @@ pub fn Caption.is_ready(self) -> Bool {
   @schedule.flag is none and @overflow is none and not @words.name.is_empty()
 }
 
-pub fn Caption.new(
-  number: Int,
-  rig: Rig,
-  stills: [Still],
-  measured: Measured,
-  frames: Int?,
-) -> Caption {
+pub fn Caption.new(number: Int, rig: Rig, measured: Measured, frames: Int?) -> Caption {
   // Fixed parts last exactly as long as they were drawn, even in a caption that's flagged.
   claim result.schedule.spans.size == rig.template.parts.size
   claim every i, part in rig.template.parts {
@@ -83,7 +77,7 @@ pub fn Caption.new(
   // One that's ready fills its slot in the edit to the frame, and keeps still for long enough.
   claim if result.is_ready() {
     frames == result.schedule.played_frames()
-      and still_frames(stills, measured.words, rig.beats, result.schedule.spans)
+      and still_frames(rig, measured.words, result.schedule.spans)
         >= frames_to_read(rig.template, measured.words)
   }
 
@@ -105,18 +99,18 @@ pub fn Caption.new(
     number,
     words: measured.words,
     places,
-    schedule: Schedule.of(rig, stills, measured.words, frames),
-    overflow: find_overflow(rig.template.layers, places, stills, measured.words),
+    schedule: Schedule.of(rig, measured.words, frames),
+    overflow: find_overflow(rig.template.layers, places, rig.stills, measured.words),
   }
 }
 
 // The nearest longer screen time that would clear a caption's time flag, if any would.
-pub fn Caption.time_needed(self, rig: Rig, stills: [Still]) -> Int? {
-  if @schedule.flag is none or not stills.any(still => still.shows(@words)) { return none }
+pub fn Caption.time_needed(self, rig: Rig) -> Int? {
+  if @schedule.flag is none or not rig.stills.any(still => still.shows(@words)) { return none }
   first = max(@schedule.frames else 0, least_frames(rig, @words))
   for frames in first..=rig.template.rate.longest_caption() {
     spans = try lay_out(rig.beats, frames)
-    if still_frames(stills, @words, rig.beats, spans) >= @schedule.to_read { return frames }
+    if still_frames(rig, @words, spans) >= @schedule.to_read { return frames }
   }
 
   none

@@ -1,4 +1,3 @@
-import ./reading { find_stills }
 import ./samples { animate, caption_of, name_id, plain }
 import ./template { Template }
 
@@ -8,7 +7,7 @@ const ada = "Ada Lovelace"
 fn advice(template: Template, frames: Int?) -> (TimeFlag?, Int?) {
   caption = caption_of(template, ada, frames)
   expect caption.is_ready() == (caption.schedule.flag is none)
-  (caption.schedule.flag, caption.time_needed(Rig(template), find_stills(Rig(template))))
+  (caption.schedule.flag, caption.time_needed(Rig(template)))
 }
 
 test "one frame decides whether a caption is too short" {

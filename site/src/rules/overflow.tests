@@ -1,17 +1,11 @@
 import ./geometry { place_layers }
-import ./reading { find_stills }
 import ./rig { Rig }
 import ./samples { animate, dot_id, measured, name_id, plain }
 import ./template { Template }
 
 fn overflow_with(template: Template, characters: Int) -> Overflow? {
   text = measured("x".repeat(characters))
-  find_overflow(
-    template.layers,
-    place_layers(template, text),
-    find_stills(Rig(template)),
-    text.words,
-  )
+  find_overflow(template.layers, place_layers(template, text), Rig(template).stills, text.words)
 }
 
 test "a plate overflows once it passes the safe area" {

@@ -1,7 +1,7 @@
 // How long a caption takes to read, and how long its words keep still.
 import unicode
-import ./layer { Content }
-import ./rig { Pose, Rig }
+import ./layer { Content, Layer }
+import ./rig { Motion, Pose, Rig }
 import ./template { Template, Words }
 import ./timing { Beat, Span, is_in_middle }
 
@@ -21,18 +21,18 @@ pub fn is_legible(pose: Pose) -> Bool {
 // that's in `scene`. One that starts at the very end of its part is the pose that the part ends in.
 pub data Still { part: Int, start: Int, end: Int, has_role: Bool, scene: List<Pose> }
 
-pub fn find_stills(rig: Rig) -> List<Still> {
+pub fn find_stills(layers: [Layer], beats: [Beat], motions: [List<Motion>]) -> List<Still> {
   var stills = List<Still>()
-  for part, beat in rig.beats {
-    if not is_in_middle(rig.beats, part) { continue }
+  for part, beat in beats {
+    if not is_in_middle(beats, part) { continue }
     for offset in 0..=beat.frames {
-      if not can_read(rig, :name_text, part, offset) { continue }
+      if not can_read(layers, motions[part], :name_text, offset) { continue }
       add_frame(edit stills, Still {
         part,
         start: offset,
         end: min(offset + 1, beat.frames),
-        has_role: can_read(rig, :role_text, part, offset),
-        scene: rig.motions[part].map(motion => motion.pose_at(offset)),
+        has_role: can_read(layers, motions[part], :role_text, offset),
+        scene: motions[part].map(motion => motion.pose_at(offset)),
       })
     }
   }
@@ -53,11 +53,11 @@ fn add_frame(edit stills: List<Still>, take next: Still) {
 }
 
 // One clear copy of a text is enough, so a faint shadow or a moving echo of it does no harm.
-fn can_read(rig: Rig, content: Content, part: Int, offset: Int) -> Bool {
+fn can_read(layers: [Layer], motions: [Motion], content: Content, offset: Int) -> Bool {
   var is_shown = false
-  for index, layer in rig.template.layers {
+  for index, layer in layers {
     if layer.content != content { continue }
-    motion = rig.motions[part][index]
+    motion = motions[index]
     if is_legible(motion.pose_at(offset)) and not motion.is_moving_at(offset) { return true }
     is_shown = true
   }
@@ -69,9 +69,9 @@ fn can_read(rig: Rig, content: Content, part: Int, offset: Int) -> Bool {
 pub fn Still.shows(self, words: Words) -> Bool { @has_role or words.role.is_empty() }
 
 // How many frames of a caption have all of its words in view and at rest.
-pub fn still_frames(stills: [Still], words: Words, beats: [Beat], spans: [Span]) -> Int {
-  stills.sum(still => if still.shows(words) {
-    still.frames_in(beats[still.part], spans[still.part])
+pub fn still_frames(rig: Rig, words: Words, spans: [Span]) -> Int {
+  rig.stills.sum(still => if still.shows(words) {
+    still.frames_in(rig.beats[still.part], spans[still.part])
   } else {
     0
   })

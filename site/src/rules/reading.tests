@@ -7,7 +7,7 @@ const ada = Words { name: "Ada Lovelace", role: "Analyst" }
 fn still_in(template: Template, words: Words, duration: Int) -> Int {
   rig = Rig(template)
   spans = lay_out(rig.beats, duration) else panic("that's long enough")
-  still_frames(find_stills(rig), words, rig.beats, spans)
+  still_frames(rig, words, spans)
 }
 
 test "reading time counts the characters that are shown, and rounds up" {
@@ -56,7 +56,7 @@ test "the still time is what a count of every frame finds" (edits: List<Edit>, e
     }
   }
 
-  expect still_frames(find_stills(rig), ada, rig.beats, spans) == counted
+  expect still_frames(rig, ada, spans) == counted
 }
 
 fn name_moves(rig: Rig, index: Int, span: Span, offset: Int) -> Bool {

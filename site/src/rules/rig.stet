@@ -1,6 +1,7 @@
 // A template that's been cut into phrases, ready to play at any length.
 import ./layer { Property }
 import ./phrase { Phrase }
+import ./reading { Still, find_stills }
 import ./template { Kind, Template }
 import ./timing { Beat, Pace, Span }
 
@@ -54,6 +55,7 @@ pub type Rig {
   pub readonly template: Template,
   pub readonly beats: List<Beat>,
   pub readonly motions: List<List<Motion>>,
+  pub readonly stills: List<Still>,
 }
   // The timing rules see each part just as the designer marked it.
   claim @beats.size == @template.parts.size and @motions.size == @beats.size
@@ -66,6 +68,8 @@ pub type Rig {
   claim every i, beat in @beats {
     if beat.pace == :hold { not @motions[i].any(motion => motion.has_moves()) }
   }
+  // A caption is judged by its own template's still frames, and never by another's.
+  claim identical(@stills, find_stills(@template.layers, @beats, @motions))
 
 pub fn Rig.new(template: Template) -> Rig {
   motions = List.filled_by(template.parts.size, index => motions_in(template, index))
@@ -74,7 +78,7 @@ pub fn Rig.new(template: Template) -> Rig {
     Beat { pace: pace_of(part.kind, motions[index].any(it => it.has_moves())), frames: part.frames }
   })
 
-  Rig { template, beats, motions }
+  Rig { template, beats, motions, stills: find_stills(template.layers, beats, motions) }
 }
 
 fn motions_in(template: Template, index: Int) -> List<Motion> {

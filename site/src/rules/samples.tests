@@ -3,7 +3,6 @@ import colors
 import ./caption { Caption }
 import ./geometry { Measured, TextWidth }
 import ./layer { Layer, Property }
-import ./reading { find_stills }
 import ./rig { Rig }
 import ./template { Kind, Part, Template, Words }
 import ./track { Ease, Keyframe, Track, Value }
@@ -116,6 +115,5 @@ fn even_width(text: Str) -> TextWidth {
 }
 
 pub fn caption_of(template: Template, name: Str, frames: Int?, number: Int = 1) -> Caption {
-  rig = Rig(template)
-  Caption(number, rig, find_stills(rig), measured(name), frames)
+  Caption(number, Rig(template), measured(name), frames)
 }

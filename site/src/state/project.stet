@@ -6,7 +6,6 @@ import ../rules/caption { Caption }
 import ../rules/geometry { place_layers, tie_box }
 import ../rules/layer { Tie }
 import ../rules/presets
-import ../rules/reading { find_stills }
 import ../rules/rig { Rig }
 import ../rules/roster { Entry }
 import ../rules/template { Template }
@@ -44,11 +43,10 @@ pub live can_undo = @history.can_undo()
 pub live can_redo = @history.can_redo()
 
 pub live entries = @current.entries
-pub live stills = find_stills(@rig)
 
 pub live captions = List.filled_by(@entries.size, index => {
   entry = @entries[index]
-  Caption(index + 1, @rig, @stills, @widths.of(entry.words()), @template.rate.read_time(entry.time))
+  Caption(index + 1, @rig, @widths.of(entry.words()), @template.rate.read_time(entry.time))
 })
 
 fn show(take project: Project) {

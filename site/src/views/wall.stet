@@ -15,7 +15,7 @@ const tiles_on_a_page = 48
 const band_height = 520.0
 
 live band_top = {
-  scene = project.stills.first()?.scene else project.rig.scene(project.rig.as_drawn(), 0)
+  scene = project.rig.stills.first()?.scene else project.rig.scene(project.rig.as_drawn(), 0)
   front_text = project.template.layers.find_where(layer => layer.is_text())
   middle = F64(project.template.origin_y) + (front_text.map(index => scene[index].y) else 0.0)
   (middle - band_height / 2.0).clamp(0.0, F64(picture_height) - band_height)
