@@ -11,8 +11,15 @@ pub table Property | label: Str | unit: Str | usual: Value | least: Value   | mo
   opacity          | "Opacity"  | "%"       | 100          | 0              | 100
 }
 
-// An ease can overshoot to a value that means nothing, such as an opacity of 110%.
-pub fn Property.limit(self, value: F64) -> F64 { value.clamp(F64(@least), F64(@most)) }
+// An ease can overshoot to a value that means nothing, such as an opacity of 110%. Any other value
+// is shown as it is, since that's how an exported file plays.
+pub fn Property.limit(self, value: F64) -> F64 {
+  match self {
+    :wipe | :opacity => value.clamp(0.0, 100.0)
+    :scale => max(value, 0.0)
+    :x | :y | :rotation => value
+  }
+}
 
 pub table Content | label: Str {
   name_text       | "Name"

@@ -1,4 +1,5 @@
 import ./layer { Property }
+import ./model { shots }
 import ./samples { Edit, animate, edited, name_id, plain }
 import ./timing { lay_out, shortest }
 
@@ -44,31 +45,20 @@ test "a role that comes late holds up only the captions that have one" {
   expect still_in(template, Words { ..ada, role: "" }, 115) == 100
 }
 
-test "the still time is what a count of every frame finds" (edits: List<Edit>, extra: u8) {
-  rig = Rig(edited(edits))
-  spans = lay_out(rig.beats, shortest(rig.beats) + extra) else return
-  var frame = 0, counted = 0
-  for index, span in spans {
-    for offset in 0..span.frames() {
-      is_clear = is_legible(rig.scene(spans, frame)[0]) and not name_moves(rig, index, span, offset)
-      if is_in_middle(rig.beats, index) and is_clear { counted += 1 }
-      frame += 1
-    }
-  }
-
-  expect still_frames(rig, ada, spans) == counted
+test "one clear copy of a text is enough" {
+  var template = plain()
+  template.duplicate_layer(name_id)
+  animate(edit template, each(name_id, 4), :opacity, [(0, 20)])
+  expect still_in(template, ada, 115) == 100
 }
 
-fn name_moves(rig: Rig, index: Int, span: Span, offset: Int) -> Bool {
-  beat = rig.beats[index]
-  (frames, at) = if beat.pace == :cycle {
-    (Int(beat.frames), offset % beat.frames)
-  } else {
-    (span.playing, offset)
+test "the still time is what a count of every frame finds" (edits: List<Edit>, extra: u8) {
+  template = edited(edits)
+  rig = Rig(template)
+  spans = lay_out(rig.beats, shortest(rig.beats) + extra) else return
+  every_frame = shots(template, spans)
+  for words in [ada, Words { ..ada, role: "" }] {
+    counted = every_frame.count(shot => shot.can_be_read(template.layers, words))
+    expect still_frames(rig, words, spans) == counted
   }
-
-  offset < span.playing and Property.all.any(property => {
-    played = rig.motions[index][0].phrase(property).stretched(beat.frames, frames)
-    played.moves.any(move => move.start <= at < move.end)
-  })
 }

@@ -44,7 +44,7 @@ test "the keyframes play back as the page showed them" (edits: List<Edit>, extra
   duration = shortest(rig.beats) + extra
   spans = lay_out(rig.beats, duration) else return
   scenes = List.filled_by(duration, frame => rig.scene(spans, frame))
-  for layer in 0..3 {
+  for layer in 0..rig.template.layers.size {
     for property in Property.all {
       keys = retime(rig, spans, layer, property)
       expect every i in 1..keys.size { keys[i - 1].frame < keys[i].frame <= duration }

@@ -1,3 +1,4 @@
+import ./model { shots }
 import ./samples { Edit, animate, edited, plain, plate_id }
 import ./timing { lay_out, shortest }
 
@@ -19,6 +20,13 @@ test "each frame of a caption is matched with a frame of the original" {
   expect [85, 105].map(it => rig.scene(spans, it)[1].opacity) == [50.0, 100.0]
 }
 
+test "an overshoot goes past the largest value that can be typed, as it does once exported" {
+  var template = plain()
+  template.layers[1] = template.layers[1].moving(:rotation, (0, 0), (10, 9999), :overshoot)
+  rig = Rig(template)
+  expect rig.scene(rig.as_drawn(), 5)[1].rotation.round() == 10999.0
+}
+
 test "fixed parts and cycles show the original's own frames" (edits: List<Edit>, extra: u8) {
   rig = Rig(edited(edits))
   spans = lay_out(rig.beats, shortest(rig.beats) + extra) else return
@@ -31,4 +39,10 @@ test "fixed parts and cycles show the original's own frames" (edits: List<Edit>,
 
     start += spans[index].frames()
   }
+}
+
+test "each frame shows what the template's keyframes say" (edits: List<Edit>, extra: u8) {
+  rig = Rig(edited(edits))
+  spans = lay_out(rig.beats, shortest(rig.beats) + extra) else return
+  for frame, shot in shots(rig.template, spans) { expect rig.scene(spans, frame) == shot.poses }
 }

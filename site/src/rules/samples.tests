@@ -2,7 +2,7 @@
 import colors
 import ./caption { Caption }
 import ./geometry { Measured, TextWidth }
-import ./layer { Layer, Property }
+import ./layer { Content, Layer, Property }
 import ./rig { Rig }
 import ./template { Kind, Part, Template, Words }
 import ./track { Ease, Keyframe, Track, Value }
@@ -10,6 +10,7 @@ import ./track { Ease, Keyframe, Track, Value }
 pub const name_id = 1
 pub const dot_id = 2
 pub const plate_id = 3
+pub const role_id = 4
 
 pub fn linear(keys: [(Int, Value)]) -> Track {
   Track { keys: keys.map(((frame, value)) => Keyframe { frame, value, ease: :linear }) }
@@ -74,13 +75,36 @@ pub fn plain() -> Template {
 pub type Edit =
   | add_key(layer: u8, property: Property, frame: u8, value: i8, ease: Ease)
   | key_at_boundary(layer: u8, property: Property, part: u8, value: i8)
+  | excursion(layer: u8, property: Property, frame: u8, frames: u8, value: Value, ease: Ease)
+  | level(layer: u8, property: Property, level: Level)
   | split(frame: u8)
   | mark(part: u8, kind: Kind)
   | resize(part: u8, frames: u8)
   | remove(part: u8)
+  | add_layer(content: Content)
+  | duplicate_layer(layer: u8)
+  | remove_layer(layer: u8)
+
+// These are on each side of the values at which a text becomes legible.
+pub table Level | value: Value {
+  under_half    | 49
+  half          | 50
+  under_full    | 99
+  full          | 100
+}
+
+// The sample with a role as its last layer, which fades in during the first half of the hold.
+pub fn with_role() -> Template {
+  var template = plain()
+  template.add_layer(:role_text)
+  role = template.layers.remove(0)
+  template.layers.push(role)
+  animate(edit template, role_id, :opacity, [(10, 0), (20, 100)])
+  template
+}
 
 pub fn edited(edits: [Edit]) -> Template {
-  var template = plain()
+  var template = with_role()
   for change in edits {
     (parts, frames) = (template.parts.size, template.frames() + 1)
     match change {
@@ -90,10 +114,21 @@ pub fn edited(edits: [Edit]) -> Template {
         frame = template.start_of(part % (parts + 1))
         put_key(edit template, layer, property, Keyframe { frame, value })
       }
+      :excursion(layer, property, frame, length, value, ease) => {
+        for step, reached in [property.usual, value, property.usual] {
+          at = min(frame % frames + step * (1 + length % 12), frames - 1)
+          put_key(edit template, layer, property, Keyframe { frame: at, value: reached, ease })
+        }
+      }
+      :level(layer, property, level) =>
+        template.set_value(id_of(template, layer), property, frames / 2, level.value)
       :split(frame) => template.split_at(frame % frames)
       :mark(part, kind) => template.parts[part % parts].kind = kind
       :resize(part, wanted) => template.resize_part(part % parts, wanted % 40)
       :remove(part) => template.remove_part(part % parts)
+      :add_layer(content) => template.add_layer(content)
+      :duplicate_layer(layer) => template.duplicate_layer(id_of(template, layer))
+      :remove_layer(layer) => template.remove_layer(id_of(template, layer))
     }
   }
 
@@ -102,7 +137,12 @@ pub fn edited(edits: [Edit]) -> Template {
 
 fn put_key(edit template: Template, layer: Int, property: Property, key: Keyframe) {
   value = key.value.clamp(property.least, property.most)
-  template.layers[layer % 3].change_track(property, track => track.put(Keyframe { ..key, value }))
+  template.change_track(id_of(template, layer), property, it => it.put(Keyframe { ..key, value }))
+}
+
+// Once the last layer has been removed, this is an id that nothing has.
+fn id_of(template: Template, layer: Int) -> Int {
+  if template.layers.is_empty() { 0 } else { template.layers[layer % template.layers.size].id }
 }
 
 // Every character is half as wide as the font is high, which makes it 20 pixels in the sample.

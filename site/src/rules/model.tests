@@ -1,0 +1,87 @@
+// A slow, plain version of README.md's rules for what a caption shows and when it can be read. It
+// works from the template's own keyframes, and uses no rig, phrase or still.
+import ./layer { Content, Layer, Property }
+import ./rig { Pose }
+import ./template { Template, Words }
+import ./timing { Span }
+import ./track { Track }
+
+// One frame of a caption. `poses` and `is_moving` have an item for each layer.
+pub data Shot { poses: List<Pose>, is_moving: List<Bool>, is_in_middle: Bool }
+
+// A part that was drawn from `start` to `end` is played in `frames`, and has got to `offset`.
+data Position { start: Int, end: Int, frames: Int, offset: Int }
+
+pub fn shots(template: Template, spans: [Span]) -> List<Shot> {
+  var found = List<Shot>(), start = 0
+  for index, part in template.parts {
+    is_entrance = template.parts[..index + 1].all(it => it.kind == :fixed)
+    is_exit = template.parts[index..].all(it => it.kind == :fixed)
+    span = spans[index]
+    frames = if part.kind == :stretch { span.playing } else { Int(part.frames) }
+    for frame in 0..span.playing + span.held {
+      offset = if frame < span.playing { frame % frames } else { frames }
+      position = Position { start, end: start + part.frames, frames, offset }
+      found.push(Shot {
+        poses: template.layers.map(layer => pose(layer, position)),
+        is_moving: template.layers.map(
+          layer => layer.tracks.any((_, it) => follow(it, position).1)
+        ),
+        is_in_middle: not is_entrance and not is_exit,
+      })
+    }
+
+    start += part.frames
+  }
+
+  found
+}
+
+fn pose(layer: Layer, position: Position) -> Pose {
+  values = Property.all.map(property => follow(layer.track(property), position).0)
+  limited_pose(values)
+}
+
+// `values` are in the order of `Property.all`. The limits are those that README.md gives a player.
+pub fn limited_pose(values: [F64]) -> Pose {
+  Pose {
+    x: values[0],
+    y: values[1],
+    wipe: values[2].clamp(0.0, 100.0),
+    scale: max(values[3], 0.0),
+    rotation: values[4],
+    opacity: values[5].clamp(0.0, 100.0),
+  }
+}
+
+// Returns the track's value, and whether it's on its way to another.
+fn follow(track: Track, position: Position) -> (F64, Bool) {
+  var value: Int = track.keys.first()?.value else track.still, departure = 0
+  for key in track.keys {
+    if key.frame > position.end { break }
+    arrival = max(key.frame - position.start, 0) * position.frames / (position.end - position.start)
+    if position.offset < arrival {
+      time = F64(position.offset - departure) / F64(arrival - departure)
+      return (F64(value) + F64(key.value - value) * key.ease.progress(time), key.value != value)
+    }
+
+    (value, departure) = (key.value, arrival)
+  }
+
+  (F64(value), false)
+}
+
+pub fn Shot.can_be_read(self, layers: [Layer], words: Words) -> Bool {
+  @is_in_middle
+    and @is_clear(layers, :name_text)
+    and (words.role.is_empty() or @is_clear(layers, :role_text))
+}
+
+fn Shot.is_clear(self, layers: [Layer], content: Content) -> Bool {
+  for index, pose in @poses {
+    is_legible = pose.wipe == 100.0 and pose.opacity >= 50.0 and pose.scale >= 50.0
+    if layers[index].content == content and is_legible and not @is_moving[index] { return true }
+  }
+
+  layers.all(layer => layer.content != content)
+}
