@@ -95,12 +95,13 @@ pub fn Caption.new(number: Int, rig: Rig, measured: Measured, frames: Int?) -> C
   }
 
   places = place_layers(rig.template, measured)
+  schedule = Schedule.of(rig, measured.words, frames)
   Caption {
     number,
     words: measured.words,
     places,
-    schedule: Schedule.of(rig, measured.words, frames),
-    overflow: find_overflow(rig.template.layers, places, rig.stills, measured.words),
+    schedule,
+    overflow: find_overflow(rig, places, measured.words, schedule.spans),
   }
 }
 

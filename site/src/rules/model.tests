@@ -1,5 +1,6 @@
-// A slow, plain version of README.md's rules for what a caption shows and when it can be read. It
-// works from the template's own keyframes, and uses no rig, phrase or still.
+// A slow, plain version of README.md's rules for what a caption shows, when it can be read and
+// whether it fits. It works from the template's own keyframes, and uses no rig, phrase or still.
+import ./geometry { Place }
 import ./layer { Content, Layer, Property }
 import ./rig { Pose }
 import ./template { Template, Words }
@@ -84,4 +85,48 @@ fn Shot.is_clear(self, layers: [Layer], content: Content) -> Bool {
   }
 
   layers.all(layer => layer.content != content)
+}
+
+// The most pixels by which anything leaves the middle 90% of the picture, or its background.
+pub fn Shot.overhang(self, layers: [Layer], places: [Place]) -> F64 {
+  title_safe = [(1920.0 * 0.05, 1080.0 * 0.05), (1920.0 * 0.95, 1080.0 * 0.95)]
+  var furthest = 0.0
+  for index, layer in layers {
+    pose = @poses[index]
+    if layer.content == :box and layer.fits == :nothing and layer.follows == :nothing { continue }
+    if places[index].width == 0 or [pose.opacity, pose.wipe, pose.scale].has(0.0) { continue }
+    own = corners(layer, places[index], pose)
+    furthest = max(furthest, beyond(own, title_safe))
+    for behind, other in layers {
+      if other.id != layer.background { continue }
+      furthest = max(furthest, beyond(own, corners(other, places[behind], @poses[behind])))
+    }
+  }
+
+  furthest
+}
+
+fn corners(layer: Layer, place: Place, pose: Pose) -> List<(F64, F64)> {
+  angle = pose.rotation.to_radians()
+  [(0.0, -0.5), (1.0, -0.5), (0.0, 0.5), (1.0, 0.5)].map(((across, down)) => {
+    x = (across - layer.anchor.share) * F64(place.width) * pose.wipe / 100.0 * pose.scale / 100.0
+    y = down * F64(layer.height) * pose.scale / 100.0
+    (turned_x, turned_y) = (x * angle.cos() - y * angle.sin(), x * angle.sin() + y * angle.cos())
+    (F64(place.x) + pose.x + turned_x, F64(place.y) + pose.y + turned_y)
+  })
+}
+
+// How much further `inner` reaches than `outer`, going right, left, down or up.
+fn beyond(inner: [(F64, F64)], outer: [(F64, F64)]) -> F64 {
+  var furthest = 0.0
+  for direction in [(1.0, 0.0), (-1.0, 0.0), (0.0, 1.0), (0.0, -1.0)] {
+    furthest = max(furthest, reach(inner, direction) - reach(outer, direction))
+  }
+
+  furthest
+}
+
+fn reach(points: [(F64, F64)], direction: (F64, F64)) -> F64 {
+  distances = points.map(((x, y)) => x * direction.0 + y * direction.1)
+  distances.max() else panic("a shape has corners")
 }

@@ -1,11 +1,14 @@
+import ./caption { Caption }
 import ./geometry { place_layers }
+import ./model { shots }
 import ./rig { Rig }
-import ./samples { animate, dot_id, measured, name_id, plain }
+import ./samples { Edit, animate, caption_of, dot_id, edited, measured, name_id, plain }
 import ./template { Template }
 
 fn overflow_with(template: Template, characters: Int) -> Overflow? {
   text = measured("x".repeat(characters))
-  find_overflow(template.layers, place_layers(template, text), Rig(template).stills, text.words)
+  rig = Rig(template)
+  find_overflow(rig, place_layers(template, text), text.words, rig.as_drawn())
 }
 
 test "a plate overflows once it passes the safe area" {
@@ -31,4 +34,48 @@ test "an ornament is judged at the far end of its cycle" {
   var template = plain()
   animate(edit template, dot_id, :x, [(30, 0), (35, 100), (50, 0)])
   expect overflow_with(template, 80) == Overflow { layer: "Dot", background: none, pixels: 86 }
+}
+
+// The furthest that anything sticks out, in any frame in which the caption can be read.
+fn worst_overhang(template: Template, caption: Caption, spans: [Span]) -> F64 {
+  read = shots(template, spans).filter(shot => shot.can_be_read(template.layers, caption.words))
+  read.map(shot => shot.overhang(template.layers, caption.places)).max() else 0.0
+}
+
+test "the overflow is what a look at every frame finds" (
+  edits: List<Edit>,
+  characters: u8,
+  has_role: Bool,
+  frames: u8,
+) {
+  template = edited(edits)
+  text = measured("x".repeat(1 + characters % 90), if has_role { "Poet" } else { "" })
+  caption = Caption(1, Rig(template), text, Int(frames))
+
+  // With a held frame, each part of the original also shows the pose that it ends in.
+  drawn = template.parts.map(part => Span { playing: part.frames, held: 1 })
+  found = max(
+    worst_overhang(template, caption, caption.schedule.spans),
+    worst_overhang(template, caption, drawn),
+  )
+  expect (found - F64(caption.overflow?.pixels else 0)).abs() <= 0.500001
+}
+
+// At 415 frames the hold is ten times as long, so a move of one frame shows its overshoot of
+// 10.88%.
+test "an ornament is judged in the frames that stretching adds" {
+  var template = plain()
+  template.layers[1] = template.layers[1].moving(:x, (20, -300), (21, 0), :overshoot)
+  caption = caption_of(template, "x".repeat(80), 415)
+  expect overflow_with(template, 80) is none
+  expect caption.overflow == Overflow { layer: "Dot", background: none, pixels: 1810 + 33 - 1824 }
+}
+
+test "so is a name whose background moves" {
+  var template = plain()
+  template.layers[2].width = 340
+  template.layers[2] = template.layers[2].moving(:x, (20, -100), (21, 0), :overshoot)
+  expect overflow_with(template, 3) is none
+  expect caption_of(template, "Ada", 415).overflow
+    == Overflow { layer: "Title", background: "Plate", pixels: 11 }
 }

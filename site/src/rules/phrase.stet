@@ -56,6 +56,7 @@ pub fn Phrase.stretched(self, drawn: Length, frames: Int) -> Phrase {
 
 // The value in a caption, `offset` frames into the span that this part was given.
 pub fn Phrase.value_in(self, beat: Beat, span: Span, offset: Int) -> F64 {
+  if @moves.is_empty() { return F64(@opening) }
   match beat.pace {
     :fixed | :hold => @value_at(offset)
     :drift => @stretched(beat.frames, span.playing).value_at(offset)

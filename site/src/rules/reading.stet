@@ -58,7 +58,10 @@ fn can_read(layers: [Layer], motions: [Motion], content: Content, offset: Int) -
   for index, layer in layers {
     if layer.content != content { continue }
     motion = motions[index]
-    if is_legible(motion.pose_at(offset)) and not motion.is_moving_at(offset) { return true }
+    if is_legible(motion.pose_at(offset)) and not motion.moves_between(offset, offset + 1) {
+      return true
+    }
+
     is_shown = true
   }
 

@@ -36,9 +36,14 @@ pub fn Motion.pose_at(self, offset: Int) -> Pose {
   Pose.of(property => property.limit(@phrase(property).value_at(offset)))
 }
 
-// Whether anything changes between this frame and the next.
-pub fn Motion.is_moving_at(self, offset: Int) -> Bool {
-  @phrases.any(phrase => phrase.moves.any(move => move.start <= offset < move.end))
+// The pose in a caption, `offset` frames into the span that this part was given.
+pub fn Motion.pose_in(self, beat: Beat, span: Span, offset: Int) -> Pose {
+  Pose.of(property => property.limit(@phrase(property).value_in(beat, span, offset)))
+}
+
+// Whether anything changes between these two frames.
+pub fn Motion.moves_between(self, start: Int, end: Int) -> Bool {
+  @phrases.any(phrase => phrase.moves.any(move => move.start < end and start < move.end))
 }
 
 fn Motion.has_moves(self) -> Bool { @phrases.any(phrase => not phrase.moves.is_empty()) }
@@ -105,10 +110,7 @@ pub fn locate(spans: [Span], frame: Int) -> (Int, Int) {
 // Every layer's pose at a frame of a caption.
 pub fn Rig.scene(self, spans: [Span], frame: Int) -> List<Pose> {
   (index, offset) = locate(spans, frame)
-  (beat, span) = (@beats[index], spans[index])
-  @motions[index].map(
-    motion => Pose.of(it => it.limit(motion.phrase(it).value_in(beat, span, offset)))
-  )
+  @motions[index].map(motion => motion.pose_in(@beats[index], spans[index], offset))
 }
 
 // The frame of the original that a frame of a caption comes from.
