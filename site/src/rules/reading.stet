@@ -5,12 +5,35 @@ import ./rig { Motion, Pose, Rig }
 import ./template { Template, Words }
 import ./timing { Beat, Span, is_in_middle }
 
+spec fn characters_shown(layers: [Layer], words: Words) -> Int {
+  has_name = any layer in layers { layer.content == :name_text }
+  has_role = any layer in layers { layer.content == :role_text }
+  (if has_name { unicode.grapheme_count(words.name) } else { 0 })
+    + (if has_role { unicode.grapheme_count(words.role) } else { 0 })
+}
+
+// `frames` last `frames * rate.seconds / rate.frames` seconds. That has to be at least one, and
+// enough for every character.
+pub spec fn is_time_to_read(template: Template, words: Words, frames: Int) -> Bool {
+  rate = template.rate
+  frames * rate.seconds >= rate.frames
+    and frames * rate.seconds * template.reading_speed
+      >= characters_shown(template.layers, words) * rate.frames
+}
+
 // Even the shortest name needs a second, for the eye to find it.
 pub fn frames_to_read(template: Template, words: Words) -> Int {
-  shown = Content.all.filter(content => template.layers.any(layer => layer.content == content))
-  characters = shown.sum(content => unicode.grapheme_count(words.text_for(content)))
+  claim is_time_to_read(template, words, result)
+    and not is_time_to_read(template, words, result - 1)
+
+  characters = characters_in(template.layers, :name_text, words.name)
+    + characters_in(template.layers, :role_text, words.role)
   rate = template.rate
   max(rate.nominal(), (characters * rate.frames).ceil_div(template.reading_speed * rate.seconds))
+}
+
+fn characters_in(layers: [Layer], content: Content, text: Str) -> Int {
+  if layers.any(layer => layer.content == content) { unicode.grapheme_count(text) } else { 0 }
 }
 
 pub fn is_legible(pose: Pose) -> Bool {

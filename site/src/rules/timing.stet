@@ -1,5 +1,6 @@
 // Shares a caption's frames among the parts of its template. This file knows nothing of layers or
 // text, only of how long things last.
+part proofs/timing
 
 // A `hold` is a stretchable part in which nothing moves, and a `drift` is one in which something
 // does. A `cycle` is a repeating part.
@@ -126,14 +127,32 @@ fn fill(beat: Beat, frames: Int) -> Span {
   Span { playing: frames / beat.frames * beat.frames, held: frames % beat.frames }
 }
 
-// The entrance is the fixed parts before the first flexible one, and the exit is those after the
-// last. Every other part is in the middle.
+// The entrance is the fixed parts at the start, and the exit is those at the end.
+pub spec fn enters_or_exits(beats: [Beat], index: Int) -> Bool {
+  (every i, beat in beats { i > index or beat.pace == :fixed })
+    or (every i, beat in beats { i < index or beat.pace == :fixed })
+}
+
 pub fn is_in_middle(beats: [Beat], index: Int) -> Bool {
+  claim result == not enters_or_exits(beats, index)
+
   can_stretch(beats[..index + 1]) and can_stretch(beats[index..])
 }
 
+// The frames of those among the first `count` parts that enter or exit.
+spec fn outer_frames(beats: [Beat], count: Int) -> Int {
+  if not (0 < count <= beats.size) { return 0 }
+  outer_frames(beats, count - 1)
+    + if enters_or_exits(beats, count - 1) { beats[count - 1].frames } else { 0 }
+}
+
 pub fn entrance_and_exit(beats: [Beat]) -> Int {
-  first = beats.find_where(beat => beat.pace != :fixed) else return beats.sum(beat => beat.frames)
-  last = beats.find_last_where(beat => beat.pace != :fixed) else first
+  claim result == outer_frames(beats, beats.size)
+
+  first = beats.find_where(beat => beat.pace != :fixed) else beats.size
+  last = beats.find_last_where(beat => beat.pace != :fixed) else (first - 1)
+  proof run_of_parts(beats, 0, first, true)
+  proof run_of_parts(beats, first, last + 1, false)
+  proof run_of_parts(beats, last + 1, beats.size, true)
   beats[..first].sum(beat => beat.frames) + beats[last + 1..].sum(beat => beat.frames)
 }

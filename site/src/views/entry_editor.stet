@@ -37,8 +37,8 @@ pub view EntryFields(caption: Caption) {
 }
 
 pub view Verdict(caption: Caption) {
-  live needed = caption.time_needed(project.rig)
-    .map(frames => project.template.rate.in_seconds(frames))
+  live needed =
+    caption.time_needed(project.rig).map(frames => project.template.rate.in_seconds(frames))
 
   <div class="verdict" class.flagged={not caption.is_ready()} role="status">
     <div>
