@@ -4,7 +4,7 @@ import ./overflow { Overflow, find_overflow }
 import ./reading { frames_to_read, still_frames }
 import ./rig { Rig }
 import ./template { Words }
-import ./timing { Span, can_stretch, entrance_and_exit, lay_out, shortest }
+import ./timing { Span, all_suit, can_stretch, entrance_and_exit, lay_out, shortest }
 
 pub type TimeFlag = no_time | too_short | cannot_stretch | not_still_enough
 
@@ -67,6 +67,9 @@ pub fn Caption.new(number: Int, rig: Rig, measured: Measured, frames: Int?) -> C
         and 0 <= result.schedule.spans[i].held < part.frames
     }
   }
+
+  // So what's proved of a rig's scenes and keyframes holds for every caption.
+  claim all_suit(result.schedule.spans, rig.beats)
 
   // A caption that's too short for its entrance, reading time and exit is flagged.
   claim if frames is some(asked)

@@ -3,7 +3,9 @@ import ./layer { Property }
 import ./phrase { Phrase }
 import ./reading { Still, find_stills }
 import ./template { Kind, Template }
-import ./timing { Beat, Pace, Span }
+import ./timing { Beat, Pace, Span, all_suit, first_frame, is_at, is_held }
+
+part proofs/rig
 
 // One layer's properties at one frame.
 pub data Pose { x: F64, y: F64, wipe: F64, scale: F64, rotation: F64, opacity: F64 }
@@ -38,6 +40,11 @@ pub fn Motion.pose_at(self, offset: Int) -> Pose {
 
 // The pose in a caption, `offset` frames into the span that this part was given.
 pub fn Motion.pose_in(self, beat: Beat, span: Span, offset: Int) -> Pose {
+  claim if beat.pace is :fixed | :hold { identical(result, @pose_at(offset)) }
+  claim if beat.pace == :cycle and offset < span.playing {
+    identical(result, @pose_at(offset % beat.frames))
+  }
+
   Pose.of(property => property.limit(@phrase(property).value_in(beat, span, offset)))
 }
 
@@ -98,8 +105,20 @@ pub fn Rig.as_drawn(self) -> List<Span> { @beats.map(beat => Span { playing: bea
 // Returns the index of the span that a frame is in, and how far into it that is. A frame past the
 // end is at the very end.
 pub fn locate(spans: [Span], frame: Int) -> (Int, Int) {
+  claim if every span in spans { span.playing + span.held >= 0 } {
+    every part in 0..spans.size {
+      offset = frame - first_frame(spans, part)
+      if is_at(spans, frame, part, offset) { result.0 == part and result.1 == offset }
+    }
+  }
+
   var offset = frame
   for index, span in spans {
+    invariant offset == frame - first_frame(spans, index)
+    invariant every part in 0..index {
+      not is_at(spans, frame, part, frame - first_frame(spans, part))
+    }
+
     if offset < span.frames() { return (index, offset) }
     offset -= span.frames()
   }
@@ -109,8 +128,74 @@ pub fn locate(spans: [Span], frame: Int) -> (Int, Int) {
 
 // Every layer's pose at a frame of a caption.
 pub fn Rig.scene(self, spans: [Span], frame: Int) -> List<Pose> {
+  claim every part in 0..spans.size {
+    every offset: Int {
+      if all_suit(spans, @beats) and is_at(spans, frame, part, offset) {
+        result.size == @motions[part].size and every i, pose in result {
+          identical(pose, @motions[part][i].pose_in(@beats[part], spans[part], offset))
+        }
+      }
+    }
+  }
+
   (index, offset) = locate(spans, frame)
   @motions[index].map(motion => motion.pose_in(@beats[index], spans[index], offset))
+}
+
+// Whether a frame of a caption is in a fixed part or a whole cycle, and as far into it as the
+// original is at frame `drawn`.
+pub spec fn Rig.replays(self, spans: [Span], part: Int, frame: Int, drawn: Int) -> Bool {
+  offset = frame - first_frame(spans, part)
+  all_suit(spans, @beats)
+    and is_at(spans, frame, part, offset)
+    and @template.parts[part].kind != :stretch
+    and offset < spans[part].playing
+    and drawn
+      == @template.parts[..part].sum(it => it.frames) + offset % @template.parts[part].frames
+}
+
+// Such a frame shows every layer just as the original does.
+pub proof fn the_original_is_shown(rig: Rig, spans: [Span], part: Int, frame: Int, drawn: Int) {
+  require rig.replays(spans, part, frame, drawn)
+  claim if rig.scene(spans, frame) returns shown
+      and rig.as_drawn() returns original
+      and rig.scene(original, drawn) returns wanted {
+    identical(shown, wanted)
+  }
+
+  if rig.scene(spans, frame) returns shown
+      and rig.as_drawn() returns original
+      and rig.scene(original, drawn) returns wanted {
+    offset = frame - first_frame(spans, part)
+    prove 0 <= offset <= frame
+    within = offset % rig.beats[part].frames
+    the_original_starts_as_drawn(rig, original, part)
+    prove all_suit(original, rig.beats)
+    prove is_at(original, drawn, part, within)
+    prove within % rig.beats[part].frames == within
+    prove if rig.beats[part].pace == :fixed { within == offset }
+    prove shown.size == rig.motions[part].size and wanted.size == shown.size
+    prove every i, pose in shown { identical(pose, rig.motions[part][i].pose_at(within)) }
+    prove every i, pose in wanted { identical(pose, rig.motions[part][i].pose_at(within)) }
+  }
+}
+
+// And it's that frame of the original that's put beside it.
+pub proof fn the_original_keeps_step(rig: Rig, spans: [Span], part: Int, frame: Int, drawn: Int) {
+  require rig.replays(spans, part, frame, drawn)
+  claim if rig.source_frame(spans, frame) returns source { source == drawn }
+
+  if locate(spans, frame) returns found {
+    prove found.0 == part and found.1 == frame - first_frame(spans, part)
+  }
+}
+
+// Any two frames of what's left after a part's whole cycles show every layer in the same pose.
+pub proof fn held_frames_look_alike(rig: Rig, spans: [Span], part: Int, one: Int, other: Int) {
+  require all_suit(spans, rig.beats) and is_held(spans, one, part) and is_held(spans, other, part)
+  claim if rig.scene(spans, one) returns first and rig.scene(spans, other) returns second {
+    identical(first, second)
+  }
 }
 
 // The frame of the original that a frame of a caption comes from.

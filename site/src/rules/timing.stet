@@ -28,6 +28,27 @@ pub fn Span.suits(self, beat: Beat) -> Bool {
   }
 }
 
+pub spec fn all_suit(spans: [Span], beats: [Beat]) -> Bool {
+  spans.size == beats.size and every i, span in spans { span.suits(beats[i]) }
+}
+
+// The frame of a caption at which the part with this index begins.
+pub spec fn first_frame(spans: [Span], part: Int) -> Int {
+  if 0 <= part <= spans.size { spans[..part].sum(span => span.playing + span.held) } else { 0 }
+}
+
+// Whether this frame of a caption is `offset` frames into the part with this index.
+pub spec fn is_at(spans: [Span], frame: Int, part: Int, offset: Int) -> Bool {
+  0 <= part < spans.size
+    and 0 <= offset < spans[part].playing + spans[part].held
+    and frame == first_frame(spans, part) + offset
+}
+
+pub spec fn is_held(spans: [Span], frame: Int, part: Int) -> Bool {
+  offset = frame - first_frame(spans, part)
+  is_at(spans, frame, part, offset) and offset >= spans[part].playing
+}
+
 // A long caption makes every flexible part grow. A shorter one takes frames from the holds, and
 // only when they're gone does it give up its cycles.
 type Squeeze = grow | trim_holds | drop_cycles
