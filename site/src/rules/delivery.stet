@@ -9,6 +9,7 @@ import ./report { problems }
 import ./retime { TimedKey, retime }
 import ./rig { Rig }
 import ./template { Kind }
+import ./timing { all_suit }
 
 pub type Delivery {
   width: Int,
@@ -48,6 +49,9 @@ data OutKey { frame: Int, value: F64, bezier: List<F64>? }
 data LeftOut { number: Int, name: Text, problems: List<Text> }
 
 pub fn Delivery.new(rig: Rig, captions: [Caption]) -> Delivery {
+  // A proof can't follow the page's live values, so this is checked at each export.
+  require captions.all(caption => is_timed_for(caption, rig))
+
   // Just the captions that are ready are exported, in order, and each at its own length.
   spec wanted = captions.filter(caption => caption.is_ready())
   claim result.captions.size == wanted.size
@@ -70,6 +74,17 @@ pub fn Delivery.new(rig: Rig, captions: [Caption]) -> Delivery {
   }
 }
 
+fn is_timed_for(caption: Caption, rig: Rig) -> Bool {
+  claim result == all_suit(caption.schedule.spans, rig.beats)
+
+  if caption.schedule.spans.size != rig.beats.size { return false }
+  for index, span in caption.schedule.spans {
+    if not span.suits(rig.beats[index]) { return false }
+  }
+
+  true
+}
+
 fn LeftOut.of(rig: Rig, caption: Caption) -> LeftOut {
   LeftOut {
     number: caption.number,
@@ -79,6 +94,8 @@ fn LeftOut.of(rig: Rig, caption: Caption) -> LeftOut {
 }
 
 fn OutCaption.of(rig: Rig, caption: Caption) -> OutCaption {
+  proved require all_suit(caption.schedule.spans, rig.beats)
+
   OutCaption {
     number: caption.number,
     name: caption.words.name,
@@ -93,6 +110,8 @@ fn OutCaption.of(rig: Rig, caption: Caption) -> OutCaption {
 }
 
 fn OutLayer.of(rig: Rig, caption: Caption, index: Int) -> OutLayer {
+  proved require all_suit(caption.schedule.spans, rig.beats)
+
   (layer, place) = (rig.template.layers[index], caption.places[index])
   var keyframes = Map<Text, List<OutKey>>()
   for property in Property.all {

@@ -3,13 +3,15 @@
 import ./timing { Beat, Length, Span }
 import ./track { Ease, Track, Value }
 
+part proofs/phrase
+
 // `start` and `end` count frames from the start of the part.
-pub data Move { start: Int, end: Int, from: Value, to: Value, ease: Ease }
+pub data Move { start: Int, end: Int, from: Value, to: Value, ease: Ease } where start >= 0
 
 pub fn Move.frames(self) -> Int { @end - @start }
 
 pub fn Move.value_at(self, offset: Int) -> F64 {
-  F64(@from) + F64(@to - @from) * @ease.progress(F64(offset - @start) / F64(@frames()))
+  @ease.between(F64(@from), F64(@to), offset - @start, @frames())
 }
 
 // This move, in a part that was drawn `drawn` frames long and has been stretched to `frames`.
@@ -26,11 +28,38 @@ pub fn Move.stretched(self, drawn: Length, frames: Int) -> Move {
 
 pub data Phrase { opening: Value, moves: List<Move> }
 
+// The value once the first `count` moves are over, and the frame at which they are.
+pub spec fn Phrase.value_after(self, count: Int) -> Value {
+  if 0 < count <= @moves.size { @moves[count - 1].to } else { @opening }
+}
+
+pub spec fn Phrase.frame_after(self, count: Int) -> Int {
+  if 0 < count <= @moves.size { @moves[count - 1].end } else { 0 }
+}
+
+// The moves stay inside a part of this length and take turns, each going on from the last's value.
+pub spec fn Phrase.fits(self, frames: Int) -> Bool {
+  every i, move in @moves {
+    move.start < move.end <= frames
+      and move.from == @value_after(i)
+      and every earlier in 0..i { @moves[earlier].end <= move.start }
+  }
+}
+
 // A move begins at the keyframe before it, or at the start of its part if that's later.
 pub fn Phrase.of(track: Track, start: Int, frames: Length) -> Phrase {
+  claim result.fits(frames)
+
   opening = track.settled_at(start)
   var moves = List<Move>(), offset = 0, value = opening
-  for key in track.keys_in(start, frames) {
+  for at, key in track.keys {
+    invariant offset >= 0
+      and (offset == 0 or (at > 0 and offset <= track.keys[at - 1].frame - start))
+    invariant every move in moves { move.end <= offset }
+    invariant value == (moves.last()?.to else opening)
+    invariant Phrase { opening, moves }.fits(frames)
+
+    if not (start < key.frame <= start + frames) { continue }
     end = key.frame - start
     if key.value != value {
       moves.push(Move { start: offset, end, from: value, to: key.value, ease: key.ease })
@@ -46,11 +75,25 @@ pub fn Phrase.closing(self) -> Value { @moves.last()?.to else @opening }
 
 // The value as the designer drew it, `offset` frames into the part.
 pub fn Phrase.value_at(self, offset: Int) -> F64 {
+  claim never panics
+
   move = @moves.last_where(it => it.start < offset) else return F64(@opening)
   if offset >= move.end { F64(move.to) } else { move.value_at(offset) }
 }
 
 pub fn Phrase.stretched(self, drawn: Length, frames: Int) -> Phrase {
+  claim if @fits(drawn) and frames >= drawn { result.fits(frames) }
+
+  prove every one in @moves {
+    every other in @moves {
+      if 0 <= one.end <= other.start and frames >= 0 {
+        one.end * frames / drawn <= other.start * frames / drawn
+      }
+    }
+  } by {
+    stretching_keeps_order(one.end, other.start, drawn, frames)
+  }
+
   Phrase { opening: @opening, moves: @moves.map(move => move.stretched(drawn, frames)) }
 }
 

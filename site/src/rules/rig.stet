@@ -31,10 +31,17 @@ fn Pose.looks_like(self, other: Pose) -> Bool {
 
 // What one layer does during one part. It has a phrase for each property.
 pub type Motion { phrases: List<Phrase> }
+  claim @phrases.size == Property.all.size
+
+pub spec fn Motion.fits(self, frames: Int) -> Bool {
+  every phrase in @phrases { phrase.fits(frames) }
+}
 
 pub fn Motion.phrase(self, property: Property) -> read Phrase { @phrases[Int(property)] }
 
 pub fn Motion.pose_at(self, offset: Int) -> Pose {
+  claim never panics
+
   Pose.of(property => property.limit(@phrase(property).value_at(offset)))
 }
 
@@ -80,6 +87,11 @@ pub type Rig {
   claim every i, beat in @beats {
     if beat.pace == :hold { not @motions[i].any(motion => motion.has_moves()) }
   }
+  // No move crosses from one part into the next.
+  claim every i, beat in @beats {
+    @motions[i].size == @template.layers.size
+      and every motion in @motions[i] { motion.fits(beat.frames) }
+  }
   // A caption is judged by its own template's still frames, and never by another's.
   claim identical(@stills, find_stills(@template.layers, @beats, @motions))
 
@@ -94,6 +106,10 @@ pub fn Rig.new(template: Template) -> Rig {
 }
 
 fn motions_in(template: Template, index: Int) -> List<Motion> {
+  proved require 0 <= index < template.parts.size
+  claim result.size == template.layers.size
+  claim every motion in result { motion.fits(template.parts[index].frames) }
+
   template.layers.map(layer => Motion {
     phrases: Property.all.map(property => template.phrase(layer, property, index)),
   })

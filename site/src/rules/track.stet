@@ -17,6 +17,10 @@ pub fn Ease.progress(self, time: F64) -> F64 {
   3.0 * left * time * (left * @first_handle + time * @second_handle) + time * time * time
 }
 
+pub fn Ease.between(self, from: F64, to: F64, elapsed: Int, frames: Int) -> F64 {
+  from + (to - from) * @progress(F64(elapsed) / F64(frames))
+}
+
 // A value is in pixels, percent or degrees. The limit is several screens away.
 pub const largest_value = 9999
 pub type Value = Int where -largest_value <= it <= largest_value, "Enter a number up to 9,999."
