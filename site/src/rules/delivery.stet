@@ -48,6 +48,49 @@ data OutLayer {
 data OutKey { frame: Int, value: F64, bezier: List<F64>? }
 data LeftOut { number: Int, name: Text, problems: List<Text> }
 
+// It has the caption's own words and parts, and each layer's own keyframes for each property.
+spec fn OutCaption.describes(self, rig: Rig, caption: Caption) -> Bool {
+  @name == caption.words.name
+    and @role == caption.words.role
+    and @parts.size == caption.schedule.spans.size
+    and @layers.size == rig.template.layers.size
+    and (every i, span in caption.schedule.spans {
+      @parts[i].frames == span.playing + span.held and @parts[i].held == span.held
+    })
+    and (every i, layer in @layers {
+      every property: Property { has_keys(layer.keyframes, rig, caption, i, property) }
+    })
+}
+
+// They're those of `retime`, moved to the layer's place in the picture.
+spec fn has_keys(
+  keyframes: Map<Text, List<OutKey>>,
+  rig: Rig,
+  caption: Caption,
+  index: Int,
+  property: Property,
+) -> Bool {
+  if not (0 <= index < min(caption.places.size, rig.template.layers.size)
+      and all_suit(caption.schedule.spans, rig.beats)) {
+    return false
+  }
+
+  place = caption.places[index]
+  offset = if property == :x { place.x } else if property == :y { place.y } else { 0 }
+  written = keyframes.get(property.name) else return false
+  if retime(rig, caption.schedule.spans, index, property) returns keys {
+    return written.size == keys.size and every i, key in keys { written[i].spells(key, offset) }
+  }
+
+  false
+}
+
+spec fn OutKey.spells(self, key: TimedKey, offset: Int) -> Bool {
+  @frame == key.frame
+    and (@bezier is none) == (key.ease is none)
+    and identical(@value, (key.value + F64(offset)).round_to(4))
+}
+
 pub fn Delivery.new(rig: Rig, captions: [Caption]) -> Delivery {
   // A proof can't follow the page's live values, so this is checked at each export.
   require captions.all(caption => is_timed_for(caption, rig))
@@ -59,6 +102,13 @@ pub fn Delivery.new(rig: Rig, captions: [Caption]) -> Delivery {
     result.captions[i].number == caption.number
       and result.captions[i].frames == caption.schedule.played_frames()
   }
+
+  claim every i, caption in wanted { result.captions[i].describes(rig, caption) }
+
+  // The rest are all listed as left out.
+  spec flagged = captions.filter(caption => not caption.is_ready())
+  claim result.left_out.size == flagged.size
+  claim every i, caption in flagged { result.left_out[i].number == caption.number }
 
   Delivery {
     width: picture_width,
@@ -95,6 +145,7 @@ fn LeftOut.of(rig: Rig, caption: Caption) -> LeftOut {
 
 fn OutCaption.of(rig: Rig, caption: Caption) -> OutCaption {
   proved require all_suit(caption.schedule.spans, rig.beats)
+  claim result.describes(rig, caption)
 
   OutCaption {
     number: caption.number,
@@ -111,10 +162,13 @@ fn OutCaption.of(rig: Rig, caption: Caption) -> OutCaption {
 
 fn OutLayer.of(rig: Rig, caption: Caption, index: Int) -> OutLayer {
   proved require all_suit(caption.schedule.spans, rig.beats)
+  claim every property: Property { has_keys(result.keyframes, rig, caption, index, property) }
 
   (layer, place) = (rig.template.layers[index], caption.places[index])
   var keyframes = Map<Text, List<OutKey>>()
-  for property in Property.all {
+  for at, property in Property.all {
+    invariant every done in Property.all[..at] { has_keys(keyframes, rig, caption, index, done) }
+
     offset = match property {
       :x => place.x
       :y => place.y
@@ -139,6 +193,8 @@ fn OutLayer.of(rig: Rig, caption: Caption, index: Int) -> OutLayer {
 }
 
 fn OutKey.of(key: TimedKey, offset: Int) -> OutKey {
+  claim result.spells(key, offset)
+
   OutKey {
     frame: key.frame,
     value: (key.value + F64(offset)).round_to(4),
