@@ -2,7 +2,7 @@
 // go anywhere.
 import ./geometry { Bounds, Place, safe_area }
 import ./layer { Layer }
-import ./reading { Still }
+import ./reading { Still, frames_before }
 import ./rig { Motion, Pose, Rig }
 import ./template { Words }
 import ./timing { Beat, Span }
@@ -67,7 +67,7 @@ fn Subject.overflow_when_stretched(
   still: Still,
 ) -> Overflow? {
   var worst: Overflow? = none
-  for offset in still.start * span.playing / beat.frames..still.end * span.playing / beat.frames {
+  for offset in frames_before(beat, span, still.start)..frames_before(beat, span, still.end) {
     pose = motions[@index].pose_in(beat, span, offset)
     pose_behind = if @behind == @index {
       pose

@@ -1,9 +1,9 @@
 // How long a caption takes to read, and how long its words keep still.
 import unicode
 import ./layer { Content, Layer }
-import ./rig { Motion, Pose, Rig }
+import ./rig { Motion, Pose, Rig, keeps_its_pose, motions_fit }
 import ./template { Template, Words }
-import ./timing { Beat, Span, is_in_middle }
+import ./timing { Beat, Span, enters_or_exits, is_in_middle, longest_part }
 
 spec fn characters_shown(layers: [Layer], words: Words) -> Int {
   has_name = any layer in layers { layer.content == :name_text }
@@ -36,47 +36,173 @@ fn characters_in(layers: [Layer], content: Content, text: Str) -> Int {
   if layers.any(layer => layer.content == content) { unicode.grapheme_count(text) } else { 0 }
 }
 
-pub fn is_legible(pose: Pose) -> Bool {
+pub spec fn is_in_view(pose: Pose) -> Bool {
   pose.wipe >= 100.0 and pose.opacity >= 50.0 and pose.scale >= 50.0
 }
 
+// Some copy of this text is in view and at rest, unless the template doesn't show the text at all.
+pub spec fn is_clear(layers: [Layer], motions: [Motion], content: Content, offset: Int) -> Bool {
+  if not (0 <= offset <= longest_part and motions.size == layers.size) { return false }
+  (every layer in layers { layer.content != content }) or any i, motion in motions {
+    layers[i].content == content
+      and is_in_view(motion.pose_at(offset))
+      and motion.rests(offset, offset + 1)
+  }
+}
+
+// Whether the words can be read at this frame of a part, as it was drawn.
+pub spec fn is_read_at(
+  layers: [Layer],
+  beats: [Beat],
+  motions: [List<Motion>],
+  part: Int,
+  offset: Int,
+  needs_role: Bool,
+) -> Bool {
+  0 <= part < motions.size
+    and not enters_or_exits(beats, part)
+    and is_clear(layers, motions[part], :name_text, offset)
+    and (not needs_role or is_clear(layers, motions[part], :role_text, offset))
+}
+
 // A run of frames in a middle part, during which the name can be read and every layer has the pose
-// that's in `scene`. One that starts at the very end of its part is the pose that the part ends in.
+// that's in `scene`. The frame just after a part's last stands for the pose that the part ends in.
 pub data Still { part: Int, start: Int, end: Int, has_role: Bool, scene: List<Pose> }
 
-pub fn find_stills(layers: [Layer], beats: [Beat], motions: [List<Motion>]) -> List<Still> {
-  var stills = List<Still>()
-  for part, beat in beats {
-    if not is_in_middle(beats, part) { continue }
-    for offset in 0..=beat.frames {
-      if not can_read(layers, motions[part], :name_text, offset) { continue }
-      add_frame(edit stills, Still {
-        part,
-        start: offset,
-        end: min(offset + 1, beat.frames),
-        has_role: can_read(layers, motions[part], :role_text, offset),
-        scene: motions[part].map(motion => motion.pose_at(offset)),
-      })
+pub spec fn Still.is_true_to(self, beats: [Beat], motions: [List<Motion>]) -> Bool {
+  0 <= @part < min(beats.size, motions.size)
+    and 0 <= @start < @end <= beats[@part].frames + 1
+    and @scene.size == motions[@part].size
+    and every offset in @start..@end {
+      every i, pose in @scene { identical(pose, motions[@part][i].pose_at(offset)) }
     }
+}
+
+pub spec fn Still.covers(self, part: Int, offset: Int, needs_role: Bool) -> Bool {
+  @part == part and @start <= offset < @end and (@has_role or not needs_role)
+}
+
+pub spec fn times_covered(stills: [Still], part: Int, offset: Int, needs_role: Bool) -> Int {
+  stills.count(still => still.covers(part, offset, needs_role))
+}
+
+// Each frame that can be read is in just one of the stills, and no other frame is in any.
+pub spec fn are_stills_of(
+  stills: [Still],
+  layers: [Layer],
+  beats: [Beat],
+  motions: [List<Motion>],
+) -> Bool {
+  opaque
+
+  (every still in stills { still.is_true_to(beats, motions) }) and every part, beat in beats {
+    every offset in 0..=beat.frames {
+      every needs_role: Bool {
+        times_covered(stills, part, offset, needs_role)
+          == Int(is_read_at(layers, beats, motions, part, offset, needs_role))
+      }
+    }
+  }
+}
+
+pub fn find_stills(layers: [Layer], beats: [Beat], motions: [List<Motion>]) -> List<Still> {
+  proved require motions_fit(motions, layers.size, beats)
+  claim are_stills_of(result, layers, beats, motions)
+
+  var stills = List<Still>()
+  for next in 0..beats.size {
+    invariant every still in stills { still.is_true_to(beats, motions) }
+    invariant every part, beat in beats {
+      every offset in 0..=beat.frames {
+        every needs_role: Bool {
+          times_covered(stills, part, offset, needs_role)
+            == Int(part < next and is_read_at(layers, beats, motions, part, offset, needs_role))
+        }
+      }
+    }
+
+    if is_in_middle(beats, next) { stills.append(stills_in(layers, beats, motions, next)) }
   }
 
   stills
 }
 
-// A frame that looks just like the one before it joins that one's run.
-fn add_frame(edit stills: List<Still>, take next: Still) {
-  if next.start < next.end and edit stills.last() is some(last) {
-    if last == (Still { ..next, start: last.start, end: next.start }) {
-      last.end = next.end
+fn stills_in(layers: [Layer], beats: [Beat], motions: [List<Motion>], part: Int) -> List<Still> {
+  proved require motions_fit(motions, layers.size, beats)
+  proved require 0 <= part < beats.size and not enters_or_exits(beats, part)
+  claim every still in result { still.part == part and still.is_true_to(beats, motions) }
+  claim every offset in 0..=beats[part].frames {
+    every needs_role: Bool {
+      times_covered(result, part, offset, needs_role)
+        == Int(is_read_at(layers, beats, motions, part, offset, needs_role))
+    }
+  }
+
+  var stills = List<Still>()
+  for next in 0..beats[part].frames + 1 {
+    invariant every still in stills { still.part == part and still.is_true_to(beats, motions) }
+    invariant every offset in 0..=beats[part].frames {
+      every needs_role: Bool {
+        times_covered(stills, part, offset, needs_role)
+          == Int(offset < next and is_read_at(layers, beats, motions, part, offset, needs_role))
+      }
+    }
+
+    if not can_read(layers, motions[part], :name_text, next) { continue }
+    has_role = can_read(layers, motions[part], :role_text, next)
+    add_frame(edit stills, beats, motions, part, next, has_role)
+  }
+
+  stills
+}
+
+// If nothing has moved since the frame before, this one joins that one's run.
+fn add_frame(
+  edit stills: List<Still>,
+  beats: [Beat],
+  motions: [List<Motion>],
+  part: Int,
+  next: Int,
+  has_role: Bool,
+) {
+  proved require 0 <= part < min(beats.size, motions.size) and 0 <= next <= beats[part].frames
+  proved require every motion in motions[part] { motion.fits(beats[part].frames) }
+  proved require every still in stills { still.part == part and still.is_true_to(beats, motions) }
+  claim every still in stills { still.part == part and still.is_true_to(beats, motions) }
+  claim every offset in 0..=beats[part].frames {
+    every needs_role: Bool {
+      times_covered(stills, part, offset, needs_role)
+        == times_covered(old stills, part, offset, needs_role)
+          + Int(offset == next and (has_role or not needs_role))
+    }
+  }
+
+  if edit stills.last() is some(last) and last.end == next and last.has_role == has_role {
+    if not motions[part].any(motion => motion.moves_between(next - 1, next)) {
+      prove every motion in motions[part] {
+        identical(motion.pose_at(next - 1), motion.pose_at(next))
+      } by {
+        keeps_its_pose(motion, beats[part].frames, next - 1, next)
+      }
+
+      last.end += 1
       return
     }
   }
 
-  stills.push(next)
+  scene = motions[part].map(motion => motion.pose_at(next))
+  stills.push(Still { part, start: next, end: next + 1, has_role, scene })
+}
+
+fn is_legible(pose: Pose) -> Bool {
+  pose.wipe >= 100.0 and pose.opacity >= 50.0 and pose.scale >= 50.0
 }
 
 // One clear copy of a text is enough, so a faint shadow or a moving echo of it does no harm.
 fn can_read(layers: [Layer], motions: [Motion], content: Content, offset: Int) -> Bool {
+  proved require 0 <= offset <= longest_part and motions.size == layers.size
+  claim result == is_clear(layers, motions, content, offset)
+
   var is_shown = false
   for index, layer in layers {
     if layer.content != content { continue }
@@ -104,6 +230,10 @@ pub fn still_frames(rig: Rig, words: Words, spans: [Span]) -> Int {
 }
 
 fn Still.frames_in(self, beat: Beat, span: Span) -> Int {
-  if @start == beat.frames { return span.held }
-  @end * span.playing / beat.frames - @start * span.playing / beat.frames
+  frames_before(beat, span, @end) - frames_before(beat, span, @start)
+}
+
+// How many frames of a span come from before this frame of its part.
+pub fn frames_before(beat: Beat, span: Span, drawn: Int) -> Int {
+  if drawn > beat.frames { span.frames() } else { drawn * span.playing / beat.frames }
 }

@@ -1,7 +1,7 @@
 // A template that's been cut into phrases, ready to play at any length.
 import ./layer { Property }
-import ./phrase { Phrase }
-import ./reading { Still, find_stills }
+import ./phrase { Phrase, no_move_no_change }
+import ./reading { Still, are_stills_of, find_stills }
 import ./template { Kind, Template }
 import ./timing { Beat, Pace, Span, all_suit, first_frame, is_at, is_held }
 
@@ -55,8 +55,16 @@ pub fn Motion.pose_in(self, beat: Beat, span: Span, offset: Int) -> Pose {
   Pose.of(property => property.limit(@phrase(property).value_in(beat, span, offset)))
 }
 
-// Whether anything changes between these two frames.
+// No move is under way between these two frames.
+pub spec fn Motion.rests(self, start: Int, end: Int) -> Bool {
+  every phrase in @phrases {
+    every move in phrase.moves { move.end <= start or end <= move.start }
+  }
+}
+
 pub fn Motion.moves_between(self, start: Int, end: Int) -> Bool {
+  claim result == not @rests(start, end)
+
   @phrases.any(phrase => phrase.moves.any(move => move.start < end and start < move.end))
 }
 
@@ -67,6 +75,12 @@ table pace_of(kind: Kind, has_moves: Bool) -> Pace {
   :stretch | false => :hold
   :stretch | true  => :drift
   :repeat  | _     => :cycle
+}
+
+pub spec fn motions_fit(motions: [List<Motion>], layer_count: Int, beats: [Beat]) -> Bool {
+  motions.size == beats.size and every i, beat in beats {
+    motions[i].size == layer_count and every motion in motions[i] { motion.fits(beat.frames) }
+  }
 }
 
 // `motions` has a list for each part, with an item for each layer.
@@ -88,12 +102,9 @@ pub type Rig {
     if beat.pace == :hold { not @motions[i].any(motion => motion.has_moves()) }
   }
   // No move crosses from one part into the next.
-  claim every i, beat in @beats {
-    @motions[i].size == @template.layers.size
-      and every motion in @motions[i] { motion.fits(beat.frames) }
-  }
+  claim motions_fit(@motions, @template.layers.size, @beats)
   // A caption is judged by its own template's still frames, and never by another's.
-  claim identical(@stills, find_stills(@template.layers, @beats, @motions))
+  claim are_stills_of(@stills, @template.layers, @beats, @motions)
 
 pub fn Rig.new(template: Template) -> Rig {
   motions = List.filled_by(template.parts.size, index => motions_in(template, index))

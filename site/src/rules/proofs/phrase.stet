@@ -17,3 +17,9 @@ pub proof fn after_moves(phrase: Phrase, frames: Int, count: Int, offset: Int) {
     identical(phrase.value_at(offset), F64(phrase.value_after(count)))
   }
 }
+
+pub proof fn no_move_no_change(phrase: Phrase, frames: Int, start: Int, end: Int) {
+  require phrase.fits(frames) and 0 <= start <= end <= Int.max_value()
+  require every move in phrase.moves { move.end <= start or end <= move.start }
+  claim identical(phrase.value_at(start), phrase.value_at(end))
+}
