@@ -3,7 +3,9 @@ import unicode
 import ./layer { Content, Layer }
 import ./rig { Motion, Pose, Rig, keeps_its_pose, motions_fit }
 import ./template { Template, Words }
-import ./timing { Beat, Span, enters_or_exits, is_in_middle, longest_part }
+import ./timing { Beat, Span, all_suit, enters_or_exits, is_in_middle, longest_part }
+
+part proofs/reading
 
 spec fn characters_shown(layers: [Layer], words: Words) -> Int {
   has_name = any layer in layers { layer.content == :name_text }
@@ -220,13 +222,57 @@ fn can_read(layers: [Layer], motions: [Motion], content: Content, offset: Int) -
 // A caption with no role doesn't have to wait for the role's layer to settle.
 pub fn Still.shows(self, words: Words) -> Bool { @has_role or words.role.is_empty() }
 
+// The frame of a part, as it was drawn, that a frame of its span comes from. In a stretched part
+// that's the last one to have been reached.
+pub spec fn drawn_offset(beat: Beat, span: Span, offset: Int) -> Int {
+  if not (0 <= offset < span.playing) { return beat.frames }
+  if beat.pace == :cycle {
+    offset % beat.frames
+  } else {
+    ((offset + 1) * beat.frames - 1) / span.playing
+  }
+}
+
+// Whether all of a caption's words are in view and at rest, `offset` frames into a middle part.
+pub spec fn is_still(rig: Rig, words: Words, spans: [Span], part: Int, offset: Int) -> Bool {
+  if not (0 <= part < min(spans.size, rig.beats.size)) { return false }
+  drawn = drawn_offset(rig.beats[part], spans[part], offset)
+  is_read_at(rig.template.layers, rig.beats, rig.motions, part, drawn, not words.role.is_empty())
+}
+
+// Counts those frames one by one, in a caption's first `parts` parts.
+pub spec fn still_in_parts(rig: Rig, words: Words, spans: [Span], parts: Int) -> Int {
+  if not (0 < parts <= spans.size) { return 0 }
+  span = spans[parts - 1]
+  still_in_parts(rig, words, spans, parts - 1)
+    + still_in_part(rig, words, spans, parts - 1, span.playing + span.held)
+}
+
+pub spec fn still_in_part(rig: Rig, words: Words, spans: [Span], part: Int, frames: Int) -> Int {
+  if frames <= 0 { return 0 }
+  still_in_part(rig, words, spans, part, frames - 1)
+    + Int(is_still(rig, words, spans, part, frames - 1))
+}
+
 // How many frames of a caption have all of its words in view and at rest.
 pub fn still_frames(rig: Rig, words: Words, spans: [Span]) -> Int {
-  rig.stills.sum(still => if still.shows(words) {
-    still.frames_in(rig.beats[still.part], spans[still.part])
-  } else {
-    0
-  })
+  proved require all_suit(spans, rig.beats)
+  claim result == still_in_parts(rig, words, spans, spans.size)
+
+  spec needs_role = not words.role.is_empty()
+  proof empty_cover(rig.stills[..0], needs_role, rig.beats, spans, spans.size)
+  var frames = 0
+  for at, still in rig.stills {
+    invariant frames == cover(rig.stills[..at], needs_role, rig.beats, spans, spans.size)
+
+    proof last_still(rig.stills[..at + 1], needs_role, rig.beats, spans, spans.size)
+    if still.shows(words) {
+      frames += still.frames_in(rig.beats[still.part], spans[still.part])
+    }
+  }
+
+  proof all_is_covered_once(rig, words, spans, spans.size)
+  frames
 }
 
 fn Still.frames_in(self, beat: Beat, span: Span) -> Int {

@@ -1,0 +1,218 @@
+part of reading
+
+// The frames of a span that come from before frame `drawn` of its part.
+spec fn frames_from_before(beat: Beat, span: Span, drawn: Int) -> Int {
+  if drawn > beat.frames { span.playing + span.held } else { drawn * span.playing / beat.frames }
+}
+
+pub proof fn where_a_frame_comes_from(beat: Beat, span: Span, offset: Int, drawn: Int) {
+  require span.suits(beat) and 0 <= offset and 0 <= drawn
+  claim 0 <= drawn_offset(beat, span, offset) <= beat.frames
+  claim (drawn_offset(beat, span, offset) == beat.frames) == (offset >= span.playing)
+  claim if beat.pace != :cycle and offset < span.playing {
+    (drawn_offset(beat, span, offset) < drawn) == (offset < drawn * span.playing / beat.frames)
+  }
+}
+
+// How many of a span's first `frames` frames come from before frame `drawn` of its part.
+spec fn count_before(beat: Beat, span: Span, drawn: Int, frames: Int) -> Int {
+  if frames <= 0 { return 0 }
+  count_before(beat, span, drawn, frames - 1) + Int(drawn_offset(beat, span, frames - 1) < drawn)
+}
+
+proof fn count_stretched(beat: Beat, span: Span, drawn: Int, frames: Int) {
+  require span.suits(beat) and beat.pace != :cycle and 0 <= drawn and 0 <= frames <= span.playing
+  claim count_before(beat, span, drawn, frames) == min(frames, drawn * span.playing / beat.frames)
+
+  if frames > 0 {
+    count_stretched(beat, span, drawn, frames - 1)
+    where_a_frame_comes_from(beat, span, frames - 1, drawn)
+  }
+}
+
+proof fn count_cycles(beat: Beat, span: Span, drawn: Int, cycles: Int, rest: Int) {
+  require beat.pace == :cycle and 0 <= drawn and 0 <= cycles and 0 <= rest <= beat.frames
+  require cycles * beat.frames + rest <= span.playing
+  decreases cycles * beat.frames + cycles + rest
+  claim count_before(beat, span, drawn, cycles * beat.frames + rest)
+    == cycles * min(drawn, beat.frames) + min(drawn, rest)
+
+  if rest > 0 {
+    count_cycles(beat, span, drawn, cycles, rest - 1)
+    prove (cycles * beat.frames + rest - 1) % beat.frames == rest - 1
+  } else if cycles > 0 {
+    count_cycles(beat, span, drawn, cycles - 1, beat.frames)
+  }
+}
+
+proof fn count_held(beat: Beat, span: Span, drawn: Int, held: Int) {
+  require span.playing >= 0 and held >= 0
+  claim count_before(beat, span, drawn, span.playing + held)
+    == count_before(beat, span, drawn, span.playing) + if drawn > beat.frames { held } else { 0 }
+
+  if held > 0 { count_held(beat, span, drawn, held - 1) }
+}
+
+proof fn count_whole_span(beat: Beat, span: Span, drawn: Int) {
+  require span.suits(beat) and 0 <= drawn
+  claim count_before(beat, span, drawn, span.playing + span.held)
+    == frames_from_before(beat, span, drawn)
+
+  count_held(beat, span, drawn, span.held)
+  if beat.pace == :cycle {
+    cycles = span.playing / beat.frames
+    prove span.playing == cycles * beat.frames
+    count_cycles(beat, span, drawn, cycles, 0)
+    prove drawn * span.playing == drawn * cycles * beat.frames
+    prove drawn * span.playing / beat.frames == cycles * drawn
+  } else {
+    count_stretched(beat, span, drawn, span.playing)
+    prove if drawn > beat.frames {
+      drawn * span.playing / beat.frames >= span.playing
+    } else {
+      drawn * span.playing / beat.frames <= span.playing
+    }
+  }
+}
+
+// Adds up the stills that cover each of a part's first `frames` frames.
+spec fn cover_of_part(
+  stills: [Still],
+  needs_role: Bool,
+  part: Int,
+  beat: Beat,
+  span: Span,
+  frames: Int,
+) -> Int {
+  if frames <= 0 { return 0 }
+  cover_of_part(stills, needs_role, part, beat, span, frames - 1)
+    + times_covered(stills, part, drawn_offset(beat, span, frames - 1), needs_role)
+}
+
+proof fn no_stills_cover_nothing(
+  stills: [Still],
+  needs_role: Bool,
+  part: Int,
+  beat: Beat,
+  span: Span,
+  frames: Int,
+) {
+  require stills.is_empty()
+  claim cover_of_part(stills, needs_role, part, beat, span, frames) == 0
+
+  if frames > 0 {
+    no_stills_cover_nothing(stills, needs_role, part, beat, span, frames - 1)
+  }
+}
+
+proof fn last_still_in_part(
+  stills: [Still],
+  needs_role: Bool,
+  part: Int,
+  beat: Beat,
+  span: Span,
+  frames: Int,
+) {
+  require stills.size > 0
+
+  spec last = stills[stills.size - 1]
+
+  require last.start <= last.end
+
+  claim cover_of_part(stills, needs_role, part, beat, span, frames)
+    == cover_of_part(stills[..stills.size - 1], needs_role, part, beat, span, frames)
+      + if last.part == part and (last.has_role or not needs_role) {
+        count_before(beat, span, last.end, frames) - count_before(beat, span, last.start, frames)
+      } else {
+        0
+      }
+
+  if frames > 0 {
+    last_still_in_part(stills, needs_role, part, beat, span, frames - 1)
+  }
+}
+
+// The same, for every frame of the first `parts` parts.
+spec fn cover(stills: [Still], needs_role: Bool, beats: [Beat], spans: [Span], parts: Int) -> Int {
+  if not (0 < parts <= min(beats.size, spans.size)) { return 0 }
+  span = spans[parts - 1]
+  cover(stills, needs_role, beats, spans, parts - 1)
+    + cover_of_part(stills, needs_role, parts - 1, beats[parts - 1], span, span.playing + span.held)
+}
+
+proof fn empty_cover(stills: [Still], needs_role: Bool, beats: [Beat], spans: [Span], parts: Int) {
+  require stills.is_empty() and 0 <= parts <= beats.size and spans.size == beats.size
+  claim cover(stills, needs_role, beats, spans, parts) == 0
+
+  if parts > 0 {
+    span = spans[parts - 1]
+    empty_cover(stills, needs_role, beats, spans, parts - 1)
+    no_stills_cover_nothing(
+      stills,
+      needs_role,
+      parts - 1,
+      beats[parts - 1],
+      span,
+      span.playing + span.held,
+    )
+  }
+}
+
+proof fn last_still(stills: [Still], needs_role: Bool, beats: [Beat], spans: [Span], parts: Int) {
+  require stills.size > 0 and all_suit(spans, beats) and 0 <= parts <= beats.size
+
+  spec last = stills[stills.size - 1]
+
+  require 0 <= last.part < beats.size and 0 <= last.start <= last.end
+
+  claim cover(stills, needs_role, beats, spans, parts)
+    == cover(stills[..stills.size - 1], needs_role, beats, spans, parts)
+      + if last.part < parts and (last.has_role or not needs_role) {
+        frames_from_before(beats[last.part], spans[last.part], last.end)
+          - frames_from_before(beats[last.part], spans[last.part], last.start)
+      } else {
+        0
+      }
+
+  if parts > 0 {
+    (beat, span) = (beats[parts - 1], spans[parts - 1])
+    last_still(stills, needs_role, beats, spans, parts - 1)
+    last_still_in_part(stills, needs_role, parts - 1, beat, span, span.playing + span.held)
+    count_whole_span(beat, span, last.start)
+    count_whole_span(beat, span, last.end)
+  }
+}
+
+proof fn part_is_covered_once(rig: Rig, words: Words, spans: [Span], part: Int, frames: Int) {
+  require all_suit(spans, rig.beats) and 0 <= part < spans.size and frames >= 0
+  claim cover_of_part(
+    rig.stills,
+    not words.role.is_empty(),
+    part,
+    rig.beats[part],
+    spans[part],
+    frames,
+  ) == still_in_part(rig, words, spans, part, frames)
+
+  if frames > 0 {
+    part_is_covered_once(rig, words, spans, part, frames - 1)
+    where_a_frame_comes_from(rig.beats[part], spans[part], frames - 1, 0)
+  }
+}
+
+proof fn all_is_covered_once(rig: Rig, words: Words, spans: [Span], parts: Int) {
+  require all_suit(spans, rig.beats) and 0 <= parts <= spans.size
+  claim cover(rig.stills, not words.role.is_empty(), rig.beats, spans, parts)
+    == still_in_parts(rig, words, spans, parts)
+
+  if parts > 0 {
+    all_is_covered_once(rig, words, spans, parts - 1)
+    part_is_covered_once(
+      rig,
+      words,
+      spans,
+      parts - 1,
+      spans[parts - 1].playing + spans[parts - 1].held,
+    )
+  }
+}
