@@ -1,9 +1,11 @@
 // How long a caption takes to read, and how long its words keep still.
 import unicode
 import ./layer { Content, Layer }
-import ./rig { Motion, Pose, Rig, keeps_its_pose, motions_fit }
+import ./rig {
+  Motion, Pose, Rig, a_rest_is_stretched, holds_its_last_pose, keeps_its_pose, motions_fit,
+}
 import ./template { Template, Words }
-import ./timing { Beat, Span, all_suit, enters_or_exits, is_in_middle, longest_part }
+import ./timing { Beat, Span, all_suit, enters_or_exits, is_at, is_in_middle, longest_part }
 
 part proofs/reading
 
@@ -240,7 +242,62 @@ pub spec fn is_still(rig: Rig, words: Words, spans: [Span], part: Int, offset: I
   is_read_at(rig.template.layers, rig.beats, rig.motions, part, drawn, not words.role.is_empty())
 }
 
-// Counts those frames one by one, in a caption's first `parts` parts.
+// Whether the frame after this one is in the same part, and the same cycle of it.
+spec fn goes_on(beat: Beat, span: Span, offset: Int) -> Bool {
+  offset + 1 < span.playing + span.held
+    and not (beat.pace == :cycle and offset < span.playing and (offset + 1) % beat.frames == 0)
+}
+
+// Nobody is asked to read a text that's hidden or moving. In a frame that counts as still, the
+// page's own scene has a copy of it in view, and has that in the same pose a frame later.
+pub proof fn a_still_frame_can_be_read(
+  rig: Rig,
+  words: Words,
+  spans: [Span],
+  part: Int,
+  offset: Int,
+  frame: Int,
+  content: Content,
+) {
+  spec layers = rig.template.layers
+
+  require all_suit(spans, rig.beats)
+    and is_at(spans, frame, part, offset)
+    and frame < Int.max_value()
+  require is_still(rig, words, spans, part, offset)
+  require not words.text_for(content).is_empty()
+    and any layer in layers { layer.content == content }
+
+  claim if rig.scene(spans, frame) returns scene and rig.scene(spans, frame + 1) returns next {
+    any i, layer in layers {
+      layer.content == content
+        and is_in_view(scene[i])
+        and (not goes_on(rig.beats[part], spans[part], offset) or identical(next[i], scene[i]))
+    }
+  }
+
+  drawn = drawn_offset(rig.beats[part], spans[part], offset)
+  prove offset <= frame
+  prove is_clear(layers, rig.motions[part], content, drawn)
+  if rig.scene(spans, frame) returns scene and rig.scene(spans, frame + 1) returns next {
+    prove every i, motion in rig.motions[part] {
+      if motion.rests(drawn, drawn + 1) { identical(scene[i], motion.pose_at(drawn)) }
+    } by {
+      shows_the_drawn_pose(rig, spans, part, i, offset)
+    }
+
+    if goes_on(rig.beats[part], spans[part], offset) {
+      prove is_at(spans, frame + 1, part, offset + 1)
+      prove every i, motion in rig.motions[part] {
+        if motion.rests(drawn, drawn + 1) { identical(next[i], motion.pose_at(drawn)) }
+      } by {
+        stays_for_the_next_frame(rig, spans, part, i, offset)
+      }
+    }
+  }
+}
+
+// Counts the still frames one by one, in a caption's first `parts` parts.
 pub spec fn still_in_parts(rig: Rig, words: Words, spans: [Span], parts: Int) -> Int {
   if not (0 < parts <= spans.size) { return 0 }
   span = spans[parts - 1]

@@ -1,6 +1,6 @@
 // A template that's been cut into phrases, ready to play at any length.
 import ./layer { Property }
-import ./phrase { Phrase, no_move_no_change }
+import ./phrase { Phrase, a_pause_is_stretched, after_moves, no_move_no_change }
 import ./reading { Still, are_stills_of, find_stills }
 import ./template { Kind, Template }
 import ./timing { Beat, Pace, Span, all_suit, first_frame, is_at, is_held }

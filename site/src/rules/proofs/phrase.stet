@@ -23,3 +23,25 @@ pub proof fn no_move_no_change(phrase: Phrase, frames: Int, start: Int, end: Int
   require every move in phrase.moves { move.end <= start or end <= move.start }
   claim identical(phrase.value_at(start), phrase.value_at(end))
 }
+
+// A frame without a move is stretched into frames that all have its value.
+pub proof fn a_pause_is_stretched(phrase: Phrase, beat: Beat, span: Span, drawn: Int, offset: Int) {
+  require phrase.fits(beat.frames) and beat.pace == :drift and span.suits(beat)
+  require 0 <= drawn < beat.frames and 0 <= offset <= span.playing
+  require drawn * span.playing / beat.frames <= offset <= (drawn + 1) * span.playing / beat.frames
+  require every move in phrase.moves { move.end <= drawn or drawn < move.start }
+  claim if phrase.value_in(beat, span, offset) returns value {
+    identical(value, phrase.value_at(drawn))
+  }
+
+  count = phrase.moves.find_where(move => drawn < move.start) else phrase.moves.size
+  after_moves(phrase, beat.frames, count, drawn)
+  if phrase.stretched(beat.frames, span.playing) returns longer {
+    stretching_keeps_order(phrase.frame_after(count), drawn, beat.frames, span.playing)
+    if count < phrase.moves.size {
+      stretching_keeps_order(drawn + 1, phrase.moves[count].start, beat.frames, span.playing)
+    }
+
+    after_moves(longer, span.playing, count, offset)
+  }
+}

@@ -216,3 +216,62 @@ proof fn all_is_covered_once(rig: Rig, words: Words, spans: [Span], parts: Int) 
     )
   }
 }
+
+// A caption shows a pose that was drawn, except in the middle of a stretched move.
+pub proof fn shows_the_drawn_pose(rig: Rig, spans: [Span], part: Int, index: Int, offset: Int) {
+  require all_suit(spans, rig.beats)
+    and 0 <= part < spans.size
+    and 0 <= index < rig.template.layers.size
+  require 0 <= offset < spans[part].playing + spans[part].held and offset <= Int.max_value()
+
+  spec (beat, span, motion) = (rig.beats[part], spans[part], rig.motions[part][index])
+  spec drawn = drawn_offset(beat, span, offset)
+
+  require beat.pace != :drift or motion.rests(drawn, drawn + 1)
+
+  claim 0 <= drawn <= beat.frames
+  claim if motion.pose_in(beat, span, offset) returns pose {
+    identical(pose, motion.pose_at(drawn))
+  }
+
+  where_a_frame_comes_from(beat, span, offset, 0)
+  where_a_frame_comes_from(beat, span, offset, drawn)
+  where_a_frame_comes_from(beat, span, offset, drawn + 1)
+  match beat.pace {
+    :fixed => { prove drawn == offset }
+    :hold => keeps_its_pose(motion, beat.frames, min(drawn, offset), max(drawn, offset))
+    :drift => a_rest_is_stretched(motion, beat, span, drawn, offset)
+    :cycle => if offset >= span.playing { holds_its_last_pose(motion, beat, span, offset) }
+  }
+}
+
+// A layer that's at rest has the same pose in the next frame, unless a new part or cycle begins.
+proof fn stays_for_the_next_frame(rig: Rig, spans: [Span], part: Int, index: Int, offset: Int) {
+  require all_suit(spans, rig.beats)
+    and 0 <= part < spans.size
+    and 0 <= index < rig.template.layers.size
+
+  spec (beat, span, motion) = (rig.beats[part], spans[part], rig.motions[part][index])
+  spec drawn = drawn_offset(beat, span, offset)
+
+  require 0 <= offset < Int.max_value()
+    and goes_on(beat, span, offset)
+    and motion.rests(drawn, drawn + 1)
+
+  claim 0 <= drawn <= beat.frames
+  claim if motion.pose_in(beat, span, offset + 1) returns pose {
+    identical(pose, motion.pose_at(drawn))
+  }
+
+  where_a_frame_comes_from(beat, span, offset, 0)
+  where_a_frame_comes_from(beat, span, offset, drawn)
+  where_a_frame_comes_from(beat, span, offset, drawn + 1)
+  next = drawn_offset(beat, span, offset + 1)
+  if beat.pace == :drift {
+    a_rest_is_stretched(motion, beat, span, drawn, offset + 1)
+  } else {
+    shows_the_drawn_pose(rig, spans, part, index, offset + 1)
+    prove beat.pace == :hold or drawn <= next <= drawn + 1
+    keeps_its_pose(motion, beat.frames, min(drawn, next), max(drawn, next))
+  }
+}

@@ -18,3 +18,37 @@ pub proof fn keeps_its_pose(motion: Motion, frames: Int, start: Int, end: Int) {
     no_move_no_change(phrase, frames, start, end)
   }
 }
+
+pub proof fn a_rest_is_stretched(motion: Motion, beat: Beat, span: Span, drawn: Int, offset: Int) {
+  require motion.fits(beat.frames) and beat.pace == :drift and span.suits(beat)
+  require 0 <= drawn < beat.frames
+    and 0 <= offset <= span.playing
+    and motion.rests(drawn, drawn + 1)
+  require drawn * span.playing / beat.frames <= offset <= (drawn + 1) * span.playing / beat.frames
+  claim if motion.pose_in(beat, span, offset) returns pose {
+    identical(pose, motion.pose_at(drawn))
+  }
+
+  prove every phrase in motion.phrases {
+    if phrase.value_in(beat, span, offset) returns value {
+      identical(value, phrase.value_at(drawn))
+    }
+  } by {
+    a_pause_is_stretched(phrase, beat, span, drawn, offset)
+  }
+}
+
+pub proof fn holds_its_last_pose(motion: Motion, beat: Beat, span: Span, offset: Int) {
+  require motion.fits(beat.frames)
+    and beat.pace == :cycle
+    and span.playing <= offset <= Int.max_value()
+  claim if motion.pose_in(beat, span, offset) returns pose {
+    identical(pose, motion.pose_at(beat.frames))
+  }
+
+  prove every phrase in motion.phrases {
+    identical(phrase.value_at(beat.frames), F64(phrase.closing()))
+  } by {
+    after_moves(phrase, beat.frames, phrase.moves.size, beat.frames)
+  }
+}
