@@ -1,4 +1,5 @@
 // Makes a caption from a template and one line of the list, and decides whether it's fit to show.
+import ./containment { every_frame_has_room, has_room, is_contained_while_read }
 import ./geometry { Measured, Place, place_layers }
 import ./overflow { Overflow, find_overflow }
 import ./reading { frames_to_read, still_frames }
@@ -97,8 +98,18 @@ pub fn Caption.new(number: Int, rig: Rig, measured: Measured, frames: Int?) -> C
     if beat.pace == :drift { result.schedule.spans[i].playing >= beat.frames }
   }
 
+  // One that overflows is held back, so nothing sticks out while a ready one is being read.
+  claim result.words == measured.words and result.places.size == rig.template.layers.size
+  claim (result.overflow is none)
+    == has_room(rig, result.places, measured.words, result.schedule.spans)
+  claim if result.is_ready() {
+    result.overflow is none
+      and is_contained_while_read(rig, result.places, measured.words, result.schedule.spans)
+  }
+
   places = place_layers(rig.template, measured)
   schedule = Schedule.of(rig, measured.words, frames)
+  proof every_frame_has_room(rig, places, measured.words, schedule.spans)
   Caption {
     number,
     words: measured.words,

@@ -1,19 +1,32 @@
 // Finds the layers that don't fit while a caption is being read. On its way in or out, a layer may
 // go anywhere.
+import ./containment {
+  background_of, has_room, has_room_for, is_judged, one_pose_throughout, stays_in, stays_in_between,
+  sticks_out,
+}
 import ./geometry { Bounds, Place, safe_area }
 import ./layer { Layer }
-import ./reading { Still, frames_before }
-import ./rig { Motion, Pose, Rig }
+import ./reading {
+  Still, drawn_offset, exact_frames_before, frames_before, is_still, shows_the_drawn_pose,
+  times_covered, where_a_frame_comes_from,
+}
+import ./rig { Motion, Pose, Rig, keeps_its_pose }
 import ./template { Words }
-import ./timing { Beat, Span }
+import ./timing { Beat, Span, all_suit, first_frame, is_at }
 
 // A layer sticks out of its `background`, or out of the safe area if that's none.
 pub data Overflow { layer: Text, background: Text?, pixels: Int }
 
 // Returns the one that sticks out furthest. In a tie that's the hindmost, which is the background.
 pub fn find_overflow(rig: Rig, places: [Place], words: Words, spans: [Span]) -> Overflow? {
+  proved require all_suit(spans, rig.beats) and places.size == rig.template.layers.size
+  claim (result is none) == has_room(rig, places, words, spans)
+
   var worst: Overflow? = none
   for index, layer in rig.template.layers {
+    invariant (worst is none)
+      == every done in 0..index { has_room_for(rig, places, words, spans, done) }
+
     if not depends_on_words(layer) or places[index].width == 0 { continue }
     worst = worse(worst, Subject.of(rig.template.layers, places, index).overflow(rig, words, spans))
   }
@@ -28,16 +41,34 @@ fn worse(take earlier: Overflow?, take later: Overflow?) -> Overflow? {
 
 // The layer that's being judged. `behind` is the index of its background, or its own if it has
 // none.
-data Subject { layers: [Layer], places: [Place], index: Int, behind: Int }
+type Subject { layers: [Layer], places: [Place], index: Int, behind: Int }
+  claim 0 <= @index < @layers.size and @places.size == @layers.size
+  claim @behind == background_of(@layers, @index) and is_judged(@layers[@index], @places[@index])
 
 fn Subject.of(layers: [Layer], places: [Place], index: Int) -> Subject {
+  proved require 0 <= index < layers.size and places.size == layers.size
+  proved require is_judged(layers[index], places[index])
+
   behind = layers.find_where(other => other.id == layers[index].background) else index
   Subject { layers, places, index, behind }
 }
 
 fn Subject.overflow(self, rig: Rig, words: Words, spans: [Span]) -> Overflow? {
+  proved require all_suit(spans, rig.beats) and identical(@layers, rig.template.layers)
+  claim (result is none) == has_room_for(rig, @places, words, spans, @index)
+
   var worst: Overflow? = none, settled_part: Int? = none
-  for still in rig.stills {
+  for at, still in rig.stills {
+    invariant (worst is none) == every done in rig.stills[..at] {
+      if done.shows(words) { stays_in(rig, @places, spans, done, @index) }
+    }
+
+    invariant every other in rig.stills {
+      if worst is none and other.part == settled_part {
+        stays_in(rig, @places, spans, other, @index)
+      }
+    }
+
     if still.part == settled_part or not still.shows(words) { continue }
     motions = rig.motions[still.part]
     beat = rig.beats[still.part]
@@ -47,7 +78,11 @@ fn Subject.overflow(self, rig: Rig, words: Words, spans: [Span]) -> Overflow? {
     }
 
     // Most layers keep one pose for a whole part, which only has to be judged once.
-    if not @moves_between(motions, 0, beat.frames) { settled_part = still.part }
+    if not @moves_between(motions, 0, beat.frames) {
+      proof one_pose_throughout(rig, still.part, @index)
+      proof one_pose_throughout(rig, still.part, @behind)
+      settled_part = still.part
+    }
   }
 
   worst
@@ -66,8 +101,17 @@ fn Subject.overflow_when_stretched(
   span: Span,
   still: Still,
 ) -> Overflow? {
+  proved require motions.size == @layers.size
+  spec start = exact_frames_before(beat, span, still.start)
+  spec end = exact_frames_before(beat, span, still.end)
+  claim (result is none)
+    == stays_in_between(@layers, @places, @index, motions, beat, span, start, end)
+
   var worst: Overflow? = none
   for offset in frames_before(beat, span, still.start)..frames_before(beat, span, still.end) {
+    invariant (worst is none)
+      == stays_in_between(@layers, @places, @index, motions, beat, span, start, offset)
+
     pose = motions[@index].pose_in(beat, span, offset)
     pose_behind = if @behind == @index {
       pose
@@ -82,6 +126,8 @@ fn Subject.overflow_when_stretched(
 }
 
 fn Subject.overflow_at(self, pose: Pose, pose_behind: Pose) -> Overflow? {
+  claim (result is not none) == sticks_out(@layers, @places, @index, pose, pose_behind)
+
   if not pose.is_visible() { return none }
   layer = @layers[@index]
   bounds = Bounds.of(layer, @places[@index], pose)

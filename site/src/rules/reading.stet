@@ -338,5 +338,11 @@ fn Still.frames_in(self, beat: Beat, span: Span) -> Int {
 
 // How many frames of a span come from before this frame of its part.
 pub fn frames_before(beat: Beat, span: Span, drawn: Int) -> Int {
+  claim result == exact_frames_before(beat, span, drawn)
+
   if drawn > beat.frames { span.frames() } else { drawn * span.playing / beat.frames }
+}
+
+pub spec fn exact_frames_before(beat: Beat, span: Span, drawn: Int) -> Int {
+  if drawn > beat.frames { span.playing + span.held } else { drawn * span.playing / beat.frames }
 }

@@ -1,10 +1,5 @@
 part of reading
 
-// The frames of a span that come from before frame `drawn` of its part.
-spec fn frames_from_before(beat: Beat, span: Span, drawn: Int) -> Int {
-  if drawn > beat.frames { span.playing + span.held } else { drawn * span.playing / beat.frames }
-}
-
 pub proof fn where_a_frame_comes_from(beat: Beat, span: Span, offset: Int, drawn: Int) {
   require span.suits(beat) and 0 <= offset and 0 <= drawn
   claim 0 <= drawn_offset(beat, span, offset) <= beat.frames
@@ -56,7 +51,7 @@ proof fn count_held(beat: Beat, span: Span, drawn: Int, held: Int) {
 proof fn count_whole_span(beat: Beat, span: Span, drawn: Int) {
   require span.suits(beat) and 0 <= drawn
   claim count_before(beat, span, drawn, span.playing + span.held)
-    == frames_from_before(beat, span, drawn)
+    == exact_frames_before(beat, span, drawn)
 
   count_held(beat, span, drawn, span.held)
   if beat.pace == :cycle {
@@ -168,8 +163,8 @@ proof fn last_still(stills: [Still], needs_role: Bool, beats: [Beat], spans: [Sp
   claim cover(stills, needs_role, beats, spans, parts)
     == cover(stills[..stills.size - 1], needs_role, beats, spans, parts)
       + if last.part < parts and (last.has_role or not needs_role) {
-        frames_from_before(beats[last.part], spans[last.part], last.end)
-          - frames_from_before(beats[last.part], spans[last.part], last.start)
+        exact_frames_before(beats[last.part], spans[last.part], last.end)
+          - exact_frames_before(beats[last.part], spans[last.part], last.start)
       } else {
         0
       }

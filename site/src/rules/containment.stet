@@ -1,0 +1,150 @@
+// What it means for a caption not to overflow. Only claims use this, and overflow.stet is checked
+// against it.
+import ./geometry { Bounds, Place, safe_area }
+import ./layer { Layer }
+import ./reading {
+  Still, drawn_offset, exact_frames_before, frames_before, is_still, shows_the_drawn_pose,
+  times_covered, where_a_frame_comes_from,
+}
+import ./rig { Motion, Pose, Rig, keeps_its_pose }
+import ./template { Words }
+import ./timing { Beat, Span, all_suit, first_frame, is_at }
+
+part proofs/containment
+
+// The index of the layer that this one has to stay inside, or its own if there's none.
+pub spec fn background_of(layers: [Layer], index: Int) -> Int {
+  if not (0 <= index < layers.size) { return index }
+  layers.find_where(other => layers[index].background == other.id) else index
+}
+
+// A text is judged, and so is anything that's tied to one, unless it has no width.
+pub spec fn is_judged(layer: Layer, place: Place) -> Bool {
+  place.width != 0
+    and not (layer.content == :box and layer.fits == :nothing and layer.follows == :nothing)
+}
+
+// Whether such a layer is seen to leave the safe area or its background.
+pub spec fn sticks_out(
+  layers: [Layer],
+  places: [Place],
+  index: Int,
+  pose: Pose,
+  pose_behind: Pose,
+) -> Bool {
+  opaque
+
+  if not (0 <= index < layers.size and places.size == layers.size) { return false }
+  (layer, behind) = (layers[index], background_of(layers, index))
+  if not is_judged(layer, places[index]) { return false }
+  bounds = Bounds.of(layer, places[index], pose)
+  background = Bounds.of(layers[behind], places[behind], pose_behind)
+  pose.opacity > 0.0
+    and pose.wipe > 0.0
+    and pose.scale > 0.0
+    and (bounds.overhang(safe_area) > 0 or (behind != index and bounds.overhang(background) > 0))
+}
+
+spec fn is_contained(layers: [Layer], places: [Place], scene: [Pose]) -> Bool {
+  scene.size == layers.size and every index, pose in scene {
+    not sticks_out(layers, places, index, pose, scene[background_of(layers, index)])
+  }
+}
+
+// Nothing sticks out in any frame of the caption in which its words can be read.
+pub spec fn is_contained_while_read(
+  rig: Rig,
+  places: [Place],
+  words: Words,
+  spans: [Span],
+) -> Bool {
+  opaque
+
+  every part in 0..spans.size {
+    every frame: Int {
+      offset = frame - first_frame(spans, part)
+      if is_at(spans, frame, part, offset)
+          and is_still(rig, words, spans, part, offset)
+          and rig.scene(spans, frame) returns scene {
+        is_contained(rig.template.layers, places, scene)
+      }
+    }
+  }
+}
+
+// This asks a little more, since it covers even the stills that this caption has no time for.
+pub spec fn has_room(rig: Rig, places: [Place], words: Words, spans: [Span]) -> Bool {
+  every index in 0..rig.template.layers.size { has_room_for(rig, places, words, spans, index) }
+}
+
+pub spec fn has_room_for(
+  rig: Rig,
+  places: [Place],
+  words: Words,
+  spans: [Span],
+  index: Int,
+) -> Bool {
+  every still in rig.stills {
+    if still.has_role or words.role.is_empty() { stays_in(rig, places, spans, still, index) }
+  }
+}
+
+pub spec fn stays_in(rig: Rig, places: [Place], spans: [Span], still: Still, index: Int) -> Bool {
+  layers = rig.template.layers
+  if not (0 <= still.part < min(spans.size, rig.beats.size)
+      and 0 <= index < layers.size
+      and still.scene.size == layers.size) {
+    return false
+  }
+
+  (beat, span) = (rig.beats[still.part], spans[still.part])
+  not sticks_out(
+    layers,
+    places,
+    index,
+    still.scene[index],
+    still.scene[background_of(layers, index)],
+  )
+    and (not is_stretched(rig, still, index)
+      or stays_in_between(
+        layers,
+        places,
+        index,
+        rig.motions[still.part],
+        beat,
+        span,
+        exact_frames_before(beat, span, still.start),
+        exact_frames_before(beat, span, still.end),
+      ))
+}
+
+// Whether stretching can give this layer or its background a pose that the still doesn't have.
+spec fn is_stretched(rig: Rig, still: Still, index: Int) -> Bool {
+  if not (0 <= still.part < rig.beats.size and 0 <= index < rig.template.layers.size) {
+    return false
+  }
+
+  (motions, behind) = (rig.motions[still.part], background_of(rig.template.layers, index))
+  rig.beats[still.part].pace == :drift
+    and not (motions[index].rests(still.start, still.end)
+      and motions[behind].rests(still.start, still.end))
+}
+
+pub spec fn stays_in_between(
+  layers: [Layer],
+  places: [Place],
+  index: Int,
+  motions: [Motion],
+  beat: Beat,
+  span: Span,
+  start: Int,
+  end: Int,
+) -> Bool {
+  0 <= index < layers.size and motions.size == layers.size and every offset: Int {
+    if start <= offset < end
+        and motions[index].pose_in(beat, span, offset) returns pose
+        and motions[background_of(layers, index)].pose_in(beat, span, offset) returns pose_behind {
+      not sticks_out(layers, places, index, pose, pose_behind)
+    }
+  }
+}

@@ -1,0 +1,112 @@
+part of containment
+
+// A layer that's at rest for a whole part has one pose in all of that part's stills.
+pub proof fn one_pose_throughout(rig: Rig, part: Int, index: Int) {
+  require 0 <= part < rig.beats.size and 0 <= index < rig.template.layers.size
+  require rig.motions[part][index].rests(0, rig.beats[part].frames)
+  claim every still in rig.stills {
+    if still.part == part {
+      identical(still.scene[index], rig.motions[part][index].pose_at(0))
+        and rig.motions[part][index].rests(still.start, still.end)
+    }
+  } by {
+    keeps_its_pose(rig.motions[part][index], rig.beats[part].frames, 0, still.start)
+  }
+}
+
+proof fn a_layer_stays_in(
+  rig: Rig,
+  places: [Place],
+  spans: [Span],
+  still: Still,
+  offset: Int,
+  index: Int,
+) {
+  require all_suit(spans, rig.beats) and still.is_true_to(rig.beats, rig.motions)
+  require 0 <= index < rig.template.layers.size and stays_in(rig, places, spans, still, index)
+
+  spec (beat, span, motions) = (rig.beats[still.part], spans[still.part], rig.motions[still.part])
+  spec behind = background_of(rig.template.layers, index)
+  spec drawn = drawn_offset(beat, span, offset)
+
+  require 0 <= offset < span.playing + span.held
+    and offset <= Int.max_value()
+    and still.start <= drawn < still.end
+
+  claim if motions[index].pose_in(beat, span, offset) returns pose
+      and motions[behind].pose_in(beat, span, offset) returns pose_behind {
+    not sticks_out(rig.template.layers, places, index, pose, pose_behind)
+  }
+
+  if is_stretched(rig, still, index) {
+    where_a_frame_comes_from(beat, span, offset, still.start)
+    where_a_frame_comes_from(beat, span, offset, still.end)
+  } else {
+    shows_the_drawn_pose(rig, spans, still.part, index, offset)
+    shows_the_drawn_pose(rig, spans, still.part, behind, offset)
+  }
+}
+
+proof fn a_frame_has_room(
+  rig: Rig,
+  places: [Place],
+  words: Words,
+  spans: [Span],
+  part: Int,
+  frame: Int,
+) {
+  spec offset = frame - first_frame(spans, part)
+
+  require all_suit(spans, rig.beats) and has_room(rig, places, words, spans)
+  require is_at(spans, frame, part, offset)
+    and is_still(rig, words, spans, part, offset)
+    and frame <= Int.max_value()
+
+  claim if rig.scene(spans, frame) returns scene {
+    is_contained(rig.template.layers, places, scene)
+  }
+
+  drawn = drawn_offset(rig.beats[part], spans[part], offset)
+  needs_role = not words.role.is_empty()
+  where_a_frame_comes_from(rig.beats[part], spans[part], offset, 0)
+  prove offset <= frame
+  prove times_covered(rig.stills, part, drawn, needs_role) == 1
+  prove any still in rig.stills { still.covers(part, drawn, needs_role) }
+  if rig.stills.first_where(it => it.covers(part, drawn, needs_role)) is some(still)
+      and rig.scene(spans, frame) returns scene {
+    prove scene.size == rig.template.layers.size
+    prove every index, pose in scene {
+      not sticks_out(
+        rig.template.layers,
+        places,
+        index,
+        pose,
+        scene[background_of(rig.template.layers, index)],
+      )
+    } by {
+      a_layer_stays_in(rig, places, spans, still, offset, index)
+    }
+  }
+}
+
+pub proof fn every_frame_has_room(rig: Rig, places: [Place], words: Words, spans: [Span]) {
+  require all_suit(spans, rig.beats)
+  claim if has_room(rig, places, words, spans) {
+    is_contained_while_read(rig, places, words, spans)
+  }
+
+  if has_room(rig, places, words, spans) {
+    prove every part in 0..spans.size {
+      every frame: Int {
+        offset = frame - first_frame(spans, part)
+        if is_at(spans, frame, part, offset)
+            and is_still(rig, words, spans, part, offset)
+            and rig.scene(spans, frame) returns scene {
+          is_contained(rig.template.layers, places, scene)
+        }
+      }
+    } by {
+      a_frame_has_room(rig, places, words, spans, part, frame)
+    }
+  }
+}
