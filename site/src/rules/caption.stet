@@ -2,7 +2,7 @@
 import ./containment { every_frame_has_room, has_room, is_contained_while_read }
 import ./geometry { Measured, Place, place_layers }
 import ./overflow { Overflow, find_overflow }
-import ./reading { frames_to_read, still_frames }
+import ./reading { frames_to_read, is_time_to_read, still_frames, still_in_parts }
 import ./rig { Rig }
 import ./template { Words }
 import ./timing { Span, all_suit, can_stretch, entrance_and_exit, lay_out, shortest }
@@ -85,6 +85,15 @@ pub fn Caption.new(number: Int, rig: Rig, measured: Measured, frames: Int?) -> C
         >= frames_to_read(rig.template, measured.words)
   }
 
+  // Counted one by one, its still frames are enough for each character that it shows.
+  claim if result.is_ready() {
+    is_time_to_read(
+      rig.template,
+      measured.words,
+      still_in_parts(rig, measured.words, result.schedule.spans, rig.beats.size),
+    )
+  }
+
   // Nor is a caption that has time for everything flagged for its timing.
   claim if frames is some(asked)
       and can_stretch(rig.beats)
@@ -93,19 +102,29 @@ pub fn Caption.new(number: Int, rig: Rig, measured: Measured, frames: Int?) -> C
     result.schedule.flag is none
   }
 
+  // The figures that the page gives are this caption's own.
+  claim result.number == number and result.schedule.frames == frames
+  claim result.schedule.to_read == frames_to_read(rig.template, measured.words)
+  claim result.schedule.still
+    == still_in_parts(rig, measured.words, result.schedule.spans, rig.beats.size)
+
   // A stretchable part that moves is never squeezed, however little time there is.
   claim every i, beat in rig.beats {
     if beat.pace == :drift { result.schedule.spans[i].playing >= beat.frames }
   }
 
   // One that overflows is held back, so nothing sticks out while a ready one is being read.
-  claim result.words == measured.words and result.places.size == rig.template.layers.size
+  claim result.words == measured.words and result.places == place_layers(rig.template, measured)
   claim (result.overflow is none)
     == has_room(rig, result.places, measured.words, result.schedule.spans)
   claim if result.is_ready() {
     result.overflow is none
       and is_contained_while_read(rig, result.places, measured.words, result.schedule.spans)
   }
+
+  // It's held back for its timing, for overflowing or for having no name, and for nothing else.
+  claim result.is_ready()
+    == (result.schedule.flag is none and result.overflow is none and measured.words.name != "")
 
   places = place_layers(rig.template, measured)
   schedule = Schedule.of(rig, measured.words, frames)

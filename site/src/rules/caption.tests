@@ -1,4 +1,4 @@
-import ./samples { animate, caption_of, name_id, plain }
+import ./samples { Edit, animate, caption_of, edited, name_id, plain }
 import ./template { Template }
 
 // This takes 30 frames to read, and the sample's entrance and exit take 15.
@@ -43,4 +43,23 @@ test "a caption needs a screen time, a name, and room in the picture" {
   expect not caption_of(plain(), "", 100).is_ready()
   expect caption_of(plain(), "x".repeat(80), 500).is_ready()
   expect not caption_of(plain(), "x".repeat(81), 500).is_ready()
+}
+
+test "the time that's offered is the first that clears the flag" (edits: List<Edit>, frames: u8) {
+  template = edited(edits)
+  asked = 1 + Int(frames) / 4
+  caption = caption_of(template, ada, asked)
+  offered = caption.time_needed(Rig(template))
+  if caption.schedule.flag is none {
+    expect offered is none
+    return
+  }
+
+  for longer in asked..min(offered else 100, 100) {
+    expect caption_of(template, ada, longer).schedule.flag is not none
+  }
+
+  longest = template.rate.longest_caption()
+  expect (caption_of(template, ada, offered else longest).schedule.flag is none)
+    == (offered is not none)
 }

@@ -6,13 +6,10 @@ import ./containment {
 }
 import ./geometry { Bounds, Place, safe_area }
 import ./layer { Layer }
-import ./reading {
-  Still, drawn_offset, exact_frames_before, frames_before, is_still, shows_the_drawn_pose,
-  times_covered, where_a_frame_comes_from,
-}
-import ./rig { Motion, Pose, Rig, keeps_its_pose }
+import ./reading { Still, exact_frames_before, frames_before }
+import ./rig { Motion, Pose, Rig }
 import ./template { Words }
-import ./timing { Beat, Span, all_suit, first_frame, is_at }
+import ./timing { Beat, Span, all_suit }
 
 // A layer sticks out of its `background`, or out of the safe area if that's none.
 pub data Overflow { layer: Text, background: Text?, pixels: Int }
