@@ -106,9 +106,6 @@ fn Subject.overflow_when_stretched(
 
   var worst: Overflow? = none
   for offset in frames_before(beat, span, still.start)..frames_before(beat, span, still.end) {
-    invariant (worst is none)
-      == stays_in_between(@layers, @places, @index, motions, beat, span, start, offset)
-
     pose = motions[@index].pose_in(beat, span, offset)
     pose_behind = if @behind == @index {
       pose

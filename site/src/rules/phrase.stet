@@ -57,7 +57,6 @@ pub fn Phrase.of(track: Track, start: Int, frames: Length) -> Phrase {
       and (offset == 0 or (at > 0 and offset <= track.keys[at - 1].frame - start))
     invariant every move in moves { move.end <= offset }
     invariant value == (moves.last()?.to else opening)
-    invariant Phrase { opening, moves }.fits(frames)
 
     if not (start < key.frame <= start + frames) { continue }
     end = key.frame - start
@@ -90,8 +89,6 @@ pub fn Phrase.stretched(self, drawn: Length, frames: Int) -> Phrase {
         one.end * frames / drawn <= other.start * frames / drawn
       }
     }
-  } by {
-    stretching_keeps_order(one.end, other.start, drawn, frames)
   }
 
   Phrase { opening: @opening, moves: @moves.map(move => move.stretched(drawn, frames)) }

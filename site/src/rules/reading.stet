@@ -144,7 +144,6 @@ fn stills_in(layers: [Layer], beats: [Beat], motions: [List<Motion>], part: Int)
 
   var stills = List<Still>()
   for next in 0..beats[part].frames + 1 {
-    invariant every still in stills { still.part == part and still.is_true_to(beats, motions) }
     invariant every offset in 0..=beats[part].frames {
       every needs_role: Bool {
         times_covered(stills, part, offset, needs_role)
@@ -185,8 +184,6 @@ fn add_frame(
     if not motions[part].any(motion => motion.moves_between(next - 1, next)) {
       prove every motion in motions[part] {
         identical(motion.pose_at(next - 1), motion.pose_at(next))
-      } by {
-        keeps_its_pose(motion, beats[part].frames, next - 1, next)
       }
 
       last.end += 1

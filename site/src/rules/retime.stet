@@ -1,8 +1,8 @@
 // Writes out what one property does in one caption, as keyframes that need no template to play.
 import ./layer { Property }
-import ./phrase { Move, Phrase, after_moves }
+import ./phrase { Move, Phrase }
 import ./rig { Rig }
-import ./timing { Beat, Span, all_suit, first_frame, is_at }
+import ./timing { Beat, Span, all_suit, first_frame }
 import ./track { Ease, Value }
 
 // `ease` shapes the move to the next keyframe. If it's none, the value holds until then.
@@ -123,13 +123,8 @@ fn Recording.add_cycles(edit self, start: Int, phrase: Phrase, frames: Int, cycl
   }
 
   for cycle in 0..cycles {
-    invariant agree_before(@keys, old @keys, start) and @end() <= start + cycle * frames
     invariant every offset in 0..cycle * frames {
       identical(played(@keys, start + offset), phrase.value_at(offset % frames))
-    }
-
-    prove every offset in cycle * frames..cycle * frames + frames {
-      offset % frames == offset - cycle * frames
     }
 
     @add_phrase(start + cycle * frames, phrase, frames)
@@ -145,24 +140,12 @@ fn Recording.add_phrase(edit self, start: Int, phrase: Phrase, frames: Int) {
 
   @jump_to(start, phrase.opening)
   for at, move in phrase.moves {
-    invariant agree_before(@keys, old @keys, start)
     invariant @end() <= start + phrase.frame_after(at) and @value == phrase.value_after(at)
     invariant every frame in start..start + phrase.frame_after(at) {
       identical(played(@keys, frame), phrase.value_at(frame - start))
     }
 
     @add_move(start, move)
-    prove every frame in start + phrase.frame_after(at)..start + move.end {
-      identical(played(@keys, frame), phrase.value_at(frame - start))
-    } by {
-      after_moves(phrase, frames, at, frame - start)
-    }
-  }
-
-  prove every frame in start + phrase.frame_after(phrase.moves.size)..start + frames {
-    identical(played(@keys, frame), phrase.value_at(frame - start))
-  } by {
-    after_moves(phrase, frames, phrase.moves.size, frame - start)
   }
 }
 

@@ -1,6 +1,6 @@
 // A template that's been cut into phrases, ready to play at any length.
 import ./layer { Property }
-import ./phrase { Phrase, a_pause_is_stretched, after_moves, no_move_no_change }
+import ./phrase { Phrase, a_pause_is_stretched }
 import ./reading { Still, are_stills_of, find_stills }
 import ./template { Kind, Template }
 import ./timing { Beat, Pace, Span, all_suit, first_frame, is_at, is_held }
@@ -141,11 +141,6 @@ pub fn locate(spans: [Span], frame: Int) -> (Int, Int) {
 
   var offset = frame
   for index, span in spans {
-    invariant offset == frame - first_frame(spans, index)
-    invariant every part in 0..index {
-      not is_at(spans, frame, part, frame - first_frame(spans, part))
-    }
-
     if offset < span.frames() { return (index, offset) }
     offset -= span.frames()
   }
@@ -193,17 +188,8 @@ pub proof fn the_original_is_shown(rig: Rig, spans: [Span], part: Int, frame: In
   if rig.scene(spans, frame) returns shown
       and rig.as_drawn() returns original
       and rig.scene(original, drawn) returns wanted {
-    offset = frame - first_frame(spans, part)
-    prove 0 <= offset <= frame
-    within = offset % rig.beats[part].frames
     the_original_starts_as_drawn(rig, original, part)
-    prove all_suit(original, rig.beats)
-    prove is_at(original, drawn, part, within)
-    prove within % rig.beats[part].frames == within
-    prove if rig.beats[part].pace == :fixed { within == offset }
     prove shown.size == rig.motions[part].size and wanted.size == shown.size
-    prove every i, pose in shown { identical(pose, rig.motions[part][i].pose_at(within)) }
-    prove every i, pose in wanted { identical(pose, rig.motions[part][i].pose_at(within)) }
   }
 }
 

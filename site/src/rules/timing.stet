@@ -172,8 +172,8 @@ pub fn entrance_and_exit(beats: [Beat]) -> Int {
 
   first = beats.find_where(beat => beat.pace != :fixed) else beats.size
   last = beats.find_last_where(beat => beat.pace != :fixed) else (first - 1)
-  proof run_of_parts(beats, 0, first, true)
-  proof run_of_parts(beats, first, last + 1, false)
-  proof run_of_parts(beats, last + 1, beats.size, true)
+  proof run_of_parts(beats, 0, first, true)              // The entrance.
+  proof run_of_parts(beats, first, last + 1, false)      // The middle.
+  proof run_of_parts(beats, last + 1, beats.size, true)  // The exit.
   beats[..first].sum(beat => beat.frames) + beats[last + 1..].sum(beat => beat.frames)
 }

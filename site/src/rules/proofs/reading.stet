@@ -1,3 +1,5 @@
+// `still_frames` adds up each still's frames, and its claim looks at each frame. They agree because
+// both count the pairs of a still and a frame that it covers.
 part of reading
 
 pub proof fn where_a_frame_comes_from(beat: Beat, span: Span, offset: Int, drawn: Int) {
@@ -19,10 +21,7 @@ proof fn count_stretched(beat: Beat, span: Span, drawn: Int, frames: Int) {
   require span.suits(beat) and beat.pace != :cycle and 0 <= drawn and 0 <= frames <= span.playing
   claim count_before(beat, span, drawn, frames) == min(frames, drawn * span.playing / beat.frames)
 
-  if frames > 0 {
-    count_stretched(beat, span, drawn, frames - 1)
-    where_a_frame_comes_from(beat, span, frames - 1, drawn)
-  }
+  if frames > 0 { count_stretched(beat, span, drawn, frames - 1) }
 }
 
 proof fn count_cycles(beat: Beat, span: Span, drawn: Int, cycles: Int, rest: Int) {
@@ -34,7 +33,6 @@ proof fn count_cycles(beat: Beat, span: Span, drawn: Int, cycles: Int, rest: Int
 
   if rest > 0 {
     count_cycles(beat, span, drawn, cycles, rest - 1)
-    prove (cycles * beat.frames + rest - 1) % beat.frames == rest - 1
   } else if cycles > 0 {
     count_cycles(beat, span, drawn, cycles - 1, beat.frames)
   }
@@ -56,17 +54,10 @@ proof fn count_whole_span(beat: Beat, span: Span, drawn: Int) {
   count_held(beat, span, drawn, span.held)
   if beat.pace == :cycle {
     cycles = span.playing / beat.frames
-    prove span.playing == cycles * beat.frames
     count_cycles(beat, span, drawn, cycles, 0)
     prove drawn * span.playing == drawn * cycles * beat.frames
-    prove drawn * span.playing / beat.frames == cycles * drawn
   } else {
     count_stretched(beat, span, drawn, span.playing)
-    prove if drawn > beat.frames {
-      drawn * span.playing / beat.frames >= span.playing
-    } else {
-      drawn * span.playing / beat.frames <= span.playing
-    }
   }
 }
 
@@ -82,22 +73,6 @@ spec fn cover_of_part(
   if frames <= 0 { return 0 }
   cover_of_part(stills, needs_role, part, beat, span, frames - 1)
     + times_covered(stills, part, drawn_offset(beat, span, frames - 1), needs_role)
-}
-
-proof fn no_stills_cover_nothing(
-  stills: [Still],
-  needs_role: Bool,
-  part: Int,
-  beat: Beat,
-  span: Span,
-  frames: Int,
-) {
-  require stills.is_empty()
-  claim cover_of_part(stills, needs_role, part, beat, span, frames) == 0
-
-  if frames > 0 {
-    no_stills_cover_nothing(stills, needs_role, part, beat, span, frames - 1)
-  }
 }
 
 proof fn last_still_in_part(
@@ -139,18 +114,7 @@ proof fn empty_cover(stills: [Still], needs_role: Bool, beats: [Beat], spans: [S
   require stills.is_empty() and 0 <= parts <= beats.size and spans.size == beats.size
   claim cover(stills, needs_role, beats, spans, parts) == 0
 
-  if parts > 0 {
-    span = spans[parts - 1]
-    empty_cover(stills, needs_role, beats, spans, parts - 1)
-    no_stills_cover_nothing(
-      stills,
-      needs_role,
-      parts - 1,
-      beats[parts - 1],
-      span,
-      span.playing + span.held,
-    )
-  }
+  if parts > 0 { empty_cover(stills, needs_role, beats, spans, parts - 1) }
 }
 
 proof fn last_still(stills: [Still], needs_role: Bool, beats: [Beat], spans: [Span], parts: Int) {
@@ -173,8 +137,10 @@ proof fn last_still(stills: [Still], needs_role: Bool, beats: [Beat], spans: [Sp
     (beat, span) = (beats[parts - 1], spans[parts - 1])
     last_still(stills, needs_role, beats, spans, parts - 1)
     last_still_in_part(stills, needs_role, parts - 1, beat, span, span.playing + span.held)
-    count_whole_span(beat, span, last.start)
+
+    // A still has the frames from before its end, less those from before its start.
     count_whole_span(beat, span, last.end)
+    count_whole_span(beat, span, last.start)
   }
 }
 
@@ -229,11 +195,8 @@ pub proof fn shows_the_drawn_pose(rig: Rig, spans: [Span], part: Int, index: Int
     identical(pose, motion.pose_at(drawn))
   }
 
-  where_a_frame_comes_from(beat, span, offset, 0)
-  where_a_frame_comes_from(beat, span, offset, drawn)
-  where_a_frame_comes_from(beat, span, offset, drawn + 1)
   match beat.pace {
-    :fixed => { prove drawn == offset }
+    :fixed => {}
     :hold => keeps_its_pose(motion, beat.frames, min(drawn, offset), max(drawn, offset))
     :drift => a_rest_is_stretched(motion, beat, span, drawn, offset)
     :cycle => if offset >= span.playing { holds_its_last_pose(motion, beat, span, offset) }
@@ -258,9 +221,6 @@ proof fn stays_for_the_next_frame(rig: Rig, spans: [Span], part: Int, index: Int
     identical(pose, motion.pose_at(drawn))
   }
 
-  where_a_frame_comes_from(beat, span, offset, 0)
-  where_a_frame_comes_from(beat, span, offset, drawn)
-  where_a_frame_comes_from(beat, span, offset, drawn + 1)
   next = drawn_offset(beat, span, offset + 1)
   if beat.pace == :drift {
     a_rest_is_stretched(motion, beat, span, drawn, offset + 1)

@@ -11,12 +11,6 @@ proof fn the_original_starts_as_drawn(rig: Rig, spans: [Span], part: Int) {
 pub proof fn keeps_its_pose(motion: Motion, frames: Int, start: Int, end: Int) {
   require motion.fits(frames) and 0 <= start <= end <= Int.max_value() and motion.rests(start, end)
   claim identical(motion.pose_at(start), motion.pose_at(end))
-
-  prove every phrase in motion.phrases {
-    identical(phrase.value_at(start), phrase.value_at(end))
-  } by {
-    no_move_no_change(phrase, frames, start, end)
-  }
 }
 
 pub proof fn a_rest_is_stretched(motion: Motion, beat: Beat, span: Span, drawn: Int, offset: Int) {
@@ -44,11 +38,5 @@ pub proof fn holds_its_last_pose(motion: Motion, beat: Beat, span: Span, offset:
     and span.playing <= offset <= Int.max_value()
   claim if motion.pose_in(beat, span, offset) returns pose {
     identical(pose, motion.pose_at(beat.frames))
-  }
-
-  prove every phrase in motion.phrases {
-    identical(phrase.value_at(beat.frames), F64(phrase.closing()))
-  } by {
-    after_moves(phrase, beat.frames, phrase.moves.size, beat.frames)
   }
 }
