@@ -1,8 +1,9 @@
 // These read the exported files as someone else's script would, going by README.md alone.
+import ./layer { Layer }
 import ./model { limited_pose }
 import ./presets { Preset }
 import ./rig { Pose }
-import ./samples { Edit, edited, measured, plain }
+import ./samples { Edit, edited, measured, plain, with_role }
 import ./template { Template }
 import ./track { Ease }
 
@@ -155,3 +156,27 @@ test "so do a cycle that jumps back, and a move from far off the picture" (ease:
 }
 
 test "so does each preset" (preset: Preset) { expect expect_files(preset.template(), 125) == 2 }
+
+test "the JSON has the picture, the font, the rate, and how each layer looks" {
+  var template = Template { ..with_role(), font: "Georgia", rate: :ntsc_30 }
+  template.layers[0].is_bold = true
+  template.layers[1] = Layer { ..template.layers[1], anchor: :center, radius: 5 }
+  rig = Rig(template)
+  file = json.parse(Delivery(rig, [Caption(1, rig, measured("Ada", "Poet"), 115)]).to_json_text())
+  expect fields(file.root(), ["width", "height", "frame_rate", "font"])
+    == `1920 1080 [30000,1001] "Georgia"`
+  layers = file.at("captions").item(0).at("layers")
+  expect [0, 1, 2, 3].map(index => fields(layers.item(index), [
+    "text", "is_bold", "color", "anchor", "radius",
+  ]))
+    == [
+      `"Ada" true "#ffffff" "left" 0`,
+      `false "#ffffff" "center" 5`,
+      `false "#000050" "left" 0`,
+      `"Poet" false "#ffffff" "left" 0`,
+    ]
+}
+
+fn fields(object: json.Node, names: [Str]) -> Text {
+  names.filter_map(name => object.get(name)?.json()).join(" ")
+}

@@ -26,3 +26,15 @@ test "a layer is wiped, scaled and turned about its anchor" {
   edges = [bounds.left, bounds.top, bounds.right, bounds.bottom]
   expect edges.map(edge => edge.round()) == [145.0, 900.0, 265.0, 1000.0]
 }
+
+test "a layer can follow a share of a text's width" {
+  var template = plain()
+  template.layers[1].follow_percent = -50
+  expect place_layers(template, measured("Ada Byron"))[1].x == 200 - 90
+}
+
+test "a text's width rounds up, so that its plate is never too narrow" {
+  var template = plain()
+  template.layers[0].height = 41
+  expect place_layers(template, measured("Ada")).map(place => place.width) == [62, 10, 102]
+}

@@ -2,7 +2,7 @@
 import colors
 import ./caption { Caption }
 import ./geometry { Measured, TextWidth }
-import ./layer { Content, Layer, Property }
+import ./layer { Anchor, Content, Layer, Property }
 import ./rig { Rig }
 import ./template { Kind, Part, Template, Words }
 import ./track { Ease, Keyframe, Track, Value }
@@ -84,6 +84,7 @@ pub type Edit =
   | add_layer(content: Content)
   | duplicate_layer(layer: u8)
   | remove_layer(layer: u8)
+  | set_anchor(layer: u8, anchor: Anchor)
 
 // These are on each side of the values at which a text becomes legible.
 pub table Level | value: Value {
@@ -129,6 +130,8 @@ pub fn edited(edits: [Edit]) -> Template {
       :add_layer(content) => template.add_layer(content)
       :duplicate_layer(layer) => template.duplicate_layer(id_of(template, layer))
       :remove_layer(layer) => template.remove_layer(id_of(template, layer))
+      :set_anchor(layer, anchor) =>
+        template.change_layer(id_of(template, layer), it => it.anchor = anchor)
     }
   }
 

@@ -61,3 +61,16 @@ test "with nothing ready there's nothing to download, and a flagged caption is a
   tab.click("2. Cy")
   expect tab.value("Name") == "Cy"
 }
+
+test "a caption that overflows is in neither file" {
+  tab = open_with_list("{"W".repeat(46)}, Vet, 9\n{"M".repeat(45)}, Vet, 9")
+  tab.click("Export")
+  tab.click("Download JSON")
+  tab.click("Download CSV")
+  file = json.parse(tab.downloads()[0].text())
+  expect file.at("captions").item(0).at("number").int() == 2
+  expect file.at("left_out").item(0).at("problems").item(0).text()
+    == "Overflows. “Name plate” runs {160 + 46 * 34 + 122 - 1824} px past the safe area."
+  expect Set.of(csv.rows(tab.downloads()[1].text(), ',')[1..].map(row => row[0].to_int() else 0))
+    == Set.of([2])
+}
