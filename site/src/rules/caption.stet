@@ -5,7 +5,7 @@ import ./overflow { Overflow, find_overflow }
 import ./reading { frames_to_read, is_time_to_read, still_frames, still_in_parts }
 import ./rig { Rig }
 import ./template { Words }
-import ./timing { Span, all_suit, can_stretch, entrance_and_exit, lay_out, shortest }
+import ./timing { Span, all_suit, can_stretch, entrance_and_exit, first_frame, lay_out, shortest }
 
 pub type TimeFlag = no_time | too_short | cannot_stretch | not_still_enough
 
@@ -14,10 +14,20 @@ pub type TimeFlag = no_time | too_short | cannot_stretch | not_still_enough
 // looked at.
 pub data Schedule { frames: Int?, spans: List<Span>, still: Int, to_read: Int, flag: TimeFlag? }
 
-pub fn Schedule.played_frames(self) -> Int { @spans.sum(span => span.frames()) }
+pub fn Schedule.played_frames(self) -> Int {
+  claim result == first_frame(@spans, @spans.size)
+
+  @spans.sum(span => span.frames())
+}
 
 // The fewest frames that hold the entrance, the reading time and the exit, with nothing sped up.
 pub fn least_frames(rig: Rig, words: Words) -> Int {
+  spec unsqueezed = rig.beats.sum(beat => if beat.pace is :hold | :cycle { 0 } else { beat.frames })
+  spec to_be_read = entrance_and_exit(rig.beats) + frames_to_read(rig.template, words)
+  claim result >= unsqueezed
+    and result >= to_be_read
+    and (result == unsqueezed or result == to_be_read)
+
   max(shortest(rig.beats), entrance_and_exit(rig.beats) + frames_to_read(rig.template, words))
 }
 
@@ -94,7 +104,7 @@ pub fn Caption.new(number: Int, rig: Rig, measured: Measured, frames: Int?) -> C
     )
   }
 
-  // Nor is a caption that has time for everything flagged for its timing.
+  // A caption that has time for everything isn't flagged for its timing.
   claim if frames is some(asked)
       and can_stretch(rig.beats)
       and asked >= least_frames(rig, measured.words)

@@ -21,6 +21,17 @@ fn Pose.of(value_of: fn(Property) -> F64) -> Pose {
   }
 }
 
+spec fn Pose.value(self, property: Property) -> F64 {
+  match property {
+    :x => @x
+    :y => @y
+    :wipe => @wipe
+    :scale => @scale
+    :rotation => @rotation
+    :opacity => @opacity
+  }
+}
+
 pub fn Pose.is_visible(self) -> Bool { @opacity > 0.0 and @wipe > 0.0 and @scale > 0.0 }
 
 fn Pose.looks_like(self, other: Pose) -> Bool {
@@ -47,6 +58,14 @@ pub fn Motion.pose_at(self, offset: Int) -> Pose {
 
 // The pose in a caption, `offset` frames into the span that this part was given.
 pub fn Motion.pose_in(self, beat: Beat, span: Span, offset: Int) -> Pose {
+  // These are the values that `retime` claims its keyframes give.
+  claim every property: Property {
+    identical(
+      result.value(property),
+      property.limit(@phrase(property).value_in(beat, span, offset)),
+    )
+  }
+
   claim if beat.pace is :fixed | :hold { identical(result, @pose_at(offset)) }
   claim if beat.pace == :cycle and offset < span.playing {
     identical(result, @pose_at(offset % beat.frames))
@@ -100,6 +119,14 @@ pub type Rig {
   // Only a part in which nothing moves may be squeezed.
   claim every i, beat in @beats {
     if beat.pace == :hold { not @motions[i].any(motion => motion.has_moves()) }
+  }
+  // And any stretchable part in which nothing moves may be.
+  claim every i, beat in @beats {
+    if beat.pace == :drift {
+      any motion in @motions[i] {
+        any phrase in motion.phrases { phrase.moves.size > 0 }
+      }
+    }
   }
   // No move crosses from one part into the next.
   claim motions_fit(@motions, @template.layers.size, @beats)
