@@ -38,29 +38,38 @@ The first line is a header if it has a heading for the name, and none of its cel
 These are **proved**, for every template, screen time and header:
 
 - A fixed part lasts exactly as many frames in every caption as in the original.
-- A repeating part gets only whole cycles. What's left over is shorter than a cycle, and no property changes during it. Finding the part that a frame is in is only tested.
-- A caption that's shorter than its entrance, reading time and exit is flagged, and so is one with less still time than reading time. One that has time for everything isn't flagged for its timing, as long as some part can stretch. Working out the reading time, the still time, and which parts are the entrance and exit, is only tested.
-- A stretchable part that has a move never gets fewer frames than it was drawn with, and stretching it never shortens a move. Finding a part's moves is only tested.
-- A ready caption's parts add up to exactly its screen time.
-- The export is made from just the ready captions, each at its own length. Writing the files is only tested.
+- A repeating part gets only whole cycles. What's left over is shorter than a cycle, and every layer keeps one pose all through it.
+- Each frame of a fixed part or a cycle has every layer in the pose that the original has there, and it's that frame of the original that's chosen to go beside it.
+- A caption that's shorter than its entrance, reading time and exit is flagged, and so is one with less still time than reading time. One that has time for everything isn't flagged for its timing, as long as some part can stretch.
+- The entrance, the exit, the reading time and the still time are just what "Smaller rules" says. In each frame that counts as still, the name and the role are in view, and have the same pose a frame later unless a new part or cycle begins. Counting a text's characters is left to Stet's library.
+- A caption that overflows is held back. In a ready one, nothing sticks out in any frame in which it can be read, including those that stretching adds. Working out a layer's width, its outline and how far that sticks out is only tested.
+- Nothing holds a caption back but its timing, overflow or an empty name.
+- A stretchable part that has a move never gets fewer frames than it was drawn with, and stretching it never shortens a move. No move crosses into another part, or overlaps another of the same property.
+- A ready caption's parts add up to exactly its screen time. Reading that time from the list is only tested.
+- The export is made from just the ready captions, each with its own words, length and parts, and lists the rest as left out. At every frame, its keyframes give each property the value that the page works out, so fixed parts, cycles and held frames play the same there. Rounding the numbers, turning an ease into a `bezier` and writing the files are only tested.
 - Each flagged caption has a reason, and no ready one has.
 - Outside a header of three columns with the name first, the name, role and screen time each get a column with a known heading, or none if there's no such heading. A line that's no longer than its header gets just those columns' cells, and every other column is listed as ignored. Telling a header from a caption, matching and ranking its headings, counting frames and the dialog's words are only tested.
 
+The proofs about frames start from the moves that were found in each part, and stop at each layer's pose. That those moves are the designer's own, the shape of an ease, and drawing a pose are only tested. No proof covers a call that panics.
+
+This is **checked at run time**, at each export: every caption's parts fit the template that it's exported with.
+
 These are **only tested**:
 
-- On generated templates: fixed parts and cycles show the original's own frames, the still time matches a count of every frame, and the keyframes that are exported play back as the page shows them.
+- On generated templates, against a plain model of the rules below: every layer's pose in every frame, and how many pixels a caption overflows by.
+- On generated templates: keyframes.json, played as this README describes it, matches the page in every frame, to within its rounding. keyframes.csv has the same keyframes. The longer screen time that's offered is the first that clears the flag.
 - On generated headers: each field gets the column and the unit that the rules above say, and the paste dialog names the same columns.
-- On examples: text widths and overflow, reading lists and screen times, editing, undo, saving, and what the page draws.
+- On examples: text widths, reading lists and screen times, the rest of keyframes.json, editing, undo, saving, and what the page draws.
 
 ## Smaller rules
 
-- The entrance is the fixed parts at the start, and the exit is those at the end. Still time is all the frames between them in which the name and the role are at rest, fully wiped on, and at no less than half opacity and scale. Other layers may move.
-- Reading time is the name's and role's characters at 15 a second, which you can change, and at least a second.
+- The entrance is the fixed parts at the start, and the exit is those at the end. Still time is all the frames between them in which the name and the role are at rest, fully wiped on, and at no less than half opacity and scale. Other layers may move. One clear copy of a text is enough, and a role that's empty, or a text that no layer shows, isn't waited for.
+- Reading time is the name's and role's characters at 15 a second, which you can change, and at least a second. It rounds up to a frame, and leaves out a text that no layer shows.
 - A stretchable part that has a move never gets shorter than it was drawn, so draw it at its quickest.
 - A repeating part may play no cycle. If none fits, it's held still throughout.
 - Spare frames are shared among the flexible parts in proportion to their lengths. A short caption loses its still stretchable parts before it loses a cycle.
 - A move never crosses from one part into the next. It begins at the keyframe before it, or at the start of its part if that's later.
-- A caption overflows if, while it's being read, a text leaves the box that it must fit inside, or a text or anything tied to one leaves the middle 90% of the 1920 × 1080 picture.
+- A caption overflows if, while it's being read, a text leaves the box that it must fit inside, or a text or anything tied to one leaves the middle 90% of the 1920 × 1080 picture. It's judged in its own frames, in the original's, and in the pose that each middle part ends in. So a cycle counts even in a caption that has no time to play it.
 - A box that's tied to an empty text isn't drawn.
 - Text is measured by the browser, so widths depend on the fonts that it has. The page says if the font is missing.
 - A screen time rounds to the nearest frame, and is at most ten minutes. Timecodes are non-drop. A new frame rate keeps each part's number of frames.
@@ -75,15 +84,16 @@ keyframes.json has the picture's size, the font, the `frame_rate` as a fraction,
           {"frame": 18, "value": 196}]
 
 - A keyframe with a `bezier` moves to the next along that curve, as CSS's `cubic-bezier` does. One without holds its value.
+- Values and handles are rounded to four decimals.
 - Frames count from 0. A move may arrive at `frames`, just after the last one that's shown.
 - `x` and `y` place the anchor, which is halfway down the layer, in pixels from the top left. A text's `height` is its font size.
 - `rotation` is in degrees clockwise. `wipe`, `scale` and `opacity` are percentages. An ease can overshoot, so keep all three from going below 0, and `wipe` and `opacity` from going above 100.
 
-keyframes.csv has the same keyframes, one to a row. Neither is a video editor's own format, so importing one takes a script.
+keyframes.csv has the same keyframes, one to a row, and in the same order. Layers may share a name, so take each `x` at frame 0 for the start of a new one. Neither is a video editor's own format, so importing one takes a script.
 
 ## The code
 
-In site/src, rules/ has plain functions and their claims. Start with timing.stet and caption.stet. state/ has the vars, views/ has the markup, and tests/ has the page tests.
+In site/src, rules/ has plain functions and their claims. Start with timing.stet and caption.stet. rules/proofs/ has the lemmas, which you can skip, and rules/model.tests has the plain model. state/ has the vars, views/ has the markup, and tests/ has the page tests.
 
 It uses Stet's look, data table, pagination, sortable list, panes, undo, uploads, icons, dialogs, toasts, tabs, menus, tooltips and shortcuts. It leaves out two parts:
 
