@@ -38,3 +38,10 @@ test "a text's width rounds up, so that its plate is never too narrow" {
   template.layers[0].height = 41
   expect place_layers(template, measured("Ada")).map(place => place.width) == [62, 10, 102]
 }
+
+test "a turned layer is picked where it shows, and not beside that" {
+  pose = Pose { x: 0.0, y: 0.0, wipe: 100.0, scale: 100.0, rotation: 45.0, opacity: 100.0 }
+  (plate, place) = (plain().layers[2], Place { text: "", width: 400, x: 0, y: 0 })
+  expect layer_under(250.0, 250.0, [plate], [place], [pose]) == plate.id
+  expect layer_under(250.0, 20.0, [plate], [place], [pose]) is none
+}

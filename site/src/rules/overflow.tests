@@ -2,7 +2,7 @@ import ./caption { Caption }
 import ./geometry { place_layers }
 import ./model { shots }
 import ./rig { Rig }
-import ./samples { Edit, animate, caption_of, dot_id, edited, measured, name_id, plain }
+import ./samples { Edit, animate, caption_of, dot_id, edited, measured, name_id, plain, plate_id }
 import ./template { Template }
 
 fn overflow_with(template: Template, characters: Int) -> Overflow? {
@@ -78,4 +78,13 @@ test "so is a name whose background moves" {
   expect overflow_with(template, 3) is none
   expect caption_of(template, "Ada", 415).overflow
     == Overflow { layer: "Title", background: "Plate", pixels: 11 }
+}
+
+// The name's far corner is 220 pixels along and 20 down from the plate's anchor, which puts it
+// 220 × sin 10° + 20 × cos 10° = 58 pixels below the plate's middle.
+test "a name overflows a plate that's been turned away from it" {
+  var template = plain()
+  template.set_value(plate_id, :rotation, 0, -10)
+  expect overflow_with(template, 10)
+    == Overflow { layer: "Title", background: "Plate", pixels: 58 - 30 }
 }
