@@ -1,3 +1,5 @@
+import ./layer { Anchor }
+import ./model { beyond, corners }
 import ./samples { measured, plain }
 
 test "the plate fits the name, and the dot follows its end" {
@@ -44,4 +46,20 @@ test "a turned layer is picked where it shows, and not beside that" {
   (plate, place) = (plain().layers[2], Place { text: "", width: 400, x: 0, y: 0 })
   expect layer_under(250.0, 250.0, [plate], [place], [pose]) == plate.id
   expect layer_under(250.0, 20.0, [plate], [place], [pose]) is none
+}
+
+test "a layer is picked just at the points inside its corners" (
+  degrees: i8,
+  anchor: Anchor,
+  x: i8,
+  y: i8,
+) {
+  pose = Pose { x: 5.0, y: -9.0, wipe: 80.0, scale: 150.0, rotation: F64(degrees), opacity: 100.0 }
+  (plate, place) =
+    (Layer { ..plain().layers[2], anchor }, Place { text: "", width: 100, x: 7, y: 3 })
+
+  // The fractions keep the point off the very edge.
+  point = (F64(x) + 0.123, F64(y) + 0.456)
+  is_inside = beyond([point], corners(plate, place, pose), pose.rotation) == 0.0
+  expect (layer_under(point.0, point.1, [plate], [place], [pose]) == plate.id) == is_inside
 }

@@ -96,17 +96,18 @@ pub fn Shot.overhang(self, layers: [Layer], places: [Place]) -> F64 {
     if layer.content == :box and layer.fits == :nothing and layer.follows == :nothing { continue }
     if places[index].width == 0 or [pose.opacity, pose.wipe, pose.scale].has(0.0) { continue }
     own = corners(layer, places[index], pose)
-    furthest = max(furthest, beyond(own, title_safe))
+    furthest = max(furthest, beyond(own, title_safe, 0.0))
     for behind, other in layers {
       if other.id != layer.background { continue }
-      furthest = max(furthest, beyond(own, corners(other, places[behind], @poses[behind])))
+      outer = corners(other, places[behind], @poses[behind])
+      furthest = max(furthest, beyond(own, outer, @poses[behind].rotation))
     }
   }
 
   furthest
 }
 
-fn corners(layer: Layer, place: Place, pose: Pose) -> List<(F64, F64)> {
+pub fn corners(layer: Layer, place: Place, pose: Pose) -> List<(F64, F64)> {
   angle = pose.rotation.to_radians()
   [(0.0, -0.5), (1.0, -0.5), (0.0, 0.5), (1.0, 0.5)].map(((across, down)) => {
     x = (across - layer.anchor.share) * F64(place.width) * pose.wipe / 100.0 * pose.scale / 100.0
@@ -116,10 +117,12 @@ fn corners(layer: Layer, place: Place, pose: Pose) -> List<(F64, F64)> {
   })
 }
 
-// How much further `inner` reaches than `outer`, going right, left, down or up.
-fn beyond(inner: [(F64, F64)], outer: [(F64, F64)]) -> F64 {
+// How far `inner` reaches past any side of `outer`, which is a rectangle that's turned this far.
+pub fn beyond(inner: [(F64, F64)], outer: [(F64, F64)], rotation: F64) -> F64 {
   var furthest = 0.0
-  for direction in [(1.0, 0.0), (-1.0, 0.0), (0.0, 1.0), (0.0, -1.0)] {
+  for side in [0.0, 90.0, 180.0, 270.0] {
+    angle = (rotation + side).to_radians()
+    direction = (angle.cos(), angle.sin())
     furthest = max(furthest, reach(inner, direction) - reach(outer, direction))
   }
 

@@ -1,5 +1,6 @@
 import ./caption { Caption }
 import ./geometry { place_layers }
+import ./layer { Anchor }
 import ./model { shots }
 import ./rig { Rig }
 import ./samples { Edit, animate, caption_of, dot_id, edited, measured, name_id, plain, plate_id }
@@ -87,4 +88,19 @@ test "a name overflows a plate that's been turned away from it" {
   template.set_value(plate_id, :rotation, 0, -10)
   expect overflow_with(template, 10)
     == Overflow { layer: "Title", background: "Plate", pixels: 58 - 30 }
+}
+
+data Tilt { degrees: i8, anchor: Anchor, x: i8 }
+
+test "a name is judged by its plate's own sides, however each is turned" (name: Tilt, plate: Tilt) {
+  var template = Template { ..plain(), origin_x: 960, origin_y: 540 }
+  for (id, tilt) in [(name_id, name), (plate_id, plate)] {
+    template.set_value(id, :rotation, 0, tilt.degrees)
+    template.set_value(id, :x, 0, tilt.x)
+    template.change_layer(id, it => it.anchor = tilt.anchor)
+  }
+
+  caption = caption_of(template, "Ada Byron", 45)
+  found = worst_overhang(template, caption, caption.schedule.spans)
+  expect (found - F64(caption.overflow?.pixels else 0)).abs() <= 0.500001
 }
