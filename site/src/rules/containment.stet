@@ -1,6 +1,6 @@
 // What it means for a caption not to overflow. Only claims use this, and overflow.stet is checked
 // against it.
-import ./geometry { Bounds, Place, safe_area }
+import ./geometry { Outline, Place, safe_area }
 import ./layer { Layer }
 import ./reading {
   Still, drawn_offset, exact_frames_before, frames_before, is_still, shows_the_drawn_pose,
@@ -37,12 +37,12 @@ pub spec fn sticks_out(
   if not (0 <= index < layers.size and places.size == layers.size) { return false }
   (layer, behind) = (layers[index], background_of(layers, index))
   if not is_judged(layer, places[index]) { return false }
-  bounds = Bounds.of(layer, places[index], pose)
-  background = Bounds.of(layers[behind], places[behind], pose_behind)
+  outline = Outline.of(layer, places[index], pose)
+  background = Outline.of(layers[behind], places[behind], pose_behind)
   pose.opacity > 0.0
     and pose.wipe > 0.0
     and pose.scale > 0.0
-    and (bounds.overhang(safe_area) > 0 or (behind != index and bounds.overhang(background) > 0))
+    and (outline.bounds().overhang(safe_area) > 0 or (behind != index and outline.overhang(background) > 0))
 }
 
 spec fn is_contained(layers: [Layer], places: [Place], scene: [Pose]) -> Bool {

@@ -70,33 +70,58 @@ pub data Bounds { left: F64, top: F64, right: F64, bottom: F64 }
 // Titles are safe within the middle 90% of the picture.
 pub const safe_area = Bounds { left: 96.0, top: 54.0, right: 1824.0, bottom: 1026.0 }
 
-// The upright rectangle round what shows of a layer, once it's been wiped, scaled and turned.
-pub fn Bounds.of(layer: Layer, place: Place, pose: Pose) -> Bounds {
-  width = F64(place.width) * pose.wipe / 100.0 * pose.scale / 100.0
-  height = F64(layer.height) * pose.scale / 100.0
-  (cos, sin) = (pose.rotation.to_radians().cos(), pose.rotation.to_radians().sin())
-  to_center = width * (0.5 - layer.anchor.share)
-  x = F64(place.x) + pose.x + to_center * cos
-  y = F64(place.y) + pose.y + to_center * sin
-  reach_x = (width * cos.abs() + height * sin.abs()) / 2.0
-  reach_y = (width * sin.abs() + height * cos.abs()) / 2.0
-  Bounds { left: x - reach_x, top: y - reach_y, right: x + reach_x, bottom: y + reach_y }
-}
-
-// The id of the front layer that shows at this point of the picture.
-pub fn layer_under(x: F64, y: F64, layers: [Layer], places: [Place], scene: [Pose]) -> Int? {
-  for index, layer in layers {
-    bounds = Bounds.of(layer, places[index], scene[index])
-    is_inside = bounds.left < x < bounds.right and bounds.top < y < bounds.bottom
-    if is_inside and scene[index].is_visible() { return layer.id }
-  }
-
-  none
-}
-
 // How far this sticks out of `outer` on its worst side, to the nearest pixel.
 pub fn Bounds.overhang(self, outer: Bounds) -> Int {
   across = max(outer.left - @left, @right - outer.right)
   down = max(outer.top - @top, @bottom - outer.bottom)
   max(across, down).round().to_int_clamped(low: 0)
+}
+
+// A rectangle whose center is at `x` and `y`, and which is turned by `angle` radians.
+pub type Outline { x: F64, y: F64, width: F64 = 0.0, height: F64 = 0.0, angle: F64 = 0.0 }
+
+// What shows of a layer, once it's been wiped, scaled and turned.
+pub fn Outline.of(layer: Layer, place: Place, pose: Pose) -> Outline {
+  width = F64(place.width) * pose.wipe / 100.0 * pose.scale / 100.0
+  angle = pose.rotation.to_radians()
+  to_center = width * (0.5 - layer.anchor.share)
+  Outline {
+    x: F64(place.x) + pose.x + to_center * angle.cos(),
+    y: F64(place.y) + pose.y + to_center * angle.sin(),
+    width,
+    height: F64(layer.height) * pose.scale / 100.0,
+    angle,
+  }
+}
+
+// The upright rectangle round it.
+pub fn Outline.bounds(self) -> Bounds {
+  (cos, sin) = (@angle.cos().abs(), @angle.sin().abs())
+  reach_x = (@width * cos + @height * sin) / 2.0
+  reach_y = (@width * sin + @height * cos) / 2.0
+  Bounds { left: @x - reach_x, top: @y - reach_y, right: @x + reach_x, bottom: @y + reach_y }
+}
+
+// How far this sticks out past the sides of `outer`, whichever way that's turned.
+pub fn Outline.overhang(self, outer: Outline) -> Int {
+  @seen_from(outer).bounds().overhang(outer.seen_from(outer).bounds())
+}
+
+// This outline, once the picture has been moved and turned to put `other` upright at its origin.
+fn Outline.seen_from(self, other: Outline) -> Outline {
+  (x, y) = (@x - other.x, @y - other.y)
+  (cos, sin) = (other.angle.cos(), other.angle.sin())
+  Outline { ..self, x: x * cos + y * sin, y: y * cos - x * sin, angle: @angle - other.angle }
+}
+
+// The id of the front layer that shows at this point of the picture.
+pub fn layer_under(x: F64, y: F64, layers: [Layer], places: [Place], scene: [Pose]) -> Int? {
+  for index, layer in layers {
+    outline = Outline.of(layer, places[index], scene[index])
+    point = Outline { x, y }.seen_from(outline)
+    is_inside = point.x.abs() < outline.width / 2.0 and point.y.abs() < outline.height / 2.0
+    if is_inside and scene[index].is_visible() { return layer.id }
+  }
+
+  none
 }

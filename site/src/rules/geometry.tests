@@ -24,7 +24,8 @@ test "a box can fit either text or the wider, and goes when its text is empty" {
 
 test "a layer is wiped, scaled and turned about its anchor" {
   pose = Pose { x: 5.0, y: 0.0, wipe: 50.0, scale: 200.0, rotation: 90.0, opacity: 100.0 }
-  bounds = Bounds.of(plain().layers[2], Place { text: "", width: 100, x: 200, y: 900 }, pose)
+  bounds =
+    Outline.of(plain().layers[2], Place { text: "", width: 100, x: 200, y: 900 }, pose).bounds()
   edges = [bounds.left, bounds.top, bounds.right, bounds.bottom]
   expect edges.map(edge => edge.round()) == [145.0, 900.0, 265.0, 1000.0]
 }

@@ -4,7 +4,7 @@ import ./containment {
   background_of, has_room, has_room_for, is_judged, one_pose_throughout, stays_in, stays_in_between,
   sticks_out,
 }
-import ./geometry { Bounds, Place, safe_area }
+import ./geometry { Outline, Place, safe_area }
 import ./layer { Layer }
 import ./reading { Still, exact_frames_before, frames_before }
 import ./rig { Motion, Pose, Rig }
@@ -124,10 +124,10 @@ fn Subject.overflow_at(self, pose: Pose, pose_behind: Pose) -> Overflow? {
 
   if not pose.is_visible() { return none }
   layer = @layers[@index]
-  bounds = Bounds.of(layer, @places[@index], pose)
-  pixels = bounds.overhang(safe_area)
+  outline = Outline.of(layer, @places[@index], pose)
+  pixels = outline.bounds().overhang(safe_area)
   if @behind != @index {
-    spilled = bounds.overhang(Bounds.of(@layers[@behind], @places[@behind], pose_behind))
+    spilled = outline.overhang(Outline.of(@layers[@behind], @places[@behind], pose_behind))
     if spilled > 0 and spilled >= pixels {
       return Overflow { layer: layer.name, background: @layers[@behind].name, pixels: spilled }
     }

@@ -1,5 +1,5 @@
 // The original in its picture, with fields for trying other words in it.
-import ../rules/geometry { Bounds, picture_height, picture_width }
+import ../rules/geometry { Outline, picture_height, picture_width }
 import ../state/drag
 import ../state/editor
 import ../state/project
@@ -47,7 +47,7 @@ view Selection() {
   for index, layer in project.template.layers if layer.id == editor.layer?.id {
     <Frame
       class="selection"
-      bounds={Bounds.of(layer, project.sample_places[index], editor.scene[index])}
+      bounds={Outline.of(layer, project.sample_places[index], editor.scene[index]).bounds()}
     />
   }
 }
