@@ -79,6 +79,11 @@ fn frames_of(lines: [Str], rate: Rate = :fps_25) -> List<Int?> {
   read_list(sheet(lines)).entries.map(entry => rate.read_time(entry.time))
 }
 
+test "a cell past the usual three columns isn't a screen time" {
+  expect frames_of(["Name,Role,Duration", "Ann,Cook,,7", "Bo,Vet,4,,5"]) == [none, none]
+  expect frames_of(["Name,Role,Frames", "Ann,Cook,,900"]) == [none]
+}
+
 test "a screen time's heading may end in a unit, or be one" {
   expect frames_of(["#,Name,Role,Duration (s)", "7,Ann Lee,Cook,5", "8,Bo Yang,Vet,4"])
     == [125, 100]
