@@ -85,12 +85,13 @@ fn Header.read(self, cells: [Text], separator: csv.Separator) -> Entry {
   spec own_time = cell_at(cells, @columns.time)
   claim if cells.size <= @columns.count { result.time == own_time }
 
-  // However long the line, the time has no other cell in it, unless that may be its own decimals.
-  // The usual three columns are read as they are with no header.
-  claim @columns == usual_columns
-    or result.time == own_time
+  // However long the line, the time has no other cell in it, unless that may be its own decimals
+  // or is set off by a bar, which no screen time has.
+  claim result.time == own_time
     or result.time == ""
+    or (@columns == usual_columns and result.time.has('|'))
     or (separator == ','
+      and own_time != ""
       and @columns.time == @columns.count - 1
       and not @columns.ignores(@columns.count - 2))
 

@@ -102,3 +102,55 @@ test "any header gives each field the column and the unit that the rules say" (s
     expect entry.time == ""
   }
 }
+
+// A number, or something that could be taken for the rest of one.
+table Cell | text: Str {
+  empty    | ""
+  digit    | "5"
+  zero     | "0"
+  unit     | "f"
+  word     | "ok"
+}
+
+type Extras = List<Cell> where it.size <= 3
+
+// The line's last cell under a heading is `last`, and `extras` come after that.
+fn expect_no_stray_time(header: Str, separator: Str, last: Cell, extras: Extras) {
+  columns = read_list(header).header?.columns else panic("it has a heading for the name")
+  cells = List.filled_by(columns.count - 1, column => "{number_in(column)}") + ["{last.text}"]
+  whole = "{header}\n{cells.join(separator)}"
+  longer = ([whole] + extras.map(cell => "{cell.text}")).join(separator)
+  filled = extras.count(cell => cell != :empty)
+  may_be_decimals = separator == ","
+    and columns.time == columns.count - 1
+    and (columns.name == columns.count - 2 or columns.role == columns.count - 2)
+    and last != :empty
+    and filled == 1
+    and extras[0] != :empty
+  expect time_in(longer)
+    == if filled == 0 {
+      time_in(whole)
+    } else if may_be_decimals {
+      time_in("{whole}.{extras[0].text}")
+    } else {
+      none
+    }
+}
+
+fn time_in(list: Str) -> Int? { Rate.fps_25.read_time(read_list(list).entries[0].time) }
+
+test "nothing past a header's end reaches a screen time but its decimals" (
+  last: Cell,
+  extras: Extras,
+) {
+  separator = each(",", "\t")
+  header = each(
+    "Name,Role,Time",
+    "Name,Role,Frames",
+    "Name,Secs",
+    "#,Name,Secs",
+    "Name,Secs,Role",
+    "Name,Role,#,Secs",
+  )
+  expect_no_stray_time(header.replace(",", separator), separator, last, extras)
+}
