@@ -30,7 +30,7 @@ The first line is a header if it has a heading for the name, and none of its cel
 - A heading is matched without regard to case, or to a closing "(s)", "(sec)", "(secs)", "(seconds)", "(f)" or "(frames)". Of two that match alike, the first is taken, except that plain "Time" is always the last choice.
 - Under "Frames", or a screen time's heading that ends in "(f)" or "(frames)", a bare number counts frames, and is "No time" unless it's whole. So `110` and `110.0` become `110f`. A timecode, or a time with its own unit, is read as anywhere else.
 - A role or screen time that has no known heading is left empty. The one exception is a header of exactly three columns with the name first. There the role, and then the screen time, takes the first column that's left if it has no known heading.
-- A line with more cells than its header is flagged "No time", since its columns may have slipped. But a decimal comma, as in `4,5`, is put back if the screen time is the last column, and the one before it isn't ignored.
+- A line with anything past its header's last column is flagged "No time", since its columns may have slipped. But a decimal comma, as in `4,5`, is put back if the screen time is the last column, and the one before it isn't ignored.
 - Before you accept a list, the paste dialog says which heading gives the name, the role and the screen time, which of those it found no column for, and which columns it ignores. You can retype a heading right there.
 
 ## The rules that it keeps

@@ -96,7 +96,7 @@ fn Header.read(self, cells: [Text], separator: csv.Separator) -> Entry {
       and not @columns.ignores(@columns.count - 2))
 
   entry = @columns.read(cells, separator)
-  if @columns == usual_columns or entry.time == cell_at(cells, @columns.time) { return entry }
+  if entry.time == cell_at(cells, @columns.time) { return entry }
 
   // The line has cells too many, and a separator inside any cell may have pushed the rest along.
   last = @columns.count - 1
@@ -106,7 +106,13 @@ fn Header.read(self, cells: [Text], separator: csv.Separator) -> Entry {
     and cell_at(cells, last) != ""
     and cell_at(cells, last + 1) != ""
   if has_decimal_comma and not @columns.ignores(last - 1) { return entry }
-  Entry { ..entry, time: "" }
+  if @columns != usual_columns { return Entry { ..entry, time: "" } }
+
+  // This is most often a role with a comma in it, so the rest of the line is left in view.
+  Entry {
+    ..entry,
+    time: "{cell_at(cells, last)} | {filled_from(cells, last + 1).map(tidy).join(" | ")}",
+  }
 }
 
 // Which of a row's `count` cells has each field.
@@ -190,13 +196,17 @@ fn Columns.guessed_from(cells: [Text]) -> Columns {
   usual_columns
 }
 
-// Any cells too many are added to the time. That puts "4,5" back together, and makes any other
-// stray separator a time that can't be read, and not a wrong one.
+// Any cells too many are added to the time. That puts "4,5" back together, and makes most other
+// stray separators a time that can't be read.
 fn Columns.read(self, cells: [Text], separator: csv.Separator) -> Entry {
   var time = cell_at(cells, @time)
-  extras = cells[min(@count, cells.size)..].filter(cell => not cell.is_blank())
+  extras = filled_from(cells, @count)
   if not extras.is_empty() { time = tidy(([time] + extras).join("{Char(separator)}")) }
   Entry { name: cell_at(cells, @name), role: cell_at(cells, @role), time }
+}
+
+fn filled_from(cells: [Text], index: Int) -> List<Text> {
+  cells[min(index, cells.size)..].filter(cell => not cell.is_blank())
 }
 
 fn is_time(cell: Str) -> Bool { Rate.fps_60.read_time(cell) is not none }

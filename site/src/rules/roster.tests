@@ -25,7 +25,7 @@ test "a first line that has a time isn't a header" {
 
 test "a stray comma doesn't make a wrong time" {
   expect read_back("Ann, Channel, 4, 6\nBo, Cook, 4,5") == ["Ann|Channel|4, 6", "Bo|Cook|4,5"]
-  expect read_back("Name, Role, Time\nAnn, Channel, 4, 6") == ["Ann|Channel|4, 6"]
+  expect read_back("Name, Role, Time\nAnn, Channel, 4, 6") == ["Ann|Channel|4 | 6"]
   expect Rate.fps_25.read_time("4, 6") is none
 }
 
