@@ -39,6 +39,14 @@ test "quotes from a spreadsheet come through unchanged" {
   expect read_back("\"Ace\" Roy\tPilot\t4") == [`"Ace" Roy|Pilot|4`]
 }
 
+test "a nickname on one line doesn't spoil a quoted cell on another" {
+  ace = `Al "Ace" Roy|Pilot|4`
+  expect read_back("Ann\t\"Head of\nSales\"\t5\nAl \"Ace\" Roy\tPilot\t4")
+    == ["Ann|Head of Sales|5", ace]
+  expect read_back([`Bo,"Author, ""Tides""",5`, `Al "Ace" Roy,Pilot,4`].join("\n"))
+    == [`Bo|Author, "Tides"|5`, ace]
+}
+
 test "any text is read or refused" (pasted: Text) {
   list = read_list(pasted) catch _ { return }
   expect list.entries.all(entry => entry.name == entry.words().name)
