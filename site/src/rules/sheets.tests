@@ -154,3 +154,29 @@ test "nothing past a header's end reaches a screen time but its decimals" (
   )
   expect_no_stray_time(header.replace(",", separator), separator, last, extras)
 }
+
+// The ways that people and spreadsheets write a cell.
+table Spelling   | written: Str          | meant: Str {
+  plain          | "Cook"                | "Cook"
+  empty          | ""                    | ""
+  nickname       | `Al "Ace" Roy`        | `Al "Ace" Roy`
+  nickname_first | `"Ace" Roy`           | `"Ace" Roy`
+  inches         | `12" vinyl`           | `12" vinyl`
+  comma          | `"Head, Sales"`       | "Head, Sales"
+  after_space    | ` "Head, Sales"`      | "Head, Sales"
+  two_lines      | "\"Head of\nSales\""  | "Head of Sales"
+  doubled        | `"Author, ""Tides"""` | `Author, "Tides"`
+}
+
+test "each cell is read as it was meant, whatever the others are" (
+  lines: List<(Spelling, Spelling)>,
+) {
+  separator = each("\t", ",", ";")
+  var text = ["Name", "Role", "Secs"].join(separator)
+  for (name, role) in lines {
+    text.add("\n{name.written}{separator}{role.written}{separator}4")
+  }
+
+  expect read_list(text).entries.map(it => "{it.name}|{it.role}|{it.time}")
+    == lines.map(((name, role)) => "{name.meant}|{role.meant}|4")
+}
