@@ -17,7 +17,7 @@ pub data Roster { entries: List<Entry> = [], header: Header? = none }
 
 pub fn read_list(pasted: Str) -> Roster fails csv.ParseError {
   separator = separator_of(pasted)
-  var rows = csv.rows(pasted, separator) catch _ { loose_rows(pasted, separator) }
+  var rows = csv.rows(csv.repair(pasted, separator, loose_quotes), separator)
   rows.retain(cells => cells.any(cell => not tidy(cell).is_empty()))
   if Header.of(rows.first() else return Roster {}) is some(header) {
     entries = rows[1..].map(cells => header.with_unit(header.read(cells, separator)))
@@ -29,15 +29,17 @@ pub fn read_list(pasted: Str) -> Roster fails csv.ParseError {
 
 // People leave a space before a quoted cell, and put a nickname in quotes. A spreadsheet may copy
 // such quotes just as they are.
-fn loose_rows(pasted: Str, separator: csv.Separator) -> List<List<Text>> {
-  spaced = pasted.replace("{Char(separator)} \"", "{Char(separator)}\"")
-  leniency = csv.Leniency { quotes: if separator == '\t' { :off } else { :allow_bare } }
-  csv.rows(csv.repair(spaced, separator, leniency), separator)
-}
+const loose_quotes = csv.Leniency { quotes: :allow_stray, trim_around_quotes: true }
 
 // A tab only ever comes from a spreadsheet's columns, while a comma is often inside a role.
 fn separator_of(pasted: Str) -> csv.Separator {
-  if pasted.trim().has('\t') { '\t' } else { csv.guess_separator(pasted) }
+  if pasted.trim().has('\t') { return '\t' }
+
+  // A header settles it, since loose quotes in the lines below can mislead a guess.
+  first_line = pasted.trim().cut('\n').0
+  own = csv.guess_separator(first_line)
+  headings = first_line.split(own).list().count(cell => is_heading(cell))
+  if headings >= 2 { own } else { csv.guess_separator(pasted) }
 }
 
 pub type Header {
@@ -133,6 +135,11 @@ const time_headings: List<Text> = [
 
 const frames_endings = ["(f)", "(frames)"]
 const seconds_endings = ["(s)", "(sec)", "(secs)", "(seconds)"]
+
+fn is_heading(cell: Str) -> Bool {
+  plain = plain_heading(cell)
+  name_headings.has(plain) or role_headings.has(plain) or time_headings.has(plain)
+}
 
 fn Columns.named_by(header: [Text]) -> Columns? {
   claim if result is some(columns) { columns.count == header.size }

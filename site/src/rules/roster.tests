@@ -47,6 +47,11 @@ test "a nickname on one line doesn't spoil a quoted cell on another" {
     == [`Bo|Author, "Tides"|5`, ace]
 }
 
+test "commas in loose quotes don't outvote a header's semicolons" {
+  lines = ["Name;Role;Secs", `12" vinyl; "Head, Sales";4`, `"Ace" Roy; "Head, Sales";4`]
+  expect read_back(lines.join("\n")) == [`12" vinyl|Head, Sales|4`, `"Ace" Roy|Head, Sales|4`]
+}
+
 test "any text is read or refused" (pasted: Text) {
   list = read_list(pasted) catch _ { return }
   expect list.entries.all(entry => entry.name == entry.words().name)
