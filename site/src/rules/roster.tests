@@ -69,6 +69,22 @@ test "a role or screen time with no known heading is left empty" {
     == ["Ann Lee|Cook|"]
 }
 
+test "a row's number isn't taken for a name that has no known heading" {
+  expect read_sheet(["#,Guest,Duration", "7,Ann Lee,5"]) == ["||5"]
+}
+
+test "a header is found under a title, which is kept" {
+  expect read_sheet(["Episode 4,,", "#,Name,Frames", "7,Ann Lee,110"])
+    == ["Episode 4||", "Ann Lee||110f"]
+}
+
+test "a later line isn't a header for one word, or once the screen times have begun" {
+  expect read_sheet(["Ann,Cook", "Bo,Speaker", "Cy,Vet,4"])
+    == ["Ann|Cook|", "Bo|Speaker|", "Cy|Vet|4"]
+  expect read_sheet(["Ann,Cook,4", "Role,Name", "Cy,Vet,4"])
+    == ["Ann|Cook|4", "Role|Name|", "Cy|Vet|4"]
+}
+
 test "three columns with the name first are all taken" {
   expect read_sheet(["Name,What they do,How long", "Ann Lee,Cook,5"]) == ["Ann Lee|Cook|5"]
   expect read_sheet(["Name,Duration,What they do", "Ann Lee,5,Cook"]) == ["Ann Lee|Cook|5"]

@@ -122,6 +122,18 @@ test "Secs isn't a role" {
   expect exported_frames(tab) == [125]
 }
 
+test "a header is known without a heading for the name, which can then be retyped" {
+  tab = offer("Guest,Role,Frames\nAnn Lee,Cook,110")
+  expect sources(tab) == [
+    "Found no name column.",
+    "The role comes from “Role”.",
+    "The screen time comes from “Frames”, in frames.",
+    "Ignored: “Guest”.",
+  ]
+  tab.type("List", tab.value("List").replace("Guest", "Name"))
+  expect accept(tab) == ["Ann Lee", "Cook", "110f"]
+}
+
 test "a blank or repeated heading is told by its place, and a list with no header names none" {
   tab = offer_lines([",Name,Time,Role,Time", "7,Ann Lee,5,Cook,9"])
   expect sources(tab)[2..]
