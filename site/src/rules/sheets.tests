@@ -1,6 +1,6 @@
 // Generated sheets, and a plain model of README.md's rules for a header.
 import ./rate { Rate }
-import ./roster { read_list }
+import ./roster { Entry, read_list }
 
 pub type Field = person | role | time | unknown
 
@@ -60,9 +60,11 @@ pub fn Sheet.columns(self) -> List<Column> {
 // from.
 pub fn number_in(column: Int) -> Int { column + 11 }
 
-pub fn Sheet.text(self) -> Text {
-  separator = if @has_tabs { "\t" } else { "," }
-  headings = @columns().map(column => column.heading())
+pub fn Sheet.text(self) -> Text { text_of(@columns(), @has_tabs) }
+
+fn text_of(columns: [Column], has_tabs: Bool) -> Text {
+  separator = if has_tabs { "\t" } else { "," }
+  headings = columns.map(column => column.heading())
   cells = List.filled_by(headings.size, column => "{number_in(column)}")
   "{headings.join(separator)}\n{cells.join(separator)}"
 }
@@ -77,8 +79,7 @@ fn best_for(field: Field, columns: [Column]) -> Int? {
   (try ranked.min()).2
 }
 
-test "any header gives each field the column and the unit that the rules say" (sheet: Sheet) {
-  columns = sheet.columns()
+fn expect_own_columns(entry: Entry, columns: [Column]) {
   name = best_for(:person, columns)
   var role = best_for(:role, columns), time = best_for(:time, columns)
   if columns.size == 3 and name == 0 {
@@ -91,9 +92,6 @@ test "any header gives each field the column and the unit that the rules say" (s
     }
   }
 
-  entries = read_list(sheet.text()).entries
-  expect entries.size == 1
-  entry = entries[0]
   expect [entry.name, entry.role] == [name, role].map(it => it.map(at => "{number_in(at)}") else "")
   if time is some(at) {
     counts_frames = columns[at].wording == :frames or columns[at].ending is :f | :frames
@@ -101,6 +99,27 @@ test "any header gives each field the column and the unit that the rules say" (s
   } else {
     expect entry.time == ""
   }
+}
+
+test "any header gives each field the column and the unit that the rules say" (sheet: Sheet) {
+  entries = read_list(sheet.text()).entries
+  expect entries.size == 1
+  expect_own_columns(entries[0], sheet.columns())
+}
+
+test "so does one that may lack the name, or be under a title" (
+  before: Few,
+  after: Few,
+  has_tabs: Bool,
+) {
+  columns = before + after
+  known = columns.count(column => column.wording.field != :unknown)
+  titles = each(0, 1, 2)
+  if known == 0 or (known == 1 and titles > 0) { return }
+  entries = read_list("Harbor stories\n".repeat(titles) + text_of(columns, has_tabs)).entries
+  expect entries.size == titles + 1
+  expect entries[..titles].all(entry => entry == Entry { name: "Harbor stories" })
+  expect_own_columns(entries[titles], columns)
 }
 
 // A number, or something that could be taken for the rest of one.
