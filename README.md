@@ -19,7 +19,7 @@ Your work is kept in the browser, and can be saved as a file. Press `?` for the 
 
 ## A list's header
 
-The first line is a header if it has a heading for the name, and none of its cells is a screen time. Otherwise it's a caption like the rest.
+The header is the first line with two known headings, or else the very first line if that has one. No cell in it or above it may be a screen time. A line above it, such as a title, becomes a flagged caption. A list with no header is read by position.
 
 | For | The known headings, best first |
 |-|-|
@@ -29,7 +29,7 @@ The first line is a header if it has a heading for the name, and none of its cel
 
 - A heading is matched without regard to case, or to a closing "(s)", "(sec)", "(secs)", "(seconds)", "(f)" or "(frames)". Of two that match alike, the first is taken, except that plain "Time" is always the last choice.
 - Under "Frames", or a screen time's heading that ends in "(f)" or "(frames)", a bare number counts frames, and is "No time" unless it's whole. So `110` and `110.0` become `110f`. A timecode, or a time with its own unit, is read as anywhere else.
-- A role or screen time that has no known heading is left empty. The one exception is a header of exactly three columns with the name first. There the role, and then the screen time, takes the first column that's left if it has no known heading.
+- A name, role or screen time that has no known heading is left empty. The one exception is a header of exactly three columns with the name first. There the role, and then the screen time, takes the first column that's left if it has no known heading.
 - A line with anything past its header's last column is flagged "No time", since its columns may have slipped. But a decimal comma, as in `4,5`, is put back if the screen time is the last column, and the one before it isn't ignored.
 - Before you accept a list, the paste dialog says which heading gives the name, the role and the screen time, which of those it found no column for, and which columns it ignores. You can retype a heading right there.
 

@@ -19,12 +19,26 @@ pub fn read_list(pasted: Str) -> Roster fails csv.ParseError {
   separator = separator_of(pasted)
   var rows = csv.rows(csv.repair(pasted, separator, loose_quotes), separator)
   rows.retain(cells => cells.any(cell => not tidy(cell).is_empty()))
-  if Header.of(rows.first() else return Roster {}) is some(header) {
-    entries = rows[1..].map(cells => header.with_unit(header.read(cells, separator)))
-    return Roster { entries, header }
+  if rows.is_empty() { return Roster {} }
+  at = likeliest_header(rows)
+  header = Header.of(rows[at]) else return Roster { entries: read_by_position(rows, separator) }
+  below = rows[at + 1..].map(cells => header.with_unit(header.read(cells, separator)))
+  Roster { entries: read_by_position(rows[..at], separator) + below, header }
+}
+
+fn read_by_position(rows: [List<Text>], separator: csv.Separator) -> List<Entry> {
+  rows.map(cells => Columns.guessed_from(cells).read(cells, separator))
+}
+
+// A sheet may have a title above its header. One known word is too little to go by there, since
+// someone's role may be "Speaker".
+fn likeliest_header(rows: [List<Text>]) -> Int {
+  for index, cells in rows {
+    if cells.any(cell => is_time(cell)) { break }
+    if cells.count(cell => is_heading(cell)) >= 2 { return index }
   }
 
-  Roster { entries: rows.map(cells => Columns.guessed_from(cells).read(cells, separator)) }
+  0
 }
 
 // People leave a space before a quoted cell, and put a nickname in quotes. A spreadsheet may copy
@@ -118,7 +132,7 @@ fn Header.read(self, cells: [Text], separator: csv.Separator) -> Entry {
 }
 
 // Which of a row's `count` cells has each field.
-pub data Columns { name: Int, role: Int?, time: Int?, count: Int }
+pub data Columns { name: Int?, role: Int?, time: Int?, count: Int }
 
 const usual_columns = Columns { name: 0, role: 1, time: 2, count: 3 }
 
@@ -151,8 +165,8 @@ fn Columns.named_by(header: [Text]) -> Columns? {
       and is_headed(header, columns.time, time_headings)
   }
 
-  if header.any(cell => is_time(cell)) { return none }
-  name = try find_heading(header, name_headings)
+  if header.any(cell => is_time(cell)) or not header.any(cell => is_heading(cell)) { return none }
+  name = find_heading(header, name_headings)
   (role, time) = (find_heading(header, role_headings), find_time_heading(header))
   if header.size != 3 or name != 0 { return Columns { name, role, time, count: header.size } }
 

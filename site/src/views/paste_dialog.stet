@@ -92,7 +92,11 @@ view Sources(header: Header) {
   ignored = header.ignored().map(index => header.label(index))
 
   <ul>
-    <li>"The name comes from {header.label(columns.name)}."</li>
+    if columns.name is some(name) {
+      <li>"The name comes from {header.label(name)}."</li>
+    } else {
+      <li class="warning">"Found no name column."</li>
+    }
     if columns.role is some(role) {
       <li>"The role comes from {header.label(role)}."</li>
     } else {
