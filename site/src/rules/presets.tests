@@ -12,3 +12,9 @@ test "an animated preset's first and last frames are empty" {
   frame = each(0, rig.template.frames() - 1)
   expect not rig.scene(rig.as_drawn(), frame).any(pose => pose.is_visible())
 }
+
+test "a preset still makes a good caption once its entrance is deleted" (preset: Preset) {
+  var template = preset.template()
+  template.remove_part(0)
+  expect caption_of(template, "Ada Lovelace", 125).is_ready()
+}
