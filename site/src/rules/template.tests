@@ -52,6 +52,27 @@ test "the last part can't be removed" {
   expect template.parts.map(part => part.name) == ["Out"]
 }
 
+test "deleting a part leaves the others alone, unless they went on from it" (
+  edits: List<Edit>,
+  part: u8,
+) {
+  before = edited(edits)
+  if before.parts.size == 1 { return }
+  gone = part % before.parts.size
+  var after = copy before
+  after.remove_part(gone)
+  for at, layer in before.layers {
+    for property in Property.all {
+      deleted = before.phrase(layer, property, gone)
+      leaves_gap = gone > 0 and deleted.opening != deleted.closing()
+      for index in 0..if leaves_gap { gone } else { after.parts.size } {
+        expect after.phrase(after.layers[at], property, index)
+          == before.phrase(layer, property, if index < gone { index } else { index + 1 })
+      }
+    }
+  }
+}
+
 test "a new box doesn't become the background of a text whose own was deleted" {
   var template = plain()
   template.remove_layer(plate_id)
