@@ -74,6 +74,7 @@ These are **only tested**:
 - A box that's tied to an empty text isn't drawn.
 - Text is measured by the browser, so widths depend on the fonts that it has. The page says if the font is missing.
 - A screen time rounds to the nearest frame, and is at most ten minutes. Timecodes are non-drop. A new frame rate keeps each part's number of frames.
+- Deleting the first part leaves the rest as they were. Deleting any other leaves those before it alone, and what follows goes on from them.
 - Dragging a layer on the stage moves its whole path, or just the keyframe that the playhead is on.
 
 ## The exported keyframes

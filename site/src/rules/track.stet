@@ -108,16 +108,18 @@ pub fn Track.respace(edit self, start: Int, old_frames: Int, new_frames: Int) {
   @keys = keys + @shifted_after(start + old_frames, new_frames - old_frames)
 }
 
-// Takes out a part's keyframes, and closes the gap.
+// Takes out a part's keyframes, and closes the gap. What follows goes on from the part before, or
+// stays as it was if there's none.
 // allow(slow-guard): a track has a handful of keyframes.
 pub fn Track.cut_out(edit self, start: Int, frames: Int) {
-  if @is_animated() { @still = @settled_at(start) }
-  var earlier = @keys.filter(key => key.frame <= start)
+  is_first = start == 0
+  @still = @settled_at(if is_first { frames } else { start })
+  var earlier = @keys.filter(key => not is_first and key.frame <= start)
   later = @shifted_after(start + frames, -frames)
 
   // The next move still needs a value to start from.
   if earlier.is_empty() and 0 < later.size < @keys.size {
-    earlier.push(Keyframe { frame: start, value: @settled_at(start + frames) })
+    earlier.push(Keyframe { frame: start, value: @still })
   }
 
   @keys = earlier + later
