@@ -37,6 +37,14 @@ test "an ornament is judged at the far end of its cycle" {
   expect overflow_with(template, 80) == Overflow { layer: "Dot", background: none, pixels: 86 }
 }
 
+test "but not in a caption that has no time for that cycle" {
+  var template = Template { ..plain(), reading_speed: 100 }
+  animate(edit template, dot_id, :x, [(30, 0), (35, 100), (50, 0)])
+  template.resize_part(2, 100)
+  expect caption_of(template, "x".repeat(80), 114).is_ready()
+  expect caption_of(template, "x".repeat(80), 115).overflow?.pixels == 86
+}
+
 // The furthest that anything sticks out, in any frame in which the caption can be read.
 fn worst_overhang(template: Template, caption: Caption, spans: [Span]) -> F64 {
   read = shots(template, spans).filter(shot => shot.can_be_read(template.layers, caption.words))
