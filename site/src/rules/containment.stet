@@ -72,7 +72,8 @@ pub spec fn is_contained_while_read(
   }
 }
 
-// This asks a little more, since it covers even the stills that this caption has no time for.
+// This asks a little more, since it also covers each part that the caption plays as that was drawn,
+// and the pose that each part ends in.
 pub spec fn has_room(rig: Rig, places: [Place], words: Words, spans: [Span]) -> Bool {
   every index in 0..rig.template.layers.size { has_room_for(rig, places, words, spans, index) }
 }
@@ -85,8 +86,14 @@ pub spec fn has_room_for(
   index: Int,
 ) -> Bool {
   every still in rig.stills {
-    if still.has_role or words.role.is_empty() { stays_in(rig, places, spans, still, index) }
+    if counts(rig, words, spans, still) { stays_in(rig, places, spans, still, index) }
   }
+}
+
+pub spec fn counts(rig: Rig, words: Words, spans: [Span], still: Still) -> Bool {
+  0 <= still.part < min(spans.size, rig.beats.size)
+    and (still.has_role or words.role.is_empty())
+    and (spans[still.part].playing > 0 or still.end == rig.beats[still.part].frames + 1)
 }
 
 pub spec fn stays_in(rig: Rig, places: [Place], spans: [Span], still: Still, index: Int) -> Bool {

@@ -61,8 +61,17 @@ test "the overflow is what a look at every frame finds" (
   text = measured("x".repeat(1 + characters % 90), if has_role { "Poet" } else { "" })
   caption = Caption(1, Rig(template), text, Int(frames))
 
-  // With a held frame, each part of the original also shows the pose that it ends in.
-  drawn = template.parts.map(part => Span { playing: part.frames, held: 1 })
+  // The parts that it plays are also judged as drawn. A held frame shows the pose that each ends
+  // in.
+  drawn = List.filled_by(template.parts.size, index => Span {
+    playing: if caption.schedule.spans[index].playing > 0 {
+      template.parts[index].frames
+    } else {
+      0
+    },
+    held: 1,
+  })
+
   found = max(
     worst_overhang(template, caption, caption.schedule.spans),
     worst_overhang(template, caption, drawn),
