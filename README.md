@@ -69,7 +69,7 @@ These are **only tested**:
 - A repeating part may play no cycle. If none fits, it's held still throughout.
 - Spare frames are shared among the flexible parts in proportion to their lengths. A short caption loses its still stretchable parts before it loses a cycle.
 - A move never crosses from one part into the next. It begins at the keyframe before it, or at the start of its part if that's later.
-- A caption overflows if, while it's being read, a text leaves the box that it must fit inside, or a text or anything tied to one leaves the middle 90% of the 1920 × 1080 picture. It's judged in its own frames, in the original's, and in the pose that each middle part ends in. So a cycle counts even in a caption that has no time to play it.
+- A caption overflows if, while it's being read, a text leaves the box that it must fit inside, or a text or anything tied to one leaves the middle 90% of the 1920 × 1080 picture. It's judged in its own frames, in the original's frames of the parts that it plays, and in the pose that each middle part ends in.
 - A text counts as a rectangle as high as its font size, and a box as one with square corners. Each is taken as it's wiped, scaled and turned.
 - A box that's tied to an empty text isn't drawn.
 - Text is measured by the browser, so widths depend on the fonts that it has. The page says if the font is missing.

@@ -1,8 +1,8 @@
 // Finds the layers that don't fit while a caption is being read. On its way in or out, a layer may
 // go anywhere.
 import ./containment {
-  background_of, has_room, has_room_for, is_judged, one_pose_throughout, stays_in, stays_in_between,
-  sticks_out,
+  background_of, counts, has_room, has_room_for, is_judged, one_pose_throughout, stays_in,
+  stays_in_between, sticks_out,
 }
 import ./geometry { Outline, Place, safe_area }
 import ./layer { Layer }
@@ -57,7 +57,7 @@ fn Subject.overflow(self, rig: Rig, words: Words, spans: [Span]) -> Overflow? {
   var worst: Overflow? = none, settled_part: Int? = none
   for at, still in rig.stills {
     invariant (worst is none) == every done in rig.stills[..at] {
-      if done.shows(words) { stays_in(rig, @places, spans, done, @index) }
+      if counts(rig, words, spans, done) { stays_in(rig, @places, spans, done, @index) }
     }
 
     invariant every other in rig.stills {
@@ -69,6 +69,9 @@ fn Subject.overflow(self, rig: Rig, words: Words, spans: [Span]) -> Overflow? {
     if still.part == settled_part or not still.shows(words) { continue }
     motions = rig.motions[still.part]
     beat = rig.beats[still.part]
+
+    // A part that isn't played leaves only the pose that it ends in.
+    if spans[still.part].playing == 0 and still.end <= beat.frames { continue }
     worst = worse(worst, @overflow_at(still.scene[@index], still.scene[@behind]))
     if beat.pace == :drift and @moves_between(motions, still.start, still.end) {
       worst = worse(worst, @overflow_when_stretched(motions, beat, spans[still.part], still))
