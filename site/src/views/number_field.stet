@@ -1,4 +1,13 @@
+import browser
 import ../rules/track { largest_value }
+
+// A press elsewhere may move the playhead or select another layer, and does so before the field
+// loses the focus. Leaving it first enters the number where it was typed for.
+fn leave_at_other_presses(field: HTMLElement) {
+  document.on_pointerdown(press => {
+    if not field.contains(press.target?.as<Node>()) { field.blur() }
+  }, capture: true)
+}
 
 // A whole number, which is brought within its limits when it's entered.
 pub view NumberField(
@@ -16,6 +25,7 @@ pub view NumberField(
         type="number"
         aria-label={label}
         value={number}
+        on.mount={leave_at_other_presses(element)}
         on.change={on.enter(value.clamp(least, most))}
       />
       <span class="muted">{unit}</span>
