@@ -1,4 +1,4 @@
-import test_tabs { css, open_tab }
+import test_tabs { css, open_tab, wait }
 import ../state/ruler { Ruler }
 import ./helpers { EvenRuler, box_width, clock, parts, plate_layer }
 
@@ -9,6 +9,20 @@ test "work outlasts a reload" {
   tab.type("Try a name", "Jo")
   tab.reload()
   expect tab.value("Try a name") == "Jo" and box_width(tab, ".stage", plate_layer) == "190"
+}
+
+test "saved work that can't be read isn't replaced without a word" {
+  tab = open_tab("/")
+  tab.type("Try a name", "Jo")
+  expect not tab.has_text(css("body"), "can't be read")
+  damaged = (tab.stored(:local, "titles") else panic("it was saved")).replace("fixed", "bouncing")
+  tab.store(:local, "titles", damaged)
+  if each(false, true) { tab.reload() }
+  wait(1m)
+  expect tab.has_text(css("body"), "The work that was saved in this browser can't be read")
+  expect tab.stored(:local, "titles") == damaged
+  tab.type("Try a name", "Al")
+  expect tab.stored(:local, "titles.unread") == damaged
 }
 
 test "a burst of typing is one step to undo" {
