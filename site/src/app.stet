@@ -19,6 +19,16 @@ fn offer_list(event: TextEvent) {
   if not event.in_text_field and not event.text.is_blank() { review.open_paste(event.text) }
 }
 
+task warn_of_unreadable_work {
+  run while project.is_saved_work_unreadable
+
+  toasts.show(
+    "The work that was saved in this browser can't be read, so this is the example. Open your project's file if you have one.",
+    kind: :error,
+    duration: 0s,
+  )
+}
+
 view Page() {
   <div
     class="app dark"

@@ -38,6 +38,7 @@ pub live template = @current.template
 pub live rig = Rig(@template)
 pub live sample_places = place_layers(@template, @widths.of(@template.sample))
 pub live saved_template = @saved.value.template
+pub live is_saved_work_unreadable = @saved.is_unreadable
 pub live has_font = @widths.has_font
 pub live can_undo = @history.can_undo()
 pub live can_redo = @history.can_redo()
