@@ -42,7 +42,8 @@ pub spec fn sticks_out(
   pose.opacity > 0.0
     and pose.wipe > 0.0
     and pose.scale > 0.0
-    and (outline.bounds().overhang(safe_area) > 0 or (behind != index and outline.overhang(background) > 0))
+    and (outline.bounds().overhang(safe_area) > 0
+      or (behind != index and outline.overhang(background) > 0))
 }
 
 spec fn is_contained(layers: [Layer], places: [Place], scene: [Pose]) -> Bool {

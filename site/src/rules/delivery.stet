@@ -48,7 +48,7 @@ data OutLayer {
 data OutKey { frame: Int, value: F64, bezier: List<F64>? }
 data LeftOut { number: Int, name: Text, problems: List<Text> }
 
-// It has the caption's own words and parts, and each layer's own keyframes for each property.
+// It has the caption's own words and parts, and each layer's own text, width and keyframes.
 spec fn OutCaption.describes(self, rig: Rig, caption: Caption) -> Bool {
   @name == caption.words.name
     and @role == caption.words.role
@@ -60,6 +60,17 @@ spec fn OutCaption.describes(self, rig: Rig, caption: Caption) -> Bool {
     and (every i, layer in @layers {
       every property: Property { has_keys(layer.keyframes, rig, caption, i, property) }
     })
+    and (every i, layer in @layers { layer.is_as_placed(rig, caption, i) })
+}
+
+spec fn OutLayer.is_as_placed(self, rig: Rig, caption: Caption, index: Int) -> Bool {
+  0 <= index < min(caption.places.size, rig.template.layers.size)
+    and @width == caption.places[index].width
+    and if rig.template.layers[index].content == :box {
+      @text is none
+    } else {
+      @text == caption.places[index].text
+    }
 }
 
 // They're those of `retime`, moved to the layer's place in the picture.
@@ -163,6 +174,7 @@ fn OutCaption.of(rig: Rig, caption: Caption) -> OutCaption {
 fn OutLayer.of(rig: Rig, caption: Caption, index: Int) -> OutLayer {
   proved require all_suit(caption.schedule.spans, rig.beats)
   claim every property: Property { has_keys(result.keyframes, rig, caption, index, property) }
+  claim result.is_as_placed(rig, caption, index)
 
   (layer, place) = (rig.template.layers[index], caption.places[index])
   var keyframes = Map<Text, List<OutKey>>()

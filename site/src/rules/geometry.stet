@@ -16,6 +16,12 @@ pub data Place { text: Text, width: Int, x: Int, y: Int }
 
 // Returns a place for each layer.
 pub fn place_layers(template: Template, measured: Measured) -> List<Place> {
+  claim result.size == template.layers.size
+  claim every i, layer in template.layers {
+    (layer.content != :name_text or result[i].text == measured.words.name)
+      and (layer.content != :role_text or result[i].text == measured.words.role)
+  }
+
   template.layers.map(layer => Place {
     text: measured.words.text_for(layer.content),
     width: width_of(layer, template, measured),
