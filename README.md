@@ -8,6 +8,19 @@ It's written in Stet, whose pages are experimental. It has only been tried in Ch
     stet test           # needs Node 22.15 or later, and Chromium
     stet prove
 
+## Open questions
+
+The spec doesn't settle these. The first five let a bad caption come out Ready, so they need the owner's answer before a release.
+
+1. **Should overflow count while the words move in the middle?** Only still frames are judged, so a long name that pulses to 130% can leave the picture in every cycle. Judging all the middle frames would also flag a text that slides in there by design.
+2. **Should a name that nobody can see be flagged?** It isn't if a box is drawn in front of it, or if the template has no layer for it. Flagging those would rule out a see-through sheen, and a caption that shows only a role.
+3. **Must the still time be unbroken?** It's a total, so a name that shows for one frame in twenty is Ready if the caption is long enough. The alternative is to count the longest run.
+4. **Should an unlikely screen time be flagged?** `4:10` is four minutes and ten seconds. `Name,Role,In` takes In for the screen time, and `Name,Role,Duration (min)` counts seconds, both by the exception for three columns. Under `Name,Role,Duration`, the line `Ann,Cook,5,2` gets 5.2 seconds. A warning above a minute would catch some of these, and the rest need the exception or the unquoted decimal comma to go.
+5. **Should the paste dialog show how a list with no header was read?** Its separator is a guess. `Ann;4,5` above `Bo;Cook;3,5` is split at the commas, and a comma before a tab stays in the name. A first line such as `Ann Lee,Speaker`, with no time, is taken for a header, though the dialog does say that.
+6. **Should a caption give up a cycle to be readable?** If its words move in the cycle, it can be Ready at 74 frames, where none fits, and "Hard to read" at 75.
+7. **Should splitting a part keep a move's curve?** Each half gets the whole ease, so the move slows twice. Keeping the curve would take eases with handles of their own.
+8. **Should keyframes.csv have more columns?** It has no layer number, anchor or frame rate, so two layers with one name can't be told apart once it's sorted. New columns may upset a script that already reads it.
+
 ## Using it
 
 1. **Design.** Start from a preset. Split the timeline into parts, and mark each as fixed, stretchable or repeating. Drag layers, keyframes and the ends of parts. Tie a box's width to the name, the role or the wider of the two.
@@ -40,15 +53,15 @@ These are **proved**, for every template, screen time and header:
 - A fixed part lasts exactly as many frames in every caption as in the original.
 - A repeating part gets only whole cycles. What's left over is shorter than a cycle, and every layer keeps one pose all through it.
 - Each frame of a fixed part or a cycle has every layer in the pose that the original has there, and it's that frame of the original that's chosen to go beside it.
-- A caption that's shorter than its entrance, reading time and exit is flagged, and so is one with less still time than reading time. One that has time for everything isn't flagged for its timing, as long as some part can stretch.
-- The entrance, the exit, the reading time and the still time are just what "Smaller rules" says. In each frame that counts as still, the name and the role are in view, and have the same pose a frame later unless a new part or cycle begins. Counting a text's characters is left to Stet's library.
-- A caption that overflows is held back. In a ready one, nothing sticks out in any frame in which it can be read, including those that stretching adds. Working out a layer's width, its outline and how far that sticks out is only tested.
+- A caption that's shorter than its entrance, reading time and exit is flagged, and so is one with less still time than reading time. Any other isn't flagged for its timing, as long as some part can stretch and none would be sped up.
+- The entrance, the exit, the reading time and the still time are just what "Smaller rules" says. In each frame that counts as still, the name and the role, if they have layers, are fully wiped on, have at least half their opacity and scale, and have the same pose a frame later unless a new part or cycle begins. Nothing checks whether another layer covers them. Counting a text's characters is left to Stet's library.
+- A caption that overflows while its words are still is held back. In a ready one, nothing sticks out in any still frame, including those that stretching adds. Working out a layer's width, its outline and how far that sticks out is only tested.
 - Nothing holds a caption back but its timing, overflow or an empty name.
 - A stretchable part that has a move never gets fewer frames than it was drawn with, and stretching it never shortens a move. No move crosses into another part, or overlaps another of the same property.
 - A ready caption's parts add up to exactly its screen time. Reading that time from the list is only tested.
-- The export is made from just the ready captions, each with its own words, length and parts, and lists the rest as left out. At every frame, its keyframes give each property the value that the page works out, so fixed parts, cycles and held frames play the same there. Rounding the numbers, turning an ease into a `bezier` and writing the files are only tested.
+- The export is made from just the ready captions, each with its own words, length and parts, and its layers' texts and widths, and lists the rest as left out. At every frame, its keyframes give each property the value that the page works out, so fixed parts, cycles and held frames play the same there. Rounding the numbers, turning an ease into a `bezier` and writing the files are only tested.
 - Each flagged caption has a reason, and no ready one has.
-- Outside a header of three columns with the name first, the name, role and screen time each get a column with a known heading, or none if there's no such heading. A line that's no longer than its header gets just those columns' cells, and every other column is listed as ignored. Telling a header from a caption, matching and ranking its headings, counting frames and the dialog's words are only tested.
+- Outside a header of three columns with the name first, the name, role and screen time each get a column with a known heading, or none if there's no such heading. A line that's no longer than its header gets just those columns' cells, and every other column is listed as ignored. Splitting a line into cells, telling a header from a caption, matching and ranking its headings, counting frames and the dialog's words are only tested.
 
 The proofs about frames start from the moves that were found in each part, and stop at each layer's pose. That those moves are the designer's own, the shape of an ease, and drawing a pose are only tested. No proof covers a call that panics.
 
@@ -58,8 +71,9 @@ These are **only tested**:
 
 - On generated templates, against a plain model of the rules below: every layer's pose in every frame, and how many pixels a caption overflows by.
 - On generated templates: keyframes.json, played as this README describes it, matches the page in every frame, to within its rounding. keyframes.csv has the same keyframes. The longer screen time that's offered is the first that clears the flag.
-- On generated headers: each field gets the column and the unit that the rules above say, and the paste dialog names the same columns.
-- On examples: text widths, reading lists and screen times, the rest of keyframes.json, editing, undo, saving, and what the page draws.
+- On generated templates: deleting a part leaves the others as "Smaller rules" says.
+- On generated headers: each field gets the column and the unit that the rules above say, and the paste dialog names the same columns. Quoted cells are read as they were meant, and nothing past a header's end makes a screen time but its decimals.
+- On examples: how spare frames are shared, text widths, reading lists and screen times, the rest of keyframes.json, editing, undo, saving, and what the page draws.
 
 ## Smaller rules
 
@@ -75,6 +89,9 @@ These are **only tested**:
 - Text is measured by the browser, so widths depend on the fonts that it has. The page says if the font is missing.
 - A screen time rounds to the nearest frame, and is at most ten minutes. Timecodes are non-drop. A new frame rate keeps each part's number of frames.
 - Deleting the first part leaves the rest as they were. Deleting any other leaves those before it alone, and what follows goes on from them.
+- A typed number counts at Enter or on leaving its field, for the layer and frame that it was typed for.
+- A list with a quote that opens a cell and never closes is refused, with the line's number.
+- If the work that's saved in the browser can't be read, the page says so and opens the example. The next change sets the old text aside, as `titles.unread` in the browser's storage.
 - Dragging a layer on the stage moves its whole path, or just the keyframe that the playhead is on.
 
 ## The exported keyframes
@@ -91,7 +108,7 @@ keyframes.json has the picture's size, the font, the `frame_rate` as a fraction,
 - `x` and `y` place the anchor, which is halfway down the layer, in pixels from the top left. A text's `height` is its font size.
 - `rotation` is in degrees clockwise. `wipe`, `scale` and `opacity` are percentages. An ease can overshoot, so keep all three from going below 0, and `wipe` and `opacity` from going above 100.
 
-keyframes.csv has the same keyframes, one to a row, and in the same order. Layers may share a name, so take each `x` at frame 0 for the start of a new one. Neither is a video editor's own format, so importing one takes a script.
+keyframes.csv has the same keyframes, one to a row, and in the same order. Layers may share a name, so take each `x` at frame 0 for the start of a new one. A text that a spreadsheet would run as a formula, such as `@annlee`, gets a `'` before it. Neither is a video editor's own format, so importing one takes a script.
 
 ## The code
 
