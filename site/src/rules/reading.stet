@@ -245,8 +245,8 @@ spec fn goes_on(beat: Beat, span: Span, offset: Int) -> Bool {
     and not (beat.pace == :cycle and offset < span.playing and (offset + 1) % beat.frames == 0)
 }
 
-// Nobody is asked to read a text that's hidden or moving. In a frame that counts as still, the
-// page's own scene has a copy of it in view, and has that in the same pose a frame later.
+// In a frame that counts as still, the page's own scene has a copy of each text in view, and has
+// that in the same pose a frame later. Another layer may yet cover it.
 pub proof fn a_still_frame_can_be_read(
   rig: Rig,
   words: Words,
