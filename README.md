@@ -8,23 +8,10 @@ It's written in Stet, whose pages are experimental. It has only been tried in Ch
     stet test           # needs Node 22.15 or later, and Chromium
     stet prove
 
-## Open questions
-
-The spec doesn't settle these. The first five let a bad caption come out Ready, so they need the owner's answer before a release.
-
-1. **Should overflow count while the words move in the middle?** Only still frames are judged, so a long name that pulses to 130% can leave the picture in every cycle. Judging all the middle frames would also flag a text that slides in there by design.
-2. **Should a name that nobody can see be flagged?** It isn't if a box is drawn in front of it, or if the template has no layer for it. Flagging those would rule out a see-through sheen, and a caption that shows only a role.
-3. **Must the still time be unbroken?** It's a total, so a name that shows for one frame in twenty is Ready if the caption is long enough. The alternative is to count the longest run.
-4. **Should an unlikely screen time be flagged?** `4:10` is four minutes and ten seconds. `Name,Role,In` takes In for the screen time, and `Name,Role,Duration (min)` counts seconds, both by the exception for three columns. Under `Name,Role,Duration`, the line `Ann,Cook,5,2` gets 5.2 seconds. A warning above a minute would catch some of these, and the rest need the exception or the unquoted decimal comma to go.
-5. **Should the paste dialog show how a list with no header was read?** Its separator is a guess. `Ann;4,5` above `Bo;Cook;3,5` is split at the commas, and a comma before a tab stays in the name. A first line such as `Ann Lee,Speaker`, with no time, is taken for a header, though the dialog does say that.
-6. **Should a caption give up a cycle to be readable?** If its words move in the cycle, it can be Ready at 74 frames, where none fits, and "Hard to read" at 75.
-7. **Should splitting a part keep a move's curve?** Each half gets the whole ease, so the move slows twice. Keeping the curve would take eases with handles of their own.
-8. **Should keyframes.csv have more columns?** It has no layer number, anchor or frame rate, so two layers with one name can't be told apart once it's sorted. New columns may upset a script that already reads it.
-
 ## Using it
 
 1. **Design.** Start from a preset. Split the timeline into parts, and mark each as fixed, stretchable or repeating. Drag layers, keyframes and the ends of parts. Tie a box's width to the name, the role or the wider of the two.
-2. **Paste list.** Give each caption a line with a name, a role and a screen time, such as `4.5`, `110f` or `00:00:04:10`. Cells from a spreadsheet and CSV files work too, with or without a header.
+2. **Paste list.** Give each caption a line with a name, a role and a screen time, such as `4.5`, `110f` or `00:00:04:10`. Cells from a spreadsheet and CSV files work too, with or without a header. As you type, a table shows the captions that you'd get: each one's name, role and screen time.
 3. **Check.** Scrub any caption beside the original. A flagged one says what's wrong, and offers a longer screen time if that would help. **Wall** plays them all together.
 4. **Export** the keyframes of those that are ready, as JSON or CSV.
 
@@ -32,7 +19,7 @@ Your work is kept in the browser, and can be saved as a file. Press `?` for the 
 
 ## A list's header
 
-The header is the first line with two known headings, or else the very first line if that has one. No cell in it or above it may be a screen time. A line above it, such as a title, becomes a flagged caption. A list with no header is read by position.
+The header is the first line with two known headings, or else the very first line if that has one. No cell in it or above it may be a screen time. A line above it, such as a title, becomes a flagged caption. A list with no header is read by position, and its separator is a guess, so look at the dialog's table.
 
 | For | The known headings, best first |
 |-|-|
@@ -77,17 +64,19 @@ These are **only tested**:
 
 ## Smaller rules
 
-- The entrance is the fixed parts at the start, and the exit is those at the end. Still time is all the frames between them in which the name and the role are at rest, fully wiped on, and at no less than half opacity and scale. Other layers may move. One clear copy of a text is enough, and a role that's empty, or a text that no layer shows, isn't waited for.
+- The entrance is the fixed parts at the start, and the exit is those at the end. Still time is all the frames between them in which the name and the role are at rest, fully wiped on, and at no less than half opacity and scale. It's a total, and needn't be unbroken. Other layers may move. One clear copy of a text is enough, and a role that's empty, or a text that no layer shows, isn't waited for.
+- A name isn't flagged for being covered by another layer, or for having no layer.
 - Reading time is the name's and role's characters at 15 a second, which you can change, and at least a second. It rounds up to a frame, and leaves out a text that no layer shows.
 - A stretchable part that has a move never gets shorter than it was drawn, so draw it at its quickest.
-- A repeating part may play no cycle. If none fits, it's held still throughout.
-- Spare frames are shared among the flexible parts in proportion to their lengths. A short caption loses its still stretchable parts before it loses a cycle.
+- A repeating part may play no cycle. If none fits, it's held still throughout, in the pose that it ends in. A cycle that a caption doesn't play can't make it overflow.
+- Spare frames are shared among the flexible parts in proportion to their lengths. A short caption loses its still stretchable parts before it loses a cycle. It never gives up a cycle to be readable, so a longer one can be flagged where a shorter one is Ready.
 - A move never crosses from one part into the next. It begins at the keyframe before it, or at the start of its part if that's later.
 - A caption overflows if, while it's being read, a text leaves the box that it must fit inside, or a text or anything tied to one leaves the middle 90% of the 1920 × 1080 picture. It's judged in its own frames, in the original's frames of the parts that it plays, and in the pose that each middle part ends in.
 - A text counts as a rectangle as high as its font size, and a box as one with square corners. Each is taken as it's wiped, scaled and turned.
 - A box that's tied to an empty text isn't drawn.
 - Text is measured by the browser, so widths depend on the fonts that it has. The page says if the font is missing.
 - A screen time rounds to the nearest frame, and is at most ten minutes. Timecodes are non-drop. A new frame rate keeps each part's number of frames.
+- A caption that runs over a minute isn't flagged for it, but may be a slip, since `4:10` is 250 seconds. So the paste dialog counts such captions and marks their rows, and the Export dialog names the ready ones, with their times. A minute is the frames that `60` gives.
 - Deleting the first part leaves the rest as they were. Deleting any other leaves those before it alone, and what follows goes on from them.
 - A typed number counts at Enter or on leaving its field, for the layer and frame that it was typed for.
 - A list with a quote that opens a cell and never closes is refused, with the line's number.
@@ -108,7 +97,7 @@ keyframes.json has the picture's size, the font, the `frame_rate` as a fraction,
 - `x` and `y` place the anchor, which is halfway down the layer, in pixels from the top left. A text's `height` is its font size.
 - `rotation` is in degrees clockwise. `wipe`, `scale` and `opacity` are percentages. An ease can overshoot, so keep all three from going below 0, and `wipe` and `opacity` from going above 100.
 
-keyframes.csv has the same keyframes, one to a row, and in the same order. Layers may share a name, so take each `x` at frame 0 for the start of a new one. A text that a spreadsheet would run as a formula, such as `@annlee`, gets a `'` before it. Neither is a video editor's own format, so importing one takes a script.
+keyframes.csv has the same keyframes, one to a row, and in the same order. Its last three columns are `layer_number`, which counts from 1 at the front and tells apart layers that share a name, `anchor`, and `frame_rate`, which is a whole number such as `25` or else a fraction such as `30000/1001`. A text that a spreadsheet would run as a formula, such as `@annlee`, gets a `'` before it. Neither is a video editor's own format, so importing one takes a script.
 
 ## The code
 
