@@ -134,6 +134,15 @@ fn under_frames(cell: Str) -> Int? {
   Rate.fps_25.read_time(read_list("Name\tFrames\nAnn\t{cell}").entries[0].time)
 }
 
+test "a thousand frames don't become one" {
+  lines = [
+    "Name|Role|Frames", "Ann Lee|Cook|1,000", "Bo Yang|Vet|1.000", "Cy Roe|Pilot|110.0",
+    "Di Fox|Nurse|1000",
+  ]
+  entries = read_list(lines.join("\n").replace("|", "\t")).entries
+  expect entries.map(entry => Rate.fps_25.read_time(entry.time)) == [none, none, 110, 1000]
+}
+
 test under_frames {
   "900"         => 900
   "110.00"      => 110
