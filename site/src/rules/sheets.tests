@@ -199,3 +199,32 @@ test "each cell is read as it was meant, whatever the others are" (
   expect read_list(text).entries.map(it => "{it.name}|{it.role}|{it.time}")
     == lines.map(((name, role)) => "{name.meant}|{role.meant}|4")
 }
+
+// The ways that a sheet writes a whole number.
+table Style  | thousands: Str | point: Str {
+  english    | ","            | "."
+  german     | "."            | ","
+  french     | " "            | ","
+  bare_point | ""             | "."
+  bare_comma | ""             | ","
+}
+
+type Thousands = Int where 0 <= it <= 14
+type Units = Int where 0 <= it <= 999
+
+test "a count of frames is read as the sheet meant it, or not at all" (
+  thousands: Thousands,
+  units: Units,
+  style: Style,
+) {
+  rest = each(0, Int(units))
+  zeros = each(0..=4)
+  is_grouped = thousands > 0 and style.thousands != ""
+  count = thousands * 1000 + rest
+  digits = if is_grouped { "{thousands}{style.thousands}{rest.zero_pad(3)}" } else { "{count}" }
+  cell = if zeros == 0 { digits } else { "{digits}{style.point}{"0".repeat(zeros)}" }
+  is_clear = count > 0 and not is_grouped and zeros != 3
+  for list in ["Name\tFrames\nAnn\t{cell}", "Name,Time (f)\nAnn,\"{cell}\""] {
+    expect time_in(list) == if is_clear { count } else { none }
+  }
+}
