@@ -28,7 +28,7 @@ The header is the first line with two known headings, or else the very first lin
 | Screen time | Screen time, Duration, Length, Seconds, On screen, Secs, Frames, Time |
 
 - A heading is matched without regard to case, or to a closing "(s)", "(sec)", "(secs)", "(seconds)", "(f)" or "(frames)". Of two that match alike, the first is taken, except that plain "Time" is always the last choice.
-- Under "Frames", or a screen time's heading that ends in "(f)" or "(frames)", a bare number counts frames, and is "No time" unless it's whole. So `110` and `110.0` become `110f`. A timecode, or a time with its own unit, is read as anywhere else.
+- Under "Frames", or a screen time's heading that ends in "(f)" or "(frames)", a bare number counts frames, and is "No time" unless it's whole. So `110` and `110.0` become `110f`. One with exactly three digits after a comma or a point is "No time" too, since `1,000` or `1.000` could be one frame or a thousand. Write `1000`. A timecode, or a time with its own unit, is read as anywhere else.
 - A name, role or screen time that has no known heading is left empty. The one exception is a header of exactly three columns with the name first. There the role, and then the screen time, takes the first column that's left if it has no known heading.
 - A line with anything past its header's last column is flagged "No time", since its columns may have slipped. But a decimal comma, as in `4,5`, is put back if the screen time is the last column, and the one before it isn't ignored.
 - Before you accept a list, the paste dialog says which heading gives the name, the role and the screen time, which of those it found no column for, and which columns it ignores. You can retype a heading right there.

@@ -38,15 +38,18 @@ pub fn Rate.read_time(self, written: Str) -> Int? {
   if 1 <= frames <= @longest_caption() { frames } else { none }
 }
 
-// Gives a bare number the unit of frames, after which it can only be read if it's whole.
+// Gives a bare number the unit of frames, after which it can only be read if it's whole. "1,000"
+// could be one or a thousand, so it keeps its zeros, and can't be read either.
 pub fn counted_in_frames(written: Str) -> Text {
   if written.is_empty() or not written.bytes.all(byte => byte is '0'..='9' | '.' | ',') {
     return written
   }
 
   pointed = written.replace(",", ".")
-  (whole, decimals) = pointed.cut('.')
-  if (decimals else "").bytes.all(byte => byte == '0') { "{whole}f" } else { "{written}f" }
+  (whole, fraction) = pointed.cut('.')
+  decimals = fraction else ""
+  is_whole = decimals.size != 3 and decimals.bytes.all(byte => byte == '0')
+  if is_whole { "{whole}f" } else { "{written}f" }
 }
 
 pub fn without_unit(text: Str, units: [Str]) -> Text? {
