@@ -2,9 +2,10 @@ import ./caption { Caption }
 import ./geometry { place_layers }
 import ./layer { Anchor }
 import ./model { shots }
+import ./presets { Preset }
 import ./rig { Rig }
 import ./samples { Edit, animate, caption_of, dot_id, edited, measured, name_id, plain, plate_id }
-import ./template { Template }
+import ./template { Kind, Template }
 
 fn overflow_with(template: Template, characters: Int) -> Overflow? {
   text = measured("x".repeat(characters))
@@ -43,6 +44,37 @@ test "but not in a caption that has no time for that cycle" {
   template.resize_part(2, 100)
   expect caption_of(template, "x".repeat(80), 114).is_ready()
   expect caption_of(template, "x".repeat(80), 115).overflow?.pixels == 86
+}
+
+// "Not animated yet", with a name that swells to 130% and back in its Hold.
+fn pulsing(kind: Kind) -> Template {
+  var template = Preset.blank.template()
+  template.parts[1].kind = kind
+  animate(edit template, name_id, :scale, [(50, 100), (55, 130), (60, 100)])
+  template
+}
+
+fn ingrid(template: Template, frames: Int) -> Caption {
+  Caption(1, Rig(template), measured("Ingrid Solberg", "Pilot"), frames)
+}
+
+// The name is 560 pixels wide and grows by 168, and its background has 40 to spare.
+const pulses_off = Overflow { layer: "Name", background: "Background", pixels: 168 - 40 }
+
+test "a name that pulses off its background overflows, if it plays that cycle" {
+  expect ingrid(pulsing(:repeat), 80).overflow == pulses_off
+  expect ingrid(pulsing(:repeat), 79).is_ready()
+  long_role = measured("Li Wei", "Director of coastal research")
+  expect Caption(1, Rig(pulsing(:repeat)), long_role, 200).is_ready()
+}
+
+test "so does one in a stretchable part, until the pulse is marked as fixed" {
+  var template = pulsing(:stretch)
+  expect ingrid(template, 200).overflow == pulses_off
+  template.split_at(50)
+  template.split_at(60)
+  template.parts[2].kind = :fixed
+  expect ingrid(template, 200).is_ready()
 }
 
 // The furthest that anything sticks out, in any frame in which the caption can be read.
