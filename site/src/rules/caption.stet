@@ -1,5 +1,5 @@
 // Makes a caption from a template and one line of the list, and decides whether it's fit to show.
-import ./containment { every_frame_has_room, has_room, is_contained_while_read }
+import ./containment { every_frame_has_room, has_room, is_contained_while_clear, is_contained_while_read }
 import ./geometry { Measured, Place, place_layers }
 import ./overflow { Overflow, find_overflow }
 import ./reading { frames_to_read, is_time_to_read, still_frames, still_in_parts }
@@ -130,6 +130,11 @@ pub fn Caption.new(number: Int, rig: Rig, measured: Measured, frames: Int?) -> C
   claim if result.is_ready() {
     result.overflow is none
       and is_contained_while_read(rig, result.places, measured.words, result.schedule.spans)
+  }
+
+  // Nor while its words are clear in a stretchable or repeating part, moving or not.
+  claim if result.is_ready() {
+    is_contained_while_clear(rig, result.places, measured.words, result.schedule.spans)
   }
 
   // It's held back for its timing, for overflowing or for having no name, and for nothing else.

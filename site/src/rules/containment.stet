@@ -1,9 +1,9 @@
 // What it means for a caption not to overflow. Only claims use this, and overflow.stet is checked
 // against it.
 import ./geometry { Outline, Place, safe_area }
-import ./layer { Layer }
+import ./layer { Content, Layer }
 import ./reading {
-  Still, drawn_offset, exact_frames_before, frames_before, is_still, shows_the_drawn_pose,
+  Still, drawn_offset, exact_frames_before, frames_before, is_in_view, is_still, shows_the_drawn_pose,
   times_covered, where_a_frame_comes_from,
 }
 import ./rig { Motion, Pose, Rig, keeps_its_pose }
@@ -68,6 +68,36 @@ pub spec fn is_contained_while_read(
           and is_still(rig, words, spans, part, offset)
           and rig.scene(spans, frame) returns scene {
         is_contained(rig.template.layers, places, scene)
+      }
+    }
+  }
+}
+
+spec fn shows_clearly(layers: [Layer], scene: [Pose], content: Content) -> Bool {
+  scene.size == layers.size
+    and ((every layer in layers { layer.content != content })
+      or any i, pose in scene { layers[i].content == content and is_in_view(pose) })
+}
+
+// Nothing sticks out in any frame of a stretchable or repeating part in which the words are clear,
+// whether or not they're moving.
+pub spec fn is_contained_while_clear(
+  rig: Rig,
+  places: [Place],
+  words: Words,
+  spans: [Span],
+) -> Bool {
+  opaque
+
+  layers = rig.template.layers
+  every part in 0..rig.template.parts.size {
+    every frame: Int {
+      if rig.template.parts[part].kind != :fixed
+          and is_at(spans, frame, part, frame - first_frame(spans, part))
+          and rig.scene(spans, frame) returns scene
+          and shows_clearly(layers, scene, :name_text)
+          and (words.role.is_empty() or shows_clearly(layers, scene, :role_text)) {
+        is_contained(layers, places, scene)
       }
     }
   }

@@ -8,7 +8,7 @@ import ./timing { Span }
 import ./track { Track }
 
 // One frame of a caption. `poses` and `is_moving` have an item for each layer.
-pub data Shot { poses: List<Pose>, is_moving: List<Bool>, is_in_middle: Bool }
+pub data Shot { poses: List<Pose>, is_moving: List<Bool>, is_in_middle: Bool, is_fixed: Bool }
 
 // A part that was drawn from `start` to `end` is played in `frames`, and has got to `offset`.
 data Position { start: Int, end: Int, frames: Int, offset: Int }
@@ -29,6 +29,7 @@ pub fn shots(template: Template, spans: [Span]) -> List<Shot> {
           layer => layer.tracks.any((_, it) => follow(it, position).1)
         ),
         is_in_middle: not is_entrance and not is_exit,
+        is_fixed: part.kind == :fixed,
       })
     }
 
@@ -73,15 +74,25 @@ fn follow(track: Track, position: Position) -> (F64, Bool) {
 }
 
 pub fn Shot.can_be_read(self, layers: [Layer], words: Words) -> Bool {
-  @is_in_middle
-    and @is_clear(layers, :name_text)
-    and (words.role.is_empty() or @is_clear(layers, :role_text))
+  @is_in_middle and @shows(layers, words, may_move: false)
 }
 
-fn Shot.is_clear(self, layers: [Layer], content: Content) -> Bool {
+// Whether overflow counts in this frame of a caption.
+pub fn Shot.is_judged(self, layers: [Layer], words: Words) -> Bool {
+  @is_in_middle and @shows(layers, words, may_move: not @is_fixed)
+}
+
+fn Shot.shows(self, layers: [Layer], words: Words, may_move: Bool) -> Bool {
+  @is_clear(layers, :name_text, may_move)
+    and (words.role.is_empty() or @is_clear(layers, :role_text, may_move))
+}
+
+fn Shot.is_clear(self, layers: [Layer], content: Content, may_move: Bool) -> Bool {
   for index, pose in @poses {
     is_legible = pose.wipe == 100.0 and pose.opacity >= 50.0 and pose.scale >= 50.0
-    if layers[index].content == content and is_legible and not @is_moving[index] { return true }
+    if layers[index].content == content and is_legible and (may_move or not @is_moving[index]) {
+      return true
+    }
   }
 
   layers.all(layer => layer.content != content)

@@ -1,11 +1,12 @@
 import ./caption { Caption }
 import ./geometry { place_layers }
-import ./layer { Anchor }
+import ./layer { Anchor, Property }
 import ./model { shots }
 import ./presets { Preset }
 import ./rig { Rig }
 import ./samples { Edit, animate, caption_of, dot_id, edited, measured, name_id, plain, plate_id }
 import ./template { Kind, Template }
+import ./track { Ease }
 
 fn overflow_with(template: Template, characters: Int) -> Overflow? {
   text = measured("x".repeat(characters))
@@ -77,10 +78,24 @@ test "so does one in a stretchable part, until the pulse is marked as fixed" {
   expect ingrid(template, 200).is_ready()
 }
 
-// The furthest that anything sticks out, in any frame in which the caption can be read.
-fn worst_overhang(template: Template, caption: Caption, spans: [Span]) -> F64 {
-  read = shots(template, spans).filter(shot => shot.can_be_read(template.layers, caption.words))
-  read.map(shot => shot.overhang(template.layers, caption.places)).max() else 0.0
+// The furthest that anything sticks out, in any frame that's judged.
+fn worst_overhang(template: Template, caption: Caption) -> F64 {
+  layers = template.layers
+  own = shots(template, caption.schedule.spans).filter(it => it.is_judged(layers, caption.words))
+
+  // The still frames of the parts that it plays are also judged as drawn. A held frame shows the
+  // pose that each ends in.
+  spans = List.filled_by(template.parts.size, index => Span {
+    playing: if caption.schedule.spans[index].playing > 0 {
+      template.parts[index].frames
+    } else {
+      0
+    },
+    held: 1,
+  })
+
+  drawn = shots(template, spans).filter(it => it.can_be_read(layers, caption.words))
+  (own + drawn).map(shot => shot.overhang(layers, caption.places)).max() else 0.0
 }
 
 test "the overflow is what a look at every frame finds" (
@@ -92,23 +107,26 @@ test "the overflow is what a look at every frame finds" (
   template = edited(edits)
   text = measured("x".repeat(1 + characters % 90), if has_role { "Poet" } else { "" })
   caption = Caption(1, Rig(template), text, Int(frames))
+  expect (worst_overhang(template, caption) - F64(caption.overflow?.pixels else 0)).abs()
+    <= 0.500001
+}
 
-  // The parts that it plays are also judged as drawn. A held frame shows the pose that each ends
-  // in.
-  drawn = List.filled_by(template.parts.size, index => Span {
-    playing: if caption.schedule.spans[index].playing > 0 {
-      template.parts[index].frames
-    } else {
-      0
-    },
-    held: 1,
-  })
-
-  found = max(
-    worst_overhang(template, caption, caption.schedule.spans),
-    worst_overhang(template, caption, drawn),
-  )
-  expect (found - F64(caption.overflow?.pixels else 0)).abs() <= 0.500001
+test "so it is wherever the words move, and whatever kind of part that's in" (
+  is_role: Bool,
+  property: Property,
+  start: u8,
+  value: i8,
+  ease: Ease,
+  frames: u8,
+) {
+  template = edited([
+    :mark(2, each(Kind.fixed, Kind.stretch, Kind.repeat)),
+    :mark(3, :stretch),
+    :excursion(if is_role { 3 } else { 0 }, property, 10 + start % 40, 4, Int(value) * 3, ease),
+  ])
+  caption = Caption(1, Rig(template), measured("Ada Byron", each("", "Poet")), Int(frames))
+  expect (worst_overhang(template, caption) - F64(caption.overflow?.pixels else 0)).abs()
+    <= 0.500001
 }
 
 // At 415 frames the hold is ten times as long, so a move of one frame shows its overshoot of
@@ -150,6 +168,6 @@ test "a name is judged by its plate's own sides, however each is turned" (name: 
   }
 
   caption = caption_of(template, "Ada Byron", 45)
-  found = worst_overhang(template, caption, caption.schedule.spans)
+  found = worst_overhang(template, caption)
   expect (found - F64(caption.overflow?.pixels else 0)).abs() <= 0.500001
 }
