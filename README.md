@@ -42,7 +42,7 @@ These are **proved**, for every template, screen time and header:
 - Each frame of a fixed part or a cycle has every layer in the pose that the original has there, and it's that frame of the original that's chosen to go beside it.
 - A caption that's shorter than its entrance, reading time and exit is flagged, and so is one with less still time than reading time. Any other isn't flagged for its timing, as long as some part can stretch and none would be sped up.
 - The entrance, the exit, the reading time and the still time are just what "Smaller rules" says. In each frame that counts as still, the name and the role, if they have layers, are fully wiped on, have at least half their opacity and scale, and have the same pose a frame later unless a new part or cycle begins. Nothing checks whether another layer covers them. Counting a text's characters is left to Stet's library.
-- A caption that overflows while its words are still is held back. In a ready one, nothing sticks out in any still frame, including those that stretching adds. Working out a layer's width, its outline and how far that sticks out is only tested.
+- In a ready caption, nothing sticks out in any still frame, or in any frame of a stretchable or repeating part in which its words are clear, moving or not. That includes the frames that stretching adds. Working out a layer's width, its outline and how far that sticks out is only tested.
 - Nothing holds a caption back but its timing, overflow or an empty name.
 - A stretchable part that has a move never gets fewer frames than it was drawn with, and stretching it never shortens a move. No move crosses into another part, or overlaps another of the same property.
 - A ready caption's parts add up to exactly its screen time. Reading that time from the list is only tested.
@@ -71,7 +71,8 @@ These are **only tested**:
 - A repeating part may play no cycle. If none fits, it's held still throughout, in the pose that it ends in. A cycle that a caption doesn't play can't make it overflow.
 - Spare frames are shared among the flexible parts in proportion to their lengths. A short caption loses its still stretchable parts before it loses a cycle. It never gives up a cycle to be readable, so a longer one can be flagged where a shorter one is Ready.
 - A move never crosses from one part into the next. It begins at the keyframe before it, or at the start of its part if that's later.
-- A caption overflows if, while it's being read, a text leaves the box that it must fit inside, or a text or anything tied to one leaves the middle 90% of the 1920 × 1080 picture. It's judged in its own frames, in the original's frames of the parts that it plays, and in the pose that each middle part ends in.
+- A caption overflows if, while it's being read, a text leaves the box that it must fit inside, or a text or anything tied to one leaves the middle 90% of the 1920 × 1080 picture. It's judged wherever its words are still: in its own frames, in the original's frames of the parts that it plays, and in the pose that each middle part ends in.
+- In a stretchable or repeating part, it's also judged in each of its own frames where its words are clear but moving. Clear is as for still time: fully wiped on, with at least half their opacity and scale. Moving words aren't judged in a fixed part, so a deliberate slide belongs in one.
 - A text counts as a rectangle as high as its font size, and a box as one with square corners. Each is taken as it's wiped, scaled and turned.
 - A box that's tied to an empty text isn't drawn.
 - Text is measured by the browser, so widths depend on the fonts that it has. The page says if the font is missing.

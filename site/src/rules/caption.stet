@@ -1,5 +1,8 @@
 // Makes a caption from a template and one line of the list, and decides whether it's fit to show.
-import ./containment { every_frame_has_room, has_room, is_contained_while_clear, is_contained_while_read }
+import ./containment {
+  every_clear_frame_has_room, every_frame_has_room, has_room, is_contained_while_clear,
+  is_contained_while_read,
+}
 import ./geometry { Measured, Place, place_layers }
 import ./overflow { Overflow, find_overflow }
 import ./reading { frames_to_read, is_time_to_read, still_frames, still_in_parts }
@@ -144,6 +147,7 @@ pub fn Caption.new(number: Int, rig: Rig, measured: Measured, frames: Int?) -> C
   places = place_layers(rig.template, measured)
   schedule = Schedule.of(rig, measured.words, frames)
   proof every_frame_has_room(rig, places, measured.words, schedule.spans)
+  proof every_clear_frame_has_room(rig, places, measured.words, schedule.spans)
   Caption {
     number,
     words: measured.words,

@@ -3,7 +3,7 @@
 import ./geometry { Outline, Place, safe_area }
 import ./layer { Content, Layer }
 import ./reading {
-  Still, drawn_offset, exact_frames_before, frames_before, is_in_view, is_still, shows_the_drawn_pose,
+  Still, drawn_offset, exact_frames_before, frames_before, is_clear, is_clear_in, is_in_view, is_still, texts_rest, shows_the_drawn_pose,
   times_covered, where_a_frame_comes_from,
 }
 import ./rig { Motion, Pose, Rig, keeps_its_pose }
@@ -103,13 +103,24 @@ pub spec fn is_contained_while_clear(
   }
 }
 
-// This asks a little more, since it also covers each part that the caption plays as that was drawn,
-// and the pose that each part ends in.
+// This asks a little more than those two, since it also covers the still frames of each part that
+// the caption plays as that was drawn, and the pose that each part ends in.
 pub spec fn has_room(rig: Rig, places: [Place], words: Words, spans: [Span]) -> Bool {
   every index in 0..rig.template.layers.size { has_room_for(rig, places, words, spans, index) }
 }
 
 pub spec fn has_room_for(
+  rig: Rig,
+  places: [Place],
+  words: Words,
+  spans: [Span],
+  index: Int,
+) -> Bool {
+  stays_in_while_still(rig, places, words, spans, index)
+    and every part in 0..spans.size { stays_in_while_moving(rig, places, words, spans, part, index) }
+}
+
+pub spec fn stays_in_while_still(
   rig: Rig,
   places: [Place],
   words: Words,
@@ -182,6 +193,29 @@ pub spec fn stays_in_between(
     if start <= offset < end
         and motions[index].pose_in(beat, span, offset) returns pose
         and motions[background_of(layers, index)].pose_in(beat, span, offset) returns pose_behind {
+      not sticks_out(layers, places, index, pose, pose_behind)
+    }
+  }
+}
+
+pub spec fn stays_in_while_moving(
+  rig: Rig,
+  places: [Place],
+  words: Words,
+  spans: [Span],
+  part: Int,
+  index: Int,
+) -> Bool {
+  layers = rig.template.layers
+  if not (0 <= part < min(spans.size, rig.beats.size) and 0 <= index < layers.size) { return false }
+  (motions, beat, span) = (rig.motions[part], rig.beats[part], spans[part])
+  beat.pace == :fixed or texts_rest(layers, motions, beat.frames) or every offset: Int {
+    if 0 <= offset < span.playing
+        and (beat.pace != :cycle or offset < beat.frames)
+        and motions[index].pose_in(beat, span, offset) returns pose
+        and motions[background_of(layers, index)].pose_in(beat, span, offset) returns pose_behind
+        and is_clear_in(layers, motions, :name_text, beat, span, offset)
+        and (words.role.is_empty() or is_clear_in(layers, motions, :role_text, beat, span, offset)) {
       not sticks_out(layers, places, index, pose, pose_behind)
     }
   }

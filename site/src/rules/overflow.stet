@@ -2,11 +2,11 @@
 // go anywhere.
 import ./containment {
   background_of, counts, has_room, has_room_for, is_judged, one_pose_throughout, stays_in,
-  stays_in_between, sticks_out,
+  stays_in_between, stays_in_while_moving, stays_in_while_still, sticks_out,
 }
 import ./geometry { Outline, Place, safe_area }
 import ./layer { Layer }
-import ./reading { Still, exact_frames_before, frames_before }
+import ./reading { Still, can_see, exact_frames_before, frames_before, texts_move }
 import ./rig { Motion, Pose, Rig }
 import ./template { Words }
 import ./timing { Beat, Span, all_suit }
@@ -53,6 +53,23 @@ fn Subject.of(layers: [Layer], places: [Place], index: Int) -> Subject {
 fn Subject.overflow(self, rig: Rig, words: Words, spans: [Span]) -> Overflow? {
   proved require all_suit(spans, rig.beats) and identical(@layers, rig.template.layers)
   claim (result is none) == has_room_for(rig, @places, words, spans, @index)
+
+  var worst = @overflow_while_still(rig, words, spans)
+  for part in 0..spans.size {
+    invariant (worst is none)
+      == (stays_in_while_still(rig, @places, words, spans, @index) and every done in 0..part {
+        stays_in_while_moving(rig, @places, words, spans, done, @index)
+      })
+
+    worst = worse(worst, @overflow_while_moving(rig, words, spans, part))
+  }
+
+  worst
+}
+
+fn Subject.overflow_while_still(self, rig: Rig, words: Words, spans: [Span]) -> Overflow? {
+  proved require all_suit(spans, rig.beats) and identical(@layers, rig.template.layers)
+  claim (result is none) == stays_in_while_still(rig, @places, words, spans, @index)
 
   var worst: Overflow? = none, settled_part: Int? = none
   for at, still in rig.stills {
@@ -109,17 +126,46 @@ fn Subject.overflow_when_stretched(
 
   var worst: Overflow? = none
   for offset in frames_before(beat, span, still.start)..frames_before(beat, span, still.end) {
-    pose = motions[@index].pose_in(beat, span, offset)
-    pose_behind = if @behind == @index {
-      pose
-    } else {
-      motions[@behind].pose_in(beat, span, offset)
-    }
-
-    worst = worse(worst, @overflow_at(pose, pose_behind))
+    worst = worse(worst, @overflow_in(motions, beat, span, offset))
   }
 
   worst
+}
+
+// Words can be read as they move, except in a fixed part, where they may be sliding into place.
+fn Subject.overflow_while_moving(
+  self,
+  rig: Rig,
+  words: Words,
+  spans: [Span],
+  part: Int,
+) -> Overflow? {
+  proved require all_suit(spans, rig.beats) and identical(@layers, rig.template.layers)
+  proved require 0 <= part < spans.size
+  claim (result is none) == stays_in_while_moving(rig, @places, words, spans, part, @index)
+
+  motions = rig.motions[part]
+  (beat, span) = (rig.beats[part], spans[part])
+  if beat.pace == :fixed or not texts_move(@layers, motions, beat.frames) { return none }
+
+  // Every cycle is like the first, and the frames that are held after them are still.
+  frames = if beat.pace == :cycle { min(span.playing, beat.frames) } else { span.playing }
+  var worst: Overflow? = none
+  for offset in 0..frames {
+    found = @overflow_in(motions, beat, span, offset) else continue
+    if can_see(@layers, motions, :name_text, beat, span, offset)
+        and (words.role.is_empty() or can_see(@layers, motions, :role_text, beat, span, offset)) {
+      worst = worse(worst, found)
+    }
+  }
+
+  worst
+}
+
+fn Subject.overflow_in(self, motions: [Motion], beat: Beat, span: Span, offset: Int) -> Overflow? {
+  pose = motions[@index].pose_in(beat, span, offset)
+  if @behind == @index { return @overflow_at(pose, pose) }
+  @overflow_at(pose, motions[@behind].pose_in(beat, span, offset))
 }
 
 fn Subject.overflow_at(self, pose: Pose, pose_behind: Pose) -> Overflow? {

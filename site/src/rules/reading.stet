@@ -218,6 +218,58 @@ fn can_read(layers: [Layer], motions: [Motion], content: Content, offset: Int) -
   not is_shown
 }
 
+pub spec fn texts_rest(layers: [Layer], motions: [Motion], frames: Int) -> Bool {
+  motions.size == layers.size
+    and every i, layer in layers { layer.content == :box or motions[i].rests(0, frames) }
+}
+
+pub fn texts_move(layers: [Layer], motions: [Motion], frames: Int) -> Bool {
+  proved require motions.size == layers.size
+  claim result == not texts_rest(layers, motions, frames)
+
+  for index, layer in layers {
+    if layer.is_text() and motions[index].moves_between(0, frames) { return true }
+  }
+
+  false
+}
+
+// Like `is_clear`, but for a frame of a caption, and the text may be moving.
+pub spec fn is_clear_in(
+  layers: [Layer],
+  motions: [Motion],
+  content: Content,
+  beat: Beat,
+  span: Span,
+  offset: Int,
+) -> Bool {
+  motions.size == layers.size
+    and ((every layer in layers { layer.content != content }) or any i, motion in motions {
+      layers[i].content == content and is_in_view(motion.pose_in(beat, span, offset))
+    })
+}
+
+pub fn can_see(
+  layers: [Layer],
+  motions: [Motion],
+  content: Content,
+  beat: Beat,
+  span: Span,
+  offset: Int,
+) -> Bool {
+  proved require motions.size == layers.size
+  claim result == is_clear_in(layers, motions, content, beat, span, offset)
+
+  var is_shown = false
+  for index, layer in layers {
+    if layer.content != content { continue }
+    if is_legible(motions[index].pose_in(beat, span, offset)) { return true }
+    is_shown = true
+  }
+
+  not is_shown
+}
+
 // A caption with no role doesn't have to wait for the role's layer to settle.
 pub fn Still.shows(self, words: Words) -> Bool { @has_role or words.role.is_empty() }
 

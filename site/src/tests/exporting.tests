@@ -2,7 +2,7 @@ import csv
 import json
 import test_tabs { css }
 import ../state/ruler { Ruler }
-import ./helpers { EvenRuler, open_with_list }
+import ./helpers { EvenRuler, go_to, open_with_list }
 
 with test_tabs, Ruler = EvenRuler {}
 
@@ -73,4 +73,27 @@ test "a caption that overflows is in neither file" {
     == "Overflows. “Name plate” runs {160 + 46 * 34 + 122 - 1824} px past the safe area."
   expect Set.of(csv.rows(tab.downloads()[1].text(), ',')[1..].map(row => row[0].to_int() else 0))
     == Set.of([2])
+}
+
+test "nor is one whose name pulses off its background" {
+  tab = open_with_list(
+    "Ingrid Solberg,Pilot,80f\nIngrid Solberg,Pilot,79f\nLi Wei,Director of coastal research,8"
+  )
+  go_to(tab, "Design")
+  tab.click("Presets")
+  tab.click("Not animated yet")
+  for _ in 48..50 { tab.click("Next frame") }
+  tab.click("Keyframe for Scale")
+  for scale in ["130", "100"] {
+    for _ in 0..5 { tab.click("Next frame") }
+    tab.type("Scale", scale)
+    tab.press("enter")
+  }
+
+  tab.click("Hold, Stretchable, 50 frames")
+  tab.click("Repeating")
+  tab.click("Export")
+  expect tab.is_visible("Keyframes for 2 captions")
+  expect tab.texts(css(".left-out button")) == ["1. Ingrid Solberg"]
+  expect tab.texts(css(".left-out .flags")) == ["Overflows"]
 }

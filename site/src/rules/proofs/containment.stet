@@ -110,3 +110,111 @@ pub proof fn every_frame_has_room(rig: Rig, places: [Place], words: Words, spans
     }
   }
 }
+
+// Words that are clear, in a part or a frame where no text moves, are still.
+proof fn clear_and_at_rest(
+  rig: Rig,
+  spans: [Span],
+  part: Int,
+  offset: Int,
+  scene: [Pose],
+  content: Content,
+) {
+  require all_suit(spans, rig.beats) and 0 <= part < spans.size and content != :box
+  require 0 <= offset < spans[part].playing + spans[part].held and offset <= Int.max_value()
+
+  spec (layers, motions) = (rig.template.layers, rig.motions[part])
+  spec (beat, span) = (rig.beats[part], spans[part])
+
+  require offset >= span.playing or texts_rest(layers, motions, beat.frames)
+  require shows_clearly(layers, scene, content)
+  require every i, pose in scene {
+    motions[i].pose_in(beat, span, offset) returns _
+      and identical(pose, motions[i].pose_in(beat, span, offset))
+  }
+
+  claim is_clear(layers, motions, content, drawn_offset(beat, span, offset))
+
+  drawn = drawn_offset(beat, span, offset)
+  where_a_frame_comes_from(beat, span, offset, 0)
+  prove every i, layer in layers {
+    if layer.content == content {
+      motions[i].rests(drawn, drawn + 1) and identical(scene[i], motions[i].pose_at(drawn))
+    }
+  } by {
+    shows_the_drawn_pose(rig, spans, part, i, offset)
+  }
+}
+
+proof fn a_clear_frame_has_room(
+  rig: Rig,
+  places: [Place],
+  words: Words,
+  spans: [Span],
+  part: Int,
+  frame: Int,
+) {
+  spec offset = frame - first_frame(spans, part)
+  spec layers = rig.template.layers
+
+  require all_suit(spans, rig.beats) and has_room(rig, places, words, spans)
+  require is_at(spans, frame, part, offset)
+    and rig.beats[part].pace != :fixed
+    and frame <= Int.max_value()
+
+  claim if rig.scene(spans, frame) returns scene
+      and shows_clearly(layers, scene, :name_text)
+      and (words.role.is_empty() or shows_clearly(layers, scene, :role_text)) {
+    is_contained(layers, places, scene)
+  }
+
+  (motions, beat, span) = (rig.motions[part], rig.beats[part], spans[part])
+  prove offset <= frame
+  if rig.scene(spans, frame) returns scene
+      and shows_clearly(layers, scene, :name_text)
+      and (words.role.is_empty() or shows_clearly(layers, scene, :role_text)) {
+    if offset >= span.playing or texts_rest(layers, motions, beat.frames) {
+      clear_and_at_rest(rig, spans, part, offset, scene, :name_text)
+      if not words.role.is_empty() { clear_and_at_rest(rig, spans, part, offset, scene, :role_text) }
+      a_frame_has_room(rig, places, words, spans, part, frame)
+    } else {
+      // This frame was judged, or the one like it in the first cycle.
+      judged = if beat.pace == :cycle { offset % beat.frames } else { offset }
+      prove every i, pose in scene {
+        motions[i].pose_in(beat, span, judged) returns _
+          and identical(pose, motions[i].pose_in(beat, span, judged))
+      }
+      prove is_clear_in(layers, motions, :name_text, beat, span, judged)
+      prove words.role.is_empty() or is_clear_in(layers, motions, :role_text, beat, span, judged)
+      prove every index, pose in scene {
+        not sticks_out(layers, places, index, pose, scene[background_of(layers, index)])
+      } by {
+        prove stays_in_while_moving(rig, places, words, spans, part, index)
+      }
+    }
+  }
+}
+
+pub proof fn every_clear_frame_has_room(rig: Rig, places: [Place], words: Words, spans: [Span]) {
+  require all_suit(spans, rig.beats)
+  claim if has_room(rig, places, words, spans) {
+    is_contained_while_clear(rig, places, words, spans)
+  }
+
+  layers = rig.template.layers
+  if has_room(rig, places, words, spans) {
+    prove every part in 0..rig.template.parts.size {
+      every frame: Int {
+        if rig.template.parts[part].kind != :fixed
+            and is_at(spans, frame, part, frame - first_frame(spans, part))
+            and rig.scene(spans, frame) returns scene
+            and shows_clearly(layers, scene, :name_text)
+            and (words.role.is_empty() or shows_clearly(layers, scene, :role_text)) {
+          is_contained(layers, places, scene)
+        }
+      }
+    } by {
+      a_clear_frame_has_room(rig, places, words, spans, part, frame)
+    }
+  }
+}
