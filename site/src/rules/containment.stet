@@ -3,8 +3,8 @@
 import ./geometry { Outline, Place, safe_area }
 import ./layer { Content, Layer }
 import ./reading {
-  Still, drawn_offset, exact_frames_before, frames_before, is_clear, is_clear_in, is_in_view, is_still, texts_rest, shows_the_drawn_pose,
-  times_covered, where_a_frame_comes_from,
+  Still, drawn_offset, exact_frames_before, frames_before, is_clear, is_clear_in, is_in_view,
+  is_still, texts_rest, shows_the_drawn_pose, times_covered, where_a_frame_comes_from,
 }
 import ./rig { Motion, Pose, Rig, keeps_its_pose }
 import ./template { Words }
@@ -116,8 +116,9 @@ pub spec fn has_room_for(
   spans: [Span],
   index: Int,
 ) -> Bool {
-  stays_in_while_still(rig, places, words, spans, index)
-    and every part in 0..spans.size { stays_in_while_moving(rig, places, words, spans, part, index) }
+  stays_in_while_still(rig, places, words, spans, index) and every part in 0..spans.size {
+    stays_in_while_moving(rig, places, words, spans, part, index)
+  }
 }
 
 pub spec fn stays_in_while_still(
@@ -215,7 +216,8 @@ pub spec fn stays_in_while_moving(
         and motions[index].pose_in(beat, span, offset) returns pose
         and motions[background_of(layers, index)].pose_in(beat, span, offset) returns pose_behind
         and is_clear_in(layers, motions, :name_text, beat, span, offset)
-        and (words.role.is_empty() or is_clear_in(layers, motions, :role_text, beat, span, offset)) {
+        and (words.role.is_empty()
+          or is_clear_in(layers, motions, :role_text, beat, span, offset)) {
       not sticks_out(layers, places, index, pose, pose_behind)
     }
   }

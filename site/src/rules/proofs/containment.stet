@@ -175,7 +175,10 @@ proof fn a_clear_frame_has_room(
       and (words.role.is_empty() or shows_clearly(layers, scene, :role_text)) {
     if offset >= span.playing or texts_rest(layers, motions, beat.frames) {
       clear_and_at_rest(rig, spans, part, offset, scene, :name_text)
-      if not words.role.is_empty() { clear_and_at_rest(rig, spans, part, offset, scene, :role_text) }
+      if not words.role.is_empty() {
+        clear_and_at_rest(rig, spans, part, offset, scene, :role_text)
+      }
+
       a_frame_has_room(rig, places, words, spans, part, frame)
     } else {
       // This frame was judged, or the one like it in the first cycle.
@@ -184,6 +187,7 @@ proof fn a_clear_frame_has_room(
         motions[i].pose_in(beat, span, judged) returns _
           and identical(pose, motions[i].pose_in(beat, span, judged))
       }
+
       prove is_clear_in(layers, motions, :name_text, beat, span, judged)
       prove words.role.is_empty() or is_clear_in(layers, motions, :role_text, beat, span, judged)
       prove every index, pose in scene {
