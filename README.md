@@ -52,14 +52,17 @@ These are **proved**, for every template, screen time and header:
 
 The proofs about frames start from the moves that were found in each part, and stop at each layer's pose. That those moves are the designer's own, the shape of an ease, and drawing a pose are only tested. No proof covers a call that panics.
 
-This is **checked at run time**, at each export: every caption's parts fit the template that it's exported with.
+These are **checked at run time**:
+
+- At each export, every caption's parts fit the template that it's exported with.
+- At each split, every frame of each move that's cut is within one pixel, percent or degree of what it was. That a refused split changes nothing is proved.
 
 These are **only tested**:
 
 - On generated templates, against a plain model of the rules below: every layer's pose in every frame, and how many pixels a caption overflows by.
 - On generated templates: keyframes.json, played as this README describes it, matches the page in every frame, to within its rounding. keyframes.csv has the same keyframes. The longer screen time that's offered is the first that clears the flag.
-- On generated templates: deleting a part leaves the others as "Smaller rules" says.
-- On generated headers: each field gets the column and the unit that the rules above say, and the paste dialog names the same columns. Quoted cells are read as they were meant, and nothing past a header's end makes a screen time but its decimals.
+- On generated templates: splitting a part, once or many times, leaves the whole original as it was, and deleting one leaves the others, as "Smaller rules" says. A split move is exported as it was.
+- On generated headers: each field gets the column and the unit that the rules above say, and the paste dialog names the same columns. Quoted cells are read as they were meant, and nothing past a header's end makes a screen time but its decimals. A count of frames is read as it was meant, or not at all.
 - On examples: how spare frames are shared, text widths, reading lists and screen times, the rest of keyframes.json, editing, undo, saving, and what the page draws.
 
 ## Smaller rules
@@ -78,6 +81,8 @@ These are **only tested**:
 - Text is measured by the browser, so widths depend on the fonts that it has. The page says if the font is missing.
 - A screen time rounds to the nearest frame, and is at most ten minutes. Timecodes are non-drop. A new frame rate keeps each part's number of frames.
 - A caption that runs over a minute isn't flagged for it, but may be a slip, since `4:10` is 250 seconds. So the paste dialog counts such captions and marks their rows, and the Export dialog names the ready ones, with their times. A minute is the frames that `60` gives.
+- Splitting a part leaves every frame of the original as it was, to within one pixel, percent or degree, however often you split. A move that's under way gets a keyframe, and each half keeps its piece of the curve, shown as "Split curve". Choosing an ease for a half replaces just that piece. If you change a value, the half keeps its shape, and any overshoot keeps its size.
+- A split that can't keep a curve is refused, with the reason. That's where an overshoot is past 9,999, or is passing through the very value that its move begins or ends with.
 - Deleting the first part leaves the rest as they were. Deleting any other leaves those before it alone, and what follows goes on from them.
 - A typed number counts at Enter or on leaving its field, for the layer and frame that it was typed for.
 - A list with a quote that opens a cell and never closes is refused, with the line's number.
@@ -93,10 +98,10 @@ keyframes.json has the picture's size, the font, the `frame_rate` as a fraction,
           {"frame": 18, "value": 196}]
 
 - A keyframe with a `bezier` moves to the next along that curve, as CSS's `cubic-bezier` does. One without holds its value.
-- Values and handles are rounded to four decimals.
+- Values and handles are rounded to four decimals. The second and fourth numbers of a `bezier` may be far outside 0 to 1.
 - Frames count from 0. A move may arrive at `frames`, just after the last one that's shown.
 - `x` and `y` place the anchor, which is halfway down the layer, in pixels from the top left. A text's `height` is its font size.
-- `rotation` is in degrees clockwise. `wipe`, `scale` and `opacity` are percentages. An ease can overshoot, so keep all three from going below 0, and `wipe` and `opacity` from going above 100.
+- `rotation` is in degrees clockwise. `wipe`, `scale` and `opacity` are percentages. An ease can overshoot, and so can a keyframe that a split has put on it, so keep all three from going below 0, and `wipe` and `opacity` from going above 100.
 
 keyframes.csv has the same keyframes, one to a row, and in the same order. Its last three columns are `layer_number`, which counts from 1 at the front and tells apart layers that share a name, `anchor`, and `frame_rate`, which is a whole number such as `25` or else a fraction such as `30000/1001`. A text that a spreadsheet would run as a formula, such as `@annlee`, gets a `'` before it. Neither is a video editor's own format, so importing one takes a script.
 

@@ -98,7 +98,7 @@ spec fn has_keys(
 
 spec fn OutKey.spells(self, key: TimedKey, offset: Int) -> Bool {
   @frame == key.frame
-    and (@bezier is none) == (key.ease is none)
+    and (@bezier is none) == (key.curve is none)
     and identical(@value, (key.value + F64(offset)).round_to(4))
 }
 
@@ -210,8 +210,8 @@ fn OutKey.of(key: TimedKey, offset: Int) -> OutKey {
   OutKey {
     frame: key.frame,
     value: (key.value + F64(offset)).round_to(4),
-    bezier: key.ease.map(
-      ease => [1.0 / 3.0, ease.first_handle, 2.0 / 3.0, ease.second_handle].map(
+    bezier: key.curve.map(
+      curve => [1.0 / 3.0, curve.first_handle, 2.0 / 3.0, curve.second_handle].map(
         it => it.round_to(4)
       )
     ),

@@ -4,6 +4,7 @@ import ./model { limited_pose }
 import ./presets { Preset }
 import ./rig { Pose }
 import ./samples { Edit, edited, measured, plain, with_role }
+import ./splitting { split_part }
 import ./template { Template }
 import ./track { Ease }
 
@@ -37,13 +38,25 @@ fn cubic_bezier(handles: [F64], time: F64) -> F64 {
   curve(handles[1], handles[3], low)
 }
 
-// Returns the value at a frame, and the length of the move that's under way.
+// The share of a move by which rounding its handles to four decimals can shift it. A split half
+// may be much steeper than any ease, and then it also matters that 0.3333 isn't quite a third.
+fn leeway(handles: [F64]) -> F64 {
+  (first, second) = (handles[1], handles[3])
+  is_ease = Ease.all.any(
+    it => it.first_handle.round_to(4) == first and it.second_handle.round_to(4) == second
+  )
+  if is_ease { return 0.00005 }
+  0.00005 + 0.00003 * max(first.abs(), max((second - first).abs(), (1.0 - second).abs()))
+}
+
+// Returns the value at a frame, and the leeway for the move that's under way.
 fn play(keys: [ReadKey], frame: Int) -> (F64, F64) {
   at = keys.find_last_where(key => key.frame <= frame) else panic("there's a keyframe at 0")
   if keys[at].bezier.is_empty() { return (keys[at].value, 0.0) }
   time = F64(frame - keys[at].frame) / F64(keys[at + 1].frame - keys[at].frame)
   distance = keys[at + 1].value - keys[at].value
-  (keys[at].value + distance * cubic_bezier(keys[at].bezier, time), distance.abs())
+  handles = keys[at].bezier
+  (keys[at].value + distance * cubic_bezier(handles, time), distance.abs() * leeway(handles))
 }
 
 fn values(pose: Pose) -> List<F64> {
@@ -61,7 +74,7 @@ fn expect_playback(rig: Rig, caption: Caption, read: ReadCaption) {
       played = properties.map(name => play(read.layers[index].keyframes[name], frame))
       for at, value in values(limited_pose(played.map(it => it.0))) {
         // Values and handles are written to four decimals, and a handle is a share of its move.
-        expect (value - shown[at]).abs() <= 0.0001 + 0.00005 * played[at].1
+        expect (value - shown[at]).abs() <= 0.0001 + played[at].1
       }
     }
   }
@@ -156,6 +169,32 @@ test "so do a cycle that jumps back, and a move from far off the picture" (ease:
 }
 
 test "so does each preset" (preset: Preset) { expect expect_files(preset.template(), 125) == 2 }
+
+// What the first exported caption's keyframes play for a property of its layer, in its first
+// frames.
+fn exported(template: Template, layer: Int, property: Str, frames: Int) -> List<F64> {
+  rig = Rig(template)
+  file = json.decode<ReadFile>(Delivery(rig, captions_for(rig, 125)).to_json_text())
+  List.filled_by(frames, frame => play(file.captions[0].layers[layer].keyframes[property], frame).0)
+}
+
+test "Podcast's badge is exported as it was before a split" {
+  var template = Preset.podcast.template()
+  split_part(edit template, 3)
+  scales = exported(template, 5, "scale", 7)
+  expect scales[3].round() == 92.0 and scales[6].round() == 111.0
+  expect expect_files(template, 125) == 2
+}
+
+test "so is any move" (ease: Ease, distance: i8, frame: u8) {
+  var template = plain()
+  template.layers[1] =
+    template.layers[1].moving(:x, (0, Int(distance) * each(1, 70)), (10, 0), ease)
+  before = exported(template, 1, "x", 11)
+  split_part(edit template, frame % 10)
+  for index, value in exported(template, 1, "x", 11) { expect (value - before[index]).abs() <= 1.0 }
+  expect expect_files(template, 125) == 2
+}
 
 test "the JSON has the picture, the font, the rate, and how each layer looks" {
   var template = Template { ..with_role(), font: "Georgia", rate: :ntsc_30 }

@@ -64,7 +64,8 @@ fn follow(track: Track, position: Position) -> (F64, Bool) {
     arrival = max(key.frame - position.start, 0) * position.frames / (position.end - position.start)
     if position.offset < arrival {
       time = F64(position.offset - departure) / F64(arrival - departure)
-      return (F64(value) + F64(key.value - value) * key.ease.progress(time), key.value != value)
+      if key.value == value { return (F64(value), false) }
+      return (F64(value) + F64(key.value - value) * key.curve_from(value).progress(time), true)
     }
 
     (value, departure) = (key.value, arrival)

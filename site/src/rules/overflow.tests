@@ -5,6 +5,7 @@ import ./model { shots }
 import ./presets { Preset }
 import ./rig { Rig }
 import ./samples { Edit, animate, caption_of, dot_id, edited, measured, name_id, plain, plate_id }
+import ./splitting { split_part }
 import ./template { Kind, Template }
 import ./track { Ease }
 
@@ -72,8 +73,8 @@ test "a name that pulses off its background overflows, if it plays that cycle" {
 test "so does one in a stretchable part, until the pulse is marked as fixed" {
   var template = pulsing(:stretch)
   expect ingrid(template, 200).overflow == pulses_off
-  template.split_at(50)
-  template.split_at(60)
+  split_part(edit template, 50)
+  split_part(edit template, 60)
   template.parts[2].kind = :fixed
   expect ingrid(template, 200).is_ready()
 }

@@ -1,22 +1,26 @@
 // A phrase is what one property does during one part. No move crosses from one part into the next,
 // so stretching a part can't change how its neighbors look.
+import ./curve { Curve }
 import ./timing { Beat, Length, Span }
-import ./track { Ease, Track, Value }
+import ./track { Track, Value }
 
 part proofs/phrase
 
 // `start` and `end` count frames from the start of the part.
-pub data Move { start: Int, end: Int, from: Value, to: Value, ease: Ease } where start >= 0
+pub data Move { start: Int, end: Int, from: Value, to: Value, curve: Curve } where start >= 0
 
 pub fn Move.frames(self) -> Int { @end - @start }
 
+// How much of the move's time has gone, from 0 to 1.
+pub fn Move.time_at(self, offset: Int) -> F64 { F64(offset - @start) / F64(@frames()) }
+
 pub fn Move.value_at(self, offset: Int) -> F64 {
-  @ease.between(F64(@from), F64(@to), offset - @start, @frames())
+  @curve.between(F64(@from), F64(@to), offset - @start, @frames())
 }
 
 // This move, in a part that was drawn `drawn` frames long and has been stretched to `frames`.
 pub fn Move.stretched(self, drawn: Length, frames: Int) -> Move {
-  claim if frames == drawn { result == self }
+  claim if frames == drawn { identical(result, self) }
 
   // Stretching never speeds a move up, or pushes it out of its part.
   claim if frames >= drawn and 0 <= @start <= @end <= drawn {
@@ -61,7 +65,8 @@ pub fn Phrase.of(track: Track, start: Int, frames: Length) -> Phrase {
     if not (start < key.frame <= start + frames) { continue }
     end = key.frame - start
     if key.value != value {
-      moves.push(Move { start: offset, end, from: value, to: key.value, ease: key.ease })
+      curve = key.curve_from(value)
+      moves.push(Move { start: offset, end, from: value, to: key.value, curve })
     }
 
     (offset, value) = (end, key.value)

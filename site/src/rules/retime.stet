@@ -1,20 +1,21 @@
 // Writes out what one property does in one caption, as keyframes that need no template to play.
+import ./curve { Curve }
 import ./layer { Property }
 import ./phrase { Move, Phrase }
 import ./rig { Rig }
 import ./timing { Beat, Span, all_suit, first_frame }
-import ./track { Ease, Value }
+import ./track { Value }
 
-// `ease` shapes the move to the next keyframe. If it's none, the value holds until then.
-pub data TimedKey { frame: Int, value: F64, ease: Ease? = none }
+// `curve` shapes the move to the next keyframe. If it's none, the value holds until then.
+pub data TimedKey { frame: Int, value: F64, curve: Curve? = none }
 
 // What a player shows at a frame, as README.md tells it to.
 pub spec fn played(keys: [TimedKey], frame: Int) -> F64 {
   last = keys.last() else return 0.0
   if last.frame <= frame { return last.value }
   earlier = keys[..keys.size - 1]
-  if earlier.last() is some(key) and 0 <= key.frame < frame and key.ease is some(ease) {
-    return ease.between(key.value, last.value, frame - key.frame, last.frame - key.frame)
+  if earlier.last() is some(key) and 0 <= key.frame < frame and key.curve is some(curve) {
+    return curve.between(key.value, last.value, frame - key.frame, last.frame - key.frame)
   }
 
   played(earlier, frame)
@@ -24,7 +25,7 @@ pub spec fn played(keys: [TimedKey], frame: Int) -> F64 {
 pub spec fn is_playable(keys: [TimedKey]) -> Bool {
   keys.size > 0
     and keys[0].frame == 0
-    and keys[keys.size - 1].ease is none
+    and keys[keys.size - 1].curve is none
     and every i in 1..keys.size { 0 <= keys[i - 1].frame < keys[i].frame }
 }
 
@@ -158,7 +159,7 @@ fn Recording.add_move(edit self, start: Int, move: Move) {
   }
 
   if @end() == start + move.start { _ = @keys.pop() }
-  @keys.push(TimedKey { frame: start + move.start, value: F64(move.from), ease: move.ease })
+  @keys.push(TimedKey { frame: start + move.start, value: F64(move.from), curve: move.curve })
   @keys.push(TimedKey { frame: start + move.end, value: F64(move.to) })
   @value = move.to
 }
@@ -185,14 +186,14 @@ fn spell_out(edit keys: List<TimedKey>, arrival: TimedKey) {
   }
 
   departure = copy (keys.last() else return)
-  ease = departure.ease else return
-  keys[keys.size - 1].ease = none
+  curve = departure.curve else return
+  keys[keys.size - 1].curve = none
   frames = arrival.frame - departure.frame
   for offset in 1..frames {
     invariant is_playable(keys) and keys[keys.size - 1].frame == departure.frame + offset - 1
     invariant agree_before(keys, old keys + [arrival], departure.frame + offset)
 
-    value = ease.between(departure.value, arrival.value, offset, frames)
+    value = curve.between(departure.value, arrival.value, offset, frames)
     keys.push(TimedKey { frame: departure.frame + offset, value })
   }
 }

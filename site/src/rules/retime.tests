@@ -8,7 +8,7 @@ fn written(template: Template, duration: Int, layer_index: Int, property: Proper
   spans = lay_out(rig.beats, duration) else panic("that's long enough")
   keys = retime(rig, spans, layer_index, property)
   keys
-    .map(key => "{key.frame}={key.value.to_fixed(0)}{if key.ease is none { "" } else { ">" }}")
+    .map(key => "{key.frame}={key.value.to_fixed(0)}{if key.curve is none { "" } else { ">" }}")
     .join(" ")
 }
 
@@ -29,9 +29,9 @@ test "a cycle that jumps back never puts two keyframes on a frame" {
 // This plays keyframes as another program would, with its own sum for a Bézier curve.
 fn play(keys: [TimedKey], frame: Int) -> F64 {
   at = keys.find_last_where(key => key.frame <= frame) else panic("there's a keyframe at 0")
-  ease = keys[at].ease else return keys[at].value
+  curve = keys[at].curve else return keys[at].value
   time = F64(frame - keys[at].frame) / F64(keys[at + 1].frame - keys[at].frame)
-  var points: List<F64> = [0.0, ease.first_handle, ease.second_handle, 1.0]
+  var points: List<F64> = [0.0, curve.first_handle, curve.second_handle, 1.0]
   for count in reverse 1..4 {
     for i in 0..count { points[i] += (points[i + 1] - points[i]) * time }
   }

@@ -4,6 +4,7 @@ import ./caption { Caption }
 import ./geometry { Measured, TextWidth }
 import ./layer { Anchor, Content, Layer, Property }
 import ./rig { Rig }
+import ./splitting { split_part }
 import ./template { Kind, Part, Template, Words }
 import ./track { Ease, Keyframe, Track, Value }
 
@@ -123,7 +124,7 @@ pub fn edited(edits: [Edit]) -> Template {
       }
       :level(layer, property, level) =>
         template.set_value(id_of(template, layer), property, frames / 2, level.value)
-      :split(frame) => template.split_at(frame % frames)
+      :split(frame) => _ = split_part(edit template, frame % frames) catch _ {}
       :mark(part, kind) => template.parts[part % parts].kind = kind
       :resize(part, wanted) => template.resize_part(part % parts, wanted % 40)
       :remove(part) => template.remove_part(part % parts)

@@ -1,10 +1,8 @@
-import ./layer { Property }
 import ./model { shots }
 import ./presets { Preset }
 import ./rig { Rig }
-import ./samples { Edit, edited }
-import ./template { Template }
-import ./track { Ease, Value }
+import ./samples { Edit, edited, plain }
+import ./track { Ease }
 
 fn values(template: Template, id: Int, property: Property, frames: [Int]) -> List<Value> {
   layer = template.layer(id) else panic("the template has this layer")
@@ -13,13 +11,13 @@ fn values(template: Template, id: Int, property: Property, frames: [Int]) -> Lis
 
 test "Newsroom's underline doesn't stall where it's split" {
   var template = Preset.newsroom.template()
-  template.split_at(32)
+  split_part(edit template, 32)
   expect template.parts.size == 5 and values(template, 5, :wipe, [31, 32, 33]) == [41, 47, 53]
 }
 
 test "Podcast's badge still overshoots once it's split" {
   var template = Preset.podcast.template()
-  template.split_at(3)
+  split_part(edit template, 3)
   expect template.parts.size == 4 and values(template, 6, :scale, [3, 6]) == [92, 111]
 }
 
@@ -36,21 +34,25 @@ fn furthest_apart(one: [F64], other: [F64]) -> F64 {
 }
 
 // Rounding mustn't build up, so each split is compared with the start as well as with the last.
-fn expect_splits_change_nothing(take template: Template, frames: [Int]) {
+// Returns the frames at which a split was refused.
+fn expect_splits_change_nothing(take template: Template, frames: [Int]) -> List<Int> {
+  var refused = List<Int>()
   original = played(template)
   for frame in frames {
     before = played(template)
-    template.split_at(frame)
+    _ = split_part(edit template, frame) catch _ { refused.push(frame) }
     after = played(template)
     expect furthest_apart(after, before) <= 1.0 and furthest_apart(after, original) <= 1.0
   }
+
+  refused
 }
 
 type Frames = List<u8> where it.size <= 6
 
 test "no splits change how any original plays" (edits: List<Edit>, frames: Frames) {
   template = edited(edits)
-  expect_splits_change_nothing(template, frames.map(frame => frame % template.frames()))
+  _ = expect_splits_change_nothing(template, frames.map(frame => frame % template.frames()))
 }
 
 test "nor do splits all along one move, however small or large" (
@@ -65,12 +67,56 @@ test "nor do splits all along one move, however small or large" (
     [Int(from), Int(from) + distance].map(it => (it * times).clamp(property.least, property.most))
   var template = edited([])
   template.layers[2] = template.layers[2].moving(property, (10, ends[0]), (24, ends[1]), ease)
-  expect_splits_change_nothing(template, frames.map(frame => 11 + frame % 13))
+  refused = expect_splits_change_nothing(template, frames.map(frame => 11 + frame % 13))
+  expect refused.is_empty() or ease is :overshoot | :wind_up
 }
 
 test "a preset can be split at every frame, and plays as it did" {
   template = each(Preset.newsroom, Preset.documentary, Preset.podcast).template()
   stride = each(1, 7, template.frames() - 1)
   frames = List.filled_by(template.frames(), index => index * stride % template.frames())
-  expect_splits_change_nothing(template, frames)
+  expect expect_splits_change_nothing(template, frames) == []
+}
+
+// The plate moves from frame 10 to 24. An overshoot passes the value that it ends on at frame 15.
+fn with_move(property: Property, from: Value, to: Value, ease: Ease) -> Template {
+  var template = plain()
+  template.layers[2] = template.layers[2].moving(property, (10, from), (24, to), ease)
+  template
+}
+
+test "a split that no keyframe could keep is refused" {
+  var template = with_move(:x, 0, 100, :overshoot)
+  expect split_part(edit template, 15) fails CannotSplit {
+    layer: "Plate",
+    property: :x,
+    obstacle: :there_and_back,
+  }
+
+  template = with_move(:rotation, 0, 9999, :overshoot)
+  expect split_part(edit template, 18) fails CannotSplit {
+    layer: "Plate",
+    property: :rotation,
+    obstacle: :too_large,
+  }
+}
+
+test "an overshoot that can't be seen is no obstacle" {
+  template =
+    with_move(each(Property.opacity, Property.wipe), 0, 100, each(Ease.overshoot, :wind_up))
+  expect expect_splits_change_nothing(template, [each(11..24)]) == []
+}
+
+test "a half keeps its shape when a value is changed, and its swing doesn't grow" {
+  var template = Preset.newsroom.template()
+  split_part(edit template, 32)
+  template.set_value(5, :wipe, 32, 94)
+  expect values(template, 5, :wipe, [31, 32]) == [2 * 41, 2 * 47]
+
+  // The badge's second half went from 92% to 100% by way of 111%, with a handle 29 past its
+  // end. At frame 8 it now has 200 + 3 × (2/7)² × 5/7 × 29 - (2/7)³ × 108.
+  template = Preset.podcast.template()
+  split_part(edit template, 3)
+  template.set_value(6, :scale, 10, 200)
+  expect values(template, 6, :scale, List.filled_by(11, frame => frame)).max() == 203
 }

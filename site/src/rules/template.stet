@@ -90,7 +90,8 @@ pub fn Template.set_value(edit self, id: Int, property: Property, frame: Int, wa
   value = wanted.clamp(property.least, property.most)
   @change_track(id, property, track => {
     if track.is_animated() {
-      track.put(Keyframe { frame, value, ease: track.ease_at(frame) })
+      piece = track.key_at(frame)?.piece
+      track.put(Keyframe { frame, value, ease: track.ease_at(frame), piece })
     } else {
       track.still = value
     }
@@ -113,28 +114,6 @@ pub fn Template.slide_key(edit self, id: Int, property: Property, from: Int, to:
   var landed = min(to, @frames())
   @change_track(id, property, track => landed = track.slide(from, landed))
   landed
-}
-
-pub fn Template.can_split_at(self, frame: Int) -> Bool {
-  @start_of(@part_at(frame)) < frame < @frames()
-}
-
-// Cuts a part in two. A move that's under way there gets a keyframe, so that it carries on through.
-pub fn Template.split_at(edit self, frame: Int) {
-  if not @can_split_at(frame) { return }
-  index = @part_at(frame)
-  offset = frame - @start_of(index)
-  for layer in copy @layers {
-    for property in layer.animated() {
-      if @phrase(layer, property, index).moves.any(move => move.start < offset < move.end) {
-        @toggle_key(layer.id, property, frame)
-      }
-    }
-  }
-
-  whole = @parts[index]
-  @parts.insert(index + 1, Part { ..whole, name: "{whole.name} 2", frames: whole.frames - offset })
-  @parts[index].frames = offset
 }
 
 // A part keeps a frame for each keyframe of its busiest track, so resizing never loses one.

@@ -1,4 +1,5 @@
 import ./samples { Edit, dot_id, edited, name_id, plain, plate_id }
+import ./splitting { split_part }
 
 fn Template.keys(self, id: Int, property: Property) -> List<(Int, Int)> {
   layer = @layer(id) else panic("the sample has this layer")
@@ -28,7 +29,7 @@ test "a new keyframe takes the value that was showing, and toggles off again" {
 test "splitting anywhere leaves linear moves as they were" {
   var template = plain()
   frame = each(0..=55)
-  template.split_at(frame)
+  split_part(edit template, frame)
   expect template.opacities() == plain().opacities()
   expect template.parts.size == if frame is 0 | 10 | 30 | 50 | 55 { 4 } else { 5 }
 }

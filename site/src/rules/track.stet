@@ -1,7 +1,6 @@
 // The keyframes of one property of one layer, on the template's own timeline.
+import ./curve { Curve, Piece }
 
-// Each ease is a cubic Bézier whose handles are at a third and two thirds of the time. Progress is
-// then a plain polynomial, and other programs can play exactly the same curve.
 pub table Ease | label: Str  | first_handle: F64 | second_handle: F64 {
   linear       | "Linear"    | 1.0 / 3.0         | 2.0 / 3.0
   ease_in      | "Ease in"   | 0.0               | 0.0
@@ -11,22 +10,29 @@ pub table Ease | label: Str  | first_handle: F64 | second_handle: F64 {
   wind_up      | "Wind up"   | 0.0               | -0.6
 }
 
-// How far a move has got at `time`, which runs from 0 to 1.
-pub fn Ease.progress(self, time: F64) -> F64 {
-  left = 1.0 - time
-  3.0 * left * time * (left * @first_handle + time * @second_handle) + time * time * time
-}
-
-pub fn Ease.between(self, from: F64, to: F64, elapsed: Int, frames: Int) -> F64 {
-  from + (to - from) * @progress(F64(elapsed) / F64(frames))
+pub fn Ease.curve(self) -> Curve {
+  Curve { first_handle: @first_handle, second_handle: @second_handle }
 }
 
 // A value is in pixels, percent or degrees. The limit is several screens away.
 pub const largest_value = 9999
 pub type Value = Int where -largest_value <= it <= largest_value, "Enter a number up to 9,999."
 
-// `ease` shapes the move that arrives at this keyframe.
-pub data Keyframe { frame: Int, value: Value, ease: Ease = :smooth }
+// `ease` shapes the move that arrives at this keyframe, unless a split has left that move with just
+// a `piece` of it.
+pub data Keyframe { frame: Int, value: Value, ease: Ease = :smooth, piece: Piece? = none }
+
+// The shape of the move that arrives here from another value.
+pub fn Keyframe.curve_from(self, from: Value) -> Curve {
+  @piece.map(piece => piece.curve_over(F64(@value - from))) else @ease.curve()
+}
+
+// This is none if no ease has the move's shape. Any piece of a straight line is still straight.
+pub fn Keyframe.whole_ease(self) -> Ease? {
+  if @piece is none or @ease == :linear { @ease } else { none }
+}
+
+pub fn Keyframe.with_ease(self, ease: Ease) -> Keyframe { Keyframe { ..self, ease, piece: none } }
 
 // `still` is the property's value for as long as it has no keyframes.
 pub data Track { still: Value = 0, keys: List<Keyframe> = [] }

@@ -5,12 +5,12 @@ fn keyed_at(frames: [Int]) -> Track {
 fn Track.frames(self) -> List<Int> { @keys.map(key => key.frame) }
 
 test "every ease starts at 0 and ends at 1" (ease: Ease) {
-  expect ease.progress(0.0) == 0.0 and ease.progress(1.0) == 1.0
+  expect ease.curve().progress(0.0) == 0.0 and ease.curve().progress(1.0) == 1.0
 }
 
-expect Ease.ease_in.progress(0.5) == 0.125
-expect Ease.ease_out.progress(0.5) == 0.875
-expect Ease.overshoot.progress(0.6) > 1.0
+expect Ease.ease_in.curve().progress(0.5) == 0.125
+expect Ease.ease_out.curve().progress(0.5) == 0.875
+expect Ease.overshoot.curve().progress(0.6) > 1.0
 
 test "a keyframe goes in order, and replaces one on its frame" {
   var track = keyed_at([0, 10])

@@ -1,6 +1,8 @@
 // Where the designer is in the template.
+import widgets/toasts
 import ../rules/layer { Content }
 import ../rules/presets { Preset }
+import ../rules/splitting { split_part }
 import ../rules/template { Template }
 import ./player { player }
 import ./project
@@ -67,6 +69,9 @@ pub fn duplicate_layer(id: Int) {
 
 pub fn split_at_playhead() {
   frame = @playhead.frame
-  project.change_template(it => it.split_at(frame))
+  project.change_template(it => {
+    split_part(edit it, frame) catch refusal { toasts.show(refusal.reason(), kind: :error) }
+  })
+
   select_part(project.template.part_at(frame))
 }

@@ -161,9 +161,10 @@ view PropertyRow(layer: Layer, property: Property) {
       <select
         aria-label="Ease for {property.label}"
         data-tip="How the move arrives here"
-        value={keyframe.ease}
-        on.change={put(Keyframe { ..keyframe, ease: value })}
+        value={keyframe.whole_ease()}
+        on.change={if value is some(ease) { put(keyframe.with_ease(ease)) }}
       >
+        if keyframe.whole_ease() is none { <option value="">"Split curve"</option> }
         for ease in Ease.all { <option value={ease.name}>{ease.label}</option> }
       </select>
     }

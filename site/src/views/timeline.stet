@@ -3,6 +3,7 @@ import icons { Icon }
 import extra/sortable { Sortable }
 import widgets/menus
 import ../rules/layer { Content }
+import ../rules/splitting { can_split }
 import ../rules/template { Part }
 import ../state/drag { percent }
 import ../state/editor
@@ -49,7 +50,7 @@ view Toolbar() {
     <Transport playhead={editor.playhead}/>
     <button
       class="ghost split-part"
-      disabled={not project.template.can_split_at(editor.playhead.frame)}
+      disabled={not can_split(project.template, editor.playhead.frame)}
       on.click={editor.split_at_playhead()}
     >
       <Icon name={icons.scissors}/>"Split part here"

@@ -1,0 +1,102 @@
+// Cuts a part in two, and leaves the original playing as it did.
+import ./curve { Piece }
+import ./layer { Layer, Property }
+import ./phrase { Move, Phrase }
+import ./template { Part, Template }
+import ./track { Keyframe, Track, Value }
+
+// A keyframe can't have a value that's `too_large`, and a move can't go `there_and_back`.
+pub type Obstacle = too_large | there_and_back
+pub data CannotSplit { layer: Text, property: Property, obstacle: Obstacle }
+
+pub fn CannotSplit.reason(self) -> Text {
+  why = match @obstacle {
+    :too_large => "overshoots past 9,999 here, which a keyframe can't hold"
+    :there_and_back => "would end one half where it began, and lose the swing in between"
+  }
+
+  "A split here would change the animation: the {@property.label} of “{@layer}” {why}. Try another frame."
+}
+
+pub fn can_split(template: Template, frame: Int) -> Bool {
+  template.start_of(template.part_at(frame)) < frame < template.frames()
+}
+
+pub fn split_part(edit template: Template, frame: Int) fails CannotSplit {
+  claim if fails { identical(template, old template) }
+
+  if not can_split(template, frame) { return }
+  index = template.part_at(frame)
+  offset = frame - template.start_of(index)
+  var layers = copy template.layers
+  for edit layer in layers {
+    for property in layer.animated() {
+      layer.tracks[property] = split_track(template, layer, property, index, offset)
+    }
+  }
+
+  template.layers = layers
+  whole = template.parts[index]
+  template.parts.insert(index + 1, Part {
+    ..whole,
+    name: "{whole.name} 2",
+    frames: whole.frames - offset,
+  })
+
+  template.parts[index].frames = offset
+}
+
+// A move that's under way gets a keyframe, and each half keeps its own piece of the curve.
+fn split_track(
+  template: Template,
+  layer: Layer,
+  property: Property,
+  index: Int,
+  offset: Int,
+) -> Track fails CannotSplit {
+  (track, start) = (layer.track(property), template.start_of(index))
+  phrase = template.phrase(layer, property, index)
+  move = phrase.moves.first_where(it => it.start < offset < it.end) else return track
+  arrival = track.key_at(start + move.end) else panic("a move ends at a keyframe")
+  whole = unrounded(move, arrival)
+  (first, second) = whole.split(move.time_at(offset))
+
+  // The nearest value may be the one that a half begins or ends with, and that half wouldn't move.
+  values = [first.to.floor(), first.to.ceil()]
+    .sorted_by(it => (it - first.to).abs())
+    .filter_map(it => Value.of(it.to_int_clamped()))
+  for value in values {
+    var halved = copy track
+    halved.put(Keyframe { frame: start + offset, value, ease: arrival.ease, piece: first })
+    halved.put(Keyframe { ..arrival, piece: second })
+    if plays_as(Phrase.of(halved, start, template.parts[index].frames), move, whole, property) {
+      return halved
+    }
+  }
+
+  obstacle: Obstacle = if values.size < 2 { :too_large } else { :there_and_back }
+  fail CannotSplit { layer: layer.name, property, obstacle }
+}
+
+// A half that's split again goes by its own piece, unless its values have been changed since.
+fn unrounded(move: Move, arrival: Keyframe) -> Piece {
+  (from, to) = (F64(move.from), F64(move.to))
+  if arrival.piece is some(piece) and is_near(piece.from, from) and is_near(piece.to, to) {
+    return piece
+  }
+
+  Piece.of(move.curve, from, to)
+}
+
+fn plays_as(phrase: Phrase, move: Move, whole: Piece, property: Property) -> Bool {
+  for offset in move.start..move.end {
+    shown = property.limit(phrase.value_at(offset))
+    wanted = [move.value_at(offset), whole.value_at(move.time_at(offset))]
+    if not wanted.all(value => is_near(shown, property.limit(value))) { return false }
+  }
+
+  true
+}
+
+// This is a little under one pixel, percent or degree, since an export rounds again.
+fn is_near(one: F64, other: F64) -> Bool { (one - other).abs() <= 0.99 }

@@ -1,0 +1,73 @@
+import test_tabs { BrowserTab, css, open_tab }
+import ../state/ruler { Ruler }
+import ./helpers { EvenRuler, clock, parts }
+
+with test_tabs, Ruler = EvenRuler {}
+
+fn go_to_frame(tab: BrowserTab, frame: Int) {
+  now = clock(tab).cut(' ').1?.to_int() else panic("the clock gives a frame")
+  for _ in now..frame { tab.click("Next frame") }
+  for _ in frame..now { tab.click("Previous frame") }
+}
+
+fn wipes(tab: BrowserTab) -> List<Text> {
+  tab.click("Layer Underline")
+  [31, 32, 33].map(frame => {
+    go_to_frame(tab, frame)
+    tab.value("Wipe")
+  })
+}
+
+fn split_newsroom() -> BrowserTab {
+  tab = open_tab("/")
+  go_to_frame(tab, 32)
+  tab.click("Split part here")
+  tab
+}
+
+test "a split keeps its curve through a reload and a file, and one Undo takes it back" {
+  tab = split_newsroom()
+  expect parts(tab)[1..3] == ["Stretchable · 12 f", "Stretchable · 13 f"]
+  expect wipes(tab) == ["41", "47", "53"]
+  tab.click("Save the project as a file")
+  other = open_tab("/", browser: "other")
+  other.add_file("split.json", "application/json", tab.downloads()[0].text().bytes)
+  other.type(css("input[type=file]"), "split.json")
+  other.reload()
+  expect parts(other).size == 5 and wipes(other) == ["41", "47", "53"]
+  tab.click("Undo")
+  expect parts(tab).size == 4 and tab.is_disabled("Undo")
+  expect tab.count(css("[data-property=wipe] .diamond")) == 4
+}
+
+test "an ease replaces just one half's curve" {
+  (arrival, wanted) = each((32, "46 47 53"), (45, "41 47 48"))
+  tab = split_newsroom()
+  tab.click("Layer Underline")
+  go_to_frame(tab, arrival)
+  expect tab.texts(css(".property option:checked")) == ["Split curve"]
+  tab.type("Ease for Wipe", "Smooth")
+  expect tab.texts(css(".property option:checked")) == ["Smooth"]
+  expect not tab.has_text("Ease for Wipe", "Split curve")
+  expect wipes(tab).join(" ") == wanted
+}
+
+test "a split that would change the animation is refused, with the reason" {
+  tab = open_tab("/")
+  tab.click("Layer Name plate")
+  go_to_frame(tab, 14)
+  tab.click("Keyframe for Y")
+  tab.type("Ease for Y", "Overshoot")
+  go_to_frame(tab, 0)
+  tab.type("Y", "200")
+  tab.press("enter")
+  go_to_frame(tab, 5)
+  tab.click("Split part here")
+  expect tab.is_visible(
+    "A split here would change the animation: the Y of “Name plate” would end one half where it began, and lose the swing in between. Try another frame."
+  )
+  expect parts(tab).size == 4
+  go_to_frame(tab, 6)
+  tab.click("Split part here")
+  expect parts(tab).size == 5
+}
