@@ -225,18 +225,26 @@ pub fn Delivery.to_csv_text(self) -> Text {
   var sheet = csv.Writer.for_people(',')
   sheet.write_row([
     "caption", "name", "role", "frames", "layer", "width", "height", "property", "frame", "value",
-    "bezier",
+    "bezier", "layer_number", "anchor", "frame_rate",
   ])
+  (frames, seconds) = @frame_rate
+  rate = if seconds == 1 { "{frames}" } else { "{frames}/{seconds}" }
   for caption in @captions {
-    for layer in caption.layers { write_layer(edit sheet, caption, layer) }
+    for index, layer in caption.layers { write_layer(edit sheet, caption, layer, index + 1, rate) }
   }
 
   // Without a byte-order mark, Excel garbles the accents in people's names.
   "\u{feff}{sheet.take_text()}"
 }
 
-fn write_layer(edit sheet: csv.Writer, caption: OutCaption, layer: OutLayer) {
-  shared: List<Text> = [
+fn write_layer(
+  edit sheet: csv.Writer,
+  caption: OutCaption,
+  layer: OutLayer,
+  number: Int,
+  rate: Str,
+) {
+  before: List<Text> = [
     "{caption.number}",
     caption.name,
     caption.role,
@@ -245,10 +253,11 @@ fn write_layer(edit sheet: csv.Writer, caption: OutCaption, layer: OutLayer) {
     "{layer.width}",
     "{layer.height}",
   ]
+  after: List<Text> = ["{number}", layer.anchor.name, rate]
   for property, keys in layer.keyframes {
     for key in keys {
       bezier = key.bezier.map(handles => handles.map(it => "{it}").join(" ")) else ""
-      sheet.write_row(copy shared + [property, "{key.frame}", "{key.value}", bezier])
+      sheet.write_row(copy before + [property, "{key.frame}", "{key.value}", bezier] + copy after)
     }
   }
 }

@@ -2,6 +2,7 @@
 import ./layer { Layer }
 import ./model { limited_pose }
 import ./presets { Preset }
+import ./rate { Rate }
 import ./rig { Pose }
 import ./samples { Edit, edited, measured, plain, with_role }
 import ./splitting { split_part }
@@ -12,7 +13,15 @@ data ReadFile { captions: List<ReadCaption>, left_out: List<ReadNumber> }
 data ReadNumber { number: Int }
 data ReadCaption { number: Int, frames: Int, parts: List<ReadPart>, layers: List<ReadLayer> }
 data ReadPart { kind: Text, frames: Int, held: Int }
-data ReadLayer { name: Text, width: Int, height: Int, keyframes: Map<Text, List<ReadKey>> }
+
+data ReadLayer {
+  name: Text,
+  width: Int,
+  height: Int,
+  anchor: Text,
+  keyframes: Map<Text, List<ReadKey>>,
+}
+
 data ReadKey { frame: Int, value: F64, bezier: List<F64> = [] }
 ReadFile is Json
 
@@ -102,20 +111,20 @@ fn expect_parts(template: Template, read: ReadCaption) {
   expect end == read.frames
 }
 
-// Layers may share a name, so a layer begins wherever `x` has its first keyframe.
+// Layers may share a name, so they're told apart by their numbers.
 fn layers_in(rows: [List<Text>], caption: Caption) -> List<ReadLayer> {
   var layers = List<ReadLayer>()
   for row in rows.filter(it => it[0] == "{caption.number}") {
     expect row[1] == caption.words.name and row[2] == caption.words.role
     expect row[3].to_int() == caption.schedule.frames
-    if row[7] == "x" and row[8] == "0" {
+    if whole(row[11]) > layers.size {
       (width, height) = (whole(row[5]), whole(row[6]))
-      layers.push(ReadLayer { name: row[4], width, height, keyframes: Map() })
+      layers.push(ReadLayer { name: row[4], width, height, anchor: row[12], keyframes: Map() })
     }
 
     bezier = row[10].words().list().map(it => number(it))
     key = ReadKey { frame: whole(row[8]), value: number(row[9]), bezier }
-    layers[layers.size - 1].keyframes.get_or_insert(row[7], []).push(key)
+    layers[whole(row[11]) - 1].keyframes.get_or_insert(row[7], []).push(key)
   }
 
   layers
@@ -214,6 +223,13 @@ test "the JSON has the picture, the font, the rate, and how each layer looks" {
       `false "#000050" "left" 0`,
       `"Poet" false "#ffffff" "left" 0`,
     ]
+}
+
+test "every row of the CSV ends with the frame rate" {
+  (rate, written) = each((Rate.fps_25, "25"), (Rate.fps_60, "60"), (Rate.ntsc_24, "24000/1001"))
+  rig = Rig(Template { ..plain(), rate })
+  rows = csv.rows(Delivery(rig, captions_for(rig, 125)).to_csv_text(), ',')
+  expect rows.size > 1 and rows[1..].all(row => row[13..] == [written])
 }
 
 fn fields(object: json.Node, names: [Str]) -> Text {

@@ -1,6 +1,6 @@
 import csv
 import json
-import test_tabs { css }
+import test_tabs { css, open_tab }
 import ../state/ruler { Ruler }
 import ./helpers { EvenRuler, go_to, open_with_list }
 
@@ -47,11 +47,24 @@ test "the CSV has a row for each keyframe, and can't run a name as a formula" {
   file = tab.downloads()[0]
   expect file.body.starts_with("\u{feff}")
   expect csv.rows(file.text(), ',')[..4].map(cells => cells.join(",")) == [
-    "caption,name,role,frames,layer,width,height,property,frame,value,bezier",
-    "1,'=Ann,Cook,175,Name,136,68,x,0,160,",
-    "1,'=Ann,Cook,175,Name,136,68,x,6,160,0.3333 1 0.6667 1",
-    "1,'=Ann,Cook,175,Name,136,68,x,18,196,",
+    "caption,name,role,frames,layer,width,height,property,frame,value,bezier,layer_number,anchor,frame_rate",
+    "1,'=Ann,Cook,175,Name,136,68,x,0,160,,1,left,25",
+    "1,'=Ann,Cook,175,Name,136,68,x,6,160,0.3333 1 0.6667 1,1,left,25",
+    "1,'=Ann,Cook,175,Name,136,68,x,18,196,,1,left,25",
   ]
+}
+
+test "the example's CSV gives each layer's number and anchor, and the frame rate" {
+  (choice, rate) = each(("25 fps", "25"), ("29.97 fps", "30000/1001"))
+  tab = open_tab("/")
+  tab.click("Template")
+  tab.type("Frame rate", choice)
+  tab.click("Export")
+  tab.click("Download CSV")
+  rows = csv.rows(tab.downloads()[0].text(), ',')
+  expect rows[1][7..].join(",") == "x,0,160,,1,left,{rate}"
+  dots = rows.filter(row => row[4] == "Dot")
+  expect Set.of(dots.map(row => row[11..].join(","))) == Set.of(["3,center,{rate}"])
 }
 
 test "with nothing ready there's nothing to download, and a flagged caption is a click away" {
