@@ -1,18 +1,11 @@
 import json
-import test_tabs { BrowserTab, css, open_tab }
+import test_tabs { BrowserTab, css }
 import ../rules/roster { read_list }
 import ../rules/sheets { Sheet, number_in }
 import ../state/ruler { Ruler }
-import ./helpers { EvenRuler, go_to, statuses }
+import ./helpers { EvenRuler, go_to, offer, statuses }
 
 with test_tabs, Ruler = EvenRuler {}
-
-fn offer(text: Str) -> BrowserTab {
-  tab = open_tab("/")
-  tab.click("Paste list")
-  tab.paste("List", text)
-  tab
-}
 
 // A test that calls this runs once with commas, and once with tabs.
 fn offer_lines(lines: [Str]) -> BrowserTab { offer(lines.join("\n").replace(",", each(",", "\t"))) }
@@ -156,11 +149,13 @@ fn cells_named_by(sentence: Str, sheet: Sheet) -> List<Text> {
   cells
 }
 
-// This stops short of the Check screen, which needs Chromium, and would take seconds for each
-// sheet.
+// This pastes the header alone, since a table of captions needs Chromium, and would take seconds
+// for each sheet.
 test "the columns that the dialog names are the ones that are read" (sheet: Sheet) {
   set_time_limit(120s)
-  tab = offer(sheet.text())
+  header = sheet.text().lines()[0]
+  expect read_list(header).header == read_list(sheet.text()).header
+  tab = offer(header)
   said = sources(tab)
   named = said.map(sentence => cells_named_by(sentence, sheet))
   unit = if said[2].ends_with(", in frames.") { "f" } else { "" }

@@ -50,10 +50,16 @@ pub fn statuses(tab: BrowserTab) -> List<Text> { tab.texts(css("td .flags")) }
 pub fn counts(tab: BrowserTab) -> List<Text> { tab.texts(css(".segmented button")) }
 pub fn verdict(tab: BrowserTab) -> List<Text> { tab.texts(css(".verdict p")) }
 
-pub fn open_with_list(list: Str) -> BrowserTab {
+// Opens the page, and pastes a list without accepting it.
+pub fn offer(list: Str) -> BrowserTab {
   tab = open_tab("/")
   tab.click("Paste list")
   tab.paste("List", list)
+  tab
+}
+
+pub fn open_with_list(list: Str) -> BrowserTab {
+  tab = offer(list)
   tab.click("Replace the list")
   tab
 }

@@ -5,6 +5,7 @@ import widgets/dialog
 import ../rules/roster { Entry, Header, Roster, read_list }
 import ../state/project
 import ../state/review
+import ./list_preview { ListPreview }
 
 type Reading = readable(Roster) | unreadable(line: Int)
 
@@ -28,35 +29,45 @@ pub view PasteDialog(pasted: Text) {
   }
 
   <dialog.AlertDialog aria-label="Paste a list" class="paste" on.close={review.close_paste()}>
-    <uploads.DropZone class="stack" on.files={for file in value { open_file(file) }}>
+    <uploads.DropZone class="stack contents" on.files={for file in value { open_file(file) }}>
       <h2>"Paste a list"</h2>
-      <p class="muted">
-        "Give each caption a line with a name, a role and a screen time. Cells from a spreadsheet work too. A time can be 4.5, 110f or 00:00:04:10."
-      </p>
-      // A spreadsheet copies a picture with its cells, which the drop zone would take for a file.
-      <textarea
-        aria-label="List"
-        autofocus
-        spellcheck="false"
-        placeholder="Ingrid Solberg, Harbor pilot, 4.5"
-        value={edit @text}
-        on.input={@is_file_unreadable = false}
-        on.paste={event.stop_propagation()}
-      ></textarea>
-      <p class="found" role="status">
-        if @is_file_unreadable {
-          <span class="danger">
-            "That file isn't UTF-8 text. Copy its cells, and paste them here."
-          </span>
-        } else if @reading is :unreadable(line) {
-          <span class="danger">"Line {line} can't be read. Check its quotation marks."</span>
+      <div class="sides">
+        <div class="stack">
+          <p class="muted">
+            "Give each caption a line with a name, a role and a screen time. Cells from a spreadsheet work too. A time can be 4.5, 110f or 00:00:04:10."
+          </p>
+          // A spreadsheet copies a picture with its cells, which the drop zone would take for a
+          // file.
+          <textarea
+            aria-label="List"
+            autofocus
+            spellcheck="false"
+            placeholder="Ingrid Solberg, Harbor pilot, 4.5"
+            value={edit @text}
+            on.input={@is_file_unreadable = false}
+            on.paste={event.stop_propagation()}
+          ></textarea>
+          <p class="found" role="status">
+            if @is_file_unreadable {
+              <span class="danger">
+                "That file isn't UTF-8 text. Copy its cells, and paste them here."
+              </span>
+            } else if @reading is :unreadable(line) {
+              <span class="danger">"Line {line} can't be read. Check its quotation marks."</span>
+            } else {
+              {summary(@entries)}
+            }
+          </p>
+          <div class="sources" role="status">
+            if @reading is :readable(found) and found.header is some(header) {
+              <Sources header={header}/>
+            }
+          </div>
+        </div>
+        if @entries.is_empty() {
+          <p class="empty wide-only">"Your captions will show here."</p>
         } else {
-          {summary(@entries)}
-        }
-      </p>
-      <div class="sources" role="status">
-        if @reading is :readable(found) and found.header is some(header) {
-          <Sources header={header}/>
+          <ListPreview entries={@entries}/>
         }
       </div>
       <footer class="row">

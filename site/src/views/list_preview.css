@@ -1,0 +1,7 @@
+.preview { max-height: min(28rem, 55dvh) }
+.preview :global(table) { min-width: 0 !important }
+.words { overflow-wrap: anywhere }
+
+@media (width < 860px) {
+  .preview { max-height: 35dvh }
+}
