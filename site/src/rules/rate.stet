@@ -22,6 +22,12 @@ pub fn Rate.nominal(self) -> Int { @frames.ceil_div(@seconds) }
 
 pub fn Rate.longest_caption(self) -> Int { longest_minutes * 60 * @nominal() }
 
+// Such a screen time is allowed, but may be a slip, as "4:10" is for four seconds and ten frames.
+pub fn Rate.is_over_a_minute(self, frames: Int?) -> Bool {
+  minute = @read_time("60") else panic("a minute is a screen time")
+  frames is some(count) and count > minute
+}
+
 // Two decimals tell every frame from the next, so this reads back as the same number of frames.
 pub fn Rate.in_seconds(self, frames: Int) -> Text {
   "{(F64(frames) / @per_second()).to_fixed(2)} s"

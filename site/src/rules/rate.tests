@@ -48,3 +48,9 @@ test "every length that the page shows reads back as itself" (rate: Rate, frames
   if not (1 <= frames <= rate.longest_caption()) { return }
   expect rate.read_time(rate.in_seconds(frames)) == Int(frames)
 }
+
+test "a minute is the frames that 60 gives" {
+  (rate, minute) = each((Rate.fps_25, 1500), (Rate.ntsc_24, 1439), (Rate.ntsc_30, 1798))
+  expect not rate.is_over_a_minute(minute) and rate.is_over_a_minute(minute + 1)
+  expect not rate.is_over_a_minute(none)
+}

@@ -54,7 +54,10 @@ fn expect_in_view(tab: BrowserTab, target: Str, width: Int, bottom: F64) {
 test "the last of 2,000 rows can be reached, and the buttons stay in view" {
   set_time_limit(120s)
   (width, height) = each((1280, 800), (900, 420), (390, 700))
-  lines = List.filled_by(2000, index => "{index},Guest {index + 1},Cook,4")
+
+  // A row that's marked as over a minute is taller than the rest.
+  times = ["90", "4", "4"]
+  lines = List.filled_by(2000, index => "{index},Guest {index + 1},Cook,{times[index % 3]}")
   tab = offer("#,Name,Role,Duration\n{lines.join("\n")}")
   tab.resize(width, height)
   expect_in_view(tab, "Replace the list", width, F64(height))

@@ -1,6 +1,7 @@
 // Offers the keyframes of the captions that are ready, and says which are left out.
 import icons { Icon }
 import widgets/dialog
+import ../rules/caption { Caption }
 import ../rules/delivery { Delivery }
 import ../state/project
 import ../state/review
@@ -19,6 +20,9 @@ fn download_csv() {
 pub view ExportDialog(on.close) {
   live flagged = project.captions.filter(caption => not caption.is_ready())
   live ready = project.captions.size - @flagged.size
+  live rate = project.template.rate
+  live long =
+    project.captions.filter(it => it.is_ready() and @rate.is_over_a_minute(it.schedule.frames))
 
   <dialog.Dialog aria-label="Export keyframes" on.close={on.close()}>
     <div class="stack">
@@ -37,20 +41,25 @@ pub view ExportDialog(on.close) {
           "This browser can't find “{project.template.font}”, so the widths are for another font."
         </p>
       }
+      if not @long.is_empty() {
+        <h3 class="warning">
+          "{@long.size.with_noun("ready caption runs", "ready captions run")} over a minute"
+        </h3>
+        <ul class="long">
+          for caption in @long key caption.number {
+            <li>
+              <CaptionLink caption={caption} on.follow={on.close()}/>
+              <span>{@rate.in_seconds(caption.schedule.played_frames())}</span>
+            </li>
+          }
+        </ul>
+      }
       if not @flagged.is_empty() {
         <h3>"{@flagged.size} flagged, and left out"</h3>
         <ul class="left-out">
           for caption in @flagged key caption.number {
             <li>
-              <button
-                class="link"
-                on.click={
-                  review.look_at(caption.number)
-                  on.close()
-                }
-              >
-                "{caption.number}. {caption.words.name}"
-              </button>
+              <CaptionLink caption={caption} on.follow={on.close()}/>
               <Status caption={caption}/>
             </li>
           }
@@ -67,4 +76,16 @@ pub view ExportDialog(on.close) {
       </footer>
     </div>
   </dialog.Dialog>
+}
+
+view CaptionLink(caption: Caption, on.follow) {
+  <button
+    class="link"
+    on.click={
+      review.look_at(caption.number)
+      on.follow()
+    }
+  >
+    "{caption.number}. {caption.words.name}"
+  </button>
 }

@@ -38,9 +38,14 @@ pub view ListPreview(entries: List<Entry>) {
 }
 
 view Time(frames: Int?) {
-  if frames is some(count) {
-    <span>{project.template.rate.in_seconds(count)}</span>
-  } else {
-    <span class="badge danger">"No time"</span>
-  }
+  rate = project.template.rate
+
+  <div class="time">
+    if frames is some(count) {
+      <span>{rate.in_seconds(count)}</span>
+    } else {
+      <span class="badge danger">"No time"</span>
+    }
+    if rate.is_over_a_minute(frames) { <span class="badge warning">"Over a minute"</span> }
+  </div>
 }

@@ -19,6 +19,8 @@ pub view PasteDialog(pasted: Text) {
   var is_file_unreadable = false
   live reading = try_reading(@text)
   live entries: List<Entry> = if @reading is :readable(found) { found.entries } else { [] }
+  live times = @entries.map(entry => project.template.rate.read_time(entry.time))
+  live long = @times.count(frames => project.template.rate.is_over_a_minute(frames))
 
   action open_file(file: File) {
     restart if running
@@ -55,7 +57,13 @@ pub view PasteDialog(pasted: Text) {
             } else if @reading is :unreadable(line) {
               <span class="danger">"Line {line} can't be read. Check its quotation marks."</span>
             } else {
-              {summary(@entries)}
+              {summary(@times)}
+            }
+            if @long > 0 {
+              " "
+              <span class="warning">
+                "{@long.with_noun("caption runs", "captions run")} over a minute."
+              </span>
             }
           </p>
           <div class="sources" role="status">
@@ -128,10 +136,10 @@ view Sources(header: Header) {
   }
 }
 
-fn summary(entries: [Entry]) -> Text {
-  if entries.is_empty() { return "Paste above, or drop a CSV file here." }
-  found = "Found {entries.size.with_noun("caption", "captions")}"
-  untimed = entries.count(entry => project.template.rate.read_time(entry.time) is none)
+fn summary(times: [Int?]) -> Text {
+  if times.is_empty() { return "Paste above, or drop a CSV file here." }
+  found = "Found {times.size.with_noun("caption", "captions")}"
+  untimed = times.count(frames => frames is none)
   if untimed == 0 {
     "{found}."
   } else {
