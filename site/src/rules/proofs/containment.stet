@@ -71,6 +71,8 @@ proof fn a_frame_has_room(
   where_a_frame_comes_from(rig.beats[part], spans[part], offset, 0)
   prove offset <= frame
   prove times_covered(rig.stills, part, drawn, needs_role) == 1
+
+  // So there's a still that stands for this frame, and `has_room` has judged it.
   prove any still in rig.stills { still.covers(part, drawn, needs_role) }
   if rig.stills.first_where(it => it.covers(part, drawn, needs_role)) is some(still)
       and rig.scene(spans, frame) returns scene {

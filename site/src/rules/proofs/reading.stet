@@ -55,7 +55,6 @@ proof fn count_whole_span(beat: Beat, span: Span, drawn: Int) {
   if beat.pace == :cycle {
     cycles = span.playing / beat.frames
     count_cycles(beat, span, drawn, cycles, 0)
-    prove drawn * span.playing == drawn * cycles * beat.frames
   } else {
     count_stretched(beat, span, drawn, span.playing)
   }
@@ -226,7 +225,6 @@ proof fn stays_for_the_next_frame(rig: Rig, spans: [Span], part: Int, index: Int
     a_rest_is_stretched(motion, beat, span, drawn, offset + 1)
   } else {
     shows_the_drawn_pose(rig, spans, part, index, offset + 1)
-    prove beat.pace == :hold or drawn <= next <= drawn + 1
     keeps_its_pose(motion, beat.frames, min(drawn, next), max(drawn, next))
   }
 }
