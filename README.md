@@ -63,7 +63,7 @@ These are **only tested**:
 - On generated templates: keyframes.json, played as this README describes it, matches the page in every frame, to within its rounding. keyframes.csv has the same keyframes. The longer screen time that's offered is the first that clears the flag.
 - On generated templates: splitting a part, once or many times, leaves the whole original as it was, and deleting one leaves the others, as "Smaller rules" says. A split move is exported as it was.
 - On generated headers: each field gets the column and the unit that the rules above say, and the paste dialog names the same columns. Quoted cells are read as they were meant, and nothing past a header's end makes a screen time but its decimals. A count of frames is read as it was meant, or not at all.
-- On examples: how spare frames are shared, text widths, reading lists and screen times, the rest of keyframes.json, editing, undo, saving, and what the page draws.
+- On examples: how spare frames are shared, text widths, reading lists and screen times, that the paste dialog's table has the captions that you then get, the warnings about a minute, the rest of keyframes.json, editing, undo, saving, and what the page draws.
 
 ## Smaller rules
 
@@ -71,7 +71,7 @@ These are **only tested**:
 - A name isn't flagged for being covered by another layer, or for having no layer.
 - Reading time is the name's and role's characters at 15 a second, which you can change, and at least a second. It rounds up to a frame, and leaves out a text that no layer shows.
 - A stretchable part that has a move never gets shorter than it was drawn, so draw it at its quickest.
-- A repeating part may play no cycle. If none fits, it's held still throughout, in the pose that it ends in. A cycle that a caption doesn't play can't make it overflow.
+- A repeating part may play no cycle. If none fits, it's held still throughout, in the pose that it ends in. A cycle that a caption doesn't play can't make it overflow, though that pose can.
 - Spare frames are shared among the flexible parts in proportion to their lengths. A short caption loses its still stretchable parts before it loses a cycle. It never gives up a cycle to be readable, so a longer one can be flagged where a shorter one is Ready.
 - A move never crosses from one part into the next. It begins at the keyframe before it, or at the start of its part if that's later.
 - A caption overflows if, while it's being read, a text leaves the box that it must fit inside, or a text or anything tied to one leaves the middle 90% of the 1920 × 1080 picture. It's judged wherever its words are still: in its own frames, in the original's frames of the parts that it plays, and in the pose that each middle part ends in.
@@ -82,7 +82,7 @@ These are **only tested**:
 - A screen time rounds to the nearest frame, and is at most ten minutes. Timecodes are non-drop. A new frame rate keeps each part's number of frames.
 - A caption that runs over a minute isn't flagged for it, but may be a slip, since `4:10` is 250 seconds. So the paste dialog counts such captions and marks their rows, and the Export dialog names the ready ones, with their times. A minute is the frames that `60` gives.
 - Splitting a part leaves every frame of the original as it was, to within one pixel, percent or degree, however often you split. A move that's under way gets a keyframe, and each half keeps its piece of the curve, shown as "Split curve". Choosing an ease for a half replaces just that piece. If you change a value, the half keeps its shape, and any overshoot keeps its size.
-- A split that can't keep a curve is refused, with the reason. That's where an overshoot is past 9,999, or is passing through the very value that its move begins or ends with.
+- A split that can't keep a curve is refused, with the reason. That's where an overshoot is past 9,999, or where one half would end on the value that it began with, and lose the swing in between.
 - Deleting the first part leaves the rest as they were. Deleting any other leaves those before it alone, and what follows goes on from them.
 - A typed number counts at Enter or on leaving its field, for the layer and frame that it was typed for.
 - A list with a quote that opens a cell and never closes is refused, with the line's number.
