@@ -11,9 +11,9 @@ It's written in Stet, whose pages are experimental. It has only been tried in Ch
 ## Using it
 
 1. **Design.** Start from a preset. Split the timeline into parts, and mark each as fixed, stretchable or repeating. Drag layers, keyframes and the ends of parts. Tie a box's width to the name, the role or the wider of the two.
-2. **Paste list.** Give each caption a line with a name, a role and a screen time, such as `4.5`, `110f` or `00:00:04:10`. Cells from a spreadsheet and CSV files work too, with or without a header. As you type, a table shows the captions that you'd get: each one's name, role and screen time.
+2. **Paste list.** Give each caption a line with a name, a role and a screen time, such as `4.5`, `110f` or `00:00:04:10`. Cells from a spreadsheet and CSV files work too, with or without a header. As you type, a table shows the captions that you'd get: each one's name, role and screen time, and its In and Out if the list has any.
 3. **Check.** Scrub any caption beside the original. A flagged one says what's wrong, and offers a longer screen time if that would help. **Wall** plays them all together.
-4. **Export** the keyframes of those that are ready, as JSON or CSV.
+4. **Export** those that are ready, as pictures with an edit list, or as keyframes in JSON or CSV. Check also offers one caption's pictures.
 
 Your work is kept in the browser, and can be saved as a file. Press `?` for the keys.
 
@@ -26,12 +26,45 @@ The header is the first line with two known headings, or else the very first lin
 | Name | Name, Full name, Speaker |
 | Role | Role, Job title, Job, Position, Title |
 | Screen time | Screen time, Duration, Length, Seconds, On screen, Secs, Frames, Time |
+| In | In, TC In, Start |
+| Out | Out, TC Out, End |
 
 - A heading is matched without regard to case, or to a closing "(s)", "(sec)", "(secs)", "(seconds)", "(f)" or "(frames)". Of two that match alike, the first is taken, except that plain "Time" is always the last choice.
 - Under "Frames", or a screen time's heading that ends in "(f)" or "(frames)", a bare number counts frames, and is "No time" unless it's whole. So `110` and `110.0` become `110f`. One with exactly three digits after a comma or a point is "No time" too, since `1,000` or `1.000` could be one frame or a thousand. Write `1000`. A timecode, or a time with its own unit, is read as anywhere else.
-- A name, role or screen time that has no known heading is left empty. The one exception is a header of exactly three columns with the name first. There the role, and then the screen time, takes the first column that's left if it has no known heading.
-- A line with anything past its header's last column is flagged "No time", since its columns may have slipped. But a decimal comma, as in `4,5`, is put back if the screen time is the last column, and the one before it isn't ignored.
-- Before you accept a list, the paste dialog says which heading gives the name, the role and the screen time, which of those it found no column for, and which columns it ignores. You can retype a heading right there.
+- A name, role or screen time that has no known heading is left empty. The one exception is a header of exactly three columns with the name first. There the role, and then the screen time, takes the first column that's left if it has no known heading. A column that's headed as an In or an Out is never taken.
+- A line with anything past its header's last column is flagged "No time", since its columns may have slipped, even if it has an In and an Out. But a decimal comma, as in `4,5`, is put back if the screen time is the last column, and the one before it isn't ignored.
+- Before you accept a list, the paste dialog says which heading gives the name, the role and the screen time, which of those it found no column for, which give an In and an Out, and which columns it ignores. You can retype a heading right there.
+
+## A place in the edit
+
+A caption may have an In and an Out, from the list or typed in Check. Out is the first frame after the caption.
+
+- Each is a timecode, HH:MM:SS:FF, with two digits in each place. It's kept as written when the frame rate changes.
+- An empty screen time is Out minus In, and an empty Out is In plus the screen time. Check shows the one that it worked out in gray.
+- Typing or accepting a screen time replaces the written Out, and typing an Out replaces the screen time. Emptying one leaves the other.
+- At 29.97 and 59.94, the Template tab has a Drop-frame switch. When it's on, In and Out count drop-frame, take a colon or a semicolon before the frames, and are written out with a semicolon. Otherwise a semicolon can't be read. At other rates the switch is remembered, and does nothing. It never changes how a screen time is read.
+- A caption is flagged "Bad timecode" if either can't be read or doesn't exist, an Out has no In or isn't after it, they disagree with the screen time, or the Out reaches 24 hours. It then has no place.
+- If a good In and Out are over ten minutes apart, or the screen time beside them can't be read, the caption is "No time", and keeps its place.
+- Captions that share a frame are all flagged "Overlaps", even if one is flagged already. Each names the first in the list that it meets, and by how many frames. Touching is fine, and a caption without a place overlaps nothing.
+- A longer screen time isn't offered if it would overlap, or take the Out to 24 hours. Check says so, and names the first caption in the list that's in the way.
+
+## The pictures
+
+"Download pictures" gives a ZIP with a folder for each ready caption. That has a 1920 × 1080 PNG for each frame, on a transparent background, such as `002_Ann_Lee/002_Ann_Lee_00000.png`.
+
+- A folder's name is the caption's number and the name's runs of letters and digits, cut to 60 characters. An accent is joined to its letter where Unicode has one character for both, and is never cut off from it.
+- If any of the captions has a place, there's also `captions.edl`, a CMX 3600 edit list with an event for each placed one, in order of In.
+- The pictures are of the project as it was when you pressed the button, so you can go on working. One job runs at a time, and canceling it downloads nothing more.
+- **One job can have 20,000 pictures,** which is 13 minutes 20 seconds of captions at 25 frames a second. A larger one is refused before it starts. The example list has 4,780.
+- A job of over 5,000 pictures comes as several ZIPs of whole captions, so let the browser download several files if it asks. Each has the whole edit list, so unpack them all into one folder.
+
+To get them into an edit:
+
+1. Import each folder as an image sequence, with straight (not premultiplied) alpha.
+2. **Set each clip's frame rate to the project's,** since a PNG has none and an editor will assume its own. At any other rate the caption has the wrong length and speed.
+3. Import `captions.edl` into a timeline of that rate, with the same drop-frame setting, and link each event to the clip that it names. The edit list doesn't give the rate either, and takes each clip to start at 00:00:00:00.
+
+**No video editor was tried.**
 
 ## The rules that it keeps
 
@@ -79,7 +112,7 @@ These are **only tested**:
 - A text counts as a rectangle as high as its font size, and a box as one with square corners. Each is taken as it's wiped, scaled and turned.
 - A box that's tied to an empty text isn't drawn.
 - Text is measured by the browser, so widths depend on the fonts that it has. The page says if the font is missing.
-- A screen time rounds to the nearest frame, and is at most ten minutes. Timecodes are non-drop. A new frame rate keeps each part's number of frames.
+- A screen time rounds to the nearest frame, and is at most ten minutes. A timecode that's given as a screen time is non-drop. A new frame rate keeps each part's number of frames.
 - A caption that runs over a minute isn't flagged for it, but may be a slip, since `4:10` is 250 seconds. So the paste dialog counts such captions and marks their rows, and the Export dialog names the ready ones, with their times. A minute is the frames that `60` gives.
 - Splitting a part leaves every frame of the original as it was, to within one pixel, percent or degree, however often you split. A move that's under way gets a keyframe, and each half keeps its piece of the curve, shown as "Split curve". Choosing an ease for a half replaces just that piece. If you change a value, the half keeps its shape, and any overshoot keeps its size.
 - A split that can't keep a curve is refused, with the reason. That's where an overshoot is past 9,999, or where one half would end on the value that it began with, and lose the swing in between.
@@ -91,7 +124,7 @@ These are **only tested**:
 
 ## The exported keyframes
 
-keyframes.json has the picture's size, the font, the `frame_rate` as a fraction, the ready `captions`, and the reasons for those `left_out`. Each caption has its `parts`, and its `layers` from front to back. A layer has its size, color and anchor, a `text` unless it's a box, and `keyframes` for each property:
+keyframes.json has the picture's size, the font, the `frame_rate` as a fraction, the ready `captions`, and the reasons for those `left_out`. Each caption has its `in` and `out` timecodes if it has a place, its `parts`, and its `layers` from front to back. A layer has its size, color and anchor, a `text` unless it's a box, and `keyframes` for each property:
 
     "x": [{"frame": 0, "value": 160},
           {"frame": 6, "value": 160, "bezier": [0.3333, 1, 0.6667, 1]},
@@ -103,7 +136,7 @@ keyframes.json has the picture's size, the font, the `frame_rate` as a fraction,
 - `x` and `y` place the anchor, which is halfway down the layer, in pixels from the top left. A text's `height` is its font size.
 - `rotation` is in degrees clockwise. `wipe`, `scale` and `opacity` are percentages. An ease can overshoot, and so can a keyframe that a split has put on it, so keep all three from going below 0, and `wipe` and `opacity` from going above 100.
 
-keyframes.csv has the same keyframes, one to a row, and in the same order. Its last three columns are `layer_number`, which counts from 1 at the front and tells apart layers that share a name, `anchor`, and `frame_rate`, which is a whole number such as `25` or else a fraction such as `30000/1001`. A text that a spreadsheet would run as a formula, such as `@annlee`, gets a `'` before it. Neither is a video editor's own format, so importing one takes a script.
+keyframes.csv has the same keyframes, one to a row, and in the same order. Its last five columns are `layer_number`, which counts from 1 at the front and tells apart layers that share a name, `anchor`, `frame_rate`, which is a whole number such as `25` or else a fraction such as `30000/1001`, and `in` and `out`, which are empty without a place. A text that a spreadsheet would run as a formula, such as `@annlee`, gets a `'` before it. Neither is a video editor's own format, so importing one takes a script.
 
 ## The code
 
