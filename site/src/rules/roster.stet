@@ -5,8 +5,9 @@ import unicode
 import ./rate { Rate, counted_in_frames, without_unit }
 import ./template { Words }
 
-// `time` is kept as it was written, so "4.5" stays 4.5 seconds if the frame rate changes.
-pub data Entry { name: Text, role: Text = "", time: Text = "" }
+// `time` is kept as it was written, so "4.5" stays 4.5 seconds if the frame rate changes. So are
+// `start` and `end`, which are the In and the Out.
+pub data Entry { name: Text, role: Text = "", time: Text = "", start: Text = "", end: Text = "" }
 
 pub fn Entry.words(self) -> Words { Words { name: tidy(@name), role: tidy(@role) } }
 
@@ -75,7 +76,11 @@ pub fn Header.ignored(self) -> List<Int> {
   // Every column either gives a field or is said to be ignored, and none is both.
   claim every index in 0..@headings.size {
     result.has(index)
-      != (index == @columns.name or index == @columns.role or index == @columns.time)
+      != (index == @columns.name
+        or index == @columns.role
+        or index == @columns.time
+        or index == @columns.start
+        or index == @columns.end)
   }
 
   List.filled_by(@headings.size, index => Int(index)).filter(index => @columns.ignores(index))
@@ -98,6 +103,8 @@ fn Header.with_unit(self, take entry: Entry) -> Entry {
 fn Header.read(self, cells: [Text], separator: csv.Separator) -> Entry {
   claim result.name == cell_at(cells, @columns.name)
   claim result.role == cell_at(cells, @columns.role)
+  claim result.start == cell_at(cells, @columns.start)
+    and result.end == cell_at(cells, @columns.end)
   spec own_time = cell_at(cells, @columns.time)
   claim if cells.size <= @columns.count { result.time == own_time }
 
@@ -105,7 +112,7 @@ fn Header.read(self, cells: [Text], separator: csv.Separator) -> Entry {
   // or is set off by a bar, which no screen time has.
   claim result.time == own_time
     or result.time == ""
-    or (@columns == usual_columns and result.time.has('|'))
+    or ((@columns == usual_columns or @columns.end is not none) and result.time.has('|'))
     or (separator == ','
       and own_time != ""
       and @columns.time == @columns.count - 1
@@ -122,22 +129,30 @@ fn Header.read(self, cells: [Text], separator: csv.Separator) -> Entry {
     and cell_at(cells, last) != ""
     and cell_at(cells, last + 1) != ""
   if has_decimal_comma and not @columns.ignores(last - 1) { return entry }
-  if @columns != usual_columns { return Entry { ..entry, time: "" } }
+  if @columns != usual_columns and @columns.end is none { return Entry { ..entry, time: "" } }
 
-  // This is most often a role with a comma in it, so the rest of the line is left in view.
+  // This is most often a role with a comma in it, so the rest of the line is left in view. Beside
+  // an Out, an empty time wouldn't be flagged.
   Entry {
     ..entry,
-    time: "{cell_at(cells, last)} | {filled_from(cells, last + 1).map(tidy).join(" | ")}",
+    time: "{cell_at(cells, @columns.time)} | {filled_from(cells, last + 1).map(tidy).join(" | ")}",
   }
 }
 
 // Which of a row's `count` cells has each field.
-pub data Columns { name: Int?, role: Int?, time: Int?, count: Int }
+pub data Columns {
+  name: Int?,
+  role: Int?,
+  time: Int?,
+  start: Int? = none,
+  end: Int? = none,
+  count: Int,
+}
 
 const usual_columns = Columns { name: 0, role: 1, time: 2, count: 3 }
 
 fn Columns.ignores(self, index: Int) -> Bool {
-  index != @name and index != @role and index != @time
+  index != @name and index != @role and index != @time and index != @start and index != @end
 }
 
 const name_headings: List<Text> = ["name", "full name", "speaker"]
@@ -147,17 +162,31 @@ const time_headings: List<Text> = [
   "screen time", "duration", "length", "seconds", "on screen", "secs", "frames", "time",
 ]
 
+const in_headings: List<Text> = ["in", "tc in", "start"]
+const out_headings: List<Text> = ["out", "tc out", "end"]
+
 const frames_endings = ["(f)", "(frames)"]
 const seconds_endings = ["(s)", "(sec)", "(secs)", "(seconds)"]
 
 fn is_heading(cell: Str) -> Bool {
   plain = plain_heading(cell)
-  name_headings.has(plain) or role_headings.has(plain) or time_headings.has(plain)
+  name_headings.has(plain)
+    or role_headings.has(plain)
+    or time_headings.has(plain)
+    or heads_timecodes(cell)
+}
+
+fn heads_timecodes(cell: Str) -> Bool {
+  plain = plain_heading(cell)
+  in_headings.has(plain) or out_headings.has(plain)
 }
 
 fn Columns.named_by(header: [Text]) -> Columns? {
   claim if result is some(columns) { columns.count == header.size }
   claim if result is some(columns) { is_headed(header, columns.name, name_headings) }
+  claim if result is some(columns) {
+    is_headed(header, columns.start, in_headings) and is_headed(header, columns.end, out_headings)
+  }
 
   // Outside three columns with the name first, a field has a column just if a heading says so.
   claim if result is some(columns) and not (header.size == 3 and columns.name == 0) {
@@ -168,15 +197,17 @@ fn Columns.named_by(header: [Text]) -> Columns? {
   if header.any(cell => is_time(cell)) or not header.any(cell => is_heading(cell)) { return none }
   name = find_heading(header, name_headings)
   (role, time) = (find_heading(header, role_headings), find_time_heading(header))
-  if header.size != 3 or name != 0 { return Columns { name, role, time, count: header.size } }
+  (start, end) = (find_heading(header, in_headings), find_heading(header, out_headings))
+  named = Columns { name, role, time, start, end, count: header.size }
+  if header.size != 3 or name != 0 { return named }
 
   // This is laid out like a list with no header, so a field takes the first column that's left.
   var spare = List<Int>()
   for index in reverse 0..header.size {
-    if index != name and index != role and index != time { spare.push(index) }
+    if named.ignores(index) and not heads_timecodes(header[index]) { spare.push(index) }
   }
 
-  Columns { name, role: role else spare.pop(), time: time else spare.pop(), count: header.size }
+  Columns { ..named, role: role else spare.pop(), time: time else spare.pop() }
 }
 
 // The column has one of the known headings, or else there's no column, and no such heading.
@@ -223,7 +254,13 @@ fn Columns.read(self, cells: [Text], separator: csv.Separator) -> Entry {
   var time = cell_at(cells, @time)
   extras = filled_from(cells, @count)
   if not extras.is_empty() { time = tidy(([time] + extras).join("{Char(separator)}")) }
-  Entry { name: cell_at(cells, @name), role: cell_at(cells, @role), time }
+  Entry {
+    name: cell_at(cells, @name),
+    role: cell_at(cells, @role),
+    time,
+    start: cell_at(cells, @start),
+    end: cell_at(cells, @end),
+  }
 }
 
 fn filled_from(cells: [Text], index: Int) -> List<Text> {

@@ -157,3 +157,27 @@ test under_frames {
   "0:04.0"      => 100
   "00:00:04:10" => 110
 }
+
+fn read_timecodes(pasted: Str) -> List<Text> {
+  read_list(pasted).entries.map(it => "{it.name}|{it.role}|{it.time}|{it.start}|{it.end}")
+}
+
+test "three columns never make an In or an Out into a role or a screen time" {
+  expect read_timecodes(sheet(["Name,Role,In", "Ann,Cook,00:00:40:00"]))
+    == ["Ann|Cook||00:00:40:00|"]
+  expect read_timecodes("Name,Start,End\nAnn,00:00:40:00,00:00:45:00")
+    == ["Ann|||00:00:40:00|00:00:45:00"]
+  expect read_timecodes("Name,Start,In\nAnn,00:00:30:00,00:00:40:00") == ["Ann|||00:00:40:00|"]
+}
+
+test "a drop-frame timecode's semicolon isn't taken for the separator" {
+  title = each("", "Episode 4\n", "Episode 4,,\n", "Harbor; episode 4\n")
+  line = "Ann,00:00:58;00,00:01:03;00\n"
+  expect read_timecodes("{title}Name,In,Out\n{line.repeat(each(1, 2, 30))}").last()
+    == "Ann|||00:00:58;00|00:01:03;00"
+}
+
+test "a line that's longer than its header gets no screen time from its Out" {
+  expect read_timecodes("Name,In,Out,Role\nAnn,00:00:40:00,00:00:45:00,Head, Sales")
+    == ["Ann|Head| | Sales|00:00:40:00|00:00:45:00"]
+}

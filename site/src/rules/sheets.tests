@@ -2,7 +2,7 @@
 import ./rate { Rate }
 import ./roster { Entry, read_list }
 
-pub type Field = person | role | time | unknown
+pub type Field = person | role | time | start | end | unknown
 
 // Each field's headings are in order, best first.
 pub table Wording | text: Str        | field: Field {
@@ -22,6 +22,12 @@ pub table Wording | text: Str        | field: Field {
   secs            | "Secs"           | :time
   frames          | "Frames"         | :time
   time            | "Time"           | :time
+  plain_in        | "In"             | :start
+  tc_in           | "TC In"          | :start
+  start           | "Start"          | :start
+  plain_out       | "Out"            | :end
+  tc_out          | "TC Out"         | :end
+  end             | "End"            | :end
   number          | "#"              | :unknown
   time_in         | "Time in"        | :unknown
   minutes         | "Duration (min)" | :unknown
@@ -83,16 +89,14 @@ fn expect_own_columns(entry: Entry, columns: [Column]) {
   name = best_for(:person, columns)
   var role = best_for(:role, columns), time = best_for(:time, columns)
   if columns.size == 3 and name == 0 {
-    if role is none {
-      role = if time == 1 { 2 } else { 1 }
-    }
-
-    if time is none {
-      time = if role == 1 { 2 } else { 1 }
-    }
+    open = [1, 2].filter(at => columns[at].wording.field is not (:start | :end))
+    if role is none { role = open.first_where(at => at != time) }
+    if time is none { time = open.first_where(at => at != role) }
   }
 
-  expect [entry.name, entry.role] == [name, role].map(it => it.map(at => "{number_in(at)}") else "")
+  (start, end) = (best_for(:start, columns), best_for(:end, columns))
+  expect [entry.name, entry.role, entry.start, entry.end]
+    == [name, role, start, end].map(it => it.map(at => "{number_in(at)}") else "")
   if time is some(at) {
     counts_frames = columns[at].wording == :frames or columns[at].ending is :f | :frames
     expect Rate.fps_25.read_time(entry.time) == number_in(at) * (if counts_frames { 1 } else { 25 })

@@ -62,7 +62,8 @@ test "a count of frames outlasts a reload and a new frame rate" {
 
 test "In and Out aren't a screen time" {
   tab = offer_lines(["Name,Role,In,Out", "Ann Lee,Cook,00:01:10:00,00:01:15:00"])
-  expect sources(tab)[2..] == ["Found no screen time column.", "Ignored: “In”, “Out”."]
+  expect sources(tab)[2..]
+    == ["Found no screen time column.", "The In comes from “In”.", "The Out comes from “Out”."]
   expect accept(tab) == ["Ann Lee", "Cook", ""]
   expect statuses(tab) == ["No time"]
 }
@@ -162,6 +163,14 @@ test "the columns that the dialog names are the ones that are read" (sheet: Shee
   entry = read_list(sheet.text()).entries[0]
   expect [entry.name, entry.role, entry.time]
     == [named[0].join(""), named[1].join(""), named[2].join("") + unit]
+
+  for (opening, cell) in [("The In ", entry.start), ("The Out ", entry.end)] {
+    expect said
+        .filter(it => it.starts_with(opening))
+        .flat_map(it => cells_named_by(it, sheet))
+        .join("")
+      == cell
+  }
 
   // With those that are ignored, it names every column once.
   expect named.flat_map(cells => cells).sorted()

@@ -127,11 +127,13 @@ view Sources(header: Header) {
     } else {
       <li class="warning">"Found no screen time column."</li>
     }
+    if columns.start is some(start) { <li>"The In comes from {header.label(start)}."</li> }
+    if columns.end is some(end) { <li>"The Out comes from {header.label(end)}."</li> }
     if not ignored.is_empty() { <li>"Ignored: {ignored.join(", ")}."</li> }
   </ul>
   if not ignored.is_empty() {
     <p class="muted">
-      "To use an ignored column, retype its heading above as Name, Role or Screen time."
+      "To use an ignored column, retype its heading above as Name, Role, Screen time, In or Out."
     </p>
   }
 }
