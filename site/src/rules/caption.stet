@@ -3,6 +3,7 @@ import ./containment {
   every_clear_frame_has_room, every_frame_has_room, has_room, is_contained_while_clear,
   is_contained_while_read,
 }
+import ./cue { Placement }
 import ./geometry { Measured, Place, place_layers }
 import ./overflow { Overflow, find_overflow }
 import ./reading { frames_to_read, is_time_to_read, still_frames, still_in_parts }
@@ -61,13 +62,14 @@ pub type Caption {
   pub readonly places: List<Place>,
   pub readonly schedule: Schedule,
   pub readonly overflow: Overflow?,
+  pub readonly placement: Placement,
 }
 
 pub fn Caption.is_ready(self) -> Bool {
-  @schedule.flag is none and @overflow is none and not @words.name.is_empty()
+  @schedule.flag is none and @overflow is none and not @words.name.is_empty() and @placement.fault is none
 }
 
-pub fn Caption.new(number: Int, rig: Rig, measured: Measured, frames: Int?) -> Caption {
+pub fn Caption.new(number: Int, rig: Rig, measured: Measured, frames: Int?, placement: Placement = Placement {}) -> Caption {
   // Fixed parts last exactly as long as they were drawn, even in a caption that's flagged.
   claim result.schedule.spans.size == rig.template.parts.size
   claim every i, part in rig.template.parts {
@@ -116,7 +118,7 @@ pub fn Caption.new(number: Int, rig: Rig, measured: Measured, frames: Int?) -> C
   }
 
   // The figures that the page gives are this caption's own.
-  claim result.number == number and result.schedule.frames == frames
+  claim result.number == number and result.schedule.frames == frames and result.placement == placement
   claim result.schedule.to_read == frames_to_read(rig.template, measured.words)
   claim result.schedule.still
     == still_in_parts(rig, measured.words, result.schedule.spans, rig.beats.size)
@@ -140,9 +142,9 @@ pub fn Caption.new(number: Int, rig: Rig, measured: Measured, frames: Int?) -> C
     is_contained_while_clear(rig, result.places, measured.words, result.schedule.spans)
   }
 
-  // It's held back for its timing, for overflowing or for having no name, and for nothing else.
+  // It's held back for its timing, for overflowing, for having no name or for a bad timecode, and for nothing else.
   claim result.is_ready()
-    == (result.schedule.flag is none and result.overflow is none and measured.words.name != "")
+    == (result.schedule.flag is none and result.overflow is none and measured.words.name != "" and placement.fault is none)
 
   places = place_layers(rig.template, measured)
   schedule = Schedule.of(rig, measured.words, frames)
@@ -154,6 +156,7 @@ pub fn Caption.new(number: Int, rig: Rig, measured: Measured, frames: Int?) -> C
     places,
     schedule,
     overflow: find_overflow(rig, places, measured.words, schedule.spans),
+    placement,
   }
 }
 

@@ -1,6 +1,8 @@
 // Says in words what's wrong with a caption.
 import ./caption { Caption, TimeFlag, least_frames }
+import ./cue { Fault }
 import ./rig { Rig }
+import ./template { Template }
 import ./timing { entrance_and_exit, shortest }
 
 pub data Problem { title: Text, detail: Text }
@@ -14,7 +16,16 @@ pub fn problems(caption: Caption, rig: Rig) -> List<Problem> {
     found.push(Problem { title: "No name", detail: "Give this caption a name." })
   }
 
-  if caption.schedule.flag is some(flag) { found.push(time_problem(flag, caption, rig)) }
+  placement = caption.placement
+  if placement.fault is some(fault) {
+    found.push(Problem { title: "Bad timecode", detail: why_bad(fault, rig.template) })
+  }
+
+  // If the timecodes were to give the screen time, mending them is all that it needs.
+  if caption.schedule.flag is some(flag) and not (placement.sets_time and placement.fault is not none) {
+    found.push(time_problem(flag, caption, rig))
+  }
+
   if caption.overflow is some(overflow) {
     outer = overflow.background.map(name => "“{name}”") else "the safe area"
     found.push(Problem {
@@ -29,6 +40,7 @@ pub fn problems(caption: Caption, rig: Rig) -> List<Problem> {
 fn time_problem(flag: TimeFlag, caption: Caption, rig: Rig) -> Problem {
   schedule = caption.schedule
   match flag {
+    :no_time if caption.placement.sets_time => Problem { title: "No time", detail: "Its In and Out are over ten minutes apart." }
     :no_time => Problem {
       title: "No time",
       detail: "Write a screen time of up to ten minutes, such as 4.5, 110f or 00:00:04:10.",
@@ -50,6 +62,23 @@ fn why_too_short(caption: Caption, rig: Rig) -> Text {
   needs = "It has {count(caption.schedule.frames else 0)}, and needs {least}"
   if least == shortest(rig.beats) { return "{needs} to play without being sped up." }
   "{needs}: {entrance_and_exit(rig.beats)} to enter and exit, and {caption.schedule.to_read} to be read."
+}
+
+fn why_bad(fault: Fault, template: Template) -> Text {
+  match fault {
+    :unreadable(mark) => "Its {mark.label} can't be read. Write it as HH:MM:SS:FF."
+    :has_semicolon(mark) =>
+      "Its {mark.label} has a semicolon, which needs 29.97 or 59.94 fps and the Template tab's Drop-frame switch."
+    :no_such_frame(mark) => {
+      counted = if template.counting().is_drop_frame() { ", drop-frame" } else { "" }
+      "Its {mark.label} doesn't exist at {template.rate.label} frames a second{counted}."
+    }
+    :reaches_a_day(mark) => "Its {mark.label} reaches 24 hours."
+    :no_in => "It has an Out, but no In."
+    :not_after_in => "Its Out isn't after its In."
+    :disagrees(between, asked) =>
+      "Its In and Out are {count(between)} apart, but its screen time is {asked}."
+  }
 }
 
 fn count(frames: Int) -> Text { frames.with_noun("frame", "frames") }

@@ -3,6 +3,7 @@ import colors
 import ./layer { Content, Layer, Property }
 import ./phrase { Phrase }
 import ./rate { Rate }
+import ./timecode { Counting, counting_for }
 import ./timing { Length, longest_part }
 import ./track { Keyframe, Track, Value }
 
@@ -38,7 +39,11 @@ pub data Template {
   font: Text = "Arial",
   rate: Rate = :fps_25,
   reading_speed: ReadingSpeed = 15,
+  // This is kept, but does nothing, at a rate that has no drop-frame.
+  is_drop_frame: Bool = false,
 } where parts.size >= 1
+
+pub fn Template.counting(self) -> Counting { counting_for(@rate, @is_drop_frame) }
 
 // The frame at which the part with this index begins.
 pub fn Template.start_of(self, index: Int) -> Int { @parts[..index].sum(part => part.frames) }

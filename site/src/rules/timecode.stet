@@ -3,10 +3,12 @@ import ./rate { Rate }
 
 pub data Timecode { hours: Int, minutes: Int, seconds: Int, frames: Int }
 
-// Reads HH:MM:SS:FF, whether or not any frame has that name.
-pub fn Timecode.read(text: Str, allows_semicolon: Bool) -> Timecode? {
-  if text.size != 11 or text[2] != ':' or text[5] != ':' { return none }
-  if text[8] != ':' and not (allows_semicolon and text[8] == ';') { return none }
+// Reads HH:MM:SS:FF or HH:MM:SS;FF, whether or not any frame has that name.
+pub fn Timecode.read(text: Str) -> Timecode? {
+  if text.size != 11 or text[2] != ':' or text[5] != ':' or text[8] is not (':' | ';') {
+    return none
+  }
+
   Timecode {
     hours: try two_digits(text, 0),
     minutes: try two_digits(text, 3),

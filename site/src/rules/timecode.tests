@@ -1,6 +1,4 @@
-fn frame_of(text: Str, counting: Counting) -> Int? {
-  counting.frame_at(try Timecode.read(text, counting.is_drop_frame()))
-}
+fn frame_of(text: Str, counting: Counting) -> Int? { counting.frame_at(try Timecode.read(text)) }
 
 test frame_of {
   "00:00:00:00", :non_drop_25 => 0
@@ -10,7 +8,6 @@ test frame_of {
   "00:60:00:00", :non_drop_25 => none
   "00:00:60:00", :non_drop_25 => none
   "00:00:30:25", :non_drop_25 => none
-  "00:00:58;00", :non_drop_30 => none
   "00:01:00:00", :non_drop_30 => 1800
   "00:01:00;01", :drop_30     => none
   "00:01:00;02", :drop_30     => 1800
@@ -32,7 +29,7 @@ test "only HH:MM:SS:FF is a timecode" {
     "+0:00:40:00",
     "00:00:40:é",
   )
-  expect Timecode.read(text, true) is none
+  expect Timecode.read(text) is none
 }
 
 test "a timecode counts a rate's own frames, and drops only at 29.97 and 59.94" {

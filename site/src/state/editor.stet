@@ -45,12 +45,13 @@ pub fn select_part(index: Int) {
   @subject = :part
 }
 
-// The frame rate and the reading speed belong to the job and not to the look, so they stay.
+// The frame rate, drop-frame and the reading speed belong to the job and not to the look, so they stay.
 pub fn start_from(preset: Preset) {
   project.change_template(it => it = Template {
     ..preset.template(),
     sample: it.sample,
     rate: it.rate,
+    is_drop_frame: it.is_drop_frame,
     reading_speed: it.reading_speed,
   })
 

@@ -3,6 +3,7 @@ import json { Json }
 import storage
 import extra/undo { History }
 import ../rules/caption { Caption }
+import ../rules/cue { Cue }
 import ../rules/geometry { place_layers, tie_box }
 import ../rules/layer { Tie }
 import ../rules/presets
@@ -47,7 +48,8 @@ pub live entries = @current.entries
 
 pub live captions = List.filled_by(@entries.size, index => {
   entry = @entries[index]
-  Caption(index + 1, @rig, @widths.of(entry.words()), @template.rate.read_time(entry.time))
+  cue = Cue.of(entry, @template)
+  Caption(index + 1, @rig, @widths.of(entry.words()), cue.frames, placement: cue.placement)
 })
 
 fn show(take project: Project) {

@@ -63,3 +63,24 @@ pub fn open_with_list(list: Str) -> BrowserTab {
   tab.click("Replace the list")
   tab
 }
+
+// Ends on the Check screen.
+pub fn set_rate(tab: BrowserTab, rate: Str, flips_drop_frame: Bool = false) {
+  go_to(tab, "Design")
+  tab.click("Template")
+  tab.type("Frame rate", rate)
+  if flips_drop_frame { tab.click("Drop-frame") }
+  go_to(tab, "Check")
+}
+
+// Only the first and the last are ready, and only the first has a place.
+pub const bad_timecodes = """
+  Name,Role,In,Out,Duration
+  Ann Lee,Cook,00:00:10:00,00:00:15:00,5
+  Bo Yang,Vet,00:00:12:00,00:00:17:00,4
+  Cy Roe,Pilot,00:00:30:25,,4
+  Di Fox,Nurse,,00:00:45:00,4
+  Ed Poe,Chef,00:00:50:00,00:00:50:00,
+  Flo Ng,Diver,23:59:56:00,,4
+  Gus Orr,Mate,,,4
+  """

@@ -1,5 +1,6 @@
-.fields { display: grid; grid-template-columns: 1fr 1fr 7.5rem auto; align-items: end; gap: 0.6rem }
-.fields label { min-width: 0; color: var(--muted-foreground); font-weight: 400 }
+.fields { display: flex; flex-wrap: wrap; align-items: end; gap: 0.6rem }
+.fields label { flex: 1 1 7.5rem; min-width: 0; color: var(--muted-foreground); font-weight: 400 }
+.fields .words { flex-basis: calc(50% - 0.3rem) }
 .fields input { width: 100%; color: var(--foreground) }
 
 .verdict { display: flex; align-items: center; justify-content: space-between; gap: 1rem; min-height: 2.9rem; padding: 0.45rem 0.8rem; border-radius: 6px; background: var(--success-soft) }
@@ -8,7 +9,3 @@
 .verdict button { flex: none }
 .flagged { background: var(--destructive-soft) }
 .flagged b { color: var(--destructive) }
-
-@media (width < 600px) {
-  .fields { grid-template-columns: 1fr 1fr }
-}

@@ -1,6 +1,7 @@
 // The selected caption's line of the list, and what's wrong with it.
 import icons
 import ../rules/caption { Caption }
+import ../rules/cue { with_out, with_time }
 import ../rules/report { problems }
 import ../rules/roster { Entry }
 import ../state/project
@@ -13,19 +14,39 @@ fn change(caption: Caption, field: Str?, make_change: fn(edit Entry)) {
 pub view EntryFields(caption: Caption) {
   entry = project.entries.get(caption.number - 1) else return
 
+  // An empty field shows what the others give it.
+  given_time = caption.schedule.frames.map(frames => project.template.rate.in_seconds(frames))
+  given_out = caption.placement.slot.map(slot => project.template.counting().write(slot.end))
+
   <div class="fields">
-    <label>
+    <label class="words">
       "Name" <input value={entry.name} on.input={change(caption, "name", it => it.name = value)}/>
     </label>
-    <label>
+    <label class="words">
       "Role" <input value={entry.role} on.input={change(caption, "role", it => it.role = value)}/>
+    </label>
+    <label>
+      "In"
+      <input
+        placeholder="HH:MM:SS:FF"
+        value={entry.start}
+        on.input={change(caption, "in", it => it.start = value)}
+      />
+    </label>
+    <label>
+      "Out"
+      <input
+        placeholder={given_out else "HH:MM:SS:FF"}
+        value={entry.end}
+        on.input={change(caption, "out", it => it = with_out(it, value))}
+      />
     </label>
     <label>
       "On screen for"
       <input
-        placeholder="Seconds"
+        placeholder={given_time else "Seconds"}
         value={entry.time}
-        on.input={change(caption, "time", it => it.time = value)}
+        on.input={change(caption, "time", it => it = with_time(it, value))}
       />
     </label>
     <IconButton
@@ -53,7 +74,7 @@ pub view Verdict(caption: Caption) {
       }
     </div>
     if @needed is some(time) {
-      <button on.click={change(caption, none, it => it.time = time)}>"Make it {time}"</button>
+      <button on.click={change(caption, none, it => it = with_time(it, time))}>"Make it {time}"</button>
     }
   </div>
 }

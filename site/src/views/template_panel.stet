@@ -2,6 +2,7 @@
 import widgets/combobox { Combobox }
 import ../rules/geometry { picture_height, picture_width }
 import ../rules/rate { Rate }
+import ../rules/timecode { counting_for }
 import ../state/project
 import ./number_field { NumberField }
 
@@ -44,6 +45,17 @@ pub view TemplatePanel() {
         for rate in Rate.all { <option value={rate.name}>"{rate.label} fps"</option> }
       </select>
     </label>
+    if counting_for(project.template.rate, true).is_drop_frame() {
+      <label class="setting">
+        <span>"Drop-frame"</span>
+        <input
+          type="checkbox"
+          role="switch"
+          checked={project.template.is_drop_frame}
+          on.change={project.change_template(it => it.is_drop_frame = checked)}
+        />
+      </label>
+    }
     <NumberField
       label="Reading speed"
       unit="characters/s"
