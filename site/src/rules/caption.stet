@@ -55,6 +55,9 @@ fn nearest_spans(rig: Rig, frames: Int) -> List<Span> {
   lay_out(rig.beats, shortest(rig.beats)) else panic("every template plays at its shortest length")
 }
 
+// The first caption in the list that another shares frames of the edit with, and how many.
+pub data Overlap { number: Int, name: Text, frames: Int }
+
 // Only `Caption.new` can make one, so its claims hold for every caption that's shown or exported.
 pub type Caption {
   pub readonly number: Int,
@@ -63,13 +66,25 @@ pub type Caption {
   pub readonly schedule: Schedule,
   pub readonly overflow: Overflow?,
   pub readonly placement: Placement,
+  pub readonly overlap: Overlap?,
 }
 
 pub fn Caption.is_ready(self) -> Bool {
-  @schedule.flag is none and @overflow is none and not @words.name.is_empty() and @placement.fault is none
+  @schedule.flag is none
+    and @overflow is none
+    and not @words.name.is_empty()
+    and @placement.fault is none
+    and @overlap is none
 }
 
-pub fn Caption.new(number: Int, rig: Rig, measured: Measured, frames: Int?, placement: Placement = Placement {}) -> Caption {
+pub fn Caption.new(
+  number: Int,
+  rig: Rig,
+  measured: Measured,
+  frames: Int?,
+  placement: Placement = Placement {},
+  overlap: Overlap? = none,
+) -> Caption {
   // Fixed parts last exactly as long as they were drawn, even in a caption that's flagged.
   claim result.schedule.spans.size == rig.template.parts.size
   claim every i, part in rig.template.parts {
@@ -118,7 +133,10 @@ pub fn Caption.new(number: Int, rig: Rig, measured: Measured, frames: Int?, plac
   }
 
   // The figures that the page gives are this caption's own.
-  claim result.number == number and result.schedule.frames == frames and result.placement == placement
+  claim result.number == number
+    and result.schedule.frames == frames
+    and result.placement == placement
+    and result.overlap == overlap
   claim result.schedule.to_read == frames_to_read(rig.template, measured.words)
   claim result.schedule.still
     == still_in_parts(rig, measured.words, result.schedule.spans, rig.beats.size)
@@ -142,9 +160,14 @@ pub fn Caption.new(number: Int, rig: Rig, measured: Measured, frames: Int?, plac
     is_contained_while_clear(rig, result.places, measured.words, result.schedule.spans)
   }
 
-  // It's held back for its timing, for overflowing, for having no name or for a bad timecode, and for nothing else.
+  // It's held back for its timing, overflow, no name, a bad timecode or an overlap, and nothing
+  // else.
   claim result.is_ready()
-    == (result.schedule.flag is none and result.overflow is none and measured.words.name != "" and placement.fault is none)
+    == (result.schedule.flag is none
+      and result.overflow is none
+      and measured.words.name != ""
+      and placement.fault is none
+      and overlap is none)
 
   places = place_layers(rig.template, measured)
   schedule = Schedule.of(rig, measured.words, frames)
@@ -157,6 +180,7 @@ pub fn Caption.new(number: Int, rig: Rig, measured: Measured, frames: Int?, plac
     schedule,
     overflow: find_overflow(rig, places, measured.words, schedule.spans),
     placement,
+    overlap,
   }
 }
 

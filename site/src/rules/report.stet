@@ -1,6 +1,7 @@
 // Says in words what's wrong with a caption.
 import ./caption { Caption, TimeFlag, least_frames }
 import ./cue { Fault }
+import ./lineup { Obstacle }
 import ./rig { Rig }
 import ./template { Template }
 import ./timing { entrance_and_exit, shortest }
@@ -21,8 +22,16 @@ pub fn problems(caption: Caption, rig: Rig) -> List<Problem> {
     found.push(Problem { title: "Bad timecode", detail: why_bad(fault, rig.template) })
   }
 
+  if caption.overlap is some(overlap) {
+    found.push(Problem {
+      title: "Overlaps",
+      detail: "It shares {count(overlap.frames)} with {mention(overlap.number, overlap.name)}.",
+    })
+  }
+
   // If the timecodes were to give the screen time, mending them is all that it needs.
-  if caption.schedule.flag is some(flag) and not (placement.sets_time and placement.fault is not none) {
+  if caption.schedule.flag is some(flag)
+      and not (placement.sets_time and placement.fault is not none) {
     found.push(time_problem(flag, caption, rig))
   }
 
@@ -40,7 +49,10 @@ pub fn problems(caption: Caption, rig: Rig) -> List<Problem> {
 fn time_problem(flag: TimeFlag, caption: Caption, rig: Rig) -> Problem {
   schedule = caption.schedule
   match flag {
-    :no_time if caption.placement.sets_time => Problem { title: "No time", detail: "Its In and Out are over ten minutes apart." }
+    :no_time if caption.placement.sets_time => Problem {
+      title: "No time",
+      detail: "Its In and Out are over ten minutes apart.",
+    }
     :no_time => Problem {
       title: "No time",
       detail: "Write a screen time of up to ten minutes, such as 4.5, 110f or 00:00:04:10.",
@@ -67,8 +79,7 @@ fn why_too_short(caption: Caption, rig: Rig) -> Text {
 fn why_bad(fault: Fault, template: Template) -> Text {
   match fault {
     :unreadable(mark) => "Its {mark.label} can't be read. Write it as HH:MM:SS:FF."
-    :has_semicolon(mark) =>
-      "Its {mark.label} has a semicolon, which needs 29.97 or 59.94 fps and the Template tab's Drop-frame switch."
+    :has_semicolon(mark) => "Its {mark.label} has a semicolon, which needs 29.97 or 59.94 fps and the Template tab's Drop-frame switch."
     :no_such_frame(mark) => {
       counted = if template.counting().is_drop_frame() { ", drop-frame" } else { "" }
       "Its {mark.label} doesn't exist at {template.rate.label} frames a second{counted}."
@@ -79,6 +90,17 @@ fn why_bad(fault: Fault, template: Template) -> Text {
     :disagrees(between, asked) =>
       "Its In and Out are {count(between)} apart, but its screen time is {asked}."
   }
+}
+
+pub fn why_not_offered(time: Str, obstacle: Obstacle) -> Text {
+  match obstacle {
+    :caption(number, name) => "It needs {time}, but {mention(number, name)} is in the way."
+    :end_of_day => "It needs {time}, but its Out would reach 24 hours."
+  }
+}
+
+fn mention(number: Int, name: Str) -> Text {
+  if name.is_empty() { "caption {number}" } else { "caption {number} ({name})" }
 }
 
 fn count(frames: Int) -> Text { frames.with_noun("frame", "frames") }

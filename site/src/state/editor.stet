@@ -45,7 +45,8 @@ pub fn select_part(index: Int) {
   @subject = :part
 }
 
-// The frame rate, drop-frame and the reading speed belong to the job and not to the look, so they stay.
+// The frame rate, drop-frame and the reading speed belong to the job and not to the look, so they
+// stay.
 pub fn start_from(preset: Preset) {
   project.change_template(it => it = Template {
     ..preset.template(),

@@ -2,10 +2,9 @@
 import json { Json }
 import storage
 import extra/undo { History }
-import ../rules/caption { Caption }
-import ../rules/cue { Cue }
 import ../rules/geometry { place_layers, tie_box }
 import ../rules/layer { Tie }
+import ../rules/lineup { line_up }
 import ../rules/presets
 import ../rules/rig { Rig }
 import ../rules/roster { Entry }
@@ -46,11 +45,7 @@ pub live can_redo = @history.can_redo()
 
 pub live entries = @current.entries
 
-pub live captions = List.filled_by(@entries.size, index => {
-  entry = @entries[index]
-  cue = Cue.of(entry, @template)
-  Caption(index + 1, @rig, @widths.of(entry.words()), cue.frames, placement: cue.placement)
-})
+pub live captions = line_up(@rig, @entries, @entries.map(entry => @widths.of(entry.words())))
 
 fn show(take project: Project) {
   @widths = project.measure(@widths)

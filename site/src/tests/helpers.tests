@@ -84,3 +84,10 @@ pub const bad_timecodes = """
   Flo Ng,Diver,23:59:56:00,,4
   Gus Orr,Mate,,,4
   """
+
+// Bo comes on just as Ann goes off.
+pub const bo_and_ann = """
+  Name,Role,In,Out
+  Bo Yang,Vet,10:01:15:00,10:01:19:12
+  Ann Lee,Cook,10:01:10:00,10:01:15:00
+  """

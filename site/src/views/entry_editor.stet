@@ -2,7 +2,8 @@
 import icons
 import ../rules/caption { Caption }
 import ../rules/cue { with_out, with_time }
-import ../rules/report { problems }
+import ../rules/lineup { advise }
+import ../rules/report { problems, why_not_offered }
 import ../rules/roster { Entry }
 import ../state/project
 import ./icon_button { IconButton }
@@ -58,8 +59,12 @@ pub view EntryFields(caption: Caption) {
 }
 
 pub view Verdict(caption: Caption) {
-  live needed =
-    caption.time_needed(project.rig).map(frames => project.template.rate.in_seconds(frames))
+  live entry = project.entries.get(caption.number - 1)
+  live advice = if @entry is some(entry) {
+    advise(caption, entry, project.rig, project.captions)
+  } else {
+    none
+  }
 
   <div class="verdict" class.flagged={not caption.is_ready()} role="status">
     <div>
@@ -72,9 +77,14 @@ pub view Verdict(caption: Caption) {
       for problem in problems(caption, project.rig) key problem.title {
         <p><b>"{problem.title}. "</b>{problem.detail}</p>
       }
+      if @advice is some(advice) and advice.obstacle is some(obstacle) {
+        <p>{why_not_offered(advice.time, obstacle)}</p>
+      }
     </div>
-    if @needed is some(time) {
-      <button on.click={change(caption, none, it => it = with_time(it, time))}>"Make it {time}"</button>
+    if @advice is some(advice) and advice.obstacle is none {
+      <button on.click={change(caption, none, it => it = with_time(it, advice.time))}>
+        "Make it {advice.time}"
+      </button>
     }
   </div>
 }

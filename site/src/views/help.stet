@@ -16,7 +16,7 @@ pub view Help() {
         </p>
       }
       <p>
-        "A caption is flagged if it's too wide, or if its words don't keep still for long enough to read. Flagged captions aren't exported."
+        "A caption is flagged if it's too wide, if its words don't keep still for long enough to read, or if its timecodes are wrong or overlap another's. Flagged captions aren't exported."
       </p>
       <shortcuts.Sheet commands={commands.all}/>
       <button on.click={commands.close_help()}>"Close"</button>
