@@ -11,6 +11,10 @@ pub data Entry { name: Text, role: Text = "", time: Text = "", start: Text = "",
 
 pub fn Entry.words(self) -> Words { Words { name: tidy(@name), role: tidy(@role) } }
 
+pub fn Entry.has_timecodes(self) -> Bool {
+  not (unicode.trim(@start).is_empty() and unicode.trim(@end).is_empty())
+}
+
 fn tidy(text: Str) -> Text { unicode.words(text).join(" ") }
 
 // `header` is the one that the entries were read by.

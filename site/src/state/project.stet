@@ -44,6 +44,7 @@ pub live can_undo = @history.can_undo()
 pub live can_redo = @history.can_redo()
 
 pub live entries = @current.entries
+pub live has_timecodes = @entries.any(entry => entry.has_timecodes())
 
 pub live captions = line_up(@rig, @entries, @entries.map(entry => @widths.of(entry.words())))
 

@@ -63,7 +63,7 @@ test "a count of frames outlasts a reload and a new frame rate" {
 test "In and Out are named, and the screen time is what's between them" {
   tab = offer_lines(["Name,Role,In,Out", "Ann Lee,Cook,00:01:10:00,00:01:15:00"])
   expect sources(tab)[2..]
-    == ["Found no screen time column.", "The In comes from “In”.", "The Out comes from “Out”."]
+    == ["The screen time is Out minus In.", "The In comes from “In”.", "The Out comes from “Out”."]
   expect accept(tab) == ["Ann Lee", "Cook", ""]
   expect statuses(tab) == ["Ready"] and exported_frames(tab) == [125]
 }

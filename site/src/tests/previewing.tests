@@ -1,6 +1,6 @@
 import test_tabs { BrowserTab, css, open_tab }
 import ../state/ruler { Ruler }
-import ./helpers { EvenRuler, names, offer }
+import ./helpers { EvenRuler, bad_timecodes, names, offer, set_rate }
 
 with test_tabs, Ruler = EvenRuler {}
 
@@ -43,6 +43,37 @@ test "the captions in the table are the ones that are taken, at the project's fr
   expect names(tab) == ["Episode 4", "Ann Lee", "Bo", "Cy", "", "Ann Lee"]
   expect tab.texts(css(".who small:last-child")) == ["", "Cook", "", "Head, Sales", "Vet", "Cook"]
   expect tab.texts(css(".time > span")) == ["2.20 s", "4.00 s", "2.20 s"]
+}
+
+fn timecodes(tab: BrowserTab, within: Str) -> List<Text> { tab.texts(css("{within} .timecodes")) }
+
+test "both tables show each In and Out, if the list has any" {
+  tab = offer("Name,Role,In,Out,Duration\nAnn Lee,Cook,,,5")
+  expect tab.texts(css(".preview th")) == ["Name", "Role", "Screen time"]
+  tab.type("List", bad_timecodes.replace("00:00:15:00,5", ",5"))
+  expect tab.texts(css(".preview th")) == ["Name", "Role", "In / Out", "Screen time"]
+  shown = timecodes(tab, ".preview")
+  expect shown == [
+    "00:00:10:00 00:00:15:00", "00:00:12:00 00:00:17:00", "00:00:30:25", "00:00:45:00",
+    "00:00:50:00 00:00:50:00", "23:59:56:00", "",
+  ]
+  expect tab.count(css(".preview .badge", text: "Bad timecode")) == 5
+  expect timecodes(tab, ".captions") == []
+  tab.click("Replace the list")
+  expect timecodes(tab, ".captions") == shown
+}
+
+test "they count as the project does, and the Out gives the screen time" {
+  tab = open_tab("/")
+  set_rate(tab, "29.97 fps", flips_drop_frame: true)
+  expect not tab.has_text(css(".captions"), "In / Out")
+  tab.click("Paste list")
+  tab.paste("List", "Name,In,Out\nAnn Lee,00:00:58:00,00:01:03:00\nBo,00:02:00;02,00:03:30;00")
+  expect tab.texts(css(".found")) == ["Found 2 captions. 1 caption runs over a minute."]
+  expect tab.texts(css(".preview .time"))[0] == "4.94 s"
+  tab.click("Replace the list")
+  expect tab.has_text(css(".captions"), "In / Out")
+  expect timecodes(tab, ".captions")[0] == "00:00:58;00 00:01:03;00"
 }
 
 fn expect_in_view(tab: BrowserTab, target: Str, width: Int, bottom: F64) {

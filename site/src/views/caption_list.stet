@@ -5,8 +5,9 @@ import ../rules/caption { Caption }
 import ../rules/report { problems }
 import ../state/project
 import ../state/review { Filter }
+import ./timecodes { Timecodes }
 
-data Row { number: Int, name: Text, role: Text, frames: Int?, status: Text }
+data Row { number: Int, name: Text, role: Text, start: Int?, frames: Int?, status: Text }
 pub Row is fields.Fields
 
 fn Row.of(caption: Caption) -> Row {
@@ -14,6 +15,7 @@ fn Row.of(caption: Caption) -> Row {
     number: caption.number,
     name: caption.words.name,
     role: caption.words.role,
+    start: caption.placement.slot?.start,
     frames: caption.schedule.frames,
     status: problems(caption, project.rig).map(problem => problem.title).join(" "),
   }
@@ -22,9 +24,15 @@ fn Row.of(caption: Caption) -> Row {
 pub view CaptionList() {
   live columns = [
     column("name", "Caption", cell_class: "wrap", also_shows: ["role"]),
-    column("frames", "Screen time", width: 150, searchable: false),
+    column("start", "In / Out", width: 100, searchable: false),
+    column(
+      "frames",
+      "Screen time",
+      width: if project.has_timecodes { 120 } else { 150 },
+      searchable: false,
+    ),
     column("status", "Status", width: 110, cell_class: "card-top"),
-  ]
+  ].filter(it => it.field != "start" or project.has_timecodes)
   live table =
     data_table.table(review.listed.map(Row.of), row => "{row.number}", @columns, is_paged: false)
 
@@ -43,6 +51,9 @@ pub view CaptionList() {
         if project.captions.get(row.number - 1) is some(caption) {
           match field {
             "name" => <NameCell caption={caption}/>
+            "start" => if project.entries.get(row.number - 1) is some(entry) {
+              <Timecodes entry={entry} slot={caption.placement.slot}/>
+            }
             "frames" => <TimeCell caption={caption}/>
             else => <Status caption={caption}/>
           }

@@ -1,10 +1,11 @@
+import ../state/project
 import ../state/review
 import ./caption_list { CaptionList }
 import ./comparison { Comparison }
 import ./entry_editor { EntryFields, Verdict }
 
 pub view Check() {
-  <div class="check">
+  <div class="check" class.timed={project.has_timecodes}>
     <CaptionList key={review.lists_taken}/>
     <section class="chosen" aria-label="The selected caption">
       if review.caption is some(caption) {

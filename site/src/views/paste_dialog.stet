@@ -2,6 +2,7 @@
 import icons { Icon }
 import uploads
 import widgets/dialog
+import ../rules/cue { Cue }
 import ../rules/roster { Entry, Header, Roster, read_list }
 import ../state/project
 import ../state/review
@@ -19,7 +20,7 @@ pub view PasteDialog(pasted: Text) {
   var is_file_unreadable = false
   live reading = try_reading(@text)
   live entries: List<Entry> = if @reading is :readable(found) { found.entries } else { [] }
-  live times = @entries.map(entry => project.template.rate.read_time(entry.time))
+  live times = @entries.map(entry => Cue.of(entry, project.template).frames)
   live long = @times.count(frames => project.template.rate.is_over_a_minute(frames))
 
   action open_file(file: File) {
@@ -36,7 +37,7 @@ pub view PasteDialog(pasted: Text) {
       <div class="sides">
         <div class="stack">
           <p class="muted">
-            "Give each caption a line with a name, a role and a screen time. Cells from a spreadsheet work too. A time can be 4.5, 110f or 00:00:04:10."
+            "Give each caption a line with a name, a role and a screen time. Cells from a spreadsheet work too. A time can be 4.5, 110f or 00:00:04:10. Columns headed In and Out give a place in the edit."
           </p>
           // A spreadsheet copies a picture with its cells, which the drop zone would take for a
           // file.
@@ -124,6 +125,8 @@ view Sources(header: Header) {
     if columns.time is some(time) {
       unit = if header.counts_frames { ", in frames" } else { "" }
       <li>"The screen time comes from {header.label(time)}{unit}."</li>
+    } else if columns.start is not none and columns.end is not none {
+      <li>"The screen time is Out minus In."</li>
     } else {
       <li class="warning">"Found no screen time column."</li>
     }
