@@ -27,8 +27,15 @@ data OutCaption {
   name: Text,
   role: Text,
   frames: Int,
+  start: Text?,
+  end: Text?,
   parts: List<OutPart>,
   layers: List<OutLayer>,
+}
+
+OutCaption is Json {
+  start as "in"
+  end as "out"
 }
 
 data OutPart { name: Text, kind: Kind, frames: Int, held: Int }
@@ -48,10 +55,13 @@ data OutLayer {
 data OutKey { frame: Int, value: F64, bezier: List<F64>? }
 data LeftOut { number: Int, name: Text, problems: List<Text> }
 
-// It has the caption's own words and parts, and each layer's own text, width and keyframes.
+// It has the caption's own words and parts, timecodes if it has a place, and each layer's own text,
+// width and keyframes.
 spec fn OutCaption.describes(self, rig: Rig, caption: Caption) -> Bool {
   @name == caption.words.name
     and @role == caption.words.role
+    and (@start is none) == (caption.placement.slot is none)
+    and (@end is none) == (caption.placement.slot is none)
     and @parts.size == caption.schedule.spans.size
     and @layers.size == rig.template.layers.size
     and (every i, span in caption.schedule.spans {
@@ -158,11 +168,14 @@ fn OutCaption.of(rig: Rig, caption: Caption) -> OutCaption {
   proved require all_suit(caption.schedule.spans, rig.beats)
   claim result.describes(rig, caption)
 
+  (slot, counting) = (caption.placement.slot, rig.template.counting())
   OutCaption {
     number: caption.number,
     name: caption.words.name,
     role: caption.words.role,
     frames: caption.schedule.played_frames(),
+    start: slot.map(it => counting.write(it.start)),
+    end: slot.map(it => counting.write(it.end)),
     parts: List.filled_by(rig.template.parts.size, index => {
       (part, span) = (rig.template.parts[index], caption.schedule.spans[index])
       OutPart { name: part.name, kind: part.kind, frames: span.frames(), held: span.held }
@@ -225,7 +238,7 @@ pub fn Delivery.to_csv_text(self) -> Text {
   var sheet = csv.Writer.for_people(',')
   sheet.write_row([
     "caption", "name", "role", "frames", "layer", "width", "height", "property", "frame", "value",
-    "bezier", "layer_number", "anchor", "frame_rate",
+    "bezier", "layer_number", "anchor", "frame_rate", "in", "out",
   ])
   (frames, seconds) = @frame_rate
   rate = if seconds == 1 { "{frames}" } else { "{frames}/{seconds}" }
@@ -253,7 +266,13 @@ fn write_layer(
     "{layer.width}",
     "{layer.height}",
   ]
-  after: List<Text> = ["{number}", layer.anchor.name, rate]
+  after: List<Text> = [
+    "{number}",
+    layer.anchor.name,
+    rate,
+    caption.start else "",
+    caption.end else "",
+  ]
   for property, keys in layer.keyframes {
     for key in keys {
       bezier = key.bezier.map(handles => handles.map(it => "{it}").join(" ")) else ""

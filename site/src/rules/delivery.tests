@@ -225,11 +225,11 @@ test "the JSON has the picture, the font, the rate, and how each layer looks" {
     ]
 }
 
-test "every row of the CSV ends with the frame rate" {
+test "every row of the CSV ends with the frame rate, and no timecodes if there's no place" {
   (rate, written) = each((Rate.fps_25, "25"), (Rate.fps_60, "60"), (Rate.ntsc_24, "24000/1001"))
   rig = Rig(Template { ..plain(), rate })
   rows = csv.rows(Delivery(rig, captions_for(rig, 125)).to_csv_text(), ',')
-  expect rows.size > 1 and rows[1..].all(row => row[13..] == [written])
+  expect rows.size > 1 and rows[1..].all(row => row[13..] == [written, "", ""])
 }
 
 fn fields(object: json.Node, names: [Str]) -> Text {

@@ -1,8 +1,8 @@
 import csv
 import json
-import test_tabs { css, open_tab }
+import test_tabs { BrowserTab, css, open_tab }
 import ../state/ruler { Ruler }
-import ./helpers { EvenRuler, go_to, open_with_list }
+import ./helpers { EvenRuler, bad_timecodes, bo_and_ann, go_to, open_with_list, set_rate }
 
 with test_tabs, Ruler = EvenRuler {}
 
@@ -47,10 +47,10 @@ test "the CSV has a row for each keyframe, and can't run a name as a formula" {
   file = tab.downloads()[0]
   expect file.body.starts_with("\u{feff}")
   expect csv.rows(file.text(), ',')[..4].map(cells => cells.join(",")) == [
-    "caption,name,role,frames,layer,width,height,property,frame,value,bezier,layer_number,anchor,frame_rate",
-    "1,'=Ann,Cook,175,Name,136,68,x,0,160,,1,left,25",
-    "1,'=Ann,Cook,175,Name,136,68,x,6,160,0.3333 1 0.6667 1,1,left,25",
-    "1,'=Ann,Cook,175,Name,136,68,x,18,196,,1,left,25",
+    "caption,name,role,frames,layer,width,height,property,frame,value,bezier,layer_number,anchor,frame_rate,in,out",
+    "1,'=Ann,Cook,175,Name,136,68,x,0,160,,1,left,25,,",
+    "1,'=Ann,Cook,175,Name,136,68,x,6,160,0.3333 1 0.6667 1,1,left,25,,",
+    "1,'=Ann,Cook,175,Name,136,68,x,18,196,,1,left,25,,",
   ]
 }
 
@@ -62,9 +62,9 @@ test "the example's CSV gives each layer's number and anchor, and the frame rate
   tab.click("Export")
   tab.click("Download CSV")
   rows = csv.rows(tab.downloads()[0].text(), ',')
-  expect rows[1][7..].join(",") == "x,0,160,,1,left,{rate}"
+  expect rows[1][7..].join(",") == "x,0,160,,1,left,{rate},,"
   dots = rows.filter(row => row[4] == "Dot")
-  expect Set.of(dots.map(row => row[11..].join(","))) == Set.of(["3,center,{rate}"])
+  expect Set.of(dots.map(row => row[11..].join(","))) == Set.of(["3,center,{rate},,"])
 }
 
 test "with nothing ready there's nothing to download, and a flagged caption is a click away" {
@@ -109,4 +109,38 @@ test "nor is one whose name pulses off its background" {
   expect tab.is_visible("Keyframes for 2 captions")
   expect tab.texts(css(".left-out button")) == ["1. Ingrid Solberg"]
   expect tab.texts(css(".left-out .flags")) == ["Overflows"]
+}
+
+// Each exported caption's name, frames, In and Out, which both files have to agree on.
+fn exported_places(tab: BrowserTab) -> List<Text> {
+  tab.click("Export")
+  tab.click("Download JSON")
+  tab.click("Download CSV")
+  file = json.parse(tab.downloads()[0].text())
+  var places = List<Text>()
+  for it in file.at("captions").items() {
+    (start, end) = (it.at("in").opt_text() else "", it.at("out").opt_text() else "")
+    places.push("{it.at("name").text()},{it.at("frames").int()},{start},{end}")
+  }
+
+  rows = csv.rows(tab.downloads()[1].text(), ',')[1..]
+    .map(row => "{row[1]},{row[3]},{row[14..].join(",")}")
+  expect Set.of(rows) == Set.of(places)
+  places
+}
+
+test "both files have a placed caption's In and Out" {
+  expect exported_places(open_with_list(bo_and_ann))
+    == ["Bo Yang,112,10:01:15:00,10:01:19:12", "Ann Lee,125,10:01:10:00,10:01:15:00"]
+}
+
+test "a caption without a place has neither, and one with a bad timecode is left out" {
+  expect exported_places(open_with_list(bad_timecodes))
+    == ["Ann Lee,125,00:00:10:00,00:00:15:00", "Gus Orr,100,,"]
+}
+
+test "drop-frame timecodes are written out with a semicolon" {
+  tab = open_with_list("Name,In,Duration\nAnn Lee,00:00:56:00,120f")
+  set_rate(tab, "29.97 fps", flips_drop_frame: true)
+  expect exported_places(tab) == ["Ann Lee,120,00:00:56;00,00:01:00;02"]
 }
