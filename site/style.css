@@ -19,7 +19,10 @@
 .kind-stretch { --kind: var(--stretch) }
 .kind-repeat { --kind: var(--repeat) }
 
-.app { display: grid; grid-template: auto minmax(0, 1fr) / minmax(0, 1fr); height: 100dvh }
+.app { display: grid; grid-template: auto auto minmax(0, 1fr) / minmax(0, 1fr); height: 100dvh }
+
+/* The second row is for the progress of a download. */
+.app > main { grid-row: 3 }
 .screen { height: 100%; margin: 0; padding: 0; overflow-y: auto }
 
 /* A row of the timeline has a label and then a lane. In a layer, the handle takes some of the label's room. */

@@ -2,6 +2,7 @@ import widgets/tabs
 import widgets/toasts
 import widgets/tooltips
 import ./state/commands
+import ./state/painter { CanvasPainter, Painter }
 import ./state/project
 import ./state/review
 import ./state/ruler { CanvasRuler, Ruler }
@@ -13,6 +14,7 @@ import ./views/top_bar { TopBar }
 import ./views/wall { Wall }
 
 with Ruler = CanvasRuler {}
+with Painter = CanvasPainter {}
 
 // Text that's pasted outside any field is taken for a list.
 fn offer_list(event: TextEvent) {

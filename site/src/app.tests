@@ -1,5 +1,7 @@
 import test_tabs { css, open_tab, wait }
-import ./tests/helpers { EvenRuler, box_width, clock, dot_layer, drawn, go_to, plate_layer }
+import ./tests/helpers {
+  EvenRuler, FakePainter, box_width, clock, dot_layer, drawn, go_to, plate_layer,
+}
 
 test "the plate grows with the name, and the dot follows" with test_tabs, Ruler = EvenRuler {} {
   tab = open_tab("/")
@@ -58,7 +60,7 @@ test "every screen fits a phone" with test_tabs {
   }
 }
 
-test "clicking and typing at random breaks nothing" with test_tabs {
+test "clicking and typing at random breaks nothing" with test_tabs, Painter = FakePainter {} {
   set_time_limit(240s)
   tab = open_tab("/")
   tab.set_frame_rate(4)

@@ -13,6 +13,10 @@ pub const pictures_in_a_zip = 5000
 
 pub data TooLarge { pictures: Int }
 
+pub fn TooLarge.reason(self) -> Text {
+  "That's {@pictures.with_commas()} pictures, and one download can have {most_pictures.with_commas()}. Use fewer or shorter captions."
+}
+
 // `zips` has the captions for each ZIP.
 pub type Job {
   pub readonly rig: Rig,

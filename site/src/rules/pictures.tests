@@ -74,6 +74,14 @@ test "the example isn't too large at any frame rate, and has no edit list" {
   expect job.pictures > 4000 and job.edit_list() is none
 }
 
+test "it has 4,780 pictures in 36 folders of one ZIP" {
+  job = job_for(example_list(), newsroom())
+  [captions] = job.zips else panic("it fits in one ZIP")
+  folders = captions.map(folder_of)
+  expect job.pictures == 4780 and folders.size == 36 and job.zip_name(0) == "captions.zip"
+  expect folders[2..4] == ["003_Li_Wei", "005_Tomás_Ó_Briain"]
+}
+
 test "a job is refused past 20,000 pictures, and a flagged caption has none" {
   entries = [("Ann", 15_000), ("", 15_000), ("Bo", 5000)].map(((name, frames)) => Entry {
     name,

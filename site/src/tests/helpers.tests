@@ -1,5 +1,9 @@
 // What the page tests share.
 import test_tabs { BrowserTab, css, open_tab }
+import ../rules/geometry { Place }
+import ../rules/rig { Pose }
+import ../rules/template { Template }
+import ../state/painter { Painter }
 import ../state/ruler { Ruler }
 
 // Every character is half as wide as the font is high, so widths can be worked out by hand.
@@ -7,6 +11,24 @@ pub data EvenRuler {}
 
 pub EvenRuler is Ruler {
   fn width(self, _font: Str, text: Str) -> F64 { F64(text.char_count()) * 500.0 }
+}
+
+// This gives a description in place of a picture. It can't paint "Void".
+pub data FakePainter {}
+
+pub FakePainter is Painter {
+  fn paint(self, template: Template, places: [Place], scene: [Pose]) -> List<u8>? {
+    if places[0].text == "Void" { none } else { described(template, places, scene).into_bytes() }
+  }
+}
+
+pub fn described(template: Template, places: [Place], scene: [Pose]) -> Text {
+  poses = scene.map(
+    it => [it.x, it.y, it.wipe, it.scale, it.rotation, it.opacity]
+      .map(value => value.to_fixed(3))
+      .join(",")
+  )
+  "{places[0].text} in {template.font}: {poses.join(" ")}"
 }
 
 // The ids of the first template's layers.

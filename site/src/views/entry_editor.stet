@@ -1,10 +1,11 @@
 // The selected caption's line of the list, and what's wrong with it.
-import icons
+import icons { Icon }
 import ../rules/caption { Caption }
 import ../rules/cue { with_out, with_time }
 import ../rules/lineup { advise }
 import ../rules/report { problems, why_not_offered }
 import ../rules/roster { Entry }
+import ../state/download
 import ../state/project
 import ./icon_button { IconButton }
 
@@ -50,6 +51,13 @@ pub view EntryFields(caption: Caption) {
         on.input={change(caption, "time", it => it = with_time(it, value))}
       />
     </label>
+    <button
+      aria-label="Download this caption's pictures"
+      disabled={not caption.is_ready() or download.is_running}
+      on.click={download.start([caption])}
+    >
+      <Icon name={icons.download}/>"Pictures"
+    </button>
     <IconButton
       icon={icons.trash}
       label="Remove caption"

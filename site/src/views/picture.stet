@@ -1,4 +1,6 @@
 // Draws a caption, and a stand-in for the footage behind it. These go inside an <svg>.
+// state/painter.stet has to draw a caption the same way.
+import ../rules/figure { Figure }
 import ../rules/geometry { Bounds, Place, picture_height, picture_width, safe_area }
 import ../rules/layer { Layer }
 import ../rules/rig { Pose }
@@ -29,48 +31,43 @@ pub view Layers(places: List<Place>, scene: List<Pose>) {
 }
 
 view Drawing(layer: Layer, place: Place, pose: Pose) {
-  live shown = F64(place.width) * pose.wipe / 100.0
-  live left = 0.0 - @shown * layer.anchor.share
-  live height = F64(layer.height)
+  live figure = Figure.of(layer, place, pose)
 
   <g
     data-layer={layer.id}
     opacity={pose.opacity / 100.0}
-    transform="translate({F64(place.x) + pose.x} {F64(place.y) + pose.y}) rotate({pose.rotation}) scale({pose.scale / 100.0})"
+    transform="translate({@figure.x} {@figure.y}) rotate({pose.rotation}) scale({pose.scale / 100.0})"
   >
     if not layer.is_text() {
       <rect
-        x={@left}
-        y={@height / -2.0}
-        width={@shown}
-        height={@height}
-        rx={min(F64(layer.radius), min(@shown, @height) / 2.0)}
+        x={@figure.left}
+        y={@figure.height / -2.0}
+        width={@figure.width}
+        height={@figure.height}
+        rx={@figure.radius}
         fill="{layer.color}"
       />
     } else if pose.wipe >= 100.0 {
-      <Lettering layer={layer} place={place}/>
-    } else if @shown > 0.0 {
+      <Lettering layer={layer} place={place} figure={@figure}/>
+    } else if @figure.width > 0.0 {
       // An inner <svg> clips what's in it, and unlike a clip path it needs no id.
       <svg
-        x={@left}
-        y={-@height}
-        width={@shown}
-        height={2.0 * @height}
-        viewBox="{@left} {-@height} {@shown} {2.0 * @height}"
+        x={@figure.left}
+        y={-@figure.height}
+        width={@figure.width}
+        height={2.0 * @figure.height}
+        viewBox="{@figure.left} {-@figure.height} {@figure.width} {2.0 * @figure.height}"
       >
-        <Lettering layer={layer} place={place}/>
+        <Lettering layer={layer} place={place} figure={@figure}/>
       </svg>
     }
   </g>
 }
 
-// Lowering the baseline by this much of the font's size centers a capital letter.
-const baseline = 0.35
-
-view Lettering(layer: Layer, place: Place) {
+view Lettering(layer: Layer, place: Place, figure: Figure) {
   <text
-    x={0.0 - F64(place.width) * layer.anchor.share}
-    y={F64(layer.height) * baseline}
+    x={figure.text_x}
+    y={figure.text_y}
     font-size={layer.height}
     font-weight={if layer.is_bold { 700 } else { 400 }}
     fill="{layer.color}"

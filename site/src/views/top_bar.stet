@@ -5,6 +5,7 @@ import ../state/project
 import ../state/review { Screen }
 import ./export_dialog { ExportDialog }
 import ./icon_button { IconButton }
+import ./progress { Progress }
 import ./project_buttons { ProjectButtons }
 
 pub view TopBar() {
@@ -53,5 +54,5 @@ pub view TopBar() {
       </button>
     </div>
   </header>
-  if @is_exporting { <ExportDialog on.close={@is_exporting = false}/> }
+  if @is_exporting { <ExportDialog on.close={@is_exporting = false}/> } else { <Progress/> }
 }

@@ -1,0 +1,34 @@
+// What's drawn for a layer. The page and the pictures both go by this, so that they look alike.
+import ./geometry { Place }
+import ./layer { Layer }
+import ./rig { Pose }
+
+// Lowering the baseline by this much of the font's size centers a capital letter.
+const baseline = 0.35
+
+// The layer is turned and scaled about `x` and `y`, and the rest count from there. `left` and
+// `width` are those of the part that's wiped on.
+pub data Figure {
+  x: F64,
+  y: F64,
+  left: F64,
+  width: F64,
+  height: F64,
+  radius: F64,
+  text_x: F64,
+  text_y: F64,
+}
+
+pub fn Figure.of(layer: Layer, place: Place, pose: Pose) -> Figure {
+  (width, height) = (F64(place.width) * pose.wipe / 100.0, F64(layer.height))
+  Figure {
+    x: F64(place.x) + pose.x,
+    y: F64(place.y) + pose.y,
+    left: 0.0 - width * layer.anchor.share,
+    width,
+    height,
+    radius: min(F64(layer.radius), min(width, height) / 2.0),
+    text_x: 0.0 - F64(place.width) * layer.anchor.share,
+    text_y: height * baseline,
+  }
+}
