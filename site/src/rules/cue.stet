@@ -37,6 +37,17 @@ pub fn Cue.of(entry: Entry, template: Template) -> Cue {
       and result.placement.fault is none
   }
 
+  // It starts at the written In, and ends at the Out if that's written.
+  claim if result.placement.slot is some(slot) {
+    names(entry.start, slot.start, template.counting())
+      and (is_unwritten(entry.end) or names(entry.end, slot.end, template.counting()))
+  }
+
+  // Timecodes are never just ignored: without a place, the caption is flagged.
+  claim if not (is_unwritten(entry.start) and is_unwritten(entry.end)) {
+    result.placement.slot is not none or result.placement.fault is not none or result.frames is none
+  }
+
   asked = template.rate.read_time(entry.time)
   sets_time = is_unwritten(entry.time) and not is_unwritten(entry.end)
   found = find_slot(entry, asked, template.counting()) catch fault {
@@ -49,6 +60,10 @@ pub fn Cue.of(entry: Entry, template: Template) -> Cue {
   }
 
   Cue { frames: asked, placement }
+}
+
+spec fn names(written: Str, frame: Int, counting: Counting) -> Bool {
+  Timecode.read(unicode.trim(written)) is some(code) and counting.frame_at(code) == frame
 }
 
 fn find_slot(entry: Entry, asked: Int?, counting: Counting) -> Slot? fails Fault {

@@ -48,6 +48,26 @@ pub fn line_up(rig: Rig, entries: [Entry], texts: [Measured]) -> List<Caption> {
     }
   }
 
+  // It names the first that it meets, and the frames that they share.
+  claim every i, caption in result {
+    if caption.overlap is some(overlap) {
+      1 <= overlap.number <= result.size
+        and overlap.number != i + 1
+        and overlap.name == result[overlap.number - 1].words.name
+        and caption.placement.slot is some(own)
+        and result[overlap.number - 1].placement.slot is some(met)
+        and 0 < overlap.frames == min(own.end, met.end) - max(own.start, met.start)
+        and every j in 0..overlap.number - 1 { i == j or are_apart(own, result[j].placement.slot) }
+    }
+  }
+
+  // Each has its own line's screen time and place.
+  claim every i, caption in result {
+    if Cue.of(entries[i], rig.template) returns cue {
+      caption.schedule.frames == cue.frames and caption.placement == cue.placement
+    }
+  }
+
   // No frame of the edit has a ready caption and another.
   claim every i, caption in result {
     every j, other in result {

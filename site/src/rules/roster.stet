@@ -192,6 +192,15 @@ fn Columns.named_by(header: [Text]) -> Columns? {
     is_headed(header, columns.start, in_headings) and is_headed(header, columns.end, out_headings)
   }
 
+  // No column of timecodes is taken for a role or a screen time.
+  claim if result is some(columns) {
+    every index, heading in header {
+      if in_headings.has(plain_heading(heading)) or out_headings.has(plain_heading(heading)) {
+        index != columns.role and index != columns.time
+      }
+    }
+  }
+
   // Outside three columns with the name first, a field has a column just if a heading says so.
   claim if result is some(columns) and not (header.size == 3 and columns.name == 0) {
     is_headed(header, columns.role, role_headings)
