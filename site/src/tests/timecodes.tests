@@ -100,6 +100,16 @@ test "the switch is off at first, and outlasts a preset and a reload" {
   expect tab.is_checked("Drop-frame")
 }
 
+test "the day's last frames are flagged when the rate goes down, and shown when it goes back" {
+  tab = open_with_list("Name,In,Duration\nAnn Lee,23:59:50:30,5\nBo,23:59:40:00,5")
+  set_rate(tab, "60 fps")
+  expect statuses(tab) == ["Ready", "Ready"]
+  tab.click("Undo")
+  expect statuses(tab) == ["Bad timecode", "Ready"]
+  tab.click("Redo")
+  expect times(tab) == ["23:59:50:30", "[23:59:55:30]", "5"]
+}
+
 test "a project that was saved before timecodes opens as it was" {
   tab = open_with_list("Ann Lee,Cook,00:00:40:00")
   saved = tab.stored(:local, "titles") else panic("it was saved")
