@@ -23,7 +23,11 @@ fn first_met(slot: Slot, own: Int, slots: [Slot?]) -> Int? {
   claim every i in 0..(result else slots.size) { i == own or are_apart(slot, slots[i]) }
 
   for index, placed in slots {
-    if placed is some(other) and index != own and shared_frames(slot, other) > 0 { return index }
+    other = placed else continue
+
+    // This runs for every pair of captions, so the quickest test comes first.
+    if other.end <= slot.start or slot.end <= other.start { continue }
+    if index != own and shared_frames(slot, other) > 0 { return index }
   }
 
   none
