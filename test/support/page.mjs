@@ -25,14 +25,15 @@ export async function withPage(seconds, steps) {
   const chromium = spawn(
     process.env.CHROME_PATH ?? process.env.CHROME ?? "chromium",
     ["--headless", "--no-sandbox", "--disable-lcd-text", "--remote-debugging-pipe", `--user-data-dir=${folder}/profile`],
-    { stdio: ["ignore", "ignore", "ignore", "pipe", "pipe"] },
+    { detached: true, stdio: ["ignore", "ignore", "ignore", "pipe", "pipe"] },
   );
   try {
     const late = sleep(seconds * 1000, null, { ref: false }).then(() => assert.fail(`took over ${seconds} s`));
     await Promise.race([late, open(chromium, `http://127.0.0.1:${server.address().port}/`, folder).then(steps)]);
   } finally {
-    chromium.kill();
-    await once(chromium, "exit");
+    // Its helpers go too, or they might still be writing to the folder.
+    process.kill(-chromium.pid, "SIGKILL");
+    await once(chromium, "close");
     server.close();
     fs.rmSync(folder, { recursive: true, maxRetries: 10 });
   }
@@ -70,7 +71,7 @@ async function open(chromium, url, folder) {
   }
 
   async function until(condition) {
-    while (!(await condition())) await sleep(20, null, { ref: false }).then(() => assert.equal(chromium.killed, false));
+    while (!(await condition())) await sleep(20, null, { ref: false });
   }
 
   // Presses the button with this label, or with a value, fills in the field.
