@@ -1,2 +1,2 @@
-.making { display: flex; align-items: center; gap: 0.8rem; padding: 0.4rem 1rem; background: var(--muted); font-variant-numeric: tabular-nums; white-space: nowrap }
-progress { flex: 1; min-width: 0 }
+.making { display: flex; flex-wrap: wrap; align-items: center; justify-content: flex-end; gap: 0.4rem 0.8rem; padding: 0.4rem 1rem; background: var(--muted); font-variant-numeric: tabular-nums; white-space: nowrap }
+progress { flex: 1 1 6rem; width: 6rem }
