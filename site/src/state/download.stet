@@ -67,6 +67,9 @@ fn pack(job: Job, index: Int) -> File {
       piece = Blob([Uint8Array(zip.add(picture_path(folder, frame), png)), Uint8Array(png)])
       pieces.push(piece)
 
+      // Joining thousands at once would hold up the page for a second.
+      if pieces.size == 250 { pieces = [Blob(pieces)] }
+
       // This fails if the browser couldn't keep the piece. It also lets the page answer, and
       // unlike a timer it isn't slowed in a hidden tab.
       _ = await piece.slice(0, 1).array_buffer()
