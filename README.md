@@ -6,6 +6,7 @@ It's written in Stet, whose pages are experimental. It has only been tried in Ch
 
     stet run --watch    # serves it on port 8080
     stet test           # needs Node 22.15 or later, and Chromium
+    stet test --scripts # also looks at real pictures, and needs Python 3
     stet prove
 
 ## Using it
@@ -55,8 +56,8 @@ A caption may have an In and an Out, from the list or typed in Check. Out is the
 - A folder's name is the caption's number and the name's runs of letters and digits, cut to 60 characters. An accent is joined to its letter where Unicode has one character for both, and is never cut off from it.
 - If any of the captions has a place, there's also `captions.edl`, a CMX 3600 edit list with an event for each placed one, in order of In.
 - The pictures are of the project as it was when you pressed the button, so you can go on working. One job runs at a time, and canceling it downloads nothing more.
-- **One job can have 20,000 pictures,** which is 13 minutes 20 seconds of captions at 25 frames a second. A larger one is refused before it starts. The example list has 4,780.
-- A job of over 5,000 pictures comes as several ZIPs of whole captions, so let the browser download several files if it asks. Each has the whole edit list, so unpack them all into one folder.
+- **One job can have 20,000 pictures,** which is 13 minutes 20 seconds of captions at 25 frames a second. A larger one is refused before it starts. The example list has 4,780, which took under two minutes on a test machine, and 290 MB. A job goes on in a hidden tab, but not a closed one.
+- A job of over 5,000 pictures comes as several ZIPs of whole captions, so let the browser download several files if it asks. Each has the whole edit list, so unpack them all into one folder. If a ZIP would be over 4 GB, or the browser runs out of room, the job stops and says so.
 
 To get them into an edit:
 
@@ -64,7 +65,7 @@ To get them into an edit:
 2. **Set each clip's frame rate to the project's,** since a PNG has none and an editor will assume its own. At any other rate the caption has the wrong length and speed.
 3. Import `captions.edl` into a timeline of that rate, with the same drop-frame setting, and link each event to the clip that it names. The edit list doesn't give the rate either, and takes each clip to start at 00:00:00:00.
 
-**No video editor was tried.**
+**No video editor was tried,** so these steps and the edit list are untested in one.
 
 ## The rules that it keeps
 
@@ -76,12 +77,16 @@ These are **proved**, for every template, screen time and header:
 - A caption that's shorter than its entrance, reading time and exit is flagged, and so is one with less still time than reading time. Any other isn't flagged for its timing, as long as some part can stretch and none would be sped up.
 - The entrance, the exit, the reading time and the still time are just what "Smaller rules" says. In each frame that counts as still, the name and the role, if they have layers, are fully wiped on, have at least half their opacity and scale, and have the same pose a frame later unless a new part or cycle begins. Nothing checks whether another layer covers them. Counting a text's characters is left to Stet's library.
 - In a ready caption, nothing sticks out in any still frame, or in any frame of a stretchable or repeating part in which its words are clear, moving or not. That includes the frames that stretching adds. Working out a layer's width, its outline and how far that sticks out is only tested.
-- Nothing holds a caption back but its timing, overflow or an empty name.
+- Nothing holds a caption back but its timing, overflow, an empty name, a bad timecode or an overlap.
+- A ready caption shares no frame of the edit with any other caption that has a place. If it has a place, it plays for exactly its In to its Out. A caption is flagged as overlapping just if it shares a frame, and it names the first that it meets, with the frames that they share.
+- A place starts at the written In, ends at the Out if that's written, and is within the day. A caption that has an In or an Out but no place is flagged. Each frame's timecode counts back to that frame, drop-frame or not. Reading and printing a timecode's digits, that the count is the standard one, and which timecodes are bad are only tested.
+- A longer screen time that's offered doesn't make its caption overlap.
+- A job's plan has each ready caption in just one ZIP, and no flagged one. Making a picture for each of its frames is only tested.
 - A stretchable part that has a move never gets fewer frames than it was drawn with, and stretching it never shortens a move. No move crosses into another part, or overlaps another of the same property.
 - A ready caption's parts add up to exactly its screen time. Reading that time from the list is only tested.
-- The export is made from just the ready captions, each with its own words, length and parts, and its layers' texts and widths, and lists the rest as left out. At every frame, its keyframes give each property the value that the page works out, so fixed parts, cycles and held frames play the same there. Rounding the numbers, turning an ease into a `bezier` and writing the files are only tested.
+- The export is made from just the ready captions, each with its own words, length and parts, timecodes if it has a place, and its layers' texts and widths, and lists the rest as left out. At every frame, its keyframes give each property the value that the page works out, so fixed parts, cycles and held frames play the same there. Rounding the numbers, spelling the timecodes, turning an ease into a `bezier` and writing the files are only tested.
 - Each flagged caption has a reason, and no ready one has.
-- Outside a header of three columns with the name first, the name, role and screen time each get a column with a known heading, or none if there's no such heading. A line that's no longer than its header gets just those columns' cells, and every other column is listed as ignored. Splitting a line into cells, telling a header from a caption, matching and ranking its headings, counting frames and the dialog's words are only tested.
+- Outside a header of three columns with the name first, the name, role and screen time each get a column with a known heading, or none if there's no such heading. So do the In and the Out, in any header, and their columns never give a role or a screen time. A line that's no longer than its header gets just those columns' cells, and every other column is listed as ignored. Splitting a line into cells, telling a header from a caption, matching and ranking its headings, counting frames and the dialog's words are only tested.
 
 The proofs about frames start from the moves that were found in each part, and stop at each layer's pose. That those moves are the designer's own, the shape of an ease, and drawing a pose are only tested. No proof covers a call that panics.
 
@@ -96,6 +101,8 @@ These are **only tested**:
 - On generated templates: keyframes.json, played as this README describes it, matches the page in every frame, to within its rounding. keyframes.csv has the same keyframes. The longer screen time that's offered is the first that clears the flag.
 - On generated templates: splitting a part, once or many times, leaves the whole original as it was, and deleting one leaves the others, as "Smaller rules" says. A split move is exported as it was.
 - On generated headers: each field gets the column and the unit that the rules above say, and the paste dialog names the same columns. Quoted cells are read as they were meant, and nothing past a header's end makes a screen time but its decimals. A count of frames is read as it was meant, or not at all.
+- Timecodes, against a counter that ticks through every frame of a day at each rate. On generated lists: overlaps and the longer times that are offered, against a model that goes a frame at a time. On generated names and files: that a folder's name is safe, and that a ZIP reads back.
+- On examples: that a ready caption gets one picture for each frame, of the project as it was at the press, and the edit list, progress, canceling and the limit. test/pictures.mjs downloads real pictures of the three animated presets, and compares 15 of them with screenshots of Check, pixel by pixel. They differ only in how a curved edge is smoothed. slow/largest.mjs, which is run by hand, downloads the example and two jobs of 20,000.
 - On examples: how spare frames are shared, text widths, reading lists and screen times, that the paste dialog's table has the captions that you then get, the warnings about a minute, the rest of keyframes.json, editing, undo, saving, and what the page draws.
 
 ## Smaller rules
@@ -140,7 +147,7 @@ keyframes.csv has the same keyframes, one to a row, and in the same order. Its l
 
 ## The code
 
-In site/src, rules/ has plain functions and their claims. Start with timing.stet and caption.stet. rules/proofs/ has the lemmas, which you can skip, and rules/model.tests has the plain model. state/ has the vars, views/ has the markup, and tests/ has the page tests.
+In site/src, rules/ has plain functions and their claims. Start with timing.stet and caption.stet. cue.stet and lineup.stet place captions in the edit, and pictures.stet plans a download. rules/proofs/ has the lemmas, which you can skip, and rules/model.tests has the plain model. state/ has the vars, views/ has the markup, and tests/ has the page tests. A caption is drawn twice, by views/picture.stet for the page and by state/painter.stet for the pictures, and both go by rules/figure.stet.
 
 It uses Stet's look, data table, pagination, sortable list, panes, undo, uploads, icons, dialogs, toasts, tabs, menus, tooltips and shortcuts. It leaves out two parts:
 
