@@ -11,12 +11,26 @@ It's written in Stet, whose pages are experimental. It has only been tried in Ch
 
 ## Using it
 
-1. **Design.** Start from a preset. Split the timeline into parts, and mark each as fixed, stretchable or repeating. Drag layers, keyframes and the ends of parts. Tie a box's width to the name, the role or the wider of the two.
+1. **Design.** Start from a preset. Split the timeline into parts, and mark each as fixed, stretchable or repeating. Say how far a stretchable one may stretch. Drag layers, keyframes and the ends of parts. Tie a box's width to the name, the role or the wider of the two.
 2. **Paste list.** Give each caption a line with a name, a role and a screen time, such as `4.5`, `110f` or `00:00:04:10`. Cells from a spreadsheet and CSV files work too, with or without a header. As you type, a table shows the captions that you'd get: each one's name, role and screen time, and its In and Out if the list has any.
 3. **Check.** Scrub any caption beside the original. A flagged one says what's wrong, and offers a longer screen time if that would help. **Wall** plays them all together.
 4. **Export** those that are ready, as pictures with an edit list, or as keyframes in JSON or CSV. Check also offers one caption's pictures.
 
 Your work is kept in the browser, and can be saved as a file. Press `?` for the keys.
+
+## How far a part may stretch
+
+A stretchable part's "Longest" is its limit, in whole frames. Empty means no limit, which is how the presets and older projects open.
+
+- Frames are first shared as if there were no limits. Every part that this takes past its limit gets exactly its limit, and the other flexible parts share the rest afresh, until none is over. So a caption in which no part would pass its limit is unchanged.
+- Check says "At its longest" on a part that has just its limit.
+- The limit is saved with the project, and setting it can be undone. A new frame rate or Length keeps its number of frames. While the part is fixed or repeating, its limit is hidden and does nothing, but is remembered.
+- Splitting a part divides its limit between the halves in proportion to their lengths, even while it's hidden. The first's is rounded down, and the second gets the rest.
+
+Two cases weren't specified, and are decided like this:
+
+- **If every flexible part has a limit, a caption can be too long for them.** It's flagged "Can't stretch", says how many frames the limits allow, and is shown at that length. No shorter screen time is offered. A longer one is only offered within the limits, and a caption that needs more than they allow to be read says so.
+- **A limit never speeds a move up.** If something moves in a part and its limit is under its Length, the limit counts as its Length. The part then plays just as it was drawn, and the Part tab says so. A part in which nothing moves keeps to any limit, even 0.
 
 ## A list's header
 
