@@ -10,8 +10,13 @@ pub type Pace = fixed | hold | drift | cycle
 pub const longest_part = 3600
 pub type Length = Int where 1 <= it <= longest_part, "A part lasts from 1 to 3,600 frames."
 
-// A part of the template, as far as timing goes. `frames` is how long the designer drew it.
-pub data Beat { pace: Pace, frames: Length }
+pub type Limit = Int where it >= 0, "A limit can't be less than 0 frames."
+
+// A part of the template, as far as timing goes. `frames` is how long the designer drew it, and
+// `longest` is the most that a caption may give it. Only a stretchable part has such a limit, and
+// keeping to it never speeds a move up.
+pub data Beat { pace: Pace, frames: Length, longest: Limit? = none }
+  where longest is none or pace == :hold or (pace == :drift and (longest else 0) >= frames)
 
 // What one part gets in a caption. It plays for `playing` frames, and is then still for `held`.
 pub data Span { playing: Int, held: Int = 0 }
@@ -26,6 +31,11 @@ pub fn Span.suits(self, beat: Beat) -> Bool {
     :drift => @playing >= beat.frames and @held == 0
     :cycle => @playing >= 0 and @playing % beat.frames == 0 and 0 <= @held < beat.frames
   }
+}
+
+// The limit that this span is past, if it is.
+fn Span.limit_passed(self, beat: Beat) -> Limit? {
+  if beat.longest is some(limit) and @playing > limit { limit } else { none }
 }
 
 pub spec fn all_suit(spans: [Span], beats: [Beat]) -> Bool {
@@ -82,9 +92,80 @@ pub fn shortest(beats: [Beat]) -> Int {
 
 pub fn can_stretch(beats: [Beat]) -> Bool { beats.any(beat => beat.pace != :fixed) }
 
+// The most frames that a caption can have, if it `is_too_long` for some.
+pub fn longest(beats: [Beat]) -> Int { beats.sum(beat => beat.longest else beat.frames) }
+
+// Every part is fixed or has a limit, and together they can't fill this many frames.
+pub spec fn is_too_long(beats: [Beat], duration: Int) -> Bool {
+  (every beat in beats { beat.pace == :fixed or beat.longest is not none })
+    and duration > beats.sum(beat => beat.longest else beat.frames)
+}
+
 // Gives each beat its span in a caption of `duration` frames. Returns none if that would mean
-// speeding something up, or lengthening a fixed part.
+// speeding something up, lengthening a fixed part or passing a limit.
 pub fn lay_out(beats: [Beat], duration: Int) -> List<Span>? {
+  claim (result is none) == (duration < shortest(beats) or is_too_long(beats, duration))
+  claim if result is some(spans) {
+    spans.size == beats.size and spans.sum(span => span.frames()) == duration
+  }
+
+  claim if result is some(spans) {
+    every i in 0..beats.size { spans[i].suits(beats[i]) }
+  }
+
+  claim if result is some(spans) {
+    every i, beat in beats {
+      if beat.longest is some(limit) { spans[i].playing + spans[i].held <= limit }
+    }
+  }
+
+  // Limits change nothing unless a part would pass its own, and then that part gets just its limit.
+  claim if every beat in beats { beat.longest is none } {
+    result == lay_out_without_limits(beats, duration)
+  }
+
+  claim if lay_out_without_limits(beats, duration) is some(first)
+      and every i, beat in beats { first[i].playing <= (beat.longest else first[i].playing) } {
+    result == first
+  }
+
+  claim if lay_out_without_limits(beats, duration) is some(first) and result is some(spans) {
+    every i, beat in beats {
+      if beat.longest is some(limit) and first[i].playing > limit { spans[i].playing == limit }
+    }
+  }
+
+  first = try lay_out_without_limits(beats, duration)
+  if not passes_a_limit(first, beats) { return first }
+
+  // A part that's over sits out the next sharing as a fixed one, and is then given its limit.
+  var again = List<Beat>(), frames = duration
+  for at, beat in beats {
+    if first[at].limit_passed(beat) is some(limit) {
+      again.push(Beat { pace: :fixed, frames: beat.frames })
+      frames += beat.frames - limit
+    } else {
+      again.push(beat)
+    }
+  }
+
+  var spans = try lay_out(again, frames)
+  for at, beat in beats {
+    if first[at].limit_passed(beat) is some(limit) { spans[at] = Span { playing: limit } }
+  }
+
+  spans
+}
+
+fn passes_a_limit(spans: [Span], beats: [Beat]) -> Bool {
+  for at, beat in beats {
+    if spans[at].limit_passed(beat) is not none { return true }
+  }
+
+  false
+}
+
+fn lay_out_without_limits(beats: [Beat], duration: Int) -> List<Span>? {
   claim (result is none)
     == (duration < shortest(beats) or (duration > shortest(beats) and not can_stretch(beats)))
   claim if result is some(spans) {
