@@ -9,7 +9,9 @@ import ./overflow { Overflow, find_overflow }
 import ./reading { frames_to_read, is_time_to_read, still_frames, still_in_parts }
 import ./rig { Rig }
 import ./template { Words }
-import ./timing { Span, all_suit, can_stretch, entrance_and_exit, first_frame, lay_out, shortest }
+import ./timing {
+  Span, all_suit, entrance_and_exit, first_frame, is_too_long, lay_out, longest, shortest,
+}
 
 pub type TimeFlag = no_time | too_short | cannot_stretch | not_still_enough
 
@@ -41,7 +43,7 @@ fn Schedule.of(rig: Rig, words: Words, frames: Int?) -> Schedule {
   to_read = frames_to_read(rig.template, words)
   flag: TimeFlag? = match frames {
     none => :no_time
-    some(asked) if asked > shortest(rig.beats) and not can_stretch(rig.beats) => :cannot_stretch
+    some(asked) if asked > spans.sum(span => span.frames()) => :cannot_stretch
     some(asked) if asked < least_frames(rig, words) => :too_short
     some(_) if still < to_read => :not_still_enough
     some(_) => none
@@ -52,7 +54,8 @@ fn Schedule.of(rig: Rig, words: Words, frames: Int?) -> Schedule {
 
 fn nearest_spans(rig: Rig, frames: Int) -> List<Span> {
   if lay_out(rig.beats, frames) is some(spans) { return spans }
-  lay_out(rig.beats, shortest(rig.beats)) else panic("every template plays at its shortest length")
+  nearest = if frames < shortest(rig.beats) { shortest(rig.beats) } else { longest(rig.beats) }
+  lay_out(rig.beats, nearest) else panic("a template plays at its shortest and its longest")
 }
 
 // The first caption in the list that another shares frames of the edit with, and how many.
@@ -99,6 +102,16 @@ pub fn Caption.new(
     }
   }
 
+  // No part is stretched past its limit, even in a caption that's flagged. One that has a move and
+  // was drawn longer than its limit isn't stretched at all.
+  claim every i, part in rig.template.parts {
+    if part.kind == :stretch and part.longest is some(limit) {
+      span = result.schedule.spans[i]
+      span.playing + span.held <= limit
+        or (rig.beats[i].pace == :drift and span == Span { playing: part.frames })
+    }
+  }
+
   // So what's proved of a rig's scenes and keyframes holds for every caption.
   claim all_suit(result.schedule.spans, rig.beats)
 
@@ -124,12 +137,19 @@ pub fn Caption.new(
     )
   }
 
-  // A caption that has time for everything isn't flagged for its timing.
+  // A caption that has time for everything isn't flagged for its timing, if its parts can fill it.
   claim if frames is some(asked)
-      and can_stretch(rig.beats)
+      and not is_too_long(rig.beats, asked)
       and asked >= least_frames(rig, measured.words)
       and result.schedule.still >= result.schedule.to_read {
     result.schedule.flag is none
+  }
+
+  // Limits never leave a caption unfilled while a flexible part is free to take the rest.
+  claim if any part in rig.template.parts {
+    part.kind == :repeat or (part.kind == :stretch and part.longest is none)
+  } {
+    result.schedule.flag != :cannot_stretch
   }
 
   // The figures that the page gives are this caption's own.

@@ -4,7 +4,7 @@ import ./cue { Fault }
 import ./lineup { Obstacle }
 import ./rig { Rig }
 import ./template { Template }
-import ./timing { entrance_and_exit, shortest }
+import ./timing { can_stretch, entrance_and_exit, lay_out, longest, shortest }
 
 pub data Problem { title: Text, detail: Text }
 
@@ -58,6 +58,10 @@ fn time_problem(flag: TimeFlag, caption: Caption, rig: Rig) -> Problem {
       detail: "Write a screen time of up to ten minutes, such as 4.5, 110f or 00:00:04:10.",
     }
     :too_short => Problem { title: "Too short", detail: why_too_short(caption, rig) }
+    :cannot_stretch if can_stretch(rig.beats) => Problem {
+      title: "Can't stretch",
+      detail: "It has {count(schedule.frames else 0)}, but its parts' limits allow only {longest(rig.beats)}. Shorten it, or raise a part's Longest.",
+    }
     :cannot_stretch => Problem {
       title: "Can't stretch",
       detail: "Every part of the template is fixed. Mark one as stretchable or repeating.",
@@ -73,7 +77,9 @@ fn why_too_short(caption: Caption, rig: Rig) -> Text {
   least = least_frames(rig, caption.words)
   needs = "It has {count(caption.schedule.frames else 0)}, and needs {least}"
   if least == shortest(rig.beats) { return "{needs} to play without being sped up." }
-  "{needs}: {entrance_and_exit(rig.beats)} to enter and exit, and {caption.schedule.to_read} to be read."
+  why = "{needs}: {entrance_and_exit(rig.beats)} to enter and exit, and {caption.schedule.to_read} to be read."
+  if not can_stretch(rig.beats) or lay_out(rig.beats, least) is not none { return why }
+  "{why} Its parts' limits allow only {longest(rig.beats)}."
 }
 
 fn why_bad(fault: Fault, template: Template) -> Text {

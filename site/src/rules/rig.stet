@@ -2,8 +2,8 @@
 import ./layer { Property }
 import ./phrase { Phrase, a_pause_is_stretched }
 import ./reading { Still, are_stills_of, find_stills }
-import ./template { Kind, Template }
-import ./timing { Beat, Pace, Span, all_suit, first_frame, is_at, is_held }
+import ./template { Kind, Part, Template }
+import ./timing { Beat, Limit, Pace, Span, all_suit, first_frame, is_at, is_held }
 
 part proofs/rig
 
@@ -96,6 +96,15 @@ table pace_of(kind: Kind, has_moves: Bool) -> Pace {
   :repeat  | _     => :cycle
 }
 
+// A limit can't speed a move up, so a part that has one always keeps the length it was drawn with.
+fn limit_of(part: Part, pace: Pace) -> Limit? {
+  match pace {
+    :hold => part.longest
+    :drift => max(try part.longest, part.frames)
+    :fixed | :cycle => none
+  }
+}
+
 pub spec fn motions_fit(motions: [List<Motion>], layer_count: Int, beats: [Beat]) -> Bool {
   motions.size == beats.size and every i, beat in beats {
     motions[i].size == layer_count and every motion in motions[i] { motion.fits(beat.frames) }
@@ -115,6 +124,15 @@ pub type Rig {
     @beats[i].frames == part.frames
       and (@beats[i].pace == :fixed) == (part.kind == :fixed)
       and (@beats[i].pace == :cycle) == (part.kind == :repeat)
+  }
+  // A stretchable part has the designer's limit, unless that would speed it up. No other has one.
+  claim every i, part in @template.parts {
+    if part.kind == :stretch and part.longest is some(limit) {
+      @beats[i].longest
+        == if @beats[i].pace == :drift and limit < part.frames { Int(part.frames) } else { limit }
+    } else {
+      @beats[i].longest is none
+    }
   }
   // Only a part in which nothing moves may be squeezed.
   claim every i, beat in @beats {
@@ -137,7 +155,8 @@ pub fn Rig.new(template: Template) -> Rig {
   motions = List.filled_by(template.parts.size, index => motions_in(template, index))
   beats = List.filled_by(template.parts.size, index => {
     part = template.parts[index]
-    Beat { pace: pace_of(part.kind, motions[index].any(it => it.has_moves())), frames: part.frames }
+    pace = pace_of(part.kind, motions[index].any(it => it.has_moves()))
+    Beat { pace, frames: part.frames, longest: limit_of(part, pace) }
   })
 
   Rig { template, beats, motions, stills: find_stills(template.layers, beats, motions) }

@@ -80,6 +80,7 @@ pub type Edit =
   | level(layer: u8, property: Property, level: Level)
   | split(frame: u8)
   | mark(part: u8, kind: Kind)
+  | limit(part: u8, frames: u8?)
   | resize(part: u8, frames: u8)
   | remove(part: u8)
   | add_layer(content: Content)
@@ -126,6 +127,7 @@ pub fn edited(edits: [Edit]) -> Template {
         template.set_value(id_of(template, layer), property, frames / 2, level.value)
       :split(frame) => _ = split_part(edit template, frame % frames) catch _ {}
       :mark(part, kind) => template.parts[part % parts].kind = kind
+      :limit(part, most) => template.parts[part % parts].longest = most.map(it => Int(it) % 80)
       :resize(part, wanted) => template.resize_part(part % parts, wanted % 40)
       :remove(part) => template.remove_part(part % parts)
       :add_layer(content) => template.add_layer(content)

@@ -4,7 +4,7 @@ import ./layer { Content, Layer, Property }
 import ./phrase { Phrase }
 import ./rate { Rate }
 import ./timecode { Counting, counting_for }
-import ./timing { Length, longest_part }
+import ./timing { Length, Limit, longest_part }
 import ./track { Keyframe, Track, Value }
 
 pub table Kind | label: Str    | meaning: Str {
@@ -13,8 +13,9 @@ pub table Kind | label: Str    | meaning: Str {
   repeat       | "Repeating"   | "Plays as many whole cycles as fit, and then holds still."
 }
 
-// For a repeating part, `frames` is one cycle.
-pub data Part { name: Text, kind: Kind, frames: Length }
+// For a repeating part, `frames` is one cycle. `longest` is kept, but does nothing, unless the part
+// is stretchable.
+pub data Part { name: Text, kind: Kind, frames: Length, longest: Limit? = none }
 
 pub data Words { name: Text, role: Text }
 
