@@ -24,6 +24,7 @@ pub fn segments(beats: [Beat], spans: [Span]) -> List<Segment> {
 }
 
 pub fn what_became_of(beat: Beat, span: Span) -> Text {
+  if span.frames() == beat.longest { return "At its longest" }
   if span.frames() == 0 { return "No time for it" }
   cycles = (span.playing / beat.frames).with_noun("cycle", "cycles")
   match beat.pace {

@@ -1,4 +1,5 @@
 import browser
+import ../rules/timing { Limit }
 import ../rules/track { largest_value }
 
 // A press elsewhere may move the playhead or select another layer, and does so before the field
@@ -29,6 +30,24 @@ pub view NumberField(
         on.change={on.enter(value.clamp(least, most))}
       />
       <span class="muted">{unit}</span>
+    </span>
+  </label>
+}
+
+// A number of frames, or none while it's empty.
+pub view LimitField(label: Str, limit: Limit?, on.enter: Limit?) {
+  <label class="setting">
+    <span>{label}</span>
+    <span class="input">
+      <input
+        type="number"
+        aria-label={label}
+        placeholder="No limit"
+        value={limit}
+        on.mount={leave_at_other_presses(element)}
+        on.change={on.enter(value)}
+      />
+      <span class="muted">"frames"</span>
     </span>
   </label>
 }

@@ -4,7 +4,7 @@ import ../rules/template { Kind }
 import ../state/project
 import ./icon_button { IconButton }
 import ./kind_icon { KindIcon }
-import ./number_field { NumberField }
+import ./number_field { LimitField, NumberField }
 
 pub view PartPanel(index: Int) {
   part = project.template.parts.get(index) else return
@@ -30,6 +30,18 @@ pub view PartPanel(index: Int) {
       number={part.frames}
       on.enter={project.change_template(it => it.resize_part(index, value))}
     />
+    if part.kind == :stretch {
+      <LimitField
+        label="Longest"
+        limit={part.longest}
+        on.enter={project.change_template(it => it.parts[index].longest = value)}
+      />
+      if project.rig.beats[index].longest != part.longest {
+        <p class="alert warning">
+          "A move is never sped up, so this limit counts as {part.frames.with_noun("frame", "frames")}. To go quicker, lower the Length."
+        </p>
+      }
+    }
   </div>
   <div class="settings">
     <h2>"In each caption, this part is"</h2>
