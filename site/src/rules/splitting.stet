@@ -3,6 +3,7 @@ import ./curve { Piece }
 import ./layer { Layer, Property }
 import ./phrase { Move, Phrase }
 import ./template { Part, Template }
+import ./timing { Length, Limit }
 import ./track { Keyframe, Track, Value }
 
 // A keyframe can't have a value that's `too_large`, and a move can't go `there_and_back`.
@@ -37,13 +38,28 @@ pub fn split_part(edit template: Template, frame: Int) fails CannotSplit {
 
   template.layers = layers
   whole = template.parts[index]
+  limits = whole.longest.map(limit => divide_limit(limit, whole.frames, offset))
   template.parts.insert(index + 1, Part {
     ..whole,
     name: "{whole.name} 2",
     frames: whole.frames - offset,
+    longest: limits.map(it => it.1),
   })
 
   template.parts[index].frames = offset
+  template.parts[index].longest = limits.map(it => it.0)
+}
+
+// The limits of a part's halves, the first of which has `offset` of its `frames`.
+fn divide_limit(limit: Limit, frames: Length, offset: Int) -> (Limit, Limit) {
+  require 0 < offset < frames
+  claim result.0 == limit * offset / frames and result.0 + result.1 == limit
+
+  // If the whole had room to play as it was drawn, so has each half.
+  claim if limit >= frames { result.0 >= offset and result.1 >= frames - offset }
+
+  first = Int(i128(limit) * offset / frames)
+  (first, limit - first)
 }
 
 // A move that's under way gets a keyframe, and each half keeps its own piece of the curve.

@@ -120,3 +120,21 @@ test "a half keeps its shape when a value is changed, and its swing doesn't grow
   template.set_value(6, :scale, 10, 200)
   expect values(template, 6, :scale, List.filled_by(11, frame => frame)).max() == 203
 }
+
+test "a limit is divided in proportion, whatever kind of part has it" {
+  (limit, wanted) = each(
+    (some(40), [some(17), some(23)]),
+    (some(25), [some(11), some(14)]),
+    (some(2), [some(0), some(2)]),
+    (
+      some(9_000_000_000_000_000_000),
+      [some(3_960_000_000_000_000_000), some(5_040_000_000_000_000_000)],
+    ),
+    (none, [none, none]),
+  )
+  var template = Preset.newsroom.template()
+  template.parts[1].kind = each(:stretch, :fixed, :repeat)
+  template.parts[1].longest = limit
+  split_part(edit template, 31)
+  expect template.parts.map(part => part.longest) == [none, wanted[0], wanted[1], none, none]
+}

@@ -1,6 +1,6 @@
 import test_tabs { BrowserTab, css }
 import ../state/ruler { Ruler }
-import ./helpers { EvenRuler, go_to, open_with_list, set_rate, statuses, verdict }
+import ./helpers { EvenRuler, go_to, open_with_list, parts, set_rate, statuses, verdict }
 
 with test_tabs, Ruler = EvenRuler {}
 
@@ -107,4 +107,14 @@ test "a caption that's too long for the limits is flagged, and isn't exported" {
   ]
   tab.click("Export")
   expect tab.texts(css(".left-out button")) == ["1. Ann Lee"]
+}
+
+test "a split divides the limit between the halves" {
+  tab = open_limited("40")
+  for _ in 31..54 { tab.click("Previous frame") }
+  tab.click("Split part here")
+  expect parts(tab)[1..3] == ["Stretchable · 11 f", "Stretchable · 14 f"]
+  expect tab.value("Longest") == "23"
+  select_part(tab, 2)
+  expect tab.value("Longest") == "17" and frames(tab) == "20 17 23 175 15"
 }
