@@ -1,8 +1,13 @@
-import test_tabs { BrowserTab, css }
+import json
+import test_tabs { BrowserTab, css, open_tab, wait }
+import ../rules/zip { unzip }
+import ../state/painter { Painter }
 import ../state/ruler { Ruler }
-import ./helpers { EvenRuler, go_to, open_with_list, parts, set_rate, statuses, verdict }
+import ./helpers {
+  EvenRuler, FakePainter, box_width, go_to, open_with_list, parts, set_rate, statuses, verdict,
+}
 
-with test_tabs, Ruler = EvenRuler {}
+with test_tabs, Ruler = EvenRuler {}, Painter = FakePainter {}
 
 // Opens a part's settings, counting from 1.
 fn select_part(tab: BrowserTab, number: Int) {
@@ -117,4 +122,71 @@ test "a split divides the limit between the halves" {
   expect tab.value("Longest") == "23"
   select_part(tab, 2)
   expect tab.value("Longest") == "17" and frames(tab) == "20 17 23 175 15"
+}
+
+const placed_list = "Name,Role,In,Out\nAnn Lee,Cook,10:00:00:00,10:00:10:00"
+const underline_layer = 5
+
+test "the keyframes and the pictures keep to the limit, and fill the In to the Out" {
+  tab = open_limited("40", list: placed_list)
+  tab.click("Export")
+  tab.click("Download JSON")
+  caption = json.parse(tab.downloads()[0].text()).at("captions").item(0)
+  wipe = caption.at("layers").item(4).at("keyframes").at("wipe")
+  expect caption.at("frames").int() == 250
+  expect [1, 2].map(at => (wipe.item(at).at("frame").int(), wipe.item(at).at("value").float()))
+    == [(20, 0.0), (60, 100.0)]
+
+  tab.click("Download pictures")
+  wait(5s)
+  pictures = unzip(tab.downloads()[1].body).filter(((path, _)) => path.ends_with(".png"))
+  expect pictures.size == 250
+
+  // The fake painter lists the layers' poses, in each of which the third number is the wipe.
+  wipes = [20, 40, 60].map(frame => {
+    poses = pictures[frame].1.utf8_lossy().cut_text(": ").1 else panic("it's described")
+    Text(poses.words().list()[4].split(',').list()[2])
+  })
+
+  expect wipes == ["0.000", "50.000", "100.000"]
+}
+
+test "the Wall plays what Check shows" {
+  tab = open_limited("40")
+  tab.set_reduced_motion(true)
+  (screen, picture) = each(("Check", ".result"), ("Wall", ".tile"))
+  go_to(tab, screen)
+  widths = [40, 60].map(frame => {
+    tab.type("Playhead", "{frame}")
+    box_width(tab, picture, underline_layer) else ""
+  })
+
+  expect widths == ["{(7 * 34 + 122) / 2}", "{7 * 34 + 122}"]
+}
+
+// This is in the form that was saved before there were limits.
+const older_project = `
+  {"template":{"parts":[
+  {"name":"In","kind":"fixed","frames":10},{"name":"A","kind":"stretch","frames":10},
+  {"name":"B","kind":"stretch","frames":20},{"name":"C","kind":"stretch","frames":30},
+  {"name":"Out","kind":"fixed","frames":10}],
+  "layers":[],"sample":{"name":"Jo","role":""},"origin_x":160,"origin_y":840},
+  "entries":[{"name":"Ann Lee","role":"Cook","time":"170f"}]}
+  `
+
+test "an older project has no limits, and those that it's given go in its file" {
+  (tab, other) = (open_tab("/"), open_tab("/", browser: "other"))
+  tab.store(:local, "titles", older_project)
+  tab.reload()
+  expect frames(tab) == "10 25 50 75 10"
+  select_part(tab, 2)
+  enter(tab, "Longest", "15")
+  expect frames(tab) == "10 15 54 81 10"
+  select_part(tab, 3)
+  expect tab.value("Longest") == ""
+  enter(tab, "Longest", "50")
+  tab.click("Save the project as a file")
+  other.add_file("limits.json", "application/json", tab.downloads()[0].text().bytes)
+  other.type(css("input[type=file]"), "limits.json")
+  expect frames(other) == "10 15 50 85 10"
 }
