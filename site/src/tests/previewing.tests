@@ -104,3 +104,13 @@ test "the last of 2,000 rows can be reached, and the buttons stay in view" {
   tab.type("List", "Ann Lee,Cook,5")
   expect previewed(tab) == ["Ann Lee|Cook|5.00 s"]
 }
+
+test "nothing in the dialog scrolls sideways" {
+  (width, height) = each((1400, 850), (390, 700))
+  tab = offer("Ann Lee,Cook,5")
+  tab.resize(width, height)
+  expect previewed(tab) == ["Ann Lee|Cook|5.00 s"]
+  for scroller in ["dialog", ".sides", ".preview", "textarea"] {
+    expect not tab.overflows_horizontally(css(scroller))
+  }
+}
