@@ -145,6 +145,10 @@ pub fn Caption.new(
     result.schedule.flag is none
   }
 
+  // It can't stretch just if it's longer than its fixed parts and its limits can fill.
+  claim (result.schedule.flag == :cannot_stretch)
+    == (frames is some(asked) and is_too_long(rig.beats, asked))
+
   // Limits never leave a caption unfilled while a flexible part is free to take the rest.
   claim if any part in rig.template.parts {
     part.kind == :repeat or (part.kind == :stretch and part.longest is none)

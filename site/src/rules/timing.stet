@@ -92,13 +92,20 @@ pub fn shortest(beats: [Beat]) -> Int {
 
 pub fn can_stretch(beats: [Beat]) -> Bool { beats.any(beat => beat.pace != :fixed) }
 
-// The most frames that a caption can have, if it `is_too_long` for some.
-pub fn longest(beats: [Beat]) -> Int { beats.sum(beat => beat.longest else beat.frames) }
+// The most frames that a caption can have, provided that every flexible part has a limit.
+pub fn longest(beats: [Beat]) -> Int {
+  // So `lay_out` never refuses this length, or the shortest.
+  claim shortest(beats) <= result == total_of_limits(beats)
+
+  beats.sum(beat => beat.longest else beat.frames)
+}
+
+spec fn total_of_limits(beats: [Beat]) -> Int { beats.sum(beat => beat.longest else beat.frames) }
 
 // Every part is fixed or has a limit, and together they can't fill this many frames.
 pub spec fn is_too_long(beats: [Beat], duration: Int) -> Bool {
   (every beat in beats { beat.pace == :fixed or beat.longest is not none })
-    and duration > beats.sum(beat => beat.longest else beat.frames)
+    and duration > total_of_limits(beats)
 }
 
 // Gives each beat its span in a caption of `duration` frames. Returns none if that would mean
@@ -141,6 +148,18 @@ pub fn lay_out(beats: [Beat], duration: Int) -> List<Span>? {
   // A part that's over sits out the next sharing as a fixed one, and is then given its limit.
   var again = List<Beat>(), frames = duration
   for at, beat in beats {
+    invariant again.size == at and every i in 0..at {
+      again[i]
+        == if first[i].limit_passed(beats[i]) is none {
+          beats[i]
+        } else {
+          Beat { pace: :fixed, frames: beats[i].frames }
+        }
+    }
+
+    invariant frames - total_of_limits(again) == duration - total_of_limits(beats[..at])
+    invariant frames - shortest(again) >= duration - first[..at].sum(span => span.frames())
+
     if first[at].limit_passed(beat) is some(limit) {
       again.push(Beat { pace: :fixed, frames: beat.frames })
       frames += beat.frames - limit
@@ -150,7 +169,19 @@ pub fn lay_out(beats: [Beat], duration: Int) -> List<Span>? {
   }
 
   var spans = try lay_out(again, frames)
+  spec afresh = spans
   for at, beat in beats {
+    invariant spans.size == beats.size and every i, span in spans {
+      if i < at and first[i].limit_passed(beats[i]) is some(limit) {
+        span.playing == limit and span.held == 0
+      } else {
+        span == afresh[i]
+      }
+    }
+
+    invariant spans.sum(span => span.frames()) - total_of_limits(beats[..at])
+      == frames - total_of_limits(again[..at])
+
     if first[at].limit_passed(beat) is some(limit) { spans[at] = Span { playing: limit } }
   }
 
