@@ -243,10 +243,6 @@ pub proof fn the_original_is_shown(rig: Rig, spans: [Span], part: Int, frame: In
 pub proof fn the_original_keeps_step(rig: Rig, spans: [Span], part: Int, frame: Int, drawn: Int) {
   require rig.replays(spans, part, frame, drawn)
   claim if rig.source_frame(spans, frame) returns source { source == drawn }
-
-  if locate(spans, frame) returns found {
-    prove found.0 == part and found.1 == frame - first_frame(spans, part)
-  }
 }
 
 // Any two frames of what's left after a part's whole cycles show every layer in the same pose.

@@ -138,7 +138,6 @@ proof fn clear_and_at_rest(
   claim is_clear(layers, motions, content, drawn_offset(beat, span, offset))
 
   drawn = drawn_offset(beat, span, offset)
-  where_a_frame_comes_from(beat, span, offset, 0)
   prove every i, layer in layers {
     if layer.content == content {
       motions[i].rests(drawn, drawn + 1) and identical(scene[i], motions[i].pose_at(drawn))
