@@ -190,3 +190,22 @@ test "an older project has no limits, and those that it's given go in its file" 
   other.type(css("input[type=file]"), "limits.json")
   expect frames(other) == "10 15 50 85 10"
 }
+
+test "a template whose only part is limited to no frames can still be looked at" {
+  set_time_limit(120s)
+  tab = open_with_list("Ann Lee,Cook,10")
+  tab.click("Presets")
+  tab.click("Not animated yet")
+  for number in [3, 1] {
+    select_part(tab, number)
+    tab.click("Delete part")
+  }
+
+  enter(tab, "Longest", "0")
+  expect frames(tab) == "0" and fates(tab) == ["At its longest"]
+  expect statuses(tab) == ["Can't stretch"]
+  expect tab.attribute(css(".spans i"), "style") == "width: 0%;"
+  go_to(tab, "Wall")
+  wait(1s)
+  expect tab.texts(css(".tile small")) == ["1. Ann Lee"]
+}

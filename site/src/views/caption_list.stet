@@ -96,7 +96,7 @@ view TimeCell(caption: Caption) {
       for index, part in project.template.parts key index {
         <i
           class="kind-{part.kind.name}"
-          style.width="{F64(caption.schedule.spans[index].frames()) * 100.0 / F64(review.longest)}%"
+          style.width="{F64(caption.schedule.spans[index].frames()) * 100.0 / F64(max(review.longest, 1))}%"
         ></i>
       }
     </div>
