@@ -20,7 +20,7 @@ Your work is kept in the browser, and can be saved as a file. Press `?` for the 
 
 ## How far a part may stretch
 
-A stretchable part's "Longest" is its limit, in whole frames. Empty means no limit, which is how the presets and older projects open.
+A stretchable part's "Longest" is its limit, in whole frames from 0 up. Any other entry is turned down. Empty means no limit, which is how the presets and older projects open.
 
 - Frames are first shared as if there were no limits. Every part that this takes past its limit gets exactly its limit, and the other flexible parts share the rest afresh, until none is over. So a caption in which no part would pass its limit is unchanged.
 - Check says "At its longest" on a part that has just its limit.
@@ -29,7 +29,7 @@ A stretchable part's "Longest" is its limit, in whole frames. Empty means no lim
 
 Two cases weren't specified, and are decided like this:
 
-- **If every flexible part has a limit, a caption can be too long for them.** It's flagged "Can't stretch", says how many frames the limits allow, and is shown at that length. No shorter screen time is offered. A longer one is only offered within the limits, and a caption that needs more than they allow to be read says so.
+- **If every flexible part has a limit, a caption can be too long for them.** It's flagged "Can't stretch", says how many frames the limits allow, and is shown at that length. No shorter screen time is offered. A longer one is only offered within the limits, and one that's "Too short" says so if they can't give it what it needs.
 - **A limit never speeds a move up.** If something moves in a part and its limit is under its Length, the limit counts as its Length. The part then plays just as it was drawn, and the Part tab says so. A part in which nothing moves keeps to any limit, even 0.
 
 ## A list's header
@@ -88,7 +88,7 @@ These are **proved**, for every template, screen time and header:
 - A fixed part lasts exactly as many frames in every caption as in the original.
 - A repeating part gets only whole cycles. What's left over is shorter than a cycle, and every layer keeps one pose all through it.
 - Each frame of a fixed part or a cycle has every layer in the pose that the original has there, and it's that frame of the original that's chosen to go beside it.
-- A caption that's shorter than its entrance, reading time and exit is flagged, and so is one with less still time than reading time. Any other isn't flagged for its timing, as long as some part can stretch and none would be sped up.
+- A caption that's shorter than its entrance, reading time and exit is flagged, and so is one with less still time than reading time. Any other isn't flagged for its timing, as long as its parts can fill it within their limits and none would be sped up. It's "Can't stretch" just if every part is fixed or has a limit, and they add up to less than its screen time.
 - The entrance, the exit, the reading time and the still time are just what "Smaller rules" says. In each frame that counts as still, the name and the role, if they have layers, are fully wiped on, have at least half their opacity and scale, and have the same pose a frame later unless a new part or cycle begins. Nothing checks whether another layer covers them. Counting a text's characters is left to Stet's library.
 - In a ready caption, nothing sticks out in any still frame, or in any frame of a stretchable or repeating part in which its words are clear, moving or not. That includes the frames that stretching adds. Working out a layer's width, its outline and how far that sticks out is only tested.
 - Nothing holds a caption back but its timing, overflow, an empty name, a bad timecode or an overlap.
@@ -97,6 +97,9 @@ These are **proved**, for every template, screen time and header:
 - A longer screen time that's offered doesn't make its caption overlap.
 - A job's plan has each ready caption in just one ZIP, and no flagged one. Making a picture for each of its frames is only tested.
 - A stretchable part that has a move never gets fewer frames than it was drawn with, and stretching it never shortens a move. No move crosses into another part, or overlaps another of the same property.
+- No part of any caption is stretched past its limit. It only has more frames than its limit if it has a move and was drawn longer than that, and then it has just its Length.
+- If the template has no limits, or no part would pass its own, each part gets the frames that plain sharing gives it. A part that plain sharing would take past its limit gets exactly its limit, unless the caption is too long for the limits. How the other parts share the rest is only tested.
+- Dividing a limit for a split loses no frame, and rounds the first half's down. Giving the halves those limits is only tested.
 - A ready caption's parts add up to exactly its screen time. Reading that time from the list is only tested.
 - The export is made from just the ready captions, each with its own words, length and parts, timecodes if it has a place, and its layers' texts and widths, and lists the rest as left out. At every frame, its keyframes give each property the value that the page works out, so fixed parts, cycles and held frames play the same there. Rounding the numbers, spelling the timecodes, turning an ease into a `bezier` and writing the files are only tested.
 - Each flagged caption has a reason, and no ready one has.
@@ -112,12 +115,13 @@ These are **checked at run time**:
 These are **only tested**:
 
 - On generated templates, against a plain model of the rules below: every layer's pose in every frame, and how many pixels a caption overflows by.
+- On generated parts and limits, against a plain model: how frames are shared, and shared afresh.
 - On generated templates: keyframes.json, played as this README describes it, matches the page in every frame, to within its rounding. keyframes.csv has the same keyframes. The longer screen time that's offered is the first that clears the flag.
 - On generated templates: splitting a part, once or many times, leaves the whole original as it was, and deleting one leaves the others, as "Smaller rules" says. A split move is exported as it was.
 - On generated headers: each field gets the column and the unit that the rules above say, and the paste dialog names the same columns. Quoted cells are read as they were meant, and nothing past a header's end makes a screen time but its decimals. A count of frames is read as it was meant, or not at all.
 - Timecodes, against a counter that ticks through every frame of a day at each rate. On generated lists: overlaps and the longer times that are offered, against a model that goes a frame at a time. On generated names and files: that a folder's name is safe, and that a ZIP reads back.
 - On examples: that a ready caption gets one picture for each frame, of the project as it was at the press, and the edit list, progress, canceling and the limit. test/pictures.mjs downloads real pictures of the three animated presets, and compares 15 of them with screenshots of Check, pixel by pixel. They differ only in how a curved edge is smoothed. slow/largest.mjs, which is run by hand, downloads the example and two jobs of 20,000.
-- On examples: how spare frames are shared, text widths, reading lists and screen times, that the paste dialog's table has the captions that you then get, the warnings about a minute, the rest of keyframes.json, editing, undo, saving, and what the page draws.
+- On examples: the Longest field, what Check says of each part, text widths, reading lists and screen times, that the paste dialog's table has the captions that you then get, the warnings about a minute, the rest of keyframes.json, editing, undo, saving, and what the page draws.
 
 ## Smaller rules
 
@@ -126,7 +130,7 @@ These are **only tested**:
 - Reading time is the name's and role's characters at 15 a second, which you can change, and at least a second. It rounds up to a frame, and leaves out a text that no layer shows.
 - A stretchable part that has a move never gets shorter than it was drawn, so draw it at its quickest.
 - A repeating part may play no cycle. If none fits, it's held still throughout, in the pose that it ends in. A cycle that a caption doesn't play can't make it overflow, though that pose can.
-- Spare frames are shared among the flexible parts in proportion to their lengths. A short caption loses its still stretchable parts before it loses a cycle. It never gives up a cycle to be readable, so a longer one can be flagged where a shorter one is Ready.
+- Spare frames are shared among the flexible parts in proportion to their lengths, up to their limits. A short caption loses its still stretchable parts before it loses a cycle. It never gives up a cycle to be readable, so a longer one can be flagged where a shorter one is Ready.
 - A move never crosses from one part into the next. It begins at the keyframe before it, or at the start of its part if that's later.
 - A caption overflows if, while it's being read, a text leaves the box that it must fit inside, or a text or anything tied to one leaves the middle 90% of the 1920 × 1080 picture. It's judged wherever its words are still: in its own frames, in the original's frames of the parts that it plays, and in the pose that each middle part ends in.
 - In a stretchable or repeating part, it's also judged in each of its own frames where its words are clear but moving. Clear is as for still time: fully wiped on, with at least half their opacity and scale. Moving words aren't judged in a fixed part, so a deliberate slide belongs in one.
