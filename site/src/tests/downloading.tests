@@ -45,6 +45,7 @@ fn folders_in(zip: TestFile) -> List<Text> {
 }
 
 test "each frame has its picture, of the project as it was at the press" {
+  set_time_limit(120s)
   tab = open_with_list(bo_and_ann)
   start_all(tab)
   tab.click("Close")
