@@ -83,29 +83,57 @@ To get them into an edit:
 
 ## The rules that it keeps
 
-These are **proved**, for every template, screen time and header:
+These are **proved**, for every template, screen time and header. Where only some of a rule is proved, it says so.
+
+Timing:
 
 - A fixed part lasts exactly as many frames in every caption as in the original.
-- A repeating part gets only whole cycles. What's left over is shorter than a cycle, and every layer keeps one pose all through it.
-- Each frame of a fixed part or a cycle has every layer in the pose that the original has there, and it's that frame of the original that's chosen to go beside it.
-- A caption that's shorter than its entrance, reading time and exit is flagged, and so is one with less still time than reading time. Any other isn't flagged for its timing, as long as its parts can fill it within their limits and none would be sped up. It's "Can't stretch" just if every part is fixed or has a limit, and they add up to less than its screen time.
-- The entrance, the exit, the reading time and the still time are just what "Smaller rules" says. In each frame that counts as still, the name and the role, if they have layers, are fully wiped on, have at least half their opacity and scale, and have the same pose a frame later unless a new part or cycle begins. Nothing checks whether another layer covers them. Counting a text's characters is left to Stet's library.
-- In a ready caption, nothing sticks out in any still frame, or in any frame of a stretchable or repeating part in which its words are clear, moving or not. That includes the frames that stretching adds. Working out a layer's width, its outline and how far that sticks out is only tested.
-- Nothing holds a caption back but its timing, overflow, an empty name, a bad timecode or an overlap.
-- A ready caption shares no frame of the edit with any other caption that has a place. If it has a place, it plays for exactly its In to its Out. A caption is flagged as overlapping just if it shares a frame, and it names the first that it meets, with the frames that they share.
-- A place starts at the written In, ends at the Out if that's written, and is within the day. A caption that has an In or an Out but no place is flagged. Each frame's timecode counts back to that frame, drop-frame or not. Reading and printing a timecode's digits, that the count is the standard one, and which timecodes are bad are only tested.
-- A longer screen time that's offered doesn't make its caption overlap.
-- A job's plan has each ready caption in just one ZIP, and no flagged one. Making a picture for each of its frames is only tested.
-- A stretchable part that has a move never gets fewer frames than it was drawn with, and stretching it never shortens a move. No move crosses into another part, or overlaps another of the same property.
-- No part of any caption is stretched past its limit. It only has more frames than its limit if it has a move and was drawn longer than that, and then it has just its Length.
-- If the template has no limits, or no part would pass its own, each part gets the frames that plain sharing gives it. A part that plain sharing would take past its limit gets exactly its limit, unless the caption is too long for the limits. How the other parts share the rest is only tested.
-- Dividing a limit for a split loses no frame, and rounds the first half's down. Giving the halves those limits is only tested.
+- A repeating part gets only whole cycles. What's left over is shorter than a cycle, and no layer moves in it.
+- Each frame of a fixed part or a cycle has every layer in the original's pose, and that frame of the original is chosen to go beside it.
+- A stretchable part that has a move never gets fewer frames than its Length, and stretching never shortens a move. No move crosses into another part, or overlaps another of the same property.
 - A ready caption's parts add up to exactly its screen time. Reading that time from the list is only tested.
-- The export is made from just the ready captions, each with its own words, length and parts, timecodes if it has a place, and its layers' texts and widths, and lists the rest as left out. At every frame, its keyframes give each property the value that the page works out, so fixed parts, cycles and held frames play the same there. Rounding the numbers, spelling the timecodes, turning an ease into a `bezier` and writing the files are only tested.
-- Each flagged caption has a reason, and no ready one has.
-- Outside a header of three columns with the name first, the name, role and screen time each get a column with a known heading, or none if there's no such heading. So do the In and the Out, in any header, and their columns never give a role or a screen time. A line that's no longer than its header gets just those columns' cells, and every other column is listed as ignored. Splitting a line into cells, telling a header from a caption, matching and ranking its headings, counting frames and the dialog's words are only tested.
 
-The proofs about frames start from the moves that were found in each part, and stop at each layer's pose. That those moves are the designer's own, the shape of an ease, and drawing a pose are only tested. No proof covers a call that panics.
+Limits. In these rules, a moving part's limit counts as its Length if that's more:
+
+- No part of any caption is stretched past its limit.
+- A caption is "Can't stretch" exactly when every part is fixed or has a limit, and together they're shorter than its screen time.
+- Limits change nothing unless a part would pass its own. That part then gets exactly its limit, unless the caption is too long for the limits. This is proved of the step that shares out the frames. That a caption uses those shares, and that they're in proportion to the parts' lengths, are only tested.
+
+Splitting:
+
+- Dividing a limit loses no frame, and rounds the first half's down. Giving the halves those limits is only tested.
+
+Flags:
+
+- A caption is flagged if it's shorter than its entrance, reading time and exit, or has less still time than reading time. Those four are as "Smaller rules" says, with characters counted by Stet's library.
+- It's only otherwise flagged for its timing if it has no screen time, can't stretch, or would have to be sped up.
+- In a frame that counts as still, the name and the role are clear: fully wiped on, with at least half their opacity and scale. They keep their pose for the next frame, unless a new part or cycle begins. Nothing checks that they have layers, or that no other layer covers them.
+- In a ready caption, no text or layer that's tied to one overflows in a still frame, or while the words are clear in a stretchable or repeating part. That includes the frames that stretching adds. The entrance and exit aren't judged. Measuring a layer, and how far it sticks out, is only tested.
+- Nothing holds a caption back but its timing, overflow, an empty name, a bad timecode or an overlap.
+- Each flagged caption is given a reason, and no ready one is. That it's the right reason is only tested.
+
+A place in the edit:
+
+- A place starts at the written In, ends at the Out if that's written, and is within the day. A caption that has an In or an Out but no place is flagged.
+- A ready caption that has a place plays for exactly its In to its Out, and shares no frame with any other caption's place.
+- A caption is flagged "Overlaps" exactly when it shares a frame. It names the first caption that it meets, and how many frames they share.
+- A screen time that's offered doesn't make its caption overlap. That it's longer, or helps, isn't proved, and beside "Bad timecode" it may be neither (see REVIEWS.md).
+- Each frame's timecode counts back to that frame, drop-frame or not. Reading and printing the digits, that the count is the standard one, and which timecodes are bad are only tested.
+
+Exports:
+
+- The keyframes are of just the ready captions, and the rest are listed as left out. Each has its own words, length, parts' frames, and layers' texts and widths. It has timecodes if it has a place, but that they're its own In and Out is only tested.
+- At every frame, the keyframes give each property the value that the page works out. Rounding the numbers, turning an ease into a `bezier` and writing the files are only tested.
+- A job of pictures plans each ready caption into just one ZIP, and no flagged one. Making the pictures and the edit list is only tested.
+
+A list's header:
+
+- The name, role, screen time, In and Out each get a column with a known heading, or none if there's no such heading. The exception is the role and the screen time, in a header of three columns with the name first.
+- A column that's headed as an In or an Out never gives a role or a screen time.
+- A line that's no longer than its header gets just those columns' cells, and every other column is listed as ignored.
+- Finding the separator and the header, splitting a line into cells, matching and ranking headings, counting frames and the dialog's words are only tested.
+
+The proofs about frames start from the moves that were found in each part, and stop at each layer's pose. That those moves are the designer's own, the shape of an ease, and drawing a pose are only tested. So is the way that the page's fields and buttons use these rules. No proof covers a call that panics.
 
 These are **checked at run time**:
 
