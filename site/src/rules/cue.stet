@@ -62,7 +62,7 @@ pub fn Cue.of(entry: Entry, template: Template) -> Cue {
   Cue { frames: asked, placement }
 }
 
-spec fn names(written: Str, frame: Int, counting: Counting) -> Bool {
+pub spec fn names(written: Str, frame: Int, counting: Counting) -> Bool {
   Timecode.read(unicode.trim(written)) is some(code) and counting.frame_at(code) == frame
 }
 

@@ -1,6 +1,6 @@
 // Makes the whole list's captions, and keeps them out of each other's way in the edit.
 import ./caption { Caption, Overlap }
-import ./cue { Cue, Slot, with_time }
+import ./cue { Cue, Slot, names, with_time }
 import ./geometry { Measured }
 import ./rig { Rig }
 import ./roster { Entry }
@@ -115,6 +115,23 @@ pub fn advise(caption: Caption, entry: Entry, rig: Rig, captions: [Caption]) -> 
     every i, other in captions {
       i == caption.number - 1 or are_apart(cue.placement.slot, other.placement.slot)
     }
+  }
+
+  // Nor does it end a caption before the Out that was written, or leave it with no place.
+  claim if result is some(advice)
+      and advice.obstacle is none
+      and with_time(entry, advice.time) returns accepted
+      and Cue.of(accepted, rig.template) returns cue {
+    every out: Int {
+      if names(entry.end, out, rig.template.counting()) {
+        cue.placement.slot is some(slot) and out <= slot.end
+      }
+    }
+  }
+
+  // A bad timecode gets no advice.
+  claim if Cue.of(entry, rig.template) returns cue and cue.placement.fault is not none {
+    result is none
   }
 
   time = rig.template.rate.in_seconds(try caption.time_needed(rig))

@@ -62,3 +62,36 @@ test "nor is one that would take the Out to 24 hours" {
   captions = captions_of([entry])
   expect advise(captions[0], entry, Rig(plain()), captions) == Advice { time: "1.60 s", obstacle }
 }
+
+// What may be in the cell for an In, an Out or a screen time.
+type Cell = empty | garbled | frames(u8) | hours(u8)
+
+fn Cell.written(self, write: fn(Int) -> Text) -> Text {
+  match self {
+    :empty => ""
+    :garbled => "1:00:00;00"
+    :frames(count) => write(count % 64)
+    :hours(count) => write(Int(count % 24) * 90_000)
+  }
+}
+
+test "whatever a line has, a time is offered just if it loses nothing that's written" (
+  start: Cell,
+  end: Cell,
+  time: Cell,
+) {
+  counting = plain().counting()
+  entry = Entry {
+    name: "Ada",
+    start: start.written(frame => counting.write(frame)),
+    end: end.written(frame => counting.write(frame)),
+    time: time.written(frames => "{frames}f"),
+  }
+
+  captions = captions_of([entry])
+  (caption, placement) = (captions[0], captions[0].placement)
+  is_offered =
+    not caption.is_ready() and placement.fault is none and (placement.slot?.frames() else 0) <= 40
+  expect advise(caption, entry, Rig(plain()), captions)
+    == if is_offered { Advice { time: "1.60 s", obstacle: none } } else { none }
+}
