@@ -62,6 +62,7 @@ A caption may have an In and an Out, from the list or typed in Check. Out is the
 - If a good In and Out are over ten minutes apart, or the screen time beside them can't be read, the caption is "No time", and keeps its place.
 - Captions that share a frame are all flagged "Overlaps", even if one is flagged already. Each names the first in the list that it meets, and by how many frames. Touching is fine, and a caption without a place overlaps nothing.
 - A longer screen time isn't offered if it would overlap, or take the Out to 24 hours. Check says so, and names the first caption in the list that's in the way.
+- No screen time is offered beside "Bad timecode", or if it would bring a written Out earlier.
 
 ## The pictures
 
@@ -117,7 +118,7 @@ A place in the edit:
 - A place starts at the written In, ends at the Out if that's written, and is within the day. A caption that has an In or an Out but no place is flagged.
 - A ready caption that has a place plays for exactly its In to its Out, and shares no frame with any other caption's place.
 - A caption is flagged "Overlaps" exactly when it shares a frame. It names the first caption that it meets, and how many frames they share.
-- A screen time that's offered doesn't make its caption overlap. That it's longer, or helps, isn't proved, and beside "Bad timecode" it may be neither (see REVIEWS.md).
+- A screen time that's offered doesn't make its caption overlap, or end before its written Out. None is offered beside "Bad timecode". That one is offered when it should be, and that it helps, are only tested.
 - Each frame's timecode counts back to that frame, drop-frame or not. Reading and printing the digits, that the count is the standard one, and which timecodes are bad are only tested.
 
 Exports:

@@ -134,9 +134,15 @@ pub fn advise(caption: Caption, entry: Entry, rig: Rig, captions: [Caption]) -> 
     result is none
   }
 
+  written = Cue.of(entry, rig.template).placement
+  if written.fault is not none { return none }
   time = rig.template.rate.in_seconds(try caption.time_needed(rig))
   placement = Cue.of(with_time(entry, time), rig.template).placement
   if placement.fault == :reaches_a_day(:end) { return Advice { time, obstacle: :end_of_day } }
+  if written.slot is some(own) and not (placement.slot is some(next) and own.end <= next.end) {
+    return none
+  }
+
   slot = placement.slot else return Advice { time, obstacle: none }
   met = first_met(slot, caption.number - 1, captions.map(other => other.placement.slot))
   Advice {
