@@ -57,6 +57,13 @@ await withPage(300, async (page) => {
   await page.use("Caption 2: Ann Lee");
   await compare(page, zip, ann, [8, 15, 40, 72, 105, 114]);
 
+  // test/direction.mjs makes sure that Check has these words in order.
+  for (const role of ["مراسلة BBC في القاهرة", "מנכ״לית Intel ישראל", "Editor of الأهرام online"]) {
+    await page.use("Role", role);
+    await page.use("Download this caption's pictures");
+    await compare(page, await page.nextZip(), ann, [60]);
+  }
+
   // Documentary fades its words, and Podcast wipes them, and turns and scales rounded boxes.
   await page.use("Presets");
   await page.use("Documentary");
