@@ -50,6 +50,14 @@ The header is the first line with two known headings, or else the very first lin
 - A line with anything past its header's last column is flagged "No time", since its columns may have slipped, even if it has an In and an Out. But a decimal comma, as in `4,5`, is put back if the screen time is the last column, and the one before it isn't ignored.
 - Before you accept a list, the paste dialog says which heading gives the name, the role and the screen time, which of those it found no column for, which give an In and an Out, and which columns it ignores. You can retype a heading right there.
 
+## Arabic, Hebrew and mixed text
+
+Each name and role runs in the direction of its own first letter, or left to right if it has none. That's so wherever it's drawn, listed or typed. Layers keep their places, and nothing is mirrored.
+
+- **Arabic or Hebrew that begins with a Latin word runs left to right,** as `BBC مراسلة` does.
+- The paste dialog's box has whole lines and not cells, so there each line runs by its first letter, and long lines wrap if one runs right to left. The table beside it shows each name and role in its own direction.
+- The exported keyframes have each text as it was typed, so a script that draws one has to set its direction.
+
 ## A place in the edit
 
 A caption may have an In and an Out, from the list or typed in Check. Out is the first frame after the caption.
@@ -149,7 +157,8 @@ These are **only tested**:
 - On generated templates: splitting a part, once or many times, leaves the whole original as it was, and deleting one leaves the others, as "Smaller rules" says. A split move is exported as it was.
 - On generated headers: each field gets the column and the unit that the rules above say, and the paste dialog names the same columns. Quoted cells are read as they were meant, and nothing past a header's end makes a screen time but its decimals. A count of frames is read as it was meant, or not at all.
 - Timecodes, against a counter that ticks through every frame of a day at each rate. On generated lists: overlaps and the longer times that are offered, against a model that goes a frame at a time. On generated names and files: that a folder's name is safe, and that a ZIP reads back.
-- On examples: that a ready caption gets one picture for each frame, of the project as it was at the press, and the edit list, progress, canceling and the limit. test/pictures.mjs downloads real pictures of the three animated presets, and compares 15 of them with screenshots of Check, pixel by pixel. They differ only in how a curved edge is smoothed. slow/largest.mjs, which is run by hand, downloads the example and two jobs of 20,000.
+- On examples: that a ready caption gets one picture for each frame, of the project as it was at the press, and the edit list, progress, canceling and the limit. test/pictures.mjs downloads real pictures of the three animated presets, and compares 18 of them with screenshots of Check, pixel by pixel. They differ only in how a curved edge is smoothed. slow/largest.mjs, which is run by hand, downloads the example and two jobs of 20,000.
+- On examples: test/direction.mjs finds each name and role on every screen of the built page, and checks which way it runs.
 - On examples: the Longest field, what Check says of each part, text widths, reading lists and screen times, that the paste dialog's table has the captions that you then get, the warnings about a minute, the rest of keyframes.json, editing, undo, saving, and what the page draws.
 
 ## Smaller rules

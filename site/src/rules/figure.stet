@@ -1,4 +1,5 @@
 // What's drawn for a layer. The page and the pictures both go by this, so that they look alike.
+import ./direction { Direction }
 import ./geometry { Place }
 import ./layer { Layer }
 import ./rig { Pose }
@@ -7,7 +8,8 @@ import ./rig { Pose }
 const baseline = 0.35
 
 // The layer is turned and scaled about `x` and `y`, and the rest count from there. `left` and
-// `width` are those of the part that's wiped on.
+// `width` are those of the part that's wiped on. `text_x` is a text's left end, whichever way it
+// runs.
 pub data Figure {
   x: F64,
   y: F64,
@@ -17,6 +19,7 @@ pub data Figure {
   radius: F64,
   text_x: F64,
   text_y: F64,
+  direction: Direction,
 }
 
 pub fn Figure.of(layer: Layer, place: Place, pose: Pose) -> Figure {
@@ -30,5 +33,6 @@ pub fn Figure.of(layer: Layer, place: Place, pose: Pose) -> Figure {
     radius: min(F64(layer.radius), min(width, height) / 2.0),
     text_x: 0.0 - F64(place.width) * layer.anchor.share,
     text_y: height * baseline,
+    direction: Direction.of(place.text),
   }
 }

@@ -74,5 +74,7 @@ fn draw(pen: CanvasRenderingContext2D, layer: Layer, place: Place, pose: Pose, f
   pen.font = "{if layer.is_bold { 700 } else { 400 }} {layer.height}px {font_family(font)}"
   pen.font_kerning = :normal
   pen.text_rendering = :geometric_precision
+  pen.direction = if figure.direction == :rtl { :rtl } else { :ltr }
+  pen.text_align = :left
   pen.fill_text(place.text, figure.text_x, figure.text_y)
 }

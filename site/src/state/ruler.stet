@@ -1,5 +1,6 @@
 // Measures text with the browser's own fonts, so that widths are right for any script.
 import browser
+import ../rules/direction { Direction }
 import ../rules/geometry { Measured, TextWidth }
 import ../rules/template { Words }
 
@@ -14,6 +15,7 @@ pub CanvasRuler is Ruler {
   fn width(self, font: Str, text: Str) -> F64 {
     pen = OffscreenCanvas(1, 1).get_context("2d") else panic("a new canvas can be drawn on")
     pen.font = font
+    pen.direction = if Direction.of(text) == :rtl { :rtl } else { :ltr }
 
     // Without these, a canvas measures word by word, and misses the kerning round a space.
     pen.font_kerning = :normal

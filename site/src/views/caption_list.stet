@@ -2,10 +2,12 @@
 import fields
 import extra/data_table { column }
 import ../rules/caption { Caption }
+import ../rules/direction { Direction }
 import ../rules/report { problems }
 import ../state/project
 import ../state/review { Filter }
 import ./timecodes { Timecodes }
+import ./words { Words }
 
 data Row { number: Int, name: Text, role: Text, start: Int?, frames: Int?, status: Text }
 pub Row is fields.Fields
@@ -39,7 +41,7 @@ pub view CaptionList() {
   <section class="captions" aria-label="Captions">
     <div class="bar">
       <FilterButtons/>
-      <data_table.Search table={@table}/>
+      <data_table.Search table={@table} dir={Direction.of(@table.shown_query.search).name}/>
     </div>
     <data_table.Table
       table={@table}
@@ -81,8 +83,8 @@ view NameCell(caption: Caption) {
     on.click={review.select(caption.number)}
   >
     <small class="position">"{caption.number}"</small>
-    <b>{caption.words.name}</b>
-    <small>{caption.words.role}</small>
+    <b><Words text={caption.words.name}/></b>
+    <small><Words text={caption.words.role}/></small>
   </button>
 }
 

@@ -2,12 +2,14 @@
 import icons { Icon }
 import ../rules/caption { Caption }
 import ../rules/cue { with_out, with_time }
+import ../rules/direction { Direction }
 import ../rules/lineup { advise }
 import ../rules/report { problems, why_not_offered }
 import ../rules/roster { Entry }
 import ../state/download
 import ../state/project
 import ./icon_button { IconButton }
+import ./words { Mentioning }
 
 fn change(caption: Caption, field: Str?, make_change: fn(edit Entry)) {
   project.change_entries(entries => make_change(edit entries[caption.number - 1]), field: field)
@@ -22,10 +24,20 @@ pub view EntryFields(caption: Caption) {
 
   <div class="fields">
     <label class="words">
-      "Name" <input value={entry.name} on.input={change(caption, "name", it => it.name = value)}/>
+      "Name"
+      <input
+        dir={Direction.of(entry.name).name}
+        value={entry.name}
+        on.input={change(caption, "name", it => it.name = value)}
+      />
     </label>
     <label class="words">
-      "Role" <input value={entry.role} on.input={change(caption, "role", it => it.role = value)}/>
+      "Role"
+      <input
+        dir={Direction.of(entry.role).name}
+        value={entry.role}
+        on.input={change(caption, "role", it => it.role = value)}
+      />
     </label>
     <label>
       "In"
@@ -83,10 +95,14 @@ pub view Verdict(caption: Caption) {
         </p>
       }
       for problem in problems(caption, project.rig) key problem.title {
-        <p><b>"{problem.title}. "</b>{problem.detail}</p>
+        <p>
+          <b>"{problem.title}. "</b>
+          <Mentioning sentence={problem.detail} name={caption.overlap?.name else ""}/>
+        </p>
       }
       if @advice is some(advice) and advice.obstacle is some(obstacle) {
-        <p>{why_not_offered(advice.time, obstacle)}</p>
+        name = if obstacle is :caption(_, other) { other } else { "" }
+        <p><Mentioning sentence={why_not_offered(advice.time, obstacle)} name={name}/></p>
       }
     </div>
     if @advice is some(advice) and advice.obstacle is none {

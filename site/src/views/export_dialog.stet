@@ -9,6 +9,7 @@ import ../state/project
 import ../state/review
 import ./caption_list { Status }
 import ./progress { Progress }
+import ./words { Words }
 
 fn download_json() {
   text = Delivery(project.rig, project.captions).to_json_text()
@@ -111,6 +112,6 @@ view CaptionLink(caption: Caption, on.follow) {
       on.follow()
     }
   >
-    "{caption.number}. {caption.words.name}"
+    <span>"{caption.number}. "<Words text={caption.words.name}/></span>
   </button>
 }

@@ -5,6 +5,7 @@ import ../rules/cue { Cue }
 import ../rules/roster { Entry }
 import ../state/project
 import ./timecodes { Timecodes }
+import ./words { Words }
 
 data Row { number: Int, name: Text, role: Text, frames: Int? }
 pub Row is fields.Fields
@@ -33,8 +34,8 @@ pub view ListPreview(entries: List<Entry>) {
   >
     view cell(row, field) {
       match field {
-        "name" => <span class="words">{row.name}</span>
-        "role" => <span class="words">{row.role}</span>
+        "name" => <span class="words"><Words text={row.name}/></span>
+        "role" => <span class="words"><Words text={row.role}/></span>
         "place" => if entries.get(row.number - 1) is some(entry) { <Place entry={entry}/> }
         else => <Time frames={row.frames}/>
       }

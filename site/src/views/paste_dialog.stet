@@ -3,6 +3,7 @@ import icons { Icon }
 import uploads
 import widgets/dialog
 import ../rules/cue { Cue }
+import ../rules/direction { Direction }
 import ../rules/roster { Entry, Header, Roster, read_list }
 import ../state/project
 import ../state/review
@@ -43,6 +44,7 @@ pub view PasteDialog(pasted: Text) {
           // file.
           <textarea
             aria-label="List"
+            class.wrapped={@text.lines().any(line => Direction.of(line) == :rtl)}
             autofocus
             spellcheck="false"
             placeholder="Ingrid Solberg, Harbor pilot, 4.5"

@@ -68,6 +68,8 @@ view Lettering(layer: Layer, place: Place, figure: Figure) {
   <text
     x={figure.text_x}
     y={figure.text_y}
+    direction={figure.direction.name}
+    text-anchor={if figure.direction == :rtl { "end" } else { "start" }}
     font-size={layer.height}
     font-weight={if layer.is_bold { 700 } else { 400 }}
     fill="{layer.color}"

@@ -1,4 +1,5 @@
 // The original in its picture, with fields for trying other words in it.
+import ../rules/direction { Direction }
 import ../rules/geometry { Outline, picture_height, picture_width }
 import ../state/drag
 import ../state/editor
@@ -13,6 +14,7 @@ pub view Stage() {
       <label>
         "Try a name"
         <input
+          dir={Direction.of(project.template.sample.name).name}
           value={project.template.sample.name}
           on.input={project.change_template(it => it.sample.name = value, field: "sample name")}
         />
@@ -20,6 +22,7 @@ pub view Stage() {
       <label>
         "and a role"
         <input
+          dir={Direction.of(project.template.sample.role).name}
           value={project.template.sample.role}
           on.input={project.change_template(it => it.sample.role = value, field: "sample role")}
         />

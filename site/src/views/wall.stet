@@ -7,6 +7,7 @@ import ../state/review
 import ./caption_list { FilterButtons, Status }
 import ./picture { Layers }
 import ./transport { Scrubber }
+import ./words { Words }
 
 // Many more than this wouldn't play smoothly.
 const tiles_on_a_page = 48
@@ -60,7 +61,7 @@ view Tile(caption: Caption) {
       }
     </svg>
     <i class="elapsed" style.scale="{F64(@frame) / F64(max(@frames, 1))} 1"></i>
-    <small>"{caption.number}. {caption.words.name}"</small>
+    <small>"{caption.number}. "<Words text={caption.words.name}/></small>
     if not caption.is_ready() { <span class="corner"><Status caption={caption}/></span> }
   </button>
 }
