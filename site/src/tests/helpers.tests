@@ -1,4 +1,5 @@
 // What the page tests share.
+import json
 import test_tabs { BrowserTab, css, open_tab }
 import ../rules/geometry { Place }
 import ../rules/rig { Pose }
@@ -43,6 +44,13 @@ pub fn box_width(tab: BrowserTab, within: Str, id: Int) -> Text? {
 
 pub fn drawn(tab: BrowserTab, within: Str, id: Int, attribute: Str) -> Text? {
   tab.attribute(css("{within} [data-layer='{id}']"), attribute)
+}
+
+data Saved { template: Template }
+Saved is json.Json
+
+pub fn saved_template(tab: BrowserTab) -> Template {
+  json.decode<Saved>(tab.stored(:local, "titles") else panic("a change was saved")).template
 }
 
 pub fn clock(tab: BrowserTab) -> Text { tab.texts(css(".clock b"))[0] }

@@ -1,9 +1,7 @@
 // A number counts once its field is left, and the press that leaves it may select something else.
-import json
 import test_tabs { BrowserTab, css, open_blank_tab, open_tab }
-import ../rules/template { Template }
 import ../state/ruler { Ruler }
-import ./helpers { EvenRuler }
+import ./helpers { EvenRuler, saved_template }
 
 with test_tabs, Ruler = EvenRuler {}
 
@@ -16,13 +14,9 @@ test "a click on a keyframe doesn't give it the value that was typed for another
   expect tab.value("Opacity") == "80"
 }
 
-data Saved { template: Template }
-Saved is json.Json
-
 // The keyframes of the name's opacity, as they're saved.
 fn saved_opacities(tab: BrowserTab) -> List<(Int, Int)> {
-  saved = json.decode<Saved>(tab.stored(:local, "titles") else return [])
-  saved.template.layers[0].track(:opacity).keys.map(key => (key.frame, Int(key.value)))
+  saved_template(tab).layers[0].track(:opacity).keys.map(key => (key.frame, Int(key.value)))
 }
 
 // The targets are all the things that act as soon as they're pressed.
