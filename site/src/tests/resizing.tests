@@ -1,8 +1,11 @@
 // Changing one part's length several times over.
-import test_tabs { BrowserTab, open_tab }
+import random
+import test_tabs { BrowserTab, css, open_tab }
 import ../rules/layer { Property }
+import ../rules/presets { Preset }
+import ../rules/template { Template }
 import ../state/ruler { Ruler }
-import ./helpers { EvenRuler, name_layer, plate_layer, saved_template }
+import ./helpers { EvenRuler, go_to, name_layer, plate_layer, saved_template }
 
 with test_tabs, Ruler = EvenRuler {}
 
@@ -44,4 +47,64 @@ test "stepping One cycle gives what typing it does" {
   tab.click("Pulse, Repeating, 30 frames")
   step(tab, "One cycle", -10)
   expect frames_of(tab, 4, :opacity) == [45, 46, 61]
+}
+
+// Drags a part's end, and leaves the pointer down.
+fn pull(tab: BrowserTab, template: Template, index: Int, frames: Int) {
+  lane = tab.bounding_box(css(".ruler")).width / (F64(template.frames()) * 1.06)
+  tab.hover(css("[data-part='{index}']"))
+  tab.pointer_down()
+  tab.point_at(css(".ruler"), lane * F64(template.start_of(index) + frames), 10.0)
+}
+
+fn select(tab: BrowserTab, index: Int) { tab.click(css(".part:nth-of-type({index + 1})")) }
+
+type Way = stepping | typing | dragging
+
+// What may come between two changes of length. Only the last two are edits.
+type Pause = nothing | looking_away | undo_and_redo | canceled_drag | renaming | another_length
+
+test "any run of changes to a length gives what one change to the last length does" {
+  set_time_limit(240s)
+  index = each(0..4)
+  (field, other) = (if index == 2 { "One cycle" } else { "Length" }, (index + 1) % 4)
+  var rng = random.new(index), start = Preset.newsroom.template(), now = Preset.newsroom.template()
+  var pauses = Pause.all[..] + [Pause.nothing]
+  rng.shuffle(edit pauses)
+  tab = open_tab("/")
+  for turn, pause in pauses + [Pause.nothing] {
+    select(tab, index)
+    before = now.parts[index].frames
+    frames = before + (1 + rng.below(4)) * if turn < 4 { -1 } else { 1 }
+    match Way.all[(turn + index) % 3] {
+      :stepping => step(tab, field, frames - before)
+      :typing => enter(tab, field, frames)
+      :dragging => {
+        pull(tab, now, index, frames)
+        tab.pointer_up()
+      }
+    }
+
+    now = copy start
+    now.resize_part(index, frames)
+    expect saved_template(tab) == now
+    match pause {
+      :nothing => {}
+      :looking_away => for screen in ["Check", "Design"] { go_to(tab, screen) }
+      :undo_and_redo => for button in ["Undo", "Redo"] { tab.click(button) }
+      :canceled_drag => {
+        pull(tab, now, other, 9)
+        tab.press("escape")
+        tab.pointer_up()
+      }
+      :renaming => tab.type("Part's name", "Renamed")
+      :another_length => {
+        pull(tab, now, other, 9)
+        tab.pointer_up()
+      }
+    }
+
+    now = saved_template(tab)
+    if pause is :renaming | :another_length { start = copy now }
+  }
 }
