@@ -155,6 +155,7 @@ These are **only tested**:
 - On generated parts and limits, against a plain model: how frames are shared, and shared afresh.
 - On generated templates: keyframes.json, played as this README describes it, matches the page in every frame, to within its rounding. keyframes.csv has the same keyframes. The longer screen time that's offered is the first that clears the flag.
 - On generated templates: splitting a part, once or many times, leaves the whole original as it was, and deleting one leaves the others, as "Smaller rules" says. A split move is exported as it was.
+- On generated templates, and on the page with steps, typing and drags mixed: a run of changes to one length gives what a single change does.
 - On generated headers: each field gets the column and the unit that the rules above say, and the paste dialog names the same columns. Quoted cells are read as they were meant, and nothing past a header's end makes a screen time but its decimals. A count of frames is read as it was meant, or not at all.
 - Timecodes, against a counter that ticks through every frame of a day at each rate. On generated lists: overlaps and the longer times that are offered, against a model that goes a frame at a time. On generated names and files: that a folder's name is safe, and that a ZIP reads back.
 - On examples: that a ready caption gets one picture for each frame, of the project as it was at the press, and the edit list, progress, canceling and the limit. test/pictures.mjs downloads real pictures of the three animated presets, and compares 18 of them with screenshots of Check, pixel by pixel. They differ only in how a curved edge is smoothed. slow/largest.mjs, which is run by hand, downloads the example and two jobs of 20,000.
@@ -179,6 +180,7 @@ These are **only tested**:
 - A caption that runs over a minute isn't flagged for it, but may be a slip, since `4:10` is 250 seconds. So the paste dialog counts such captions and marks their rows, and the Export dialog names the ready ones, with their times. A minute is the frames that `60` gives.
 - Splitting a part leaves every frame of the original as it was, to within one pixel, percent or degree, however often you split. A move that's under way gets a keyframe, and each half keeps its piece of the curve, shown as "Split curve". Choosing an ease for a half replaces just that piece. If you change a value, the half keeps its shape, and any overshoot keeps its size.
 - A split that can't keep a curve is refused, with the reason. That's where an overshoot is past 9,999, or where one half would end on the value that it began with, and lose the swing in between.
+- Changing a part's Length or One cycle spreads its keyframes in proportion, each to the nearest frame. Several changes to one part, with no other edit to the template between them, give what a single change to the last length would. That's so whether you step, type or drag, so going straight back restores every keyframe. Like Undo, it doesn't outlast a reload.
 - Deleting the first part leaves the rest as they were. Deleting any other leaves those before it alone, and what follows goes on from them.
 - A typed number counts at Enter or on leaving its field, for the layer and frame that it was typed for.
 - A list with a quote that opens a cell and never closes is refused, with the line's number.

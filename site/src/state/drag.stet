@@ -40,8 +40,7 @@ pub fn move_in_lane(event: PointerEvent) {
   match @grip else return {
     :layer(_) => {}
     :playhead => editor.playhead.go_to(in_frames(event.x, event.width))
-    :part_end(index) =>
-      project.preview_drag(it => it.resize_part(index, it.parts[index].frames + distance))
+    :part_end(index) => project.preview_resize(index, distance)
     :keyframe(id, property, frame) => {
       var landed = frame
       project.preview_drag(it => landed = it.slide_key(id, property, frame, frame + distance))
@@ -79,7 +78,10 @@ pub fn move_on_stage(event: PointerEvent) {
 }
 
 pub fn release() {
-  if @grip.take() is not none { project.finish_drag() }
+  match @grip.take() else return {
+    :part_end(index) => project.finish_resize(index)
+    else => project.finish_drag()
+  }
 }
 
 pub fn cancel() {

@@ -34,6 +34,9 @@ var last_field: Text? = none
 
 var before_drag: Project? = none
 
+// The template that the latest change of a part's length started from.
+var unresized = @current.template
+
 pub live template = @current.template
 pub live rig = Rig(@template)
 pub live sample_places = place_layers(@template, @widths.of(@template.sample))
@@ -87,6 +90,19 @@ pub fn tie_width(id: Int, tie: Tie) {
   change_template(it => tie_box(edit it, id, tie, @widths.of(it.sample)))
 }
 
+pub fn resize_part(index: Int, frames: Int) {
+  change_template(it => {
+    before = copy it
+    resize(edit it, index, frames)
+    if it != before { @unresized = before.before_resizing(index, @unresized) }
+  })
+}
+
+fn resize(edit template: Template, index: Int, frames: Int) {
+  template = template.before_resizing(index, @unresized)
+  template.resize_part(index, frames)
+}
+
 pub fn as_json() -> Text { json.encode(@current) }
 
 // Returns false, and changes nothing, if the text isn't a project.
@@ -107,6 +123,14 @@ pub fn preview_drag(make_change: fn(edit Template)) {
   var project = @before_drag else return
   make_change(edit project.template)
   show(project)
+}
+
+pub fn preview_resize(index: Int, distance: Int) {
+  preview_drag(it => resize(edit it, index, it.parts[index].frames + distance))
+}
+
+pub fn finish_resize(index: Int) {
+  if @before_drag is not none { resize_part(index, @template.parts[index].frames) }
 }
 
 pub fn finish_drag() {
