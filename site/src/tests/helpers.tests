@@ -55,6 +55,12 @@ pub fn saved_template(tab: BrowserTab) -> Template {
 
 pub fn clock(tab: BrowserTab) -> Text { tab.texts(css(".clock b"))[0] }
 
+pub fn go_to_frame(tab: BrowserTab, frame: Int) {
+  now = clock(tab).cut(' ').1?.to_int() else panic("the clock gives a frame")
+  for _ in now..frame { tab.click("Next frame") }
+  for _ in frame..now { tab.click("Previous frame") }
+}
+
 // Each part's kind and length. These come from its label, since a narrow part hides its words.
 pub fn parts(tab: BrowserTab) -> List<Text> {
   List.filled_by(tab.count(css(".part")), index => {

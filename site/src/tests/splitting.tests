@@ -1,14 +1,8 @@
 import test_tabs { BrowserTab, css, open_tab }
 import ../state/ruler { Ruler }
-import ./helpers { EvenRuler, clock, parts }
+import ./helpers { EvenRuler, go_to_frame, parts }
 
 with test_tabs, Ruler = EvenRuler {}
-
-fn go_to_frame(tab: BrowserTab, frame: Int) {
-  now = clock(tab).cut(' ').1?.to_int() else panic("the clock gives a frame")
-  for _ in now..frame { tab.click("Next frame") }
-  for _ in frame..now { tab.click("Previous frame") }
-}
 
 fn wipes(tab: BrowserTab) -> List<Text> {
   tab.click("Layer Underline")

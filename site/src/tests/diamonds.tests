@@ -1,0 +1,59 @@
+// The diamond beside a property, which adds a keyframe at the playhead or removes it.
+import test_tabs { BrowserTab, css, open_tab }
+import ../rules/layer { Property }
+import ../state/ruler { Ruler }
+import ./helpers { EvenRuler, drawn, go_to_frame, name_layer, saved_template }
+
+with test_tabs, Ruler = EvenRuler {}
+
+fn keyed_value(tab: BrowserTab, property: Property, frame: Int) -> Int? {
+  Int(try saved_template(tab).layers[0].track(property).key_at(frame)?.value)
+}
+
+fn is_filled(tab: BrowserTab, property: Property) -> Bool {
+  tab.attribute("Keyframe for {property.label}", "aria-pressed") == "true"
+}
+
+test "a click on an empty diamond keeps the value that was typed, and another removes it" {
+  property = each(Property.opacity, :x, :y)
+  tab = open_tab("/")
+  tab.type(property.label, "80")
+  tab.click("Keyframe for {property.label}")
+  expect keyed_value(tab, property, 54) == 80 and is_filled(tab, property)
+  tab.click("Keyframe for {property.label}")
+  expect keyed_value(tab, property, 54) is none and not is_filled(tab, property)
+}
+
+fn expect_name_slides_in(tab: BrowserTab) {
+  for index, wanted in [8.3, 15.2, 20.8, 25.3, 28.9, 31.5] {
+    go_to_frame(tab, 7 + index)
+    transform = drawn(tab, ".stage", name_layer, "transform") else panic("the name is drawn")
+    x = transform.cut(' ').0.cut('(').1?.to_float() else panic("it's translated")
+    expect (x - 160.0 - wanted).abs() <= 1.0
+  }
+}
+
+test "a new keyframe keeps the curve, also in a file" {
+  tab = open_tab("/")
+  go_to_frame(tab, 10)
+  tab.click("Keyframe for X")
+  expect keyed_value(tab, :x, 10) == 25
+  expect_name_slides_in(tab)
+  tab.click("Save the project as a file")
+  other = open_tab("/", browser: "other")
+  other.add_file("keyed.json", "application/json", tab.downloads()[0].text().bytes)
+  other.type(css("input[type=file]"), "keyed.json")
+  expect keyed_value(other, :x, 10) == 25
+  expect_name_slides_in(other)
+}
+
+test "pressing a diamond twice leaves the exported keyframes as they were" {
+  tab = open_tab("/")
+  go_to_frame(tab, 10)
+  for presses in [0, 2] {
+    for _ in 0..presses { tab.click("Keyframe for X") }
+    for button in ["Export", "Download JSON", "Close"] { tab.click(button) }
+  }
+
+  expect tab.downloads()[1].text() == tab.downloads()[0].text()
+}
