@@ -1,7 +1,7 @@
 import ./model { shots }
 import ./presets { Preset }
 import ./rig { Rig }
-import ./samples { Edit, edited, plain }
+import ./samples { Edit, edited, plain, plate_id }
 import ./track { Ease }
 
 fn values(template: Template, id: Int, property: Property, frames: [Int]) -> List<Value> {
@@ -137,4 +137,65 @@ test "a limit is divided in proportion, whatever kind of part has it" {
   template.parts[1].longest = limit
   split_part(edit template, 31)
   expect template.parts.map(part => part.longest) == [none, wanted[0], wanted[1], none, none]
+}
+
+// Presses a diamond, and returns false if that's refused.
+fn press(edit template: Template, id: Int, property: Property, frame: Int) -> Bool {
+  template.toggle_key(id, property, frame)
+  true
+}
+
+test "no new keyframes change how any original plays, and a second press takes each back" (
+  edits: List<Edit>,
+  pick: u8,
+  frames: Frames,
+) {
+  var template = edited(edits)
+  tracks = template.layers.flat_map(layer => layer.animated().map(it => (layer.id, it)))
+  if tracks.is_empty() { return }
+  (id, property) = tracks[pick % tracks.size]
+  original = played(template)
+  for frame in frames.map(it => it % (template.frames() + 1)) {
+    if has_key(template, id, property, frame) { continue }
+    before = played(template)
+    if not press(edit template, id, property, frame) { continue }
+    after = played(template)
+    expect has_key(template, id, property, frame)
+    expect furthest_apart(after, before) <= 1.0 and furthest_apart(after, original) <= 1.0
+    var undone = copy template
+    expect press(edit undone, id, property, frame) and not has_key(undone, id, property, frame)
+    expect furthest_apart(played(undone), before) < 0.000001
+  }
+}
+
+fn has_key(template: Template, id: Int, property: Property, frame: Int) -> Bool {
+  template.layer(id)?.track(property).key_at(frame) is not none
+}
+
+test "keyframes along one move are refused just where splits are, and go again in any order" (
+  property: Property,
+  ease: Ease,
+  from: i8,
+  distance: i8,
+  frames: Frames,
+) {
+  times = each(1, 39)
+  ends =
+    [Int(from), Int(from) + distance].map(it => (it * times).clamp(property.least, property.most))
+  original = with_move(property, ends[0], ends[1], ease)
+  var keyed = copy original, split = copy original, added = List<Int>()
+  for frame in frames.map(it => 11 + Int(it) % 13) {
+    if added.has(frame) { continue }
+    refused = expect_splits_change_nothing(split, [frame])
+    expect press(edit keyed, plate_id, property, frame) == refused.is_empty()
+    if refused.is_empty() {
+      split_part(edit split, frame)
+      added.push(frame)
+    }
+
+    expect furthest_apart(played(keyed), played(split)) < 0.000001
+  }
+
+  for frame in added { expect press(edit keyed, plate_id, property, frame) }
+  expect keyed == original
 }

@@ -1,5 +1,5 @@
 // The diamond beside a property, which adds a keyframe at the playhead or removes it.
-import test_tabs { BrowserTab, css, open_tab }
+import test_tabs { BrowserTab, css, open_blank_tab, open_tab }
 import ../rules/layer { Property }
 import ../state/ruler { Ruler }
 import ./helpers { EvenRuler, drawn, go_to_frame, name_layer, saved_template }
@@ -56,4 +56,36 @@ test "pressing a diamond twice leaves the exported keyframes as they were" {
   }
 
   expect tab.downloads()[1].text() == tab.downloads()[0].text()
+}
+
+test "a diamond does what it showed when it was pressed, whatever has just been typed" {
+  set_time_limit(120s)
+  is_finger = each(false, true)
+  tab = open_blank_tab()
+  tab.add_touch_screen()
+  tab.visit("/")
+  go_to_frame(tab, 10)
+  for property in Property.all {
+    diamond = "Keyframe for {property.label}"
+    for (typed, wanted) in [("80", some(80)), ("70", none)] {
+      tab.type(property.label, typed)
+      if is_finger { tab.tap(diamond) } else { tab.click(diamond) }
+      expect keyed_value(tab, property, 10) == wanted
+    }
+  }
+}
+
+test "a diamond that Enter has filled is emptied by the next press" {
+  tab = open_tab("/")
+  tab.hover("Keyframe for Opacity")
+  tab.type("Opacity", "80")
+  tab.press("enter")
+  expect is_filled(tab, :opacity)
+  if each("mouse", "key") == "mouse" {
+    tab.click("Keyframe for Opacity")
+  } else {
+    tab.press_in("Keyframe for Opacity", "space")
+  }
+
+  expect not is_filled(tab, :opacity)
 }
