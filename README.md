@@ -147,14 +147,14 @@ The proofs about frames start from the moves that were found in each part, and s
 These are **checked at run time**:
 
 - At each export, every caption's parts fit the template that it's exported with.
-- At each split, every frame of each move that's cut is within one pixel, percent or degree of what it was. That a refused split changes nothing is proved.
+- At each split, and each new keyframe with nothing typed, every frame of each move that's cut is within one pixel, percent or degree of what it was. That a refused one changes nothing is proved.
 
 These are **only tested**:
 
 - On generated templates, against a plain model of the rules below: every layer's pose in every frame, and how many pixels a caption overflows by.
 - On generated parts and limits, against a plain model: how frames are shared, and shared afresh.
 - On generated templates: keyframes.json, played as this README describes it, matches the page in every frame, to within its rounding. keyframes.csv has the same keyframes. The longer screen time that's offered is the first that clears the flag.
-- On generated templates: splitting a part, once or many times, leaves the whole original as it was, and deleting one leaves the others, as "Smaller rules" says. A split move is exported as it was.
+- On generated templates: splitting a part, once or many times, leaves the whole original as it was, and deleting one leaves the others, as "Smaller rules" says. A split move is exported as it was. New keyframes leave the original as it was too, are refused just where splits are, and can be taken back.
 - On generated templates, and on the page with steps, typing and drags mixed: a run of changes to one length gives what a single change does.
 - On generated headers: each field gets the column and the unit that the rules above say, and the paste dialog names the same columns. Quoted cells are read as they were meant, and nothing past a header's end makes a screen time but its decimals. A count of frames is read as it was meant, or not at all.
 - Timecodes, against a counter that ticks through every frame of a day at each rate. On generated lists: overlaps and the longer times that are offered, against a model that goes a frame at a time. On generated names and files: that a folder's name is safe, and that a ZIP reads back.
@@ -180,6 +180,8 @@ These are **only tested**:
 - A caption that runs over a minute isn't flagged for it, but may be a slip, since `4:10` is 250 seconds. So the paste dialog counts such captions and marks their rows, and the Export dialog names the ready ones, with their times. A minute is the frames that `60` gives.
 - Splitting a part leaves every frame of the original as it was, to within one pixel, percent or degree, however often you split. A move that's under way gets a keyframe, and each half keeps its piece of the curve, shown as "Split curve". Choosing an ease for a half replaces just that piece. If you change a value, the half keeps its shape, and any overshoot keeps its size.
 - A split that can't keep a curve is refused, with the reason. That's where an overshoot is past 9,999, or where one half would end on the value that it began with, and lose the swing in between.
+- Pressing an empty diamond adds a keyframe with the value that you've just typed there. If you've typed nothing, it keeps the curve as a split does, or is refused where a split of that move would be.
+- Removing a keyframe that cut a move in two, inside one part, makes the move whole again. So pressing the diamond straight away again brings the move back as it was. If the halves have been retimed since, the move goes back to its plain ease.
 - Changing a part's Length or One cycle spreads its keyframes in proportion, each to the nearest frame. Several changes to one part, with no other edit to the template between them, give what a single change to the last length would. That's so whether you step, type or drag, so going straight back restores every keyframe. Like Undo, it doesn't outlast a reload.
 - Deleting the first part leaves the rest as they were. Deleting any other leaves those before it alone, and what follows goes on from them.
 - A typed number counts at Enter or on leaving its field, for the layer and frame that it was typed for.
@@ -199,7 +201,7 @@ keyframes.json has the picture's size, the font, the `frame_rate` as a fraction,
 - Values and handles are rounded to four decimals. The second and fourth numbers of a `bezier` may be far outside 0 to 1.
 - Frames count from 0. A move may arrive at `frames`, just after the last one that's shown.
 - `x` and `y` place the anchor, which is halfway down the layer, in pixels from the top left. A text's `height` is its font size.
-- `rotation` is in degrees clockwise. `wipe`, `scale` and `opacity` are percentages. An ease can overshoot, and so can a keyframe that a split has put on it, so keep all three from going below 0, and `wipe` and `opacity` from going above 100.
+- `rotation` is in degrees clockwise. `wipe`, `scale` and `opacity` are percentages. An ease can overshoot, and so can a keyframe that a split or a diamond has put on it, so keep all three from going below 0, and `wipe` and `opacity` from going above 100.
 
 keyframes.csv has the same keyframes, one to a row, and in the same order. Its last five columns are `layer_number`, which counts from 1 at the front and tells apart layers that share a name, `anchor`, `frame_rate`, which is a whole number such as `25` or else a fraction such as `30000/1001`, and `in` and `out`, which are empty without a place. A text that a spreadsheet would run as a formula, such as `@annlee`, gets a `'` before it. Neither is a video editor's own format, so importing one takes a script.
 

@@ -44,6 +44,29 @@ pub fn Piece.split(self, time: F64) -> (Piece, Piece) {
   )
 }
 
+// The piece that was split at `time` to give these two, if there's one.
+pub fn Piece.join(first: Piece, second: Piece, time: F64) -> Piece? {
+  whole = Piece {
+    from: first.from,
+    first_handle: try Point.of(mix(first.from, first.first_handle, 1.0 / time)),
+    second_handle: try Point.of(mix(second.to, second.second_handle, 1.0 / (1.0 - time))),
+    to: second.to,
+  }
+
+  (early, late) = whole.split(time)
+  if early.matches(first) and late.matches(second) { whole } else { none }
+}
+
+// They differ by no more than splitting and joining can lose.
+pub fn Piece.matches(self, other: Piece) -> Bool {
+  [
+    @from - other.from,
+    @first_handle - other.first_handle,
+    @second_handle - other.second_handle,
+    @to - other.to,
+  ].all(gap => gap.abs() < 0.000_001)
+}
+
 pub fn Piece.value_at(self, time: F64) -> F64 { @split(time).0.to }
 
 fn mix(from: F64, to: F64, share: F64) -> F64 { from + (to - from) * share }

@@ -1,4 +1,4 @@
-// Cuts a part in two, and leaves the original playing as it did.
+// Cuts a part in two, or one move with a new keyframe, and leaves the original playing as it did.
 import ./curve { Piece }
 import ./layer { Layer, Property }
 import ./phrase { Move, Phrase }
@@ -10,13 +10,14 @@ import ./track { Keyframe, Track, Value }
 pub type Obstacle = too_large | there_and_back
 pub data CannotSplit { layer: Text, property: Property, obstacle: Obstacle }
 
-pub fn CannotSplit.reason(self) -> Text {
+// `refused` is what was asked for, such as "split".
+pub fn CannotSplit.reason(self, refused: Str) -> Text {
   why = match @obstacle {
     :too_large => "overshoots past 9,999 here, which a keyframe can't hold"
     :there_and_back => "would end one half where it began, and lose the swing in between"
   }
 
-  "A split here would change the animation: the {@property.label} of “{@layer}” {why}. Try another frame."
+  "A {refused} here would change the animation: the {@property.label} of “{@layer}” {why}. Try another frame."
 }
 
 pub fn can_split(template: Template, frame: Int) -> Bool {
@@ -60,6 +61,64 @@ fn divide_limit(limit: Limit, frames: Length, offset: Int) -> (Limit, Limit) {
 
   first = Int(i128(limit) * offset / frames)
   (first, limit - first)
+}
+
+// The frame mustn't have a keyframe yet.
+pub fn add_key(edit template: Template, id: Int, property: Property, frame: Int) fails CannotSplit {
+  claim if fails { identical(template, old template) }
+
+  layer = template.layer(id) else return
+  index = template.part_at(frame)
+  var keyed = split_track(template, layer, property, index, frame - template.start_of(index))
+
+  // Nothing moves here, but a half that was rounded flat still has a piece to share out.
+  if keyed.key_at(frame) is none {
+    var key = Keyframe { frame, value: keyed.settled_at(frame), ease: keyed.ease_at(frame) }
+    if arrival_after(template, keyed, frame) is some((arrival, time))
+        and arrival.piece is some(piece) {
+      (first, second) = piece.split(time)
+      key.piece = first
+      keyed.put(Keyframe { ..arrival, piece: second })
+    }
+
+    keyed.put(key)
+  }
+
+  template.change_track(id, property, track => track = copy keyed)
+}
+
+// If the keyframe cut a move in two, the move is whole again.
+pub fn remove_key(edit template: Template, id: Int, property: Property, frame: Int) {
+  var track = (template.layer(id) else return).track(property)
+  if rejoined(template, track, frame) is some(arrival) { track.put(arrival) }
+  track.remove(frame)
+  template.change_track(id, property, it => it = copy track)
+}
+
+// For a frame inside a part, the part's next keyframe, and how much of the time to it has gone.
+fn arrival_after(template: Template, track: Track, frame: Int) -> (Keyframe, F64)? {
+  index = template.part_at(frame)
+  start = template.start_of(index)
+  keys = track.keys_in(start, template.parts[index].frames)
+  arrival = try keys.first_where(key => start < frame < key.frame)
+  began = keys.last_where(key => key.frame < frame)?.frame else start
+  (arrival, F64(frame - began) / F64(arrival.frame - began))
+}
+
+// What the next keyframe becomes, if the one at this frame is between two pieces of a curve.
+fn rejoined(template: Template, track: Track, frame: Int) -> Keyframe? {
+  (arrival, time) = try arrival_after(template, track, frame)
+  (middle, second) = (try track.key_at(frame), try arrival.piece)
+  first = middle.piece
+    else Piece.of(middle.ease.curve(), F64(track.settled_at(frame - 1)), F64(middle.value))
+  unsplit = arrival.with_ease(arrival.ease)
+  if Piece.join(first, second, time) is some(piece) {
+    eased = Piece.of(arrival.ease.curve(), piece.from.round(), piece.to.round())
+    return if piece.matches(eased) { unsplit } else { Keyframe { ..arrival, piece } }
+  }
+
+  // Halves that have been retimed since no longer make one curve, and go back to their ease.
+  if middle.piece?.to == second.from { unsplit } else { none }
 }
 
 // A move that's under way gets a keyframe, and each half keeps its own piece of the curve.

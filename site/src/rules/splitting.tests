@@ -141,7 +141,12 @@ test "a limit is divided in proportion, whatever kind of part has it" {
 
 // Presses a diamond, and returns false if that's refused.
 fn press(edit template: Template, id: Int, property: Property, frame: Int) -> Bool {
-  template.toggle_key(id, property, frame)
+  if has_key(template, id, property, frame) {
+    remove_key(edit template, id, property, frame)
+  } else {
+    add_key(edit template, id, property, frame) catch _ { return false }
+  }
+
   true
 }
 
@@ -198,4 +203,29 @@ test "keyframes along one move are refused just where splits are, and go again i
 
   for frame in added { expect press(edit keyed, plate_id, property, frame) }
   expect keyed == original
+}
+
+test "a move gets its ease back when a new keyframe goes, even one that was changed or moved" {
+  original = with_move(:x, 0, 100, :smooth)
+  var template = copy original
+  add_key(edit template, plate_id, :x, 14)
+  template.set_value(plate_id, :x, 14, each(20, 90))
+  remove_key(edit template, plate_id, :x, template.slide_key(plate_id, :x, 14, each(14, 20)))
+  expect template == original
+}
+
+test "removing the keyframe between two parts leaves the second's piece of the curve" {
+  var template = with_move(:x, 0, 100, :smooth)
+  split_part(edit template, 14)
+  arrival = template.layers[2].track(:x).key_at(24)
+  remove_key(edit template, plate_id, :x, 14)
+  expect arrival?.piece is not none and template.layers[2].track(:x).key_at(24) == arrival
+}
+
+test "a move comes back whole though a piece of it was rounded flat, or was a whole ease itself" {
+  (to, frames) = each((1, [18, 19]), (2, [11, 17]))
+  original = with_move(:y, 0, to, :linear)
+  var template = copy original
+  for frame in frames[..] + frames { expect press(edit template, plate_id, :y, frame) }
+  expect template == original
 }

@@ -104,17 +104,6 @@ pub fn Template.set_value(edit self, id: Int, property: Property, frame: Int, wa
   })
 }
 
-pub fn Template.toggle_key(edit self, id: Int, property: Property, frame: Int) {
-  value = @value_at(@layer(id) else return, property, frame)
-  @change_track(id, property, track => {
-    if track.key_at(frame) is none {
-      track.put(Keyframe { frame, value, ease: track.ease_at(frame) })
-    } else {
-      track.remove(frame)
-    }
-  })
-}
-
 // Returns the frame that the keyframe ends up on.
 pub fn Template.slide_key(edit self, id: Int, property: Property, from: Int, to: Int) -> Int {
   var landed = min(to, @frames())

@@ -1,5 +1,5 @@
 import ./samples { Edit, dot_id, edited, name_id, plain, plate_id }
-import ./splitting { split_part }
+import ./splitting { add_key, remove_key, split_part }
 
 fn Template.keys(self, id: Int, property: Property) -> List<(Int, Int)> {
   layer = @layer(id) else panic("the sample has this layer")
@@ -20,9 +20,9 @@ test "a value becomes a keyframe only on an animated property" {
 
 test "a new keyframe takes the value that was showing, and toggles off again" {
   var template = plain()
-  template.toggle_key(name_id, :opacity, 52)
+  add_key(edit template, name_id, :opacity, 52)
   expect template.keys(name_id, :opacity) == [(0, 0), (10, 100), (52, 60), (55, 0)]
-  template.toggle_key(name_id, :opacity, 52)
+  remove_key(edit template, name_id, :opacity, 52)
   expect template == plain()
 }
 

@@ -1,8 +1,8 @@
 // Where the designer is in the template.
 import widgets/toasts
-import ../rules/layer { Content }
+import ../rules/layer { Content, Property }
 import ../rules/presets { Preset }
-import ../rules/splitting { split_part }
+import ../rules/splitting { add_key, split_part }
 import ../rules/template { Template }
 import ./player { player }
 import ./project
@@ -72,8 +72,16 @@ pub fn duplicate_layer(id: Int) {
 pub fn split_at_playhead() {
   frame = @playhead.frame
   project.change_template(it => {
-    split_part(edit it, frame) catch refusal { toasts.show(refusal.reason(), kind: :error) }
+    split_part(edit it, frame) catch refusal { toasts.show(refusal.reason("split"), kind: :error) }
   })
 
   select_part(project.template.part_at(frame))
+}
+
+pub fn add_key_at_playhead(id: Int, property: Property) {
+  project.change_template(it => {
+    add_key(edit it, id, property, @playhead.frame) catch refusal {
+      toasts.show(refusal.reason("keyframe"), kind: :error)
+    }
+  })
 }

@@ -46,7 +46,7 @@ test "an ease replaces just one half's curve" {
   expect wipes(tab).join(" ") == wanted
 }
 
-test "a split that would change the animation is refused, with the reason" {
+test "a split or a keyframe that would change the animation is refused, with the reason" {
   tab = open_tab("/")
   tab.click("Layer Name plate")
   go_to_frame(tab, 14)
@@ -61,6 +61,12 @@ test "a split that would change the animation is refused, with the reason" {
     "A split here would change the animation: the Y of “Name plate” would end one half where it began, and lose the swing in between. Try another frame."
   )
   expect parts(tab).size == 4
+  tab.click("Layer Name plate")
+  tab.click("Keyframe for Y")
+  expect tab.is_visible(
+    "A keyframe here would change the animation: the Y of “Name plate” would end one half where it began, and lose the swing in between. Try another frame."
+  )
+  expect tab.count(css("[data-property=y] .diamond")) == 2
   go_to_frame(tab, 6)
   tab.click("Split part here")
   expect parts(tab).size == 5

@@ -1,6 +1,8 @@
 // The selected layer's settings, and its values at the playhead.
+import browser
 import icons { Icon }
 import ../rules/layer { Anchor, Layer, Property, Tie }
+import ../rules/splitting { remove_key }
 import ../rules/track { Ease, Keyframe }
 import ../state/editor
 import ../state/project
@@ -136,6 +138,23 @@ view PropertyRow(layer: Layer, property: Property) {
   live track = layer.track(property)
   live keyframe = @track.key_at(@frame)
 
+  // A press enters what's been typed, which may fill the diamond before the click arrives. The
+  // window hears of the press before the field does.
+  var was_empty = false
+
+  fn watch_presses() {
+    window.on_pointerdown(_ => @was_empty = @keyframe is none, capture: true)
+  }
+
+  fn click_diamond(event: PointerEvent) {
+    is_by_pointer = event.click_count > 0
+    if @keyframe is none {
+      editor.add_key_at_playhead(layer.id, property)
+    } else if not (is_by_pointer and @was_empty) {
+      project.change_template(it => remove_key(edit it, layer.id, property, @frame))
+    }
+  }
+
   fn put(changed: Keyframe) {
     project.change_template(it => it.change_track(layer.id, property, keys => keys.put(changed)))
   }
@@ -153,7 +172,8 @@ view PropertyRow(layer: Layer, property: Property) {
       class.animated={@track.is_animated()}
       aria-label="Keyframe for {property.label}"
       aria-pressed={@keyframe is not none}
-      on.click={project.change_template(it => it.toggle_key(layer.id, property, @frame))}
+      on.mount={watch_presses()}
+      on.click={click_diamond(event)}
     >
       <Icon name={icons.diamond}/>
     </button>

@@ -1,5 +1,6 @@
 // One layer on the timeline. The selected one opens into a row for each property that's animated.
 import ../rules/layer { Layer, Property }
+import ../rules/splitting { remove_key }
 import ../state/drag { percent }
 import ../state/editor
 import ../state/project
@@ -78,7 +79,8 @@ view Diamond(id: Int, property: Property, frame: Int) {
       "ArrowLeft" => nudge(-1)
       "ArrowRight" => nudge(1)
       "Enter" => editor.playhead.go_to(frame)
-      "Delete" | "Backspace" => project.change_template(it => it.toggle_key(id, property, frame))
+      "Delete" | "Backspace" =>
+        project.change_template(it => remove_key(edit it, id, property, frame))
       else => return
     }
 
