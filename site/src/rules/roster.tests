@@ -181,3 +181,12 @@ test "a line that's longer than its header gets no screen time from its Out" {
   expect read_timecodes("Name,In,Out,Role\nAnn,00:00:40:00,00:00:45:00,Head, Sales")
     == ["Ann|Head| | Sales|00:00:40:00|00:00:45:00"]
 }
+
+test "a tab inside a cell doesn't make a list one of tabs" {
+  expect read_back("Name,Role,Duration,Notes\nAnn Lee,Cook,5,\"see\tpage 2\"\nBo Yang,Vet,4,")
+    == ["Ann Lee|Cook|5", "Bo Yang|Vet|4"]
+  expect read_back("\"Name\",\"Role\",\"Duration\"\n\"Ann Lee\t\",\"Cook\",\"5\"")
+    == ["Ann Lee|Cook|5"]
+  expect read_back("Name;Role;Duration\nAnn Lee;Head\tcook;4,4") == ["Ann Lee|Head cook|4,4"]
+  expect read_back("Name\tRole\tDuration\nAnn Lee\tHead, Sales\t5") == ["Ann Lee|Head, Sales|5"]
+}
