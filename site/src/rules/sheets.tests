@@ -232,3 +232,73 @@ test "a count of frames is read as the sheet meant it, or not at all" (
     expect time_in(list) == if is_clear { count } else { none }
   }
 }
+
+// What could be taken for another separator, or for another list's header.
+table Distraction | text: Str {
+  nothing         | ""
+  tab             | "\t"
+  tabs            | "a\tb\tc\td\te"
+  commas          | "a,b,c,d,e"
+  semicolons      | "a;b;c;d;e"
+  bars            | "a|b|c|d|e"
+  tabbed_header   | "a\tName\tRole\tb"
+  comma_header    | "a,Name,Role,b"
+  tabbed_time     | "a\t4\tb"
+}
+
+// The lines down to a header, with `/` for the separator.
+table Top        | text: Str                                    | titles: Int {
+  plain          | "Name/Role/Secs"                             | 0
+  quoted         | `"Name"/"Role"/"Secs"`                       | 0
+  one_known      | "Name/What they do/How long"                 | 0
+  marked         | "\u{feff}Name/What they do/How long"         | 0
+  two_lines      | "\"Full\nname\"/What they do/How long"       | 0
+  after_blanks   | "\n//\nName/What they do/How long"           | 0
+  tab_in_heading | "Name/\"What\tthey do\"/How long"            | 0
+  title          | "Harbor stories\nName/Role/Secs"             | 1
+  wordy_title    | "Title| part one, or two; x\nName/Role/Secs" | 1
+  tab_in_title   | "\"Episode\t4\"\nName/Role/Secs"             | 1
+}
+
+test "a header's separator splits every line below it, whatever those hold" (
+  top: Top,
+  roles: List<Distraction>,
+  is_quoted: Bool,
+  is_timed: Bool,
+) {
+  separator = each(",", ";", "\t")
+  time = if is_timed { "4" } else { "" }
+  var text = top.text.replace("/", separator)
+  for role in roles {
+    cell = if is_quoted or role.text.contains(separator) {
+      "\"{role.text}\""
+    } else {
+      "{role.text}"
+    }
+
+    text.add("\nAnn{separator}{cell}{separator}{time}")
+  }
+
+  expect read_list(text).entries[top.titles..]
+    == roles.map(it => Entry { name: "Ann", role: it.text.replace("\t", " ").trim(), time })
+}
+
+test "below a header of commas or semicolons, a tab anywhere is read as a space would be" (
+  lines: List<(Spelling, Spelling)>,
+  top: Top,
+  at: u16,
+) {
+  separator = each(",", ";")
+  header = top.text.replace("/", separator)
+  below =
+    lines.map(((name, role)) => "{name.written}{separator}{role.written}{separator}4").join("\n")
+  before = below.first_bytes(at % (below.size + 1))
+  after = below.strip_prefix(before) else panic("it begins so")
+  readings = ["\t", " "].map(gap => entries_of("{header}\n{before}{gap}{after}"))
+  expect readings[0] == readings[1]
+}
+
+fn entries_of(list: Str) -> List<Entry>? {
+  roster = read_list(list) catch _ { return none }
+  roster.entries
+}
