@@ -34,7 +34,9 @@ Two cases weren't specified, and are decided like this:
 
 ## A list's header
 
-The header is the first line with two known headings, or else the very first line if that has one. No cell in it or above it may be a screen time. A line above it, such as a title, becomes a flagged caption. A list with no header is read by position, and its separator is a guess, so look at the dialog's table.
+The header is the first line with two known headings, or else the very first line if that has one. No cell in it or above it may be a screen time. A line above it, such as a title, becomes a flagged caption.
+
+A list with a header is split by the tab, comma, semicolon or bar that's between its headings, whatever the lines below hold. Any other tab counts as a space. A list with no header is read by position, and its separator is a guess, which is a tab if it has one, so look at the dialog's table.
 
 | For | The known headings, best first |
 |-|-|
@@ -156,7 +158,7 @@ These are **only tested**:
 - On generated templates: keyframes.json, played as this README describes it, matches the page in every frame, to within its rounding. keyframes.csv has the same keyframes. The longer screen time that's offered is the first that clears the flag.
 - On generated templates: splitting a part, once or many times, leaves the whole original as it was, and deleting one leaves the others, as "Smaller rules" says. A split move is exported as it was. New keyframes leave the original as it was too, are refused just where splits are, and can be taken back.
 - On generated templates, and on the page with steps, typing and drags mixed: a run of changes to one length gives what a single change does.
-- On generated headers: each field gets the column and the unit that the rules above say, and the paste dialog names the same columns. Quoted cells are read as they were meant, and nothing past a header's end makes a screen time but its decimals. A count of frames is read as it was meant, or not at all.
+- On generated headers: each field gets the column and the unit that the rules above say, and the paste dialog names the same columns. Nothing below a header changes its separator, and a stray tab is read as a space. Quoted cells are read as they were meant, and nothing past a header's end makes a screen time but its decimals. A count of frames is read as it was meant, or not at all.
 - Timecodes, against a counter that ticks through every frame of a day at each rate. On generated lists: overlaps and the longer times that are offered, against a model that goes a frame at a time. On generated names and files: that a folder's name is safe, and that a ZIP reads back.
 - On examples: that a ready caption gets one picture for each frame, of the project as it was at the press, and the edit list, progress, canceling and the limit. test/pictures.mjs downloads real pictures of the three animated presets, and compares 18 of them with screenshots of Check, pixel by pixel. They differ only in how a curved edge is smoothed. slow/largest.mjs, which is run by hand, downloads the example and two jobs of 20,000.
 - On examples: test/direction.mjs finds each name and role on every screen of the built page, and checks which way it runs.

@@ -190,3 +190,23 @@ test "a tab inside a cell doesn't make a list one of tabs" {
   expect read_back("Name;Role;Duration\nAnn Lee;Head\tcook;4,4") == ["Ann Lee|Head cook|4,4"]
   expect read_back("Name\tRole\tDuration\nAnn Lee\tHead, Sales\t5") == ["Ann Lee|Head, Sales|5"]
 }
+
+test "a header may have a stray tab of its own, or no separator at all" {
+  header =
+    each("Name,Role\t,Secs", "Name,\tRole,\tSecs", "Name\t,Doing,For", "Take\t4\nName,Role,Secs")
+  expect read_back("{header}\nAnn\tLee,Cook,5").last() == "Ann Lee|Cook|5"
+  expect read_back("Name\nAnn\tLee\nBo") == ["Ann Lee||", "Bo||"]
+}
+
+test "commas in a header of tabs don't split it" {
+  expect read_back("Name\tTeam, desk, title\nAnn\tCook") == ["Ann||"]
+  expect read_back("Name, surname\tRole\tHow long\nAnn\tCook\t5") == ["|Cook|"]
+}
+
+test "without a header, a tab is still the separator, whatever words the roles have" {
+  expect read_back("Ann\tHost, speaker, author\t\nBo\tVet\t4")
+    == ["Ann|Host, speaker, author|", "Bo|Vet|4"]
+  expect read_back("Bo\tVet\t4\nAnn\tHost, speaker, title\t")
+    == ["Bo|Vet|4", "Ann|Host, speaker, title|"]
+  expect read_back("Ann,Cook,5\nBo\tYang,Vet,4") == ["Ann,Cook,5||", "Bo|Yang,Vet,4|"]
+}
