@@ -30,7 +30,7 @@ A stretchable part's "Longest" is its limit, in whole frames from 0 up. Any othe
 Two cases weren't specified, and are decided like this:
 
 - **If every flexible part has a limit, a caption can be too long for them.** It's flagged "Can't stretch", says how many frames the limits allow, and is shown at that length. No shorter screen time is offered. A longer one is only offered within the limits, and one that's "Too short" says so if they can't give it what it needs.
-- **A limit never speeds a move up.** If something moves in a part and its limit is under its Length, the limit counts as its Length. The part then plays just as it was drawn, and the Part tab says so. A part in which nothing moves keeps to any limit, even 0.
+- **A limit never speeds a move up.** If something moves in a part and its limit is under its Length, the limit counts as its Length. The part then plays just as it was drawn, and the Part tab says so, though Check and Export don't. A part in which nothing moves keeps to any limit, even 0.
 
 ## A list's header
 
@@ -50,6 +50,9 @@ A list with a header is split by the tab, comma, semicolon or bar that's between
 - Under "Frames", or a screen time's heading that ends in "(f)" or "(frames)", a bare number counts frames, and is "No time" unless it's whole. So `110` and `110.0` become `110f`. One with exactly three digits after a comma or a point is "No time" too, since `1,000` or `1.000` could be one frame or a thousand. Write `1000`. A timecode, or a time with its own unit, is read as anywhere else.
 - A name, role or screen time that has no known heading is left empty. The one exception is a header of exactly three columns with the name first. There the role, and then the screen time, takes the first column that's left if it has no known heading. A column that's headed as an In or an Out is never taken.
 - A line with anything past its header's last column is flagged "No time", since its columns may have slipped, even if it has an In and an Out. But a decimal comma, as in `4,5`, is put back if the screen time is the last column, and the one before it isn't ignored.
+- One known word is enough to make the first line a header, if it has no screen time. So `Ann Lee,Speaker,` there is taken for one, and gets no caption.
+- Only the first header counts. A second becomes a flagged caption, and the lines below it are still read by the first's columns and unit.
+- A quoted cell may run over several lines, with no warning. So two ditto marks (`"`) in a column join their lines into one caption, which only the dialog's table shows.
 - Before you accept a list, the paste dialog says which heading gives the name, the role and the screen time, which of those it found no column for, which give an In and an Out, and which columns it ignores. You can retype a heading right there.
 
 ## Arabic, Hebrew and mixed text
@@ -67,7 +70,7 @@ A caption may have an In and an Out, from the list or typed in Check. Out is the
 - Each is a timecode, HH:MM:SS:FF, with two digits in each place. It's kept as written when the frame rate changes.
 - An empty screen time is Out minus In, and an empty Out is In plus the screen time. Check shows the one that it worked out in gray.
 - Typing or accepting a screen time replaces the written Out, and typing an Out replaces the screen time. Emptying one leaves the other.
-- At 29.97 and 59.94, the Template tab has a Drop-frame switch. When it's on, In and Out count drop-frame, take a colon or a semicolon before the frames, and are written out with a semicolon. Otherwise a semicolon can't be read. At other rates the switch is remembered, and does nothing. It never changes how a screen time is read.
+- At 29.97 and 59.94, the Template tab has a Drop-frame switch. When it's on, In and Out count drop-frame, take a colon or a semicolon before the frames, and are written out with a semicolon. Otherwise a semicolon can't be read. At other rates the switch is remembered, and does nothing. It never changes how a screen time is read, so one such as `00:00:08;00` is "No time", even beside an In and an Out that agree with it.
 - A caption is flagged "Bad timecode" if either can't be read or doesn't exist, an Out has no In or isn't after it, they disagree with the screen time, or the Out reaches 24 hours. It then has no place.
 - If a good In and Out are over ten minutes apart, or the screen time beside them can't be read, the caption is "No time", and keeps its place.
 - Captions that share a frame are all flagged "Overlaps", even if one is flagged already. Each names the first in the list that it meets, and by how many frames. Touching is fine, and a caption without a place overlaps nothing.
@@ -79,7 +82,7 @@ A caption may have an In and an Out, from the list or typed in Check. Out is the
 "Download pictures" gives a ZIP with a folder for each ready caption. That has a 1920 × 1080 PNG for each frame, on a transparent background, such as `002_Ann_Lee/002_Ann_Lee_00000.png`.
 
 - A folder's name is the caption's number and the name's runs of letters and digits, cut to 60 characters. An accent is joined to its letter where Unicode has one character for both, and is never cut off from it.
-- If any of the captions has a place, there's also `captions.edl`, a CMX 3600 edit list with an event for each placed one, in order of In.
+- If any of the captions has a place, there's also `captions.edl`, a CMX 3600 edit list with an event for each placed one, in order of In. One caption's download has its own `captions.edl`, with just that event, so don't unpack it over the whole job's.
 - The pictures are of the project as it was when you pressed the button, so you can go on working. One job runs at a time, and canceling it downloads nothing more.
 - **One job can have 20,000 pictures,** which is 13 minutes 20 seconds of captions at 25 frames a second. A larger one is refused before it starts. The example list has 4,780, which took under two minutes on a test machine, and 290 MB. A job goes on in a hidden tab, but not a closed one.
 - A job of over 5,000 pictures comes as several ZIPs of whole captions, so let the browser download several files if it asks. Each has the whole edit list, so unpack them all into one folder. If a ZIP would be over 4 GB, or the browser runs out of room, the job stops and says so.
@@ -167,14 +170,14 @@ These are **only tested**:
 ## Smaller rules
 
 - The entrance is the fixed parts at the start, and the exit is those at the end. Still time is all the frames between them in which the name and the role are at rest, fully wiped on, and at no less than half opacity and scale. It's a total, and needn't be unbroken. Other layers may move. One clear copy of a text is enough, and a role that's empty, or a text that no layer shows, isn't waited for.
-- A name isn't flagged for being covered by another layer, or for having no layer.
+- A name isn't flagged for being covered by another layer, for having no layer, or for being only characters that can't be seen, such as a zero-width space. One that blinks is Ready if its still frames add up to its reading time.
 - Reading time is the name's and role's characters at 15 a second, which you can change, and at least a second. It rounds up to a frame, and leaves out a text that no layer shows.
 - A stretchable part that has a move never gets shorter than it was drawn, so draw it at its quickest.
 - A repeating part may play no cycle. If none fits, it's held still throughout, in the pose that it ends in. A cycle that a caption doesn't play can't make it overflow, though that pose can.
 - Spare frames are shared among the flexible parts in proportion to their lengths, up to their limits. A short caption loses its still stretchable parts before it loses a cycle. It never gives up a cycle to be readable, so a longer one can be flagged where a shorter one is Ready.
 - A move never crosses from one part into the next. It begins at the keyframe before it, or at the start of its part if that's later.
 - A caption overflows if, while it's being read, a text leaves the box that it must fit inside, or a text or anything tied to one leaves the middle 90% of the 1920 × 1080 picture. It's judged wherever its words are still: in its own frames, in the original's frames of the parts that it plays, and in the pose that each middle part ends in.
-- In a stretchable or repeating part, it's also judged in each of its own frames where its words are clear but moving. Clear is as for still time: fully wiped on, with at least half their opacity and scale. Moving words aren't judged in a fixed part, so a deliberate slide belongs in one.
+- In a stretchable or repeating part, it's also judged in each of its own frames where its words are clear but moving. Clear is as for still time: fully wiped on, with at least half their opacity and scale. Moving words aren't judged in a fixed part, so a deliberate slide belongs in one. Nothing is judged in the entrance or the exit, even words that rest there.
 - A text counts as a rectangle as high as its font size, and a box as one with square corners. Each is taken as it's wiped, scaled and turned.
 - A box that's tied to an empty text isn't drawn.
 - Text is measured by the browser, so widths depend on the fonts that it has. The page says if the font is missing.
@@ -182,14 +185,24 @@ These are **only tested**:
 - A caption that runs over a minute isn't flagged for it, but may be a slip, since `4:10` is 250 seconds. So the paste dialog counts such captions and marks their rows, and the Export dialog names the ready ones, with their times. A minute is the frames that `60` gives.
 - Splitting a part leaves every frame of the original as it was, to within one pixel, percent or degree, however often you split. A move that's under way gets a keyframe, and each half keeps its piece of the curve, shown as "Split curve". Choosing an ease for a half replaces just that piece. If you change a value, the half keeps its shape, and any overshoot keeps its size.
 - A split that can't keep a curve is refused, with the reason. That's where an overshoot is past 9,999, or where one half would end on the value that it began with, and lose the swing in between.
+- Each half of a split repeating part repeats by itself. So a longer caption plays the first half several times, and then the second.
 - Pressing an empty diamond adds a keyframe with the value that you've just typed there. If you've typed nothing, it keeps the curve as a split does, or is refused where a split of that move would be.
 - Removing a keyframe that cut a move in two, inside one part, makes the move whole again. So pressing the diamond straight away again brings the move back as it was. If the halves have been retimed since, the move goes back to its plain ease.
 - Changing a part's Length or One cycle spreads its keyframes in proportion, each to the nearest frame. Several changes to one part, with no other edit to the template between them, give what a single change to the last length would. That's so whether you step, type or drag, so going straight back restores every keyframe. Like Undo, it doesn't outlast a reload.
 - Deleting the first part leaves the rest as they were. Deleting any other leaves those before it alone, and what follows goes on from them.
 - A typed number counts at Enter or on leaving its field, for the layer and frame that it was typed for.
-- A list with a quote that opens a cell and never closes is refused, with the line's number.
+- A list with a quote that opens a cell and never closes is refused, with a line's number (see "Known bugs").
+- If several files are dropped on the paste dialog, only the last is taken, and nothing says so.
+- The Wall shows a band of each picture, 520 pixels high, round the place where the front text rests. A layer outside it isn't seen there.
 - If the work that's saved in the browser can't be read, the page says so and opens the example. The next change sets the old text aside, as `titles.unread` in the browser's storage.
 - Dragging a layer on the stage moves its whole path, or just the keyframe that the playhead is on.
+
+## Known bugs
+
+These are bugs 3 and 4 in REVIEWS.md, which has their inputs. Its other bugs are mended, and its twelve questions are settled as this README describes.
+
+- **An unclosed quote can be blamed on a later line that's correct,** if that line has a quoted cell. Look above the line that's named.
+- **A click on Fixed or Repeating can be lost after typing a low limit** in Longest, without Enter. The limit is entered, but the part's kind takes a second click.
 
 ## The exported keyframes
 
