@@ -1,6 +1,6 @@
 import test_tabs { css, open_tab, wait }
 import ./tests/helpers {
-  EvenRuler, FakePainter, box_width, clock, dot_layer, drawn, go_to, plate_layer,
+  EvenRuler, FakePainter, box_width, clock, dot_layer, drawn, enter, go_to, plate_layer,
 }
 
 test "the plate grows with the name, and the dot follows" with test_tabs, Ruler = EvenRuler {} {
@@ -39,8 +39,7 @@ test "in a real browser, a font that's missing is pointed out" with test_tabs {
   tab = open_tab("/")
   tab.click("Template")
   expect tab.count(css(".alert")) == 0
-  tab.type("Font", "No \"Such\" Grotesque")
-  tab.press("enter")
+  enter(tab, "Font", "No \"Such\" Grotesque")
   expect tab.has_text(css(".alert"), "can't find that font")
 
   // Each of Courier's characters is a hair over 0.6 of its size, so 12 of them take 490 pixels.

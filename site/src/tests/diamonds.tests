@@ -1,13 +1,16 @@
 // The diamond beside a property, which adds a keyframe at the playhead or removes it.
-import test_tabs { BrowserTab, css, open_blank_tab, open_tab }
+import test_tabs { BrowserTab, open_tab }
 import ../rules/layer { Property }
 import ../state/ruler { Ruler }
-import ./helpers { EvenRuler, drawn, go_to_frame, name_layer, saved_template }
+import ./helpers {
+  EvenRuler, drawn, enter, go_to_frame, name_layer, open_in_other_browser, open_on_touch_screen,
+  saved_keys,
+}
 
 with test_tabs, Ruler = EvenRuler {}
 
 fn keyed_value(tab: BrowserTab, property: Property, frame: Int) -> Int? {
-  Int(try saved_template(tab).layers[0].track(property).key_at(frame)?.value)
+  (try saved_keys(tab, name_layer, property).first_where(((at, _)) => at == frame)).1
 }
 
 fn is_filled(tab: BrowserTab, property: Property) -> Bool {
@@ -39,10 +42,7 @@ test "a new keyframe keeps the curve, also in a file" {
   tab.click("Keyframe for X")
   expect keyed_value(tab, :x, 10) == 25
   expect_name_slides_in(tab)
-  tab.click("Save the project as a file")
-  other = open_tab("/", browser: "other")
-  other.add_file("keyed.json", "application/json", tab.downloads()[0].text().bytes)
-  other.type(css("input[type=file]"), "keyed.json")
+  other = open_in_other_browser(tab)
   expect keyed_value(other, :x, 10) == 25
   expect_name_slides_in(other)
 }
@@ -61,9 +61,7 @@ test "pressing a diamond twice leaves the exported keyframes as they were" {
 test "a diamond does what it showed when it was pressed, whatever has just been typed" {
   set_time_limit(120s)
   is_finger = each(false, true)
-  tab = open_blank_tab()
-  tab.add_touch_screen()
-  tab.visit("/")
+  tab = open_on_touch_screen()
   go_to_frame(tab, 10)
   for property in Property.all {
     diamond = "Keyframe for {property.label}"
@@ -78,8 +76,7 @@ test "a diamond does what it showed when it was pressed, whatever has just been 
 test "a diamond that Enter has filled is emptied by the next press" {
   tab = open_tab("/")
   tab.hover("Keyframe for Opacity")
-  tab.type("Opacity", "80")
-  tab.press("enter")
+  enter(tab, "Opacity", "80")
   expect is_filled(tab, :opacity)
   if each("mouse", "key") == "mouse" {
     tab.click("Keyframe for Opacity")

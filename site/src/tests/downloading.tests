@@ -7,7 +7,8 @@ import ../rules/zip { unzip }
 import ../state/painter { Painter }
 import ../state/ruler { Ruler }
 import ./helpers {
-  EvenRuler, FakePainter, bad_timecodes, bo_and_ann, described, go_to, open_check, open_with_list,
+  EvenRuler, FakePainter, bad_timecodes, bo_and_ann, choose_preset, described, go_to, open_check,
+  open_with_list,
 }
 
 with test_tabs, Ruler = EvenRuler {}, Painter = FakePainter {}
@@ -52,8 +53,7 @@ test "each frame has its picture, of the project as it was at the press" {
   tab.type("Name", "Someone else")
   tab.click("Caption 2: Ann Lee")
   tab.click("Remove caption")
-  tab.click("Presets")
-  tab.click("Documentary")
+  choose_preset(tab, "Documentary")
   expect tab.downloads().is_empty() and tab.is_disabled(one_caption)
   wait(5s)
   expect tab.downloads().map(it => it.name) == ["captions.zip"]

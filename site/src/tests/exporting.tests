@@ -2,7 +2,10 @@ import csv
 import json
 import test_tabs { BrowserTab, css, open_tab }
 import ../state/ruler { Ruler }
-import ./helpers { EvenRuler, bad_timecodes, bo_and_ann, go_to, open_with_list, set_rate }
+import ./helpers {
+  EvenRuler, bad_timecodes, bo_and_ann, choose_preset, download, download_csv, download_json, enter,
+  go_to, go_to_frame, open_with_list, set_rate,
+}
 
 with test_tabs, Ruler = EvenRuler {}
 
@@ -20,8 +23,7 @@ test "the JSON has the ready captions' keyframes, and only the reasons for the r
   tab.click("Export")
   expect tab.is_visible("Keyframes for 1 caption")
     and tab.texts(css(".left-out button")) == ["1. Bo"]
-  tab.click("Download JSON")
-  file = json.parse(tab.downloads()[0].text())
+  file = download_json(tab)
   expect file.at("captions").item(1).at("number").opt_int() is none
   expect file.at("left_out").item(0).at("problems").item(0).text().starts_with("Too short.")
   expect file.at("frame_rate").decode<List<Int>>() == [25, 1]
@@ -43,8 +45,7 @@ test "the JSON has the ready captions' keyframes, and only the reasons for the r
 test "the CSV has a row for each keyframe, and can't run a name as a formula" {
   tab = open_with_list("=Ann, Cook, 7")
   tab.click("Export")
-  tab.click("Download CSV")
-  file = tab.downloads()[0]
+  file = download(tab, "Download CSV")
   expect file.body.starts_with("\u{feff}")
   expect csv.rows(file.text(), ',')[..4].map(cells => cells.join(",")) == [
     "caption,name,role,frames,layer,width,height,property,frame,value,bezier,layer_number,anchor,frame_rate,in,out",
@@ -60,8 +61,7 @@ test "the example's CSV gives each layer's number and anchor, and the frame rate
   tab.click("Template")
   tab.type("Frame rate", choice)
   tab.click("Export")
-  tab.click("Download CSV")
-  rows = csv.rows(tab.downloads()[0].text(), ',')
+  rows = download_csv(tab)
   expect rows[1][7..].join(",") == "x,0,160,,1,left,{rate},,"
   dots = rows.filter(row => row[4] == "Dot")
   expect Set.of(dots.map(row => row[11..].join(","))) == Set.of(["3,center,{rate},,"])
@@ -78,14 +78,11 @@ test "with nothing ready there's nothing to download, and a flagged caption is a
 test "a caption that overflows is in neither file" {
   tab = open_with_list("{"W".repeat(46)}, Vet, 9\n{"M".repeat(45)}, Vet, 9")
   tab.click("Export")
-  tab.click("Download JSON")
-  tab.click("Download CSV")
-  file = json.parse(tab.downloads()[0].text())
+  file = download_json(tab)
   expect file.at("captions").item(0).at("number").int() == 2
   expect file.at("left_out").item(0).at("problems").item(0).text()
     == "Overflows. “Name plate” runs {160 + 46 * 34 + 122 - 1824} px past the safe area."
-  expect Set.of(csv.rows(tab.downloads()[1].text(), ',')[1..].map(row => row[0].to_int() else 0))
-    == Set.of([2])
+  expect Set.of(download_csv(tab)[1..].map(row => row[0].to_int() else 0)) == Set.of([2])
 }
 
 test "nor is one whose name pulses off its background" {
@@ -93,14 +90,12 @@ test "nor is one whose name pulses off its background" {
     "Ingrid Solberg,Pilot,80f\nIngrid Solberg,Pilot,79f\nLi Wei,Director of coastal research,8"
   )
   go_to(tab, "Design")
-  tab.click("Presets")
-  tab.click("Not animated yet")
-  for _ in 48..50 { tab.click("Next frame") }
+  choose_preset(tab, "Not animated yet")
+  go_to_frame(tab, 50)
   tab.click("Keyframe for Scale")
-  for scale in ["130", "100"] {
-    for _ in 0..5 { tab.click("Next frame") }
-    tab.type("Scale", scale)
-    tab.press("enter")
+  for (frame, scale) in [(55, "130"), (60, "100")] {
+    go_to_frame(tab, frame)
+    enter(tab, "Scale", scale)
   }
 
   tab.click("Hold, Stretchable, 50 frames")
@@ -114,17 +109,14 @@ test "nor is one whose name pulses off its background" {
 // Each exported caption's name, frames, In and Out, which both files have to agree on.
 fn exported_places(tab: BrowserTab) -> List<Text> {
   tab.click("Export")
-  tab.click("Download JSON")
-  tab.click("Download CSV")
-  file = json.parse(tab.downloads()[0].text())
+  file = download_json(tab)
   var places = List<Text>()
   for it in file.at("captions").items() {
     (start, end) = (it.at("in").opt_text() else "", it.at("out").opt_text() else "")
     places.push("{it.at("name").text()},{it.at("frames").int()},{start},{end}")
   }
 
-  rows = csv.rows(tab.downloads()[1].text(), ',')[1..]
-    .map(row => "{row[1]},{row[3]},{row[14..].join(",")}")
+  rows = download_csv(tab)[1..].map(row => "{row[1]},{row[3]},{row[14..].join(",")}")
   expect Set.of(rows) == Set.of(places)
   places
 }

@@ -1,9 +1,8 @@
-import json
 import test_tabs { BrowserTab, css }
 import ../rules/roster { read_list }
 import ../rules/sheets { Sheet, number_in }
 import ../state/ruler { Ruler }
-import ./helpers { EvenRuler, go_to, offer, statuses }
+import ./helpers { EvenRuler, download_json, go_to, offer, statuses }
 
 with test_tabs, Ruler = EvenRuler {}
 
@@ -20,9 +19,8 @@ fn accept(tab: BrowserTab) -> List<Text> {
 
 fn exported_frames(tab: BrowserTab) -> List<Int> {
   tab.click("Export")
-  tab.click("Download JSON")
+  file = download_json(tab)
   tab.press("escape")
-  file = json.parse(tab.downloads().last()?.text() else panic("nothing was downloaded"))
   var frames = List<Int>()
   for caption in file.at("captions").items() { frames.push(caption.at("frames").int()) }
   frames

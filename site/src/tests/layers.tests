@@ -1,17 +1,18 @@
 import test_tabs { css, open_tab, role, wait }
 import ../state/ruler { Ruler }
-import ./helpers { EvenRuler, box_width, clock, drawn, layers, name_layer, plate_layer }
+import ./helpers {
+  EvenRuler, box_width, clock, drawn, enter, go_to_frame, layers, name_layer, plate_layer,
+}
 
 with test_tabs, Ruler = EvenRuler {}
 
 test "a keyframe and a later value make a move, with the ease that's chosen" {
   tab = open_tab("/")
   tab.click("Keyframe for Y")
-  for _ in 0..4 { tab.click("Next frame") }
-  tab.type("Y", "-40")
-  tab.press("enter")
+  go_to_frame(tab, 58)
+  enter(tab, "Y", "-40")
   tab.type("Ease for Y", "Linear")
-  tab.click("Previous frame")
+  go_to_frame(tab, 57)
   expect tab.is_visible("Y keyframe at 54") and tab.is_visible("Y keyframe at 58")
   expect tab.value("Y") == "-30"
   expect drawn(tab, ".stage", name_layer, "transform") == "translate(196 810) rotate(0) scale(1)"
@@ -33,8 +34,7 @@ test "a number that's out of range is brought within it, and a blank one changes
   tab.type("Font size", "")
   tab.press("tab")
   expect tab.value("Font size") == "68" and tab.is_disabled("Undo")
-  tab.type("Font size", "-5")
-  tab.press("enter")
+  enter(tab, "Font size", "-5")
   expect tab.value("Font size") == "1"
 }
 

@@ -1,29 +1,19 @@
-import json
 import test_tabs { BrowserTab, css, open_tab, wait }
 import ../rules/zip { unzip }
 import ../state/painter { Painter }
 import ../state/ruler { Ruler }
 import ./helpers {
-  EvenRuler, FakePainter, box_width, go_to, open_with_list, parts, set_rate, statuses, verdict,
+  EvenRuler, FakePainter, box_width, choose_preset, download_json, enter, go_to, go_to_frame,
+  open_in_other_browser, open_with_list, parts, select_part, set_rate, statuses, underline_layer,
+  verdict,
 }
 
 with test_tabs, Ruler = EvenRuler {}, Painter = FakePainter {}
 
-// Opens a part's settings, counting from 1.
-fn select_part(tab: BrowserTab, number: Int) {
-  go_to(tab, "Design")
-  tab.click(css(".part:nth-of-type({number})"))
-}
-
-fn enter(tab: BrowserTab, field: Str, text: Str) {
-  tab.type(field, text)
-  tab.press("enter")
-}
-
 // Ends on Newsroom's Underline, with its limit set.
 fn open_limited(limit: Str, list: Str = "Ann Lee,Cook,10") -> BrowserTab {
   tab = open_with_list(list)
-  select_part(tab, 2)
+  select_part(tab, 1)
   enter(tab, "Longest", limit)
   tab
 }
@@ -39,12 +29,12 @@ fn fates(tab: BrowserTab) -> List<Text> { tab.texts(css(".fates small")) }
 test "a limit holds a part back, until it's undone or emptied" {
   tab = open_with_list("Ann Lee,Cook,10")
   expect frames(tab) == "20 97 118 15"
-  select_part(tab, 2)
+  select_part(tab, 1)
   expect tab.value("Longest") == ""
   enter(tab, "Longest", "40")
   expect frames(tab) == "20 40 175 15" and statuses(tab) == ["Ready"]
   expect fates(tab)[1..3] == ["At its longest", "5 cycles, then 25 held"]
-  select_part(tab, 2)
+  select_part(tab, 1)
   if each(true, false) { tab.click("Undo") } else { enter(tab, "Longest", "") }
   expect tab.value("Longest") == "" and frames(tab) == "20 97 118 15"
 }
@@ -65,17 +55,17 @@ test "only a caption that would pass the limit is changed" {
 test "a limit outlasts a reload, another kind of part and a new frame rate" {
   tab = open_limited("40")
   tab.reload()
-  select_part(tab, 2)
+  select_part(tab, 1)
   expect tab.value("Longest") == "40"
   (kind, wanted) = each(("Fixed", "20 25 190 15"), ("Repeating", "20 97 118 15"))
   tab.click(kind)
   expect not tab.is_visible("Longest") and frames(tab) == wanted
-  select_part(tab, 2)
+  select_part(tab, 1)
   tab.click("Stretchable")
   expect tab.is_visible("Longest") and tab.value("Longest") == "40"
   set_rate(tab, "50 fps")
   expect frames(tab) == "20 40 425 15"
-  select_part(tab, 2)
+  select_part(tab, 1)
   expect tab.value("Longest") == "40"
 }
 
@@ -83,7 +73,7 @@ test "a limit is any whole number of frames, and other entries leave it as it wa
   tab = open_limited("40")
   enter(tab, "Longest", each("-5", "30.5", "1e40"))
   expect frames(tab) == "20 40 175 15"
-  select_part(tab, 2)
+  select_part(tab, 1)
   enter(tab, "Longest", "1000000")
   expect tab.value("Longest") == "1000000" and frames(tab) == "20 97 118 15"
 }
@@ -102,9 +92,8 @@ test "a moving part isn't sped up to a limit under its Length, and the panel say
 
 test "a caption that's too long for the limits is flagged, and isn't exported" {
   tab = open_with_list("Ann Lee,Cook,10\nBo Yang,Vet,80f")
-  tab.click("Presets")
-  tab.click("Documentary")
-  select_part(tab, 2)
+  choose_preset(tab, "Documentary")
+  select_part(tab, 1)
   enter(tab, "Longest", "40")
   expect frames(tab) == "24 40 16" and statuses(tab) == ["Can't stretch", "Ready"]
   expect verdict(tab) == [
@@ -116,22 +105,20 @@ test "a caption that's too long for the limits is flagged, and isn't exported" {
 
 test "a split divides the limit between the halves" {
   tab = open_limited("40")
-  for _ in 31..54 { tab.click("Previous frame") }
+  go_to_frame(tab, 31)
   tab.click("Split part here")
   expect parts(tab)[1..3] == ["Stretchable · 11 f", "Stretchable · 14 f"]
   expect tab.value("Longest") == "23"
-  select_part(tab, 2)
+  select_part(tab, 1)
   expect tab.value("Longest") == "17" and frames(tab) == "20 17 23 175 15"
 }
 
 const placed_list = "Name,Role,In,Out\nAnn Lee,Cook,10:00:00:00,10:00:10:00"
-const underline_layer = 5
 
 test "the keyframes and the pictures keep to the limit, and fill the In to the Out" {
   tab = open_limited("40", list: placed_list)
   tab.click("Export")
-  tab.click("Download JSON")
-  caption = json.parse(tab.downloads()[0].text()).at("captions").item(0)
+  caption = download_json(tab).at("captions").item(0)
   wipe = caption.at("layers").item(4).at("keyframes").at("wipe")
   expect caption.at("frames").int() == 250
   expect [1, 2].map(at => (wipe.item(at).at("frame").int(), wipe.item(at).at("value").float()))
@@ -175,29 +162,25 @@ const older_project = `
   `
 
 test "an older project has no limits, and those that it's given go in its file" {
-  (tab, other) = (open_tab("/"), open_tab("/", browser: "other"))
+  tab = open_tab("/")
   tab.store(:local, "titles", older_project)
   tab.reload()
   expect frames(tab) == "10 25 50 75 10"
-  select_part(tab, 2)
+  select_part(tab, 1)
   enter(tab, "Longest", "15")
   expect frames(tab) == "10 15 54 81 10"
-  select_part(tab, 3)
+  select_part(tab, 2)
   expect tab.value("Longest") == ""
   enter(tab, "Longest", "50")
-  tab.click("Save the project as a file")
-  other.add_file("limits.json", "application/json", tab.downloads()[0].text().bytes)
-  other.type(css("input[type=file]"), "limits.json")
-  expect frames(other) == "10 15 50 85 10"
+  expect frames(open_in_other_browser(tab)) == "10 15 50 85 10"
 }
 
 test "a template whose only part is limited to no frames can still be looked at" {
   set_time_limit(120s)
   tab = open_with_list("Ann Lee,Cook,10")
-  tab.click("Presets")
-  tab.click("Not animated yet")
-  for number in [3, 1] {
-    select_part(tab, number)
+  choose_preset(tab, "Not animated yet")
+  for index in [2, 0] {
+    select_part(tab, index)
     tab.click("Delete part")
   }
 

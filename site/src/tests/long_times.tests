@@ -1,7 +1,6 @@
-import json
 import test_tabs { css, open_tab }
 import ../state/ruler { Ruler }
-import ./helpers { EvenRuler, offer, open_with_list, statuses }
+import ./helpers { EvenRuler, download_json, offer, open_with_list, statuses }
 
 with test_tabs, Ruler = EvenRuler {}
 
@@ -17,8 +16,7 @@ test "captions that run over a minute are pointed out in both dialogs, and expor
   tab.click("Export")
   expect tab.is_visible("2 ready captions run over a minute")
   expect tab.texts(css(".long li > *")) == ["1. Ann Lee", "250.00 s", "3. Cy Roe", "60.04 s"]
-  tab.click("Download JSON")
-  captions = json.parse(tab.downloads()[0].text()).at("captions")
+  captions = download_json(tab).at("captions")
   expect [0, 1, 2].map(index => captions.item(index).at("frames").int()) == [6250, 1500, 1501]
   tab.click("3. Cy Roe")
   expect tab.value("On screen for") == "1501f"

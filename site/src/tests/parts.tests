@@ -1,6 +1,6 @@
 import test_tabs { css, open_tab }
 import ../state/ruler { Ruler }
-import ./helpers { EvenRuler, parts }
+import ./helpers { EvenRuler, enter, parts }
 
 with test_tabs, Ruler = EvenRuler {}
 
@@ -13,8 +13,7 @@ test "a part is marked and resized, and a cycle that would jump is pointed out" 
     "Something moves here, so every caption gives this part at least 25 frames."
   )
   tab.click("Repeating")
-  tab.type("One cycle", "12")
-  tab.press("enter")
+  enter(tab, "One cycle", "12")
   expect parts(tab) == ["Fixed · 20 f", "Repeating · 12 f", "Repeating · 30 f", "Fixed · 15 f"]
   expect tab.texts(css(".alert"))
     == ["This cycle doesn't end as it begins, so these will jump: Underline."]

@@ -5,25 +5,22 @@ import ../rules/layer { Property }
 import ../rules/presets { Preset }
 import ../rules/template { Template }
 import ../state/ruler { Ruler }
-import ./helpers { EvenRuler, go_to, name_layer, plate_layer, saved_template }
+import ./helpers {
+  EvenRuler, drag_to_frame, enter, go_to, name_layer, part_end, plate_layer, ripple_layer,
+  role_layer, saved_keys, saved_template, select_part,
+}
 
 with test_tabs, Ruler = EvenRuler {}
 
 fn frames_of(tab: BrowserTab, id: Int, property: Property) -> List<Int> {
-  layer = saved_template(tab).layer(id) else panic("Newsroom has this layer")
-  layer.track(property).keys.map(key => key.frame)
+  saved_keys(tab, id, property).map(((frame, _)) => frame)
 }
 
 // When the name and the role fade in, and the plate wipes on.
 fn entrances(tab: BrowserTab) -> List<List<Int>> {
-  [(name_layer, Property.opacity), (2, :opacity), (plate_layer, :wipe)].map(
+  [(name_layer, Property.opacity), (role_layer, :opacity), (plate_layer, :wipe)].map(
     ((id, property)) => frames_of(tab, id, property)[..2]
   )
-}
-
-fn enter(tab: BrowserTab, field: Str, frames: Int) {
-  tab.type(field, "{frames}")
-  tab.press("enter")
 }
 
 fn step(tab: BrowserTab, field: Str, distance: Int) {
@@ -36,9 +33,9 @@ test "stepping or typing a Length down and back keeps the moves in proportion" {
   is_typed = each(false, true)
   tab = open_tab("/")
   tab.click("Entrance, Fixed, 20 frames")
-  if is_typed { enter(tab, "Length", 12) } else { step(tab, "Length", -8) }
+  if is_typed { enter(tab, "Length", "12") } else { step(tab, "Length", -8) }
   expect entrances(tab) == [[4, 10], [8, 12], [0, 8]]
-  if is_typed { enter(tab, "Length", 20) } else { step(tab, "Length", 8) }
+  if is_typed { enter(tab, "Length", "20") } else { step(tab, "Length", 8) }
   expect entrances(tab) == [[6, 16], [13, 20], [0, 14]]
 }
 
@@ -46,18 +43,13 @@ test "stepping One cycle gives what typing it does" {
   tab = open_tab("/")
   tab.click("Pulse, Repeating, 30 frames")
   step(tab, "One cycle", -10)
-  expect frames_of(tab, 4, :opacity) == [45, 46, 61]
+  expect frames_of(tab, ripple_layer, :opacity) == [45, 46, 61]
 }
 
 // Drags a part's end, and leaves the pointer down.
 fn pull(tab: BrowserTab, template: Template, index: Int, frames: Int) {
-  lane = tab.bounding_box(css(".ruler")).width / (F64(template.frames()) * 1.06)
-  tab.hover(css("[data-part='{index}']"))
-  tab.pointer_down()
-  tab.point_at(css(".ruler"), lane * F64(template.start_of(index) + frames), 10.0)
+  drag_to_frame(tab, part_end(index), template.start_of(index) + frames, length: template.frames())
 }
-
-fn select(tab: BrowserTab, index: Int) { tab.click(css(".part:nth-of-type({index + 1})")) }
 
 type Way = stepping | typing | dragging
 
@@ -73,12 +65,12 @@ test "any run of changes to a length gives what one change to the last length do
   rng.shuffle(edit pauses)
   tab = open_tab("/")
   for turn, pause in pauses + [Pause.nothing] {
-    select(tab, index)
+    select_part(tab, index)
     before = now.parts[index].frames
     frames = before + (1 + rng.below(4)) * if turn < 4 { -1 } else { 1 }
     match Way.all[(turn + index) % 3] {
       :stepping => step(tab, field, frames - before)
-      :typing => enter(tab, field, frames)
+      :typing => enter(tab, field, "{frames}")
       :dragging => {
         pull(tab, now, index, frames)
         tab.pointer_up()

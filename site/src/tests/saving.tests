@@ -1,6 +1,8 @@
 import test_tabs { css, open_tab, wait }
 import ../state/ruler { Ruler }
-import ./helpers { EvenRuler, box_width, clock, parts, plate_layer }
+import ./helpers {
+  EvenRuler, box_width, choose_preset, clock, open_project, parts, plate_layer, save_project,
+}
 
 with test_tabs, Ruler = EvenRuler {}
 
@@ -60,8 +62,7 @@ test "the keys step and play, except while typing" {
 test "a preset replaces the template until that's undone" {
   tab = open_tab("/")
   tab.type("Try a name", "Jo")
-  tab.click("Presets")
-  tab.click("Podcast")
+  choose_preset(tab, "Podcast")
   expect parts(tab) == ["Fixed · 20 f", "Repeating · 18 f", "Fixed · 16 f"]
   tab.click("Undo")
   expect box_width(tab, ".stage", plate_layer) == "190"
@@ -70,20 +71,17 @@ test "a preset replaces the template until that's undone" {
 test "a project goes to another browser as a file, and a damaged one is refused" {
   (tab, other) = (open_tab("/"), open_tab("/", browser: "other"))
   tab.type("Try a name", "Jo")
-  tab.click("Save the project as a file")
-  text = tab.downloads()[0].text()
+  text = save_project(tab)
   for (good, bad) in [
     (`"id":2`, `"id":1`),
     (`"frames":20`, `"frames":0`),
     (`"frame":18`, `"frame":1`),
   ] {
-    other.add_file("bad.json", "application/json", text.replace(good, bad).bytes)
-    other.type(css("input[type=file]"), "bad.json")
+    open_project(other, text.replace(good, bad))
     expect other.is_visible("That isn't a project that this page saved.")
       and other.is_disabled("Undo")
   }
 
-  other.add_file("good.json", "application/json", text.bytes)
-  other.type(css("input[type=file]"), "good.json")
+  open_project(other, text)
   expect box_width(other, ".stage", plate_layer) == "190"
 }

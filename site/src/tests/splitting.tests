@@ -1,6 +1,6 @@
 import test_tabs { BrowserTab, css, open_tab }
 import ../state/ruler { Ruler }
-import ./helpers { EvenRuler, go_to_frame, parts }
+import ./helpers { EvenRuler, enter, go_to_frame, open_in_other_browser, parts }
 
 with test_tabs, Ruler = EvenRuler {}
 
@@ -23,10 +23,7 @@ test "a split keeps its curve through a reload and a file, and one Undo takes it
   tab = split_newsroom()
   expect parts(tab)[1..3] == ["Stretchable · 12 f", "Stretchable · 13 f"]
   expect wipes(tab) == ["41", "47", "53"]
-  tab.click("Save the project as a file")
-  other = open_tab("/", browser: "other")
-  other.add_file("split.json", "application/json", tab.downloads()[0].text().bytes)
-  other.type(css("input[type=file]"), "split.json")
+  other = open_in_other_browser(tab)
   other.reload()
   expect parts(other).size == 5 and wipes(other) == ["41", "47", "53"]
   tab.click("Undo")
@@ -53,8 +50,7 @@ test "a split or a keyframe that would change the animation is refused, with the
   tab.click("Keyframe for Y")
   tab.type("Ease for Y", "Overshoot")
   go_to_frame(tab, 0)
-  tab.type("Y", "200")
-  tab.press("enter")
+  enter(tab, "Y", "200")
   go_to_frame(tab, 5)
   tab.click("Split part here")
   expect tab.is_visible(

@@ -1,6 +1,6 @@
 import test_tabs { BrowserTab, css, open_tab }
 import ../state/ruler { Ruler }
-import ./helpers { EvenRuler }
+import ./helpers { EvenRuler, enter }
 
 with test_tabs, Ruler = EvenRuler {}
 
@@ -41,8 +41,7 @@ test "a text is placed by its anchor, and wipes on from there" {
     each(("Left", "0", "0"), ("Center", "-204", "-51"), ("Right", "-408", "-102"))
   tab = open_tab("/")
   tab.type("Anchor", anchor)
-  tab.type("Wipe", "25")
-  tab.press("enter")
+  enter(tab, "Wipe", "25")
   expect tab.attribute(css("[data-layer='1'] text"), "x") == text_left
   expect tab.attribute(css("[data-layer='1'] svg"), "viewBox") == "{shown_left} -68 102 136"
 }

@@ -1,6 +1,8 @@
 import test_tabs { BrowserTab, open_tab }
 import ../state/ruler { Ruler }
-import ./helpers { EvenRuler, bad_timecodes, go_to, open_with_list, set_rate, statuses, verdict }
+import ./helpers {
+  EvenRuler, bad_timecodes, choose_preset, go_to, open_with_list, set_rate, statuses, verdict,
+}
 
 with test_tabs, Ruler = EvenRuler {}
 
@@ -93,8 +95,7 @@ test "the switch is off at first, and outlasts a preset and a reload" {
   tab.type("Frame rate", "59.94 fps")
   expect not tab.is_checked("Drop-frame")
   tab.click("Drop-frame")
-  tab.click("Presets")
-  tab.click("Podcast")
+  choose_preset(tab, "Podcast")
   tab.reload()
   tab.click("Template")
   expect tab.is_checked("Drop-frame")

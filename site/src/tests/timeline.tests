@@ -1,32 +1,23 @@
-import test_tabs { BrowserTab, css, open_tab }
+import test_tabs { css, open_tab }
 import ../state/ruler { Ruler }
-import ./helpers { EvenRuler, clock, drawn, name_layer, parts }
+import ./helpers {
+  EvenRuler, clock, drag_to_frame, drawn, name_layer, part_end, parts, point_at_frame,
+}
 
 with test_tabs, Ruler = EvenRuler {}
 
-// Moves the pointer over a frame of the timeline, as that is while the template is 90 frames long.
-fn point_at_frame(tab: BrowserTab, frame: F64) {
-  tab.point_at(css(".ruler"), tab.bounding_box(css(".ruler")).width * frame / (90.0 * 1.06), 10.0)
-}
-
-fn start_drag(tab: BrowserTab, target: Str, to: F64) {
-  tab.hover(target)
-  tab.pointer_down()
-  point_at_frame(tab, to)
-}
-
 test "scrubbing the ruler poses the stage, until the pointer is let go" {
   tab = open_tab("/")
-  start_drag(tab, css(".ruler"), 11.0)
+  drag_to_frame(tab, css(".ruler"), 11)
   tab.pointer_up()
-  point_at_frame(tab, 40.0)
+  point_at_frame(tab, 40)
   expect clock(tab) == "Frame 11" and drawn(tab, ".stage", name_layer, "opacity") == "0.875"
 }
 
 test "dragging a part's end resizes it, in one step" {
   tab = open_tab("/")
-  start_drag(tab, css("[data-part='0']"), 2.0)
-  point_at_frame(tab, 40.0)
+  drag_to_frame(tab, part_end(0), 2)
+  point_at_frame(tab, 40)
   tab.pointer_up()
   expect parts(tab) == ["Fixed · 40 f", "Stretchable · 25 f", "Repeating · 30 f", "Fixed · 15 f"]
   expect tab.is_visible("X keyframe at 12") and tab.is_visible("Opacity keyframe at 102")
@@ -36,7 +27,7 @@ test "dragging a part's end resizes it, in one step" {
 
 test "a keyframe can be dragged, nudged and deleted, and its move is drawn to it" {
   tab = open_tab("/")
-  start_drag(tab, "X keyframe at 18", 12.0)
+  drag_to_frame(tab, "X keyframe at 18", 12)
   tab.pointer_up()
   tab.press("right")
   expect tab.is_focused("X keyframe at 13") and clock(tab) == "Frame 13"
@@ -49,10 +40,10 @@ test "a keyframe can be dragged, nudged and deleted, and its move is drawn to it
 
 test "a drag that's interrupted changes nothing" {
   tab = open_tab("/")
-  start_drag(tab, css("[data-part='0']"), 40.0)
+  drag_to_frame(tab, part_end(0), 40)
   expect parts(tab)[0] == "Fixed · 40 f"
   tab.press(each("escape", "ctrl+z"))
-  point_at_frame(tab, 50.0)
+  point_at_frame(tab, 50)
   tab.pointer_up()
   expect parts(tab)[0] == "Fixed · 20 f" and tab.is_disabled("Undo")
 }
