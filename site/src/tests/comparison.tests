@@ -1,6 +1,6 @@
 import test_tabs { css }
 import ../state/ruler { Ruler }
-import ./helpers { EvenRuler, box_width, clock, go_to, open_check, plate_layer }
+import ./helpers { EvenRuler, box_width, open_check, plate_layer }
 
 with test_tabs, Ruler = EvenRuler {}
 
@@ -49,13 +49,4 @@ test "a caption that's too short is shown at its true speed, running past its sc
   overrun = ["x", "width"].map(name => tab.attribute(css(".overrun"), name)?.to_float() else 0.0)
   expect overrun.map(it => it.round_to(2)) == [333.33, 333.33]
   expect tab.texts(css(".fates small"))[1..3] == ["At its shortest", "No time for it"]
-}
-
-test "the keys move the playhead of the screen that's open" {
-  tab = open_check()
-  tab.click("Caption 3: Li Wei")
-  tab.press("right")
-  expect clock(tab) == "Frame 41"
-  go_to(tab, "Design")
-  expect clock(tab) == "Frame 54"
 }

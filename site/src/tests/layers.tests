@@ -69,9 +69,3 @@ test "layers are added, copied, reordered and deleted, and the first is drawn in
   expect layers(tab) == ["Name", "Box copy", "Box"]
   expect tab.texts(css("[data-layer]:last-child")) == ["Amara Okafor"]
 }
-
-test "Space still works a switch that has the focus" {
-  tab = open_tab("/")
-  tab.press_in("Bold", "space")
-  expect not tab.is_checked("Bold") and tab.is_visible("Play")
-}

@@ -4,18 +4,6 @@ import ./helpers { EvenRuler, counts, go_to, open_check, verdict }
 
 with test_tabs, Ruler = EvenRuler {}
 
-test "a short caption is lengthened only when that's asked for, and to just enough" {
-  tab = open_check()
-  tab.click("Caption 4: Priya Raghunathan")
-  expect verdict(tab)
-    == ["Too short. It has 75 frames, and needs 110: 35 to enter and exit, and 75 to be read."]
-  tab.click("Make it 4.40 s")
-  expect verdict(tab) == ["Ready. Its words keep still for 75 frames, and take 75 to read."]
-  expect counts(tab) == ["All 40", "Flagged 3", "Ready 37"]
-  tab.click("Undo")
-  expect tab.value("On screen for") == "3"
-}
-
 test "each of a caption's problems is given, and goes as it's mended" {
   tab = open_check()
   tab.click("Caption 7: Dr. Maximiliane von Hohenberg-Wolkenstein-Rodenegg")

@@ -1,13 +1,43 @@
-// The screen time that Check offers a caption that has timecodes.
+// The longer screen time that Check offers a flagged caption.
 import test_tabs { BrowserTab, css }
 import ../state/ruler { Ruler }
-import ./helpers { EvenRuler, open_with_list, set_rate, statuses }
+import ./helpers { EvenRuler, counts, open_check, open_with_list, set_rate, statuses, verdict }
 
 with test_tabs, Ruler = EvenRuler {}
 
 fn offers(tab: BrowserTab) -> List<Text> { tab.texts(css(".verdict button")) }
 
 fn frames(tab: BrowserTab) -> Text { tab.texts(css(".ribbon text"))[1] }
+
+test "a short caption is lengthened only when that's asked for, and to just enough" {
+  tab = open_check()
+  tab.click("Caption 4: Priya Raghunathan")
+  expect verdict(tab)
+    == ["Too short. It has 75 frames, and needs 110: 35 to enter and exit, and 75 to be read."]
+  tab.click("Make it 4.40 s")
+  expect verdict(tab) == ["Ready. Its words keep still for 75 frames, and take 75 to read."]
+  expect counts(tab) == ["All 40", "Flagged 3", "Ready 37"]
+  tab.click("Undo")
+  expect tab.value("On screen for") == "3"
+}
+
+fn short_before(start: Str) -> Text {
+  "Name,Role,In,Out\nBo Yang,Vet,00:00:10:00,00:00:12:00\nAnn Lee,Cook,{start},00:00:17:10"
+}
+
+test "a longer screen time that just fits is offered, and moves the Out" {
+  tab = open_with_list(short_before("00:00:12:10"))
+  expect statuses(tab) == ["Too short", "Ready"]
+  tab.click("Make it 2.40 s")
+  expect statuses(tab) == ["Ready", "Ready"]
+  expect tab.value("Out") == "" and tab.attribute("Out", "placeholder") == "00:00:12:10"
+}
+
+test "one that would overlap isn't, and the page says who's in the way" {
+  tab = open_with_list(short_before("00:00:12:09"))
+  expect statuses(tab) == ["Too short", "Ready"] and offers(tab) == []
+  expect verdict(tab)[1..] == ["It needs 2.40 s, but caption 2 (Ann Lee) is in the way."]
+}
 
 test "nothing is offered beside a bad timecode, so mending the In gives the whole caption" {
   (start, end) =

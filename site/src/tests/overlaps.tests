@@ -21,21 +21,3 @@ test "a caption that's flagged already still overlaps" {
   expect statuses(tab) == ["Overlaps", "No name Overlaps"]
   expect verdict(tab) == ["Overlaps. It shares 1 frame with caption 2."]
 }
-
-fn short_before(start: Str) -> Text {
-  "Name,Role,In,Out\nBo Yang,Vet,00:00:10:00,00:00:12:00\nAnn Lee,Cook,{start},00:00:17:10"
-}
-
-test "a longer screen time that just fits is offered, and moves the Out" {
-  tab = open_with_list(short_before("00:00:12:10"))
-  expect statuses(tab) == ["Too short", "Ready"]
-  tab.click("Make it 2.40 s")
-  expect statuses(tab) == ["Ready", "Ready"]
-  expect tab.value("Out") == "" and tab.attribute("Out", "placeholder") == "00:00:12:10"
-}
-
-test "one that would overlap isn't, and the page says who's in the way" {
-  tab = open_with_list(short_before("00:00:12:09"))
-  expect statuses(tab) == ["Too short", "Ready"] and tab.count(css(".verdict button")) == 0
-  expect verdict(tab)[1..] == ["It needs 2.40 s, but caption 2 (Ann Lee) is in the way."]
-}

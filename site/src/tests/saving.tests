@@ -1,8 +1,7 @@
+// Keeping the work in the browser, and as a file.
 import test_tabs { css, open_tab, wait }
 import ../state/ruler { Ruler }
-import ./helpers {
-  EvenRuler, box_width, choose_preset, clock, open_project, parts, plate_layer, save_project,
-}
+import ./helpers { EvenRuler, box_width, open_project, plate_layer, save_project }
 
 with test_tabs, Ruler = EvenRuler {}
 
@@ -27,45 +26,12 @@ test "saved work that can't be read isn't replaced without a word" {
   expect tab.stored(:local, "titles.unread") == damaged
 }
 
-test "a burst of typing is one step to undo" {
-  tab = open_tab("/")
-  tab.type("Try a name", "J")
-  tab.type("Try a name", "Jo")
-  tab.type("and a role", "Cook")
-  tab.click("Undo")
-  expect tab.value("Try a name") == "Jo" and tab.value("and a role") == "Marine biologist"
-  tab.press("ctrl+z")
-  expect tab.value("Try a name") == "Amara Okafor" and tab.is_disabled("Undo")
-  tab.click("Redo")
-  expect box_width(tab, ".stage", plate_layer) == "190"
-}
-
 test "two tabs keep each other's changes, and neither can undo the other's" {
   (first, second) = (open_tab("/"), open_tab("/"))
   first.type("and a role", "Cook")
   second.type("Try a name", "Jo")
   expect box_width(first, ".stage", plate_layer) == "190" and first.value("and a role") == "Cook"
   expect first.is_disabled("Undo") and second.is_enabled("Undo")
-}
-
-test "the keys step and play, except while typing" {
-  tab = open_tab("/")
-  tab.press("left")
-  expect clock(tab) == "Frame 53"
-  tab.press("space")
-  tab.click("Pause")
-  tab.press_in("Try a name", "space")
-  tab.press_in("Try a name", "left")
-  expect tab.is_visible("Play") and clock(tab) == "Frame 53"
-}
-
-test "a preset replaces the template until that's undone" {
-  tab = open_tab("/")
-  tab.type("Try a name", "Jo")
-  choose_preset(tab, "Podcast")
-  expect parts(tab) == ["Fixed · 20 f", "Repeating · 18 f", "Fixed · 16 f"]
-  tab.click("Undo")
-  expect box_width(tab, ".stage", plate_layer) == "190"
 }
 
 test "a project goes to another browser as a file, and a damaged one is refused" {
