@@ -210,3 +210,16 @@ test "without a header, a tab is still the separator, whatever words the roles h
     == ["Bo|Vet|4", "Ann|Host, speaker, title|"]
   expect read_back("Ann,Cook,5\nBo\tYang,Vet,4") == ["Ann,Cook,5||", "Bo|Yang,Vet,4|"]
 }
+
+test "the separator needn't come from the line that's the header" {
+  // The first line's lone heading gives the separator.
+  expect read_back("Title;Harbor, part two\nRole;Name;Secs\nCook;Ann;4")
+    == ["Title|Harbor, part two|", "Ann|Cook|4"]
+
+  // A comma would find a screen time in this header, so its tab is only a guess.
+  expect read_back("Role\tName\tTakes 1, 2\nCook\tAnn\tok") == ["Ann|Cook|"]
+}
+
+test "spaces past a header's end aren't a cell too many" {
+  expect read_sheet(["Name,Role,Secs", "Ann,Cook,4,\u{a0},\u{200b}"]) == ["Ann|Cook|4"]
+}

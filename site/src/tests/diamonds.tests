@@ -1,5 +1,5 @@
 // The diamond beside a property, which adds a keyframe at the playhead or removes it.
-import test_tabs { BrowserTab, open_tab }
+import test_tabs { BrowserTab, css, open_tab }
 import ../rules/layer { Property }
 import ../state/ruler { Ruler }
 import ./helpers {
@@ -45,6 +45,20 @@ test "a new keyframe keeps the curve, also in a file" {
   other = open_in_other_browser(tab)
   expect keyed_value(other, :x, 10) == 25
   expect_name_slides_in(other)
+}
+
+test "deleting a new keyframe on the timeline makes its move whole again" {
+  set_time_limit(120s)
+  ease = css("[aria-label='Ease for X'] option:checked")
+  tab = open_tab("/")
+  go_to_frame(tab, 10)
+  tab.click("Keyframe for X")
+  go_to_frame(tab, 18)
+  expect tab.texts(ease) == ["Split curve"]
+  tab.click("X keyframe at 10")
+  tab.press("delete")
+  go_to_frame(tab, 18)
+  expect saved_keys(tab, name_layer, :x) == [(6, 0), (18, 36)] and tab.texts(ease) == ["Ease out"]
 }
 
 test "pressing a diamond twice leaves the exported keyframes as they were" {

@@ -2,7 +2,7 @@ import test_tabs { BrowserTab, css }
 import ../rules/roster { read_list }
 import ../rules/sheets { Sheet, number_in }
 import ../state/ruler { Ruler }
-import ./helpers { EvenRuler, download_json, go_to, offer, statuses }
+import ./helpers { EvenRuler, download_json, go_to, names, offer, open_with_list, roles, statuses }
 
 with test_tabs, Ruler = EvenRuler {}
 
@@ -132,6 +132,26 @@ test "a blank or repeated heading is told by its place, and a list with no heade
     == ["The screen time comes from “Time” (column 3).", "Ignored: column 1, “Time” (column 5)."]
   tab.type("List", "Ann Lee,Cook,5")
   expect sources(tab) == []
+}
+
+test "a header of bars is found under a title, though other separators are all round it" {
+  tab = open_with_list(
+    "Harbor stories; part 2\nName|Role|Duration\nAnn Lee|Head, Sales|4,4\nBo Yang|Vet;\tsurgeon|110f"
+  )
+  expect names(tab) == ["Harbor stories; part 2", "Ann Lee", "Bo Yang"]
+  expect roles(tab) == ["", "Head, Sales", "Vet; surgeon"]
+  expect statuses(tab) == ["No time", "Ready", "Ready"]
+  expect tab.texts(css(".time > span")) == ["4.40 s", "4.40 s"]
+}
+
+test "a line with a cell too many has no time, and what its field holds depends on the header" {
+  (list, time) = each(
+    ("Ann Lee;Cook;4;5", "4;5"),
+    ("Name;Role;Duration\nAnn Lee;Cook;4;5", "4 | 5"),
+    ("#;Name;Role;Duration\n7;Ann Lee;Cook;4;5", ""),
+  )
+  tab = offer(list)
+  expect accept(tab) == ["Ann Lee", "Cook", time] and statuses(tab) == ["No time"]
 }
 
 // The cells of the columns that a sentence names.

@@ -132,6 +132,7 @@ pub fn choose_preset(tab: BrowserTab, preset: Str) {
 }
 
 pub fn names(tab: BrowserTab) -> List<Text> { tab.texts(css(".who b")) }
+pub fn roles(tab: BrowserTab) -> List<Text> { tab.texts(css(".who small:last-child")) }
 pub fn statuses(tab: BrowserTab) -> List<Text> { tab.texts(css("td .flags")) }
 pub fn counts(tab: BrowserTab) -> List<Text> { tab.texts(css(".segmented button")) }
 pub fn verdict(tab: BrowserTab) -> List<Text> { tab.texts(css(".verdict p")) }

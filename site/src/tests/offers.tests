@@ -1,7 +1,9 @@
 // The longer screen time that Check offers a flagged caption.
-import test_tabs { BrowserTab, css }
+import test_tabs { BrowserTab, css, open_tab }
 import ../state/ruler { Ruler }
-import ./helpers { EvenRuler, counts, open_check, open_with_list, set_rate, statuses, verdict }
+import ./helpers {
+  EvenRuler, counts, open_check, open_with_list, select_part, set_rate, statuses, verdict,
+}
 
 with test_tabs, Ruler = EvenRuler {}
 
@@ -37,6 +39,30 @@ test "one that would overlap isn't, and the page says who's in the way" {
   tab = open_with_list(short_before("00:00:12:09"))
   expect statuses(tab) == ["Too short", "Ready"] and offers(tab) == []
   expect verdict(tab)[1..] == ["It needs 2.40 s, but caption 2 (Ann Lee) is in the way."]
+}
+
+test "nor is one that would take the Out to 24 hours" {
+  tab = open_with_list("Name,Role,In,Duration\nAnn Lee,Cook,23:59:58:00,1")
+  expect verdict(tab) == [
+    "Too short. It has 25 frames, and needs 60 to play without being sped up.",
+    "It needs 2.40 s, but its Out would reach 24 hours.",
+  ]
+  expect offers(tab) == []
+}
+
+test "nothing is offered if every part is fixed" {
+  tab = open_tab("/")
+  for index in [1, 2] {
+    select_part(tab, index)
+    tab.click("Fixed")
+  }
+
+  tab.click("Paste list")
+  tab.paste("List", "Ann Lee,Cook,5")
+  tab.click("Replace the list")
+  expect verdict(tab)
+    == ["Can't stretch. Every part of the template is fixed. Mark one as stretchable or repeating."]
+  expect offers(tab) == []
 }
 
 test "nothing is offered beside a bad timecode, so mending the In gives the whole caption" {

@@ -1,6 +1,6 @@
 import test_tabs { css }
 import ../state/ruler { Ruler }
-import ./helpers { EvenRuler, bo_and_ann, open_with_list, statuses, verdict }
+import ./helpers { EvenRuler, bo_and_ann, download_json, open_with_list, statuses, verdict }
 
 with test_tabs, Ruler = EvenRuler {}
 
@@ -20,4 +20,18 @@ test "a caption that's flagged already still overlaps" {
   tab = open_with_list("Name,In,Duration\nAnn Lee,00:00:10:00,5\n,00:00:14:24,5")
   expect statuses(tab) == ["Overlaps", "No name Overlaps"]
   expect verdict(tab) == ["Overlaps. It shares 1 frame with caption 2."]
+}
+
+test "a name with brackets of its own is given whole, in Check and in the JSON" {
+  tab = open_with_list(
+    "Name,In,Duration\nAnn Lee (Chair),01:00:00:00,5\nBo Yang,01:00:04:00,5\nCy Roe,02:00:00:00,5"
+  )
+  problem = "Overlaps. It shares 25 frames with caption 1 (Ann Lee (Chair))."
+  tab.click("Caption 2: Bo Yang")
+  expect verdict(tab) == [problem] and tab.texts(css(".verdict bdi")) == ["Ann Lee (Chair)"]
+  tab.click("Export")
+  file = download_json(tab)
+  left_out = file.at("left_out").item(1)
+  expect left_out.at("name").text() == "Bo Yang"
+  expect left_out.at("problems").decode<List<Text>>() == [problem]
 }

@@ -1,6 +1,6 @@
 import test_tabs { BrowserTab, css, open_tab }
 import ../state/ruler { Ruler }
-import ./helpers { EvenRuler, bad_timecodes, names, offer, set_rate }
+import ./helpers { EvenRuler, bad_timecodes, names, offer, roles, set_rate }
 
 with test_tabs, Ruler = EvenRuler {}
 
@@ -41,7 +41,7 @@ test "the captions in the table are the ones that are taken, at the project's fr
   ]
   tab.click("Replace the list")
   expect names(tab) == ["Episode 4", "Ann Lee", "Bo", "Cy", "", "Ann Lee"]
-  expect tab.texts(css(".who small:last-child")) == ["", "Cook", "", "Head, Sales", "Vet", "Cook"]
+  expect roles(tab) == ["", "Cook", "", "Head, Sales", "Vet", "Cook"]
   expect tab.texts(css(".time > span")) == ["2.20 s", "4.00 s", "2.20 s"]
 }
 

@@ -6,8 +6,8 @@ import ../rules/presets { Preset }
 import ../rules/template { Template }
 import ../state/ruler { Ruler }
 import ./helpers {
-  EvenRuler, drag_to_frame, enter, go_to, name_layer, part_end, plate_layer, ripple_layer,
-  role_layer, saved_keys, saved_template, select_part,
+  EvenRuler, drag_to_frame, enter, go_to, name_layer, part_end, parts, plate_layer, point_at_frame,
+  ripple_layer, role_layer, saved_keys, saved_template, select_part,
 }
 
 with test_tabs, Ruler = EvenRuler {}
@@ -44,6 +44,42 @@ test "stepping One cycle gives what typing it does" {
   tab.click("Pulse, Repeating, 30 frames")
   step(tab, "One cycle", -10)
   expect frames_of(tab, ripple_layer, :opacity) == [45, 46, 61]
+}
+
+test "a run of changes outlasts an edit to the list, but not a reload" {
+  set_time_limit(120s)
+  (is_reloaded, fade) = each((false, [6, 16]), (true, [7, 17]))
+  tab = open_tab("/")
+  select_part(tab, 0)
+  enter(tab, "Length", "12")
+  if is_reloaded {
+    tab.reload()
+  } else {
+    go_to(tab, "Check")
+    tab.type("Name", "Jo")
+  }
+
+  select_part(tab, 0)
+  enter(tab, "Length", "20")
+  expect entrances(tab)[0] == fade
+  tab.click("Undo")
+  expect entrances(tab)[0] == [4, 10]
+}
+
+test "a drag of another part's end ends a run for good, unless it comes to nothing" {
+  set_time_limit(120s)
+  (ending, fade) = each(("undone", [7, 17]), ("canceled", [6, 16]), ("brought back", [6, 16]))
+  tab = open_tab("/")
+  select_part(tab, 0)
+  enter(tab, "Length", "12")
+  drag_to_frame(tab, part_end(1), 45, length: 82)
+  if ending == "canceled" { tab.press("escape") }
+  if ending == "brought back" { point_at_frame(tab, 37, length: 82) }
+  tab.pointer_up()
+  if ending == "undone" { tab.click("Undo") }
+  select_part(tab, 0)
+  enter(tab, "Length", "20")
+  expect entrances(tab)[0] == fade and parts(tab)[1] == "Stretchable · 25 f"
 }
 
 // Drags a part's end, and leaves the pointer down.

@@ -1,7 +1,9 @@
 // A number counts once its field is left, and the press that leaves it may select something else.
 import test_tabs { css, open_tab }
 import ../state/ruler { Ruler }
-import ./helpers { EvenRuler, name_layer, open_on_touch_screen, part_end, saved_keys }
+import ./helpers {
+  EvenRuler, name_layer, open_on_touch_screen, part_end, saved_keys, saved_template, select_part,
+}
 
 with test_tabs, Ruler = EvenRuler {}
 
@@ -28,4 +30,13 @@ test "a typed value goes where it was typed for, whatever is pressed next" {
   tab.type("Opacity", "80")
   if each("mouse", "finger") == "mouse" { tab.click(target) } else { tab.tap(target) }
   expect saved_keys(tab, name_layer, :opacity) == [(6, 0), (16, 100), (54, 80), (75, 100), (82, 0)]
+}
+
+test "a click on another part's end doesn't give it the limit that was typed" {
+  tab = open_tab("/")
+  select_part(tab, 1)
+  tab.type("Longest", "40")
+  tab.click(part_end(2))
+  expect tab.value("Part's name") == "Pulse" and tab.value("One cycle") == "30"
+  expect saved_template(tab).parts.map(part => part.longest) == [none, some(40), none, none]
 }
