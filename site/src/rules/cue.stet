@@ -1,6 +1,6 @@
 // How long a line of the list is on screen, and where in the edit.
 import unicode
-import ./roster { Entry }
+import ./entry { Entry }
 import ./template { Template }
 import ./timecode { Counting, Timecode }
 

@@ -1,9 +1,9 @@
 // Makes the whole list's captions, and keeps them out of each other's way in the edit.
 import ./caption { Caption, Overlap }
 import ./cue { Cue, Slot, names, with_time }
+import ./entry { Entry }
 import ./geometry { Measured }
 import ./rig { Rig }
-import ./roster { Entry }
 
 spec fn are_apart(one: Slot?, other: Slot?) -> Bool {
   (some(a), some(b)) = (one, other) else return true

@@ -1,8 +1,9 @@
+import ./entry { Entry }
 import ./lineup { line_up }
 import ./presets { example_list, newsroom }
 import ./rate { Rate }
 import ./reading { frames_to_read }
-import ./roster { Entry, read_list }
+import ./roster { read_list }
 import ./samples { caption_of, measured, plain }
 import ./template { Template, Words }
 

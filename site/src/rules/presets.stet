@@ -1,7 +1,8 @@
 // Finished templates to start from.
 import colors { Color }
+import ./entry { Entry }
 import ./layer { Anchor, Content, Layer, Pixels, Tie }
-import ./roster { Entry, read_list }
+import ./roster { read_list }
 import ./template { Part, Template, Words }
 
 pub table Preset | label: Str {

@@ -1,3 +1,5 @@
+import ./rate { Rate }
+
 fn read_back(pasted: Str) -> List<Text> {
   read_list(pasted).entries.map(it => "{it.name}|{it.role}|{it.time}")
 }

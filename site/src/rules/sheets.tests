@@ -1,6 +1,7 @@
 // Generated sheets, and a plain model of README.md's rules for a header.
+import ./entry { Entry }
 import ./rate { Rate }
-import ./roster { Entry, read_list }
+import ./roster { read_list }
 
 pub type Field = person | role | time | start | end | unknown
 

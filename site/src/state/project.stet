@@ -2,12 +2,12 @@
 import json { Json }
 import storage
 import extra/undo { History }
+import ../rules/entry { Entry }
 import ../rules/geometry { place_layers, tie_box }
 import ../rules/layer { Tie }
 import ../rules/lineup { line_up }
 import ../rules/presets
 import ../rules/rig { Rig }
-import ../rules/roster { Entry }
 import ../rules/template { Template }
 import ./ruler { Widths }
 

@@ -1,6 +1,6 @@
 // Which screen is open, and which captions are being looked at.
 import ../rules/caption { Caption }
-import ../rules/roster { Entry }
+import ../rules/entry { Entry }
 import ./editor
 import ./player { player }
 import ./project

@@ -3,9 +3,9 @@ import icons { Icon }
 import ../rules/caption { Caption }
 import ../rules/cue { with_out, with_time }
 import ../rules/direction { Direction }
+import ../rules/entry { Entry }
 import ../rules/lineup { advise }
 import ../rules/report { problems, why_not_offered }
-import ../rules/roster { Entry }
 import ../state/download
 import ../state/project
 import ./icon_button { IconButton }

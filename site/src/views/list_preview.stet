@@ -2,7 +2,7 @@
 import fields
 import extra/data_table { column }
 import ../rules/cue { Cue }
-import ../rules/roster { Entry }
+import ../rules/entry { Entry }
 import ../state/project
 import ./timecodes { Timecodes }
 import ./words { Words }

@@ -4,7 +4,9 @@ import uploads
 import widgets/dialog
 import ../rules/cue { Cue }
 import ../rules/direction { Direction }
-import ../rules/roster { Entry, Header, Roster, read_list }
+import ../rules/entry { Entry }
+import ../rules/header { Header }
+import ../rules/roster { Roster, read_list }
 import ../state/project
 import ../state/review
 import ./list_preview { ListPreview }

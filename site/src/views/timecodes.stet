@@ -1,6 +1,6 @@
 // A caption's In over its Out, for a table.
 import ../rules/cue { Slot }
-import ../rules/roster { Entry }
+import ../rules/entry { Entry }
 import ../state/project
 
 // Without a place, they're shown as they were written.
