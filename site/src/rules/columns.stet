@@ -1,7 +1,6 @@
 // Which column gives each of a caption's fields.
-import csv
-import ./cells { cell_at, filled_from, is_time }
-import ./entry { Entry, tidy }
+import ./cells { cell_at, is_time }
+import ./entry { Entry }
 import ./headings {
   find_heading, find_time_heading, heads_timecodes, in_headings, is_heading, name_headings,
   out_headings, plain_heading, role_headings, time_headings,
@@ -77,17 +76,17 @@ pub fn Columns.guessed_from(cells: [Text]) -> Columns {
   usual_columns
 }
 
-// Any cells too many are added to the time. That puts "4,5" back together, and makes most other
-// stray separators a time that can't be read.
-pub fn Columns.read(self, cells: [Text], separator: csv.Separator) -> Entry {
-  var time = cell_at(cells, @time)
-  extras = filled_from(cells, @count)
-  if not extras.is_empty() { time = tidy(([time] + extras).join("{Char(separator)}")) }
+pub fn Columns.read(self, cells: [Text]) -> Entry {
   Entry {
     name: cell_at(cells, @name),
     role: cell_at(cells, @role),
-    time,
+    time: cell_at(cells, @time),
     start: cell_at(cells, @start),
     end: cell_at(cells, @end),
   }
+}
+
+// The cells past the last column, leaving out any that are blank.
+pub fn Columns.extras(self, cells: [Text]) -> List<Text> {
+  cells[min(@count, cells.size)..].filter(cell => not cell.is_blank())
 }

@@ -1,6 +1,6 @@
 // A list's header, and how it reads the lines below it.
 import csv
-import ./cells { cell_at, filled_from, is_time }
+import ./cells { cell_at, is_time, rejoin }
 import ./columns { Columns, usual_columns }
 import ./entry { Entry, tidy }
 import ./headings { says_frames }
@@ -67,23 +67,34 @@ pub fn Header.read(self, cells: [Text], separator: csv.Separator) -> Entry {
       and @columns.time == @columns.count - 1
       and not @columns.ignores(@columns.count - 2))
 
-  entry = @columns.read(cells, separator)
-  if entry.time == cell_at(cells, @columns.time) { return entry }
+  entry = @columns.read(cells)
+  extras = @columns.extras(cells)
+  if extras.is_empty() { return entry }
+  Entry { ..entry, time: @time_of_long_line(cells, extras, separator) }
+}
 
-  // The line has cells too many, and a separator inside any cell may have pushed the rest along.
-  last = @columns.count - 1
-  has_decimal_comma = separator == ','
-    and @columns.time == last
-    and is_time(entry.time)
-    and cell_at(cells, last) != ""
-    and cell_at(cells, last + 1) != ""
-  if has_decimal_comma and not @columns.ignores(last - 1) { return entry }
-  if @columns != usual_columns and @columns.end is none { return Entry { ..entry, time: "" } }
+// A separator inside any cell may have pushed the rest along, so this is a time that can't be read,
+// unless the separator was its own decimal comma.
+fn Header.time_of_long_line(self, cells: [Text], extras: [Text], separator: csv.Separator) -> Text {
+  own = cell_at(cells, @columns.time)
+  if separator == ',' and @may_have_decimals(cells) {
+    whole = rejoin(own, extras, separator)
+    if is_time(whole) { return whole }
+  }
+
+  if @columns != usual_columns and @columns.end is none { return "" }
 
   // This is most often a role with a comma in it, so the rest of the line is left in view. Beside
   // an Out, an empty time wouldn't be flagged.
-  Entry {
-    ..entry,
-    time: "{cell_at(cells, @columns.time)} | {filled_from(cells, last + 1).map(tidy).join(" | ")}",
-  }
+  "{own} | {extras.map(tidy).join(" | ")}"
+}
+
+// The time is the last column, and the line goes straight on from it. An ignored column just before
+// it could hold a number too.
+fn Header.may_have_decimals(self, cells: [Text]) -> Bool {
+  last = @columns.count - 1
+  @columns.time == last
+    and not @columns.ignores(last - 1)
+    and cell_at(cells, last) != ""
+    and cell_at(cells, last + 1) != ""
 }

@@ -1,7 +1,7 @@
 // Reads a pasted list of names, roles and screen times. No line is dropped for being wrong: it
 // becomes a caption that's flagged, where it can be seen and mended.
 import csv
-import ./cells { is_blank, is_time }
+import ./cells { is_blank, is_time, rejoin }
 import ./columns { Columns }
 import ./entry { Entry }
 import ./header { Header }
@@ -21,8 +21,16 @@ pub fn read_list(pasted: Str) -> Roster fails csv.ParseError {
   Roster { entries: read_by_position(rows[..at], separator) + below, header }
 }
 
+// Any cells too many are added to the time. That puts "4,5" back together, and makes most other
+// stray separators a time that can't be read.
 fn read_by_position(rows: [List<Text>], separator: csv.Separator) -> List<Entry> {
-  rows.map(cells => Columns.guessed_from(cells).read(cells, separator))
+  rows.map(cells => {
+    columns = Columns.guessed_from(cells)
+    var entry = columns.read(cells)
+    extras = columns.extras(cells)
+    if not extras.is_empty() { entry.time = rejoin(entry.time, extras, separator) }
+    entry
+  })
 }
 
 // A sheet may have a title above its header. One known word is too little to go by there, since
