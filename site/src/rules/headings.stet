@@ -20,7 +20,8 @@ pub fn is_heading(cell: Str) -> Bool {
   name_headings.has(plain)
     or role_headings.has(plain)
     or time_headings.has(plain)
-    or heads_timecodes(cell)
+    or in_headings.has(plain)
+    or out_headings.has(plain)
 }
 
 pub fn heads_timecodes(cell: Str) -> Bool {
