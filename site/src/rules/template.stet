@@ -126,15 +126,6 @@ pub fn Template.resize_part(edit self, index: Int, wanted: Int) {
   @parts[index].frames = frames
 }
 
-// The template that a change of this part's length starts from. It's the `earlier` one if that
-// length is all that has changed since, so that rounding doesn't build up.
-pub fn Template.before_resizing(self, index: Int, earlier: Template) -> Template {
-  if earlier.parts.size != @parts.size { return self }
-  var resized = copy earlier
-  resized.resize_part(index, @parts[index].frames)
-  if resized == self { earlier } else { self }
-}
-
 // The only part can't be removed.
 pub fn Template.remove_part(edit self, index: Int) {
   if @parts.size == 1 { return }

@@ -41,26 +41,6 @@ test "resizing a part carries every layer's keyframes along" {
   expect template.keys(dot_id, :opacity) == [(36, 100), (46, 0), (56, 100)]
 }
 
-test "a run of changes to one length gives what the last alone does, and can go back" (
-  edits: List<Edit>,
-  part: u8,
-  lengths: List<i8>,
-) {
-  original = edited(edits)
-  index = part % original.parts.size
-  var template = copy original, earlier = plain()
-  for frames in lengths.map(it => Int(it)) + [Int(original.parts[index].frames)] {
-    earlier = template.before_resizing(index, earlier)
-    template = copy earlier
-    template.resize_part(index, frames)
-    var at_once = copy original
-    at_once.resize_part(index, frames)
-    expect template == at_once
-  }
-
-  expect template == original
-}
-
 test "a part keeps room for its keyframes" {
   var template = plain()
   template.resize_part(2, -5)

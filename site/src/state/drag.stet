@@ -40,7 +40,9 @@ pub fn move_in_lane(event: PointerEvent) {
   match @grip else return {
     :layer(_) => {}
     :playhead => editor.playhead.go_to(in_frames(event.x, event.width))
-    :part_end(index) => project.preview_resize(index, distance)
+    :part_end(index) => project.preview_drag(
+      it => project.resize_part(edit it, index, it.parts[index].frames + distance)
+    )
     :keyframe(id, property, frame) => {
       var landed = frame
       project.preview_drag(it => landed = it.slide_key(id, property, frame, frame + distance))
@@ -78,10 +80,8 @@ pub fn move_on_stage(event: PointerEvent) {
 }
 
 pub fn release() {
-  match @grip.take() else return {
-    :part_end(index) => project.finish_resize(index)
-    else => project.finish_drag()
-  }
+  @grip = none
+  project.finish_drag()
 }
 
 pub fn cancel() {

@@ -7,6 +7,7 @@ import ../rules/geometry { place_layers, tie_box }
 import ../rules/layer { Tie }
 import ../rules/lineup { line_up }
 import ../rules/presets
+import ../rules/resizing { LengthRun }
 import ../rules/rig { Rig }
 import ../rules/template { Template }
 import ./ruler { Widths }
@@ -32,10 +33,13 @@ var history = History<Project>.new(max_steps: 200)
 // The field that made the latest change. Its next one joins the same step of the history.
 var last_field: Text? = none
 
-var before_drag: Project? = none
+// This isn't saved, and Undo doesn't take it back.
+var length_run = LengthRun(@current.template)
 
-// The template that the latest change of a part's length started from.
-var unresized = @current.template
+// All that a drag can change, as it was at the press.
+data Snapshot { project: Project, length_run: LengthRun }
+
+var before_drag: Snapshot? = none
 
 pub live template = @current.template
 pub live rig = Rig(@template)
@@ -62,8 +66,8 @@ fn keep(take project: Project) {
 }
 
 fn follow_other_tab() {
+  cancel_drag()
   @history.clear()
-  @before_drag = none
   @last_field = none
   show(@saved.value)
 }
@@ -72,10 +76,14 @@ fn change(field: Str?, make_change: fn(edit Project)) {
   cancel_drag()
   var next = @current
   make_change(edit next)
-  if next == @current { return }
-  if field is none or field != @last_field { @history.record(@current) }
+  commit(@current, next, field)
+}
+
+fn commit(before: Project, take after: Project, field: Str?) {
+  if after == before { return }
+  if field is none or field != @last_field { @history.record(before) }
   @last_field = field
-  keep(next)
+  keep(after)
 }
 
 pub fn change_template(make_change: fn(edit Template), field: Str? = none) {
@@ -90,17 +98,9 @@ pub fn tie_width(id: Int, tie: Tie) {
   change_template(it => tie_box(edit it, id, tie, @widths.of(it.sample)))
 }
 
-pub fn resize_part(index: Int, frames: Int) {
-  change_template(it => {
-    before = copy it
-    resize(edit it, index, frames)
-    if it != before { @unresized = before.before_resizing(index, @unresized) }
-  })
-}
-
-fn resize(edit template: Template, index: Int, frames: Int) {
-  template = template.before_resizing(index, @unresized)
-  template.resize_part(index, frames)
+// This is an edit to pass to `change_template` or `preview_drag`.
+pub fn resize_part(edit template: Template, index: Int, frames: Int) {
+  @length_run.resize(edit template, index, frames)
 }
 
 pub fn as_json() -> Text { json.encode(@current) }
@@ -115,31 +115,26 @@ pub fn load(text: Str) -> Bool {
 
 pub fn begin_drag() {
   cancel_drag()
-  @before_drag = @current
+  @before_drag = Snapshot { project: @current, length_run: @length_run }
 }
 
 // Each move starts again from the template as it was, so rounding doesn't build up.
 pub fn preview_drag(make_change: fn(edit Template)) {
-  var project = @before_drag else return
+  before = @before_drag else return
+  var project = before.project
+  @length_run = before.length_run
   make_change(edit project.template)
   show(project)
 }
 
-pub fn preview_resize(index: Int, distance: Int) {
-  preview_drag(it => resize(edit it, index, it.parts[index].frames + distance))
-}
-
-pub fn finish_resize(index: Int) {
-  if @before_drag is not none { resize_part(index, @template.parts[index].frames) }
-}
-
 pub fn finish_drag() {
-  dragged = copy @current.template
-  change_template(it => it = copy dragged)
+  if @before_drag.take() is some(before) { commit(before.project, @current, none) }
 }
 
 pub fn cancel_drag() {
-  if @before_drag.take() is some(project) { show(project) }
+  before = @before_drag.take() else return
+  @length_run = before.length_run
+  show(before.project)
 }
 
 pub fn leave_field() { @last_field = none }

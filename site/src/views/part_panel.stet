@@ -28,7 +28,7 @@ pub view PartPanel(index: Int) {
       label={if part.kind == :repeat { "One cycle" } else { "Length" }}
       unit="frames"
       number={part.frames}
-      on.enter={project.resize_part(index, value)}
+      on.enter={project.change_template(it => project.resize_part(edit it, index, value))}
     />
     if part.kind == :stretch {
       <LimitField
