@@ -11,9 +11,6 @@ pub data Move { start: Int, end: Int, from: Value, to: Value, curve: Curve } whe
 
 pub fn Move.frames(self) -> Int { @end - @start }
 
-// How much of the move's time has gone, from 0 to 1.
-pub fn Move.time_at(self, offset: Int) -> F64 { F64(offset - @start) / F64(@frames()) }
-
 pub fn Move.value_at(self, offset: Int) -> F64 {
   @curve.between(F64(@from), F64(@to), offset - @start, @frames())
 }

@@ -1,8 +1,9 @@
+import ./layer { Property }
 import ./model { shots }
 import ./presets { Preset }
 import ./rig { Rig }
-import ./samples { Edit, edited, plain, plate_id }
-import ./track { Ease }
+import ./samples { Edit, edited, plain }
+import ./track { Ease, Value }
 
 fn values(template: Template, id: Int, property: Property, frames: [Int]) -> List<Value> {
   layer = template.layer(id) else panic("the template has this layer")
@@ -22,20 +23,20 @@ test "Podcast's badge still overshoots once it's split" {
 }
 
 // Every property of every layer, in each frame of the original.
-fn played(template: Template) -> List<F64> {
+pub fn played(template: Template) -> List<F64> {
   shots(template, Rig(template).as_drawn())
     .flat_map(shot => shot.poses)
     .flat_map(it => [it.x, it.y, it.wipe, it.scale, it.rotation, it.opacity])
 }
 
-fn furthest_apart(one: [F64], other: [F64]) -> F64 {
+pub fn furthest_apart(one: [F64], other: [F64]) -> F64 {
   expect one.size == other.size
   List.filled_by(one.size, index => (one[index] - other[index]).abs()).max() else 0.0
 }
 
 // Rounding mustn't build up, so each split is compared with the start as well as with the last.
 // Returns the frames at which a split was refused.
-fn expect_splits_change_nothing(take template: Template, frames: [Int]) -> List<Int> {
+pub fn expect_splits_change_nothing(take template: Template, frames: [Int]) -> List<Int> {
   var refused = List<Int>()
   original = played(template)
   for frame in frames {
@@ -48,7 +49,7 @@ fn expect_splits_change_nothing(take template: Template, frames: [Int]) -> List<
   refused
 }
 
-type Frames = List<u8> where it.size <= 6
+pub type Frames = List<u8> where it.size <= 6
 
 test "no splits change how any original plays" (edits: List<Edit>, frames: Frames) {
   template = edited(edits)
@@ -79,7 +80,7 @@ test "a preset can be split at every frame, and plays as it did" {
 }
 
 // The plate moves from frame 10 to 24. An overshoot passes the value that it ends on at frame 15.
-fn with_move(property: Property, from: Value, to: Value, ease: Ease) -> Template {
+pub fn with_move(property: Property, from: Value, to: Value, ease: Ease) -> Template {
   var template = plain()
   template.layers[2] = template.layers[2].moving(property, (10, from), (24, to), ease)
   template
@@ -87,17 +88,17 @@ fn with_move(property: Property, from: Value, to: Value, ease: Ease) -> Template
 
 test "a split that no keyframe could keep is refused" {
   var template = with_move(:x, 0, 100, :overshoot)
-  expect split_part(edit template, 15) fails CannotSplit {
+  expect split_part(edit template, 15) fails CannotCut {
     layer: "Plate",
     property: :x,
-    obstacle: :there_and_back,
+    cause: :there_and_back,
   }
 
   template = with_move(:rotation, 0, 9999, :overshoot)
-  expect split_part(edit template, 18) fails CannotSplit {
+  expect split_part(edit template, 18) fails CannotCut {
     layer: "Plate",
     property: :rotation,
-    obstacle: :too_large,
+    cause: :too_large,
   }
 }
 
@@ -137,95 +138,4 @@ test "a limit is divided in proportion, whatever kind of part has it" {
   template.parts[1].longest = limit
   split_part(edit template, 31)
   expect template.parts.map(part => part.longest) == [none, wanted[0], wanted[1], none, none]
-}
-
-// Presses a diamond, and returns false if that's refused.
-fn press(edit template: Template, id: Int, property: Property, frame: Int) -> Bool {
-  if has_key(template, id, property, frame) {
-    remove_key(edit template, id, property, frame)
-  } else {
-    add_key(edit template, id, property, frame) catch _ { return false }
-  }
-
-  true
-}
-
-test "no new keyframes change how any original plays, and a second press takes each back" (
-  edits: List<Edit>,
-  pick: u8,
-  frames: Frames,
-) {
-  var template = edited(edits)
-  tracks = template.layers.flat_map(layer => layer.animated().map(it => (layer.id, it)))
-  if tracks.is_empty() { return }
-  (id, property) = tracks[pick % tracks.size]
-  original = played(template)
-  for frame in frames.map(it => it % (template.frames() + 1)) {
-    if has_key(template, id, property, frame) { continue }
-    before = played(template)
-    if not press(edit template, id, property, frame) { continue }
-    after = played(template)
-    expect has_key(template, id, property, frame)
-    expect furthest_apart(after, before) <= 1.0 and furthest_apart(after, original) <= 1.0
-    var undone = copy template
-    expect press(edit undone, id, property, frame) and not has_key(undone, id, property, frame)
-    expect furthest_apart(played(undone), before) < 0.000001
-  }
-}
-
-fn has_key(template: Template, id: Int, property: Property, frame: Int) -> Bool {
-  template.layer(id)?.track(property).key_at(frame) is not none
-}
-
-test "keyframes along one move are refused just where splits are, and go again in any order" (
-  property: Property,
-  ease: Ease,
-  from: i8,
-  distance: i8,
-  frames: Frames,
-) {
-  times = each(1, 39)
-  ends =
-    [Int(from), Int(from) + distance].map(it => (it * times).clamp(property.least, property.most))
-  original = with_move(property, ends[0], ends[1], ease)
-  var keyed = copy original, split = copy original, added = List<Int>()
-  for frame in frames.map(it => 11 + Int(it) % 13) {
-    if added.has(frame) { continue }
-    refused = expect_splits_change_nothing(split, [frame])
-    expect press(edit keyed, plate_id, property, frame) == refused.is_empty()
-    if refused.is_empty() {
-      split_part(edit split, frame)
-      added.push(frame)
-    }
-
-    expect furthest_apart(played(keyed), played(split)) < 0.000001
-  }
-
-  for frame in added { expect press(edit keyed, plate_id, property, frame) }
-  expect keyed == original
-}
-
-test "a move gets its ease back when a new keyframe goes, even one that was changed or moved" {
-  original = with_move(:x, 0, 100, :smooth)
-  var template = copy original
-  add_key(edit template, plate_id, :x, 14)
-  template.set_value(plate_id, :x, 14, each(20, 90))
-  remove_key(edit template, plate_id, :x, template.slide_key(plate_id, :x, 14, each(14, 20)))
-  expect template == original
-}
-
-test "removing the keyframe between two parts leaves the second's piece of the curve" {
-  var template = with_move(:x, 0, 100, :smooth)
-  split_part(edit template, 14)
-  arrival = template.layers[2].track(:x).key_at(24)
-  remove_key(edit template, plate_id, :x, 14)
-  expect arrival?.piece is not none and template.layers[2].track(:x).key_at(24) == arrival
-}
-
-test "a move comes back whole though a piece of it was rounded flat, or was a whole ease itself" {
-  (to, frames) = each((1, [18, 19]), (2, [11, 17]))
-  original = with_move(:y, 0, to, :linear)
-  var template = copy original
-  for frame in frames[..] + frames { expect press(edit template, plate_id, :y, frame) }
-  expect template == original
 }

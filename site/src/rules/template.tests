@@ -1,5 +1,6 @@
+import ./diamond { add_key, remove_key }
 import ./samples { Edit, dot_id, edited, name_id, plain, plate_id }
-import ./splitting { add_key, remove_key, split_part }
+import ./splitting { split_part }
 
 fn Template.keys(self, id: Int, property: Property) -> List<(Int, Int)> {
   layer = @layer(id) else panic("the sample has this layer")

@@ -1,8 +1,9 @@
 // Where the designer is in the template.
 import widgets/toasts
+import ../rules/diamond { add_key }
 import ../rules/layer { Content, Property }
 import ../rules/presets { Preset }
-import ../rules/splitting { add_key, split_part }
+import ../rules/splitting { split_part }
 import ../rules/template { Template }
 import ./player { player }
 import ./project
@@ -72,7 +73,9 @@ pub fn duplicate_layer(id: Int) {
 pub fn split_at_playhead() {
   frame = @playhead.frame
   project.change_template(it => {
-    split_part(edit it, frame) catch refusal { toasts.show(refusal.reason("split"), kind: :error) }
+    split_part(edit it, frame) catch refusal {
+      refuse("A split here would change the animation: {refusal.reason()}.")
+    }
   })
 
   select_part(project.template.part_at(frame))
@@ -81,7 +84,9 @@ pub fn split_at_playhead() {
 pub fn add_key_at_playhead(id: Int, property: Property) {
   project.change_template(it => {
     add_key(edit it, id, property, @playhead.frame) catch refusal {
-      toasts.show(refusal.reason("keyframe"), kind: :error)
+      refuse("A keyframe here would change the animation: {refusal.reason()}.")
     }
   })
 }
+
+fn refuse(why: Str) { toasts.show("{why} Try another frame.", kind: :error) }

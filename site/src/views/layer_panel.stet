@@ -1,8 +1,8 @@
 // The selected layer's settings, and its values at the playhead.
 import browser
 import icons { Icon }
+import ../rules/diamond { remove_key }
 import ../rules/layer { Anchor, Layer, Property, Tie }
-import ../rules/splitting { remove_key }
 import ../rules/track { Ease, Keyframe }
 import ../state/editor
 import ../state/project

@@ -1,6 +1,6 @@
 // One layer on the timeline. The selected one opens into a row for each property that's animated.
+import ../rules/diamond { remove_key }
 import ../rules/layer { Layer, Property }
-import ../rules/splitting { remove_key }
 import ../state/drag { percent }
 import ../state/editor
 import ../state/project
