@@ -1,5 +1,4 @@
 // The selected layer's settings, and its values at the playhead.
-import browser
 import icons { Icon }
 import ../rules/diamond { remove_key }
 import ../rules/layer { Anchor, Layer, Property, Tie }
@@ -138,13 +137,8 @@ view PropertyRow(layer: Layer, property: Property) {
   live track = layer.track(property)
   live keyframe = @track.key_at(@frame)
 
-  // A press enters what's been typed, which may fill the diamond before the click arrives. The
-  // window hears of the press before the field does.
+  // A press enters what's been typed, which may fill the diamond before the click arrives.
   var was_empty = false
-
-  fn watch_presses() {
-    window.on_pointerdown(_ => @was_empty = @keyframe is none, capture: true)
-  }
 
   fn click_diamond(event: PointerEvent) {
     is_by_pointer = event.click_count > 0
@@ -166,13 +160,13 @@ view PropertyRow(layer: Layer, property: Property) {
       number={project.template.value_at(layer, property, @frame)}
       least={property.least}
       on.enter={project.change_template(it => it.set_value(layer.id, property, @frame, value))}
+      on.press_elsewhere={@was_empty = @keyframe is none}
     />
     <button
       class="ghost icon"
       class.animated={@track.is_animated()}
       aria-label="Keyframe for {property.label}"
       aria-pressed={@keyframe is not none}
-      on.mount={watch_presses()}
       on.click={click_diamond(event)}
     >
       <Icon name={icons.diamond}/>
