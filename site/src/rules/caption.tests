@@ -71,7 +71,7 @@ fn frames_of(template: Template, frames: Int?) -> List<Int> {
 }
 
 fn reasons(template: Template, frames: Int) -> List<Text> {
-  problems(caption_of(template, ada, frames), Rig(template)).map(it => "{it.title}. {it.detail}")
+  problems(caption_of(template, ada, frames), Rig(template)).map(it => it.text())
 }
 
 // The sample's hold is its only flexible part, and has this limit.

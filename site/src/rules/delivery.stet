@@ -160,7 +160,7 @@ fn LeftOut.of(rig: Rig, caption: Caption) -> LeftOut {
   LeftOut {
     number: caption.number,
     name: caption.words.name,
-    problems: problems(caption, rig).map(problem => "{problem.title}. {problem.detail}"),
+    problems: problems(caption, rig).map(problem => problem.text()),
   }
 }
 

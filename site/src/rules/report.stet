@@ -6,26 +6,39 @@ import ./rig { Rig }
 import ./template { Template }
 import ./timing { can_stretch, entrance_and_exit, lay_out, longest, shortest }
 
-pub data Problem { title: Text, detail: Text }
+// Someone's name is kept apart from the words round it, since it may run the other way.
+pub data Sentence { before: Text, name: Text = "", after: Text = "" }
+
+pub data Problem { title: Text, detail: Sentence }
+
+// This is for a problem that names nobody.
+fn Problem.new(title: Str, detail: Str) -> Problem {
+  Problem { title, detail: Sentence { before: detail } }
+}
+
+pub fn Problem.text(self) -> Text { "{@title}. {@detail.before}{@detail.name}{@detail.after}" }
 
 pub fn problems(caption: Caption, rig: Rig) -> List<Problem> {
   // A caption is never held back without a reason, or passed in spite of one.
   claim result.is_empty() == caption.is_ready()
 
   var found = List<Problem>()
-  if caption.words.name.is_empty() {
-    found.push(Problem { title: "No name", detail: "Give this caption a name." })
-  }
+  if caption.words.name.is_empty() { found.push(Problem("No name", "Give this caption a name.")) }
 
   placement = caption.placement
   if placement.fault is some(fault) {
-    found.push(Problem { title: "Bad timecode", detail: why_bad(fault, rig.template) })
+    found.push(Problem("Bad timecode", why_bad(fault, rig.template)))
   }
 
   if caption.overlap is some(overlap) {
     found.push(Problem {
       title: "Overlaps",
-      detail: "It shares {count(overlap.frames)} with {mention(overlap.number, overlap.name)}.",
+      detail: mentioning(
+        "It shares {count(overlap.frames)} with ",
+        overlap.number,
+        overlap.name,
+        ".",
+      ),
     })
   }
 
@@ -37,10 +50,7 @@ pub fn problems(caption: Caption, rig: Rig) -> List<Problem> {
 
   if caption.overflow is some(overflow) {
     outer = overflow.background.map(name => "“{name}”") else "the safe area"
-    found.push(Problem {
-      title: "Overflows",
-      detail: "“{overflow.layer}” runs {overflow.pixels} px past {outer}.",
-    })
+    found.push(Problem("Overflows", "“{overflow.layer}” runs {overflow.pixels} px past {outer}."))
   }
 
   found
@@ -49,27 +59,25 @@ pub fn problems(caption: Caption, rig: Rig) -> List<Problem> {
 fn time_problem(flag: TimeFlag, caption: Caption, rig: Rig) -> Problem {
   schedule = caption.schedule
   match flag {
-    :no_time if caption.placement.sets_time => Problem {
-      title: "No time",
-      detail: "Its In and Out are over ten minutes apart.",
-    }
-    :no_time => Problem {
-      title: "No time",
-      detail: "Write a screen time of up to ten minutes, such as 4.5, 110f or 00:00:04:10.",
-    }
-    :too_short => Problem { title: "Too short", detail: why_too_short(caption, rig) }
-    :cannot_stretch if can_stretch(rig.beats) => Problem {
-      title: "Can't stretch",
-      detail: "It has {count(schedule.frames else 0)}, but its parts' limits allow only {longest(rig.beats)}. Shorten it, or raise a part's Longest.",
-    }
-    :cannot_stretch => Problem {
-      title: "Can't stretch",
-      detail: "Every part of the template is fixed. Mark one as stretchable or repeating.",
-    }
-    :not_still_enough => Problem {
-      title: "Hard to read",
-      detail: "Its words keep still for {count(schedule.still)}, and take {schedule.to_read} to read.",
-    }
+    :no_time if caption.placement.sets_time =>
+      Problem("No time", "Its In and Out are over ten minutes apart.")
+    :no_time => Problem(
+      "No time",
+      "Write a screen time of up to ten minutes, such as 4.5, 110f or 00:00:04:10.",
+    )
+    :too_short => Problem("Too short", why_too_short(caption, rig))
+    :cannot_stretch if can_stretch(rig.beats) => Problem(
+      "Can't stretch",
+      "It has {count(schedule.frames else 0)}, but its parts' limits allow only {longest(rig.beats)}. Shorten it, or raise a part's Longest.",
+    )
+    :cannot_stretch => Problem(
+      "Can't stretch",
+      "Every part of the template is fixed. Mark one as stretchable or repeating.",
+    )
+    :not_still_enough => Problem(
+      "Hard to read",
+      "Its words keep still for {count(schedule.still)}, and take {schedule.to_read} to read.",
+    )
   }
 }
 
@@ -98,15 +106,20 @@ fn why_bad(fault: Fault, template: Template) -> Text {
   }
 }
 
-pub fn why_not_offered(time: Str, obstacle: Obstacle) -> Text {
+pub fn why_not_offered(time: Str, obstacle: Obstacle) -> Sentence {
   match obstacle {
-    :caption(number, name) => "It needs {time}, but {mention(number, name)} is in the way."
-    :end_of_day => "It needs {time}, but its Out would reach 24 hours."
+    :caption(number, name) => mentioning("It needs {time}, but ", number, name, " is in the way.")
+    :end_of_day => Sentence { before: "It needs {time}, but its Out would reach 24 hours." }
   }
 }
 
-fn mention(number: Int, name: Str) -> Text {
-  if name.is_empty() { "caption {number}" } else { "caption {number} ({name})" }
+// A sentence about another caption, which gives its number and any name.
+fn mentioning(before: Str, number: Int, name: Str, after: Str) -> Sentence {
+  if name.is_empty() {
+    return Sentence { before: "{before}caption {number}{after}" }
+  }
+
+  Sentence { before: "{before}caption {number} (", name, after: "){after}" }
 }
 
 fn count(frames: Int) -> Text { frames.with_noun("frame", "frames") }

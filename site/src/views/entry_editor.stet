@@ -9,7 +9,7 @@ import ../rules/report { problems, why_not_offered }
 import ../state/download
 import ../state/project
 import ./icon_button { IconButton }
-import ./words { Mentioning }
+import ./words { Saying }
 
 fn change(caption: Caption, field: Str?, make_change: fn(edit Entry)) {
   project.change_entries(entries => make_change(edit entries[caption.number - 1]), field: field)
@@ -97,12 +97,11 @@ pub view Verdict(caption: Caption) {
       for problem in problems(caption, project.rig) key problem.title {
         <p>
           <b>"{problem.title}. "</b>
-          <Mentioning sentence={problem.detail} name={caption.overlap?.name else ""}/>
+          <Saying sentence={problem.detail}/>
         </p>
       }
       if @advice is some(advice) and advice.obstacle is some(obstacle) {
-        name = if obstacle is :caption(_, other) { other } else { "" }
-        <p><Mentioning sentence={why_not_offered(advice.time, obstacle)} name={name}/></p>
+        <p><Saying sentence={why_not_offered(advice.time, obstacle)}/></p>
       }
     </div>
     if @advice is some(advice) and advice.obstacle is none {
