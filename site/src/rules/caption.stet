@@ -4,7 +4,7 @@ import ./containment {
   is_contained_while_read,
 }
 import ./cue { Placement }
-import ./geometry { Measured, Place, place_layers }
+import ./geometry { Footprint, Measured, footprints_of }
 import ./overflow { Overflow, find_overflow }
 import ./reading { frames_to_read, is_time_to_read, still_frames, still_in_parts }
 import ./rig { Rig }
@@ -65,7 +65,7 @@ pub data Overlap { number: Int, name: Text, frames: Int }
 pub type Caption {
   pub readonly number: Int,
   pub readonly words: Words,
-  pub readonly places: List<Place>,
+  pub readonly footprints: List<Footprint>,
   pub readonly schedule: Schedule,
   pub readonly overflow: Overflow?,
   pub readonly placement: Placement,
@@ -171,17 +171,18 @@ pub fn Caption.new(
   }
 
   // One that overflows is held back, so nothing sticks out while a ready one is being read.
-  claim result.words == measured.words and result.places == place_layers(rig.template, measured)
+  claim result.words == measured.words
+    and result.footprints == footprints_of(rig.template, measured)
   claim (result.overflow is none)
-    == has_room(rig, result.places, measured.words, result.schedule.spans)
+    == has_room(rig, result.footprints, measured.words, result.schedule.spans)
   claim if result.is_ready() {
     result.overflow is none
-      and is_contained_while_read(rig, result.places, measured.words, result.schedule.spans)
+      and is_contained_while_read(rig, result.footprints, measured.words, result.schedule.spans)
   }
 
   // Nor while its words are clear in a stretchable or repeating part, moving or not.
   claim if result.is_ready() {
-    is_contained_while_clear(rig, result.places, measured.words, result.schedule.spans)
+    is_contained_while_clear(rig, result.footprints, measured.words, result.schedule.spans)
   }
 
   // It's held back for its timing, overflow, no name, a bad timecode or an overlap, and nothing
@@ -193,16 +194,16 @@ pub fn Caption.new(
       and placement.fault is none
       and overlap is none)
 
-  places = place_layers(rig.template, measured)
+  footprints = footprints_of(rig.template, measured)
   schedule = Schedule.of(rig, measured.words, frames)
-  proof every_frame_has_room(rig, places, measured.words, schedule.spans)
-  proof every_clear_frame_has_room(rig, places, measured.words, schedule.spans)
+  proof every_frame_has_room(rig, footprints, measured.words, schedule.spans)
+  proof every_clear_frame_has_room(rig, footprints, measured.words, schedule.spans)
   Caption {
     number,
     words: measured.words,
-    places,
+    footprints,
     schedule,
-    overflow: find_overflow(rig, places, measured.words, schedule.spans),
+    overflow: find_overflow(rig, footprints, measured.words, schedule.spans),
     placement,
     overlap,
   }

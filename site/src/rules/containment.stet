@@ -1,6 +1,6 @@
 // What it means for a caption not to overflow. Only claims use this, and overflow.stet is checked
 // against it.
-import ./geometry { Outline, Place, safe_area }
+import ./geometry { Footprint, Outline, safe_area }
 import ./layer { Content, Layer }
 import ./reading {
   Still, drawn_offset, exact_frames_before, frames_before, is_clear, is_clear_in, is_in_view,
@@ -19,26 +19,26 @@ pub spec fn background_of(layers: [Layer], index: Int) -> Int {
 }
 
 // A text is judged, and so is anything that's tied to one, unless it has no width.
-pub spec fn is_judged(layer: Layer, place: Place) -> Bool {
-  place.width != 0
+pub spec fn is_judged(layer: Layer, footprint: Footprint) -> Bool {
+  footprint.width != 0
     and not (layer.content == :box and layer.fits == :nothing and layer.follows == :nothing)
 }
 
 // Whether such a layer is seen to leave the safe area or its background.
 pub spec fn sticks_out(
   layers: [Layer],
-  places: [Place],
+  footprints: [Footprint],
   index: Int,
   pose: Pose,
   pose_behind: Pose,
 ) -> Bool {
   opaque
 
-  if not (0 <= index < layers.size and places.size == layers.size) { return false }
+  if not (0 <= index < layers.size and footprints.size == layers.size) { return false }
   (layer, behind) = (layers[index], background_of(layers, index))
-  if not is_judged(layer, places[index]) { return false }
-  outline = Outline.of(layer, places[index], pose)
-  background = Outline.of(layers[behind], places[behind], pose_behind)
+  if not is_judged(layer, footprints[index]) { return false }
+  outline = Outline.of(layer, footprints[index], pose)
+  background = Outline.of(layers[behind], footprints[behind], pose_behind)
   pose.opacity > 0.0
     and pose.wipe > 0.0
     and pose.scale > 0.0
@@ -46,16 +46,16 @@ pub spec fn sticks_out(
       or (behind != index and outline.overhang(background) > 0))
 }
 
-spec fn is_contained(layers: [Layer], places: [Place], scene: [Pose]) -> Bool {
+spec fn is_contained(layers: [Layer], footprints: [Footprint], scene: [Pose]) -> Bool {
   scene.size == layers.size and every index, pose in scene {
-    not sticks_out(layers, places, index, pose, scene[background_of(layers, index)])
+    not sticks_out(layers, footprints, index, pose, scene[background_of(layers, index)])
   }
 }
 
 // Nothing sticks out in any frame of the caption in which its words can be read.
 pub spec fn is_contained_while_read(
   rig: Rig,
-  places: [Place],
+  footprints: [Footprint],
   words: Words,
   spans: [Span],
 ) -> Bool {
@@ -67,7 +67,7 @@ pub spec fn is_contained_while_read(
       if is_at(spans, frame, part, offset)
           and is_still(rig, words, spans, part, offset)
           and rig.scene(spans, frame) returns scene {
-        is_contained(rig.template.layers, places, scene)
+        is_contained(rig.template.layers, footprints, scene)
       }
     }
   }
@@ -83,7 +83,7 @@ spec fn shows_clearly(layers: [Layer], scene: [Pose], content: Content) -> Bool 
 // whether or not they're moving.
 pub spec fn is_contained_while_clear(
   rig: Rig,
-  places: [Place],
+  footprints: [Footprint],
   words: Words,
   spans: [Span],
 ) -> Bool {
@@ -97,7 +97,7 @@ pub spec fn is_contained_while_clear(
           and rig.scene(spans, frame) returns scene
           and shows_clearly(layers, scene, :name_text)
           and (words.role.is_empty() or shows_clearly(layers, scene, :role_text)) {
-        is_contained(layers, places, scene)
+        is_contained(layers, footprints, scene)
       }
     }
   }
@@ -105,31 +105,31 @@ pub spec fn is_contained_while_clear(
 
 // This asks a little more than those two, since it also covers the still frames of each part that
 // the caption plays as that was drawn, and the pose that each part ends in.
-pub spec fn has_room(rig: Rig, places: [Place], words: Words, spans: [Span]) -> Bool {
-  every index in 0..rig.template.layers.size { has_room_for(rig, places, words, spans, index) }
+pub spec fn has_room(rig: Rig, footprints: [Footprint], words: Words, spans: [Span]) -> Bool {
+  every index in 0..rig.template.layers.size { has_room_for(rig, footprints, words, spans, index) }
 }
 
 pub spec fn has_room_for(
   rig: Rig,
-  places: [Place],
+  footprints: [Footprint],
   words: Words,
   spans: [Span],
   index: Int,
 ) -> Bool {
-  stays_in_while_still(rig, places, words, spans, index) and every part in 0..spans.size {
-    stays_in_while_moving(rig, places, words, spans, part, index)
+  stays_in_while_still(rig, footprints, words, spans, index) and every part in 0..spans.size {
+    stays_in_while_moving(rig, footprints, words, spans, part, index)
   }
 }
 
 pub spec fn stays_in_while_still(
   rig: Rig,
-  places: [Place],
+  footprints: [Footprint],
   words: Words,
   spans: [Span],
   index: Int,
 ) -> Bool {
   every still in rig.stills {
-    if counts(rig, words, spans, still) { stays_in(rig, places, spans, still, index) }
+    if counts(rig, words, spans, still) { stays_in(rig, footprints, spans, still, index) }
   }
 }
 
@@ -139,7 +139,13 @@ pub spec fn counts(rig: Rig, words: Words, spans: [Span], still: Still) -> Bool 
     and (spans[still.part].playing > 0 or still.end == rig.beats[still.part].frames + 1)
 }
 
-pub spec fn stays_in(rig: Rig, places: [Place], spans: [Span], still: Still, index: Int) -> Bool {
+pub spec fn stays_in(
+  rig: Rig,
+  footprints: [Footprint],
+  spans: [Span],
+  still: Still,
+  index: Int,
+) -> Bool {
   layers = rig.template.layers
   if not (0 <= still.part < min(spans.size, rig.beats.size)
       and 0 <= index < layers.size
@@ -150,7 +156,7 @@ pub spec fn stays_in(rig: Rig, places: [Place], spans: [Span], still: Still, ind
   (beat, span) = (rig.beats[still.part], spans[still.part])
   not sticks_out(
     layers,
-    places,
+    footprints,
     index,
     still.scene[index],
     still.scene[background_of(layers, index)],
@@ -158,7 +164,7 @@ pub spec fn stays_in(rig: Rig, places: [Place], spans: [Span], still: Still, ind
     and (not is_stretched(rig, still, index)
       or stays_in_between(
         layers,
-        places,
+        footprints,
         index,
         rig.motions[still.part],
         beat,
@@ -182,7 +188,7 @@ spec fn is_stretched(rig: Rig, still: Still, index: Int) -> Bool {
 
 pub spec fn stays_in_between(
   layers: [Layer],
-  places: [Place],
+  footprints: [Footprint],
   index: Int,
   motions: [Motion],
   beat: Beat,
@@ -194,14 +200,14 @@ pub spec fn stays_in_between(
     if start <= offset < end
         and motions[index].pose_in(beat, span, offset) returns pose
         and motions[background_of(layers, index)].pose_in(beat, span, offset) returns pose_behind {
-      not sticks_out(layers, places, index, pose, pose_behind)
+      not sticks_out(layers, footprints, index, pose, pose_behind)
     }
   }
 }
 
 pub spec fn stays_in_while_moving(
   rig: Rig,
-  places: [Place],
+  footprints: [Footprint],
   words: Words,
   spans: [Span],
   part: Int,
@@ -218,7 +224,7 @@ pub spec fn stays_in_while_moving(
         and is_clear_in(layers, motions, :name_text, beat, span, offset)
         and (words.role.is_empty()
           or is_clear_in(layers, motions, :role_text, beat, span, offset)) {
-      not sticks_out(layers, places, index, pose, pose_behind)
+      not sticks_out(layers, footprints, index, pose, pose_behind)
     }
   }
 }

@@ -70,20 +70,20 @@ spec fn OutCaption.describes(self, rig: Rig, caption: Caption) -> Bool {
     and (every i, layer in @layers {
       every property: Property { has_keys(layer.keyframes, rig, caption, i, property) }
     })
-    and (every i, layer in @layers { layer.is_as_placed(rig, caption, i) })
+    and (every i, layer in @layers { layer.has_own_footprint(rig, caption, i) })
 }
 
-spec fn OutLayer.is_as_placed(self, rig: Rig, caption: Caption, index: Int) -> Bool {
-  0 <= index < min(caption.places.size, rig.template.layers.size)
-    and @width == caption.places[index].width
+spec fn OutLayer.has_own_footprint(self, rig: Rig, caption: Caption, index: Int) -> Bool {
+  0 <= index < min(caption.footprints.size, rig.template.layers.size)
+    and @width == caption.footprints[index].width
     and if rig.template.layers[index].content == :box {
       @text is none
     } else {
-      @text == caption.places[index].text
+      @text == caption.footprints[index].text
     }
 }
 
-// They're those of `retime`, moved to the layer's place in the picture.
+// They're those of `retime`, moved to where the layer is in the picture.
 spec fn has_keys(
   keyframes: Map<Text, List<OutKey>>,
   rig: Rig,
@@ -91,13 +91,13 @@ spec fn has_keys(
   index: Int,
   property: Property,
 ) -> Bool {
-  if not (0 <= index < min(caption.places.size, rig.template.layers.size)
+  if not (0 <= index < min(caption.footprints.size, rig.template.layers.size)
       and all_suit(caption.schedule.spans, rig.beats)) {
     return false
   }
 
-  place = caption.places[index]
-  offset = if property == :x { place.x } else if property == :y { place.y } else { 0 }
+  footprint = caption.footprints[index]
+  offset = if property == :x { footprint.x } else if property == :y { footprint.y } else { 0 }
   written = keyframes.get(property.name) else return false
   if retime(rig, caption.schedule.spans, index, property) returns keys {
     return written.size == keys.size and every i, key in keys { written[i].spells(key, offset) }
@@ -187,16 +187,16 @@ fn OutCaption.of(rig: Rig, caption: Caption) -> OutCaption {
 fn OutLayer.of(rig: Rig, caption: Caption, index: Int) -> OutLayer {
   proved require all_suit(caption.schedule.spans, rig.beats)
   claim every property: Property { has_keys(result.keyframes, rig, caption, index, property) }
-  claim result.is_as_placed(rig, caption, index)
+  claim result.has_own_footprint(rig, caption, index)
 
-  (layer, place) = (rig.template.layers[index], caption.places[index])
+  (layer, footprint) = (rig.template.layers[index], caption.footprints[index])
   var keyframes = Map<Text, List<OutKey>>()
   for at, property in Property.all {
     invariant every done in Property.all[..at] { has_keys(keyframes, rig, caption, index, done) }
 
     offset = match property {
-      :x => place.x
-      :y => place.y
+      :x => footprint.x
+      :y => footprint.y
       else => 0
     }
 
@@ -206,11 +206,11 @@ fn OutLayer.of(rig: Rig, caption: Caption, index: Int) -> OutLayer {
 
   OutLayer {
     name: layer.name,
-    text: if layer.is_text() { place.text } else { none },
+    text: if layer.is_text() { footprint.text } else { none },
     is_bold: layer.is_bold,
     color: layer.color,
     anchor: layer.anchor,
-    width: place.width,
+    width: footprint.width,
     height: layer.height,
     radius: layer.radius,
     keyframes,

@@ -75,11 +75,11 @@ fn values(pose: Pose) -> List<F64> {
 fn expect_playback(rig: Rig, caption: Caption, read: ReadCaption) {
   expect read.layers.map(it => (it.name, it.height))
     == rig.template.layers.map(it => (it.name, Int(it.height)))
-  expect read.layers.map(it => it.width) == caption.places.map(it => it.width)
+  expect read.layers.map(it => it.width) == caption.footprints.map(it => it.width)
   for frame in 0..read.frames {
     for index, pose in rig.scene(caption.schedule.spans, frame) {
-      place = caption.places[index]
-      shown = values(Pose { ..pose, x: F64(place.x) + pose.x, y: F64(place.y) + pose.y })
+      footprint = caption.footprints[index]
+      shown = values(Pose { ..pose, x: F64(footprint.x) + pose.x, y: F64(footprint.y) + pose.y })
       played = properties.map(name => play(read.layers[index].keyframes[name], frame))
       for at, value in values(limited_pose(played.map(it => it.0))) {
         // Values and handles are written to four decimals, and a handle is a share of its move.
@@ -136,9 +136,9 @@ fn number(cell: Str) -> F64 { cell.to_float() else panic("{cell} should be a num
 // Each caption takes the longer screen time that it's offered, so that more of them are ready.
 fn captions_for(rig: Rig, frames: Int) -> List<Caption> {
   [(1, measured("Ada", "Poet, \"retired\"")), (2, measured("")), (3, measured("Zoë Li"))].map(
-    ((place, text)) => {
-      asked = frames * place
-      Caption(place, rig, text, Caption(place, rig, text, asked).time_needed(rig) else asked)
+    ((number, text)) => {
+      asked = frames * number
+      Caption(number, rig, text, Caption(number, rig, text, asked).time_needed(rig) else asked)
     }
   )
 }

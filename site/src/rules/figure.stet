@@ -1,6 +1,6 @@
 // What's drawn for a layer. The page and the pictures both go by this, so that they look alike.
 import ./direction { Direction }
-import ./geometry { Place }
+import ./geometry { Footprint }
 import ./layer { Layer }
 import ./rig { Pose }
 
@@ -22,17 +22,17 @@ pub data Figure {
   direction: Direction,
 }
 
-pub fn Figure.of(layer: Layer, place: Place, pose: Pose) -> Figure {
-  (width, height) = (F64(place.width) * pose.wipe / 100.0, F64(layer.height))
+pub fn Figure.of(layer: Layer, footprint: Footprint, pose: Pose) -> Figure {
+  (width, height) = (F64(footprint.width) * pose.wipe / 100.0, F64(layer.height))
   Figure {
-    x: F64(place.x) + pose.x,
-    y: F64(place.y) + pose.y,
+    x: F64(footprint.x) + pose.x,
+    y: F64(footprint.y) + pose.y,
     left: 0.0 - width * layer.anchor.share,
     width,
     height,
     radius: min(F64(layer.radius), min(width, height) / 2.0),
-    text_x: 0.0 - F64(place.width) * layer.anchor.share,
+    text_x: 0.0 - F64(footprint.width) * layer.anchor.share,
     text_y: height * baseline,
-    direction: Direction.of(place.text),
+    direction: Direction.of(footprint.text),
   }
 }

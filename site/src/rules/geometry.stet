@@ -11,18 +11,18 @@ pub const picture_height = 1080
 pub data TextWidth { regular: F64, bold: F64 }
 pub data Measured { words: Words, name: TextWidth, role: TextWidth }
 
-// A layer in one caption. Its animated X and Y count from `x` and `y`.
-pub data Place { text: Text, width: Int, x: Int, y: Int }
+// A layer, once it has one caption's words. Its animated X and Y count from `x` and `y`.
+pub data Footprint { text: Text, width: Int, x: Int, y: Int }
 
-// Returns a place for each layer.
-pub fn place_layers(template: Template, measured: Measured) -> List<Place> {
+// Returns a footprint for each layer.
+pub fn footprints_of(template: Template, measured: Measured) -> List<Footprint> {
   claim result.size == template.layers.size
   claim every i, layer in template.layers {
     (layer.content != :name_text or result[i].text == measured.words.name)
       and (layer.content != :role_text or result[i].text == measured.words.role)
   }
 
-  template.layers.map(layer => Place {
+  template.layers.map(layer => Footprint {
     text: measured.words.text_for(layer.content),
     width: width_of(layer, template, measured),
     x: template.origin_x
@@ -87,13 +87,13 @@ pub fn Bounds.overhang(self, outer: Bounds) -> Int {
 pub type Outline { x: F64, y: F64, width: F64 = 0.0, height: F64 = 0.0, angle: F64 = 0.0 }
 
 // What shows of a layer, once it's been wiped, scaled and turned.
-pub fn Outline.of(layer: Layer, place: Place, pose: Pose) -> Outline {
-  width = F64(place.width) * pose.wipe / 100.0 * pose.scale / 100.0
+pub fn Outline.of(layer: Layer, footprint: Footprint, pose: Pose) -> Outline {
+  width = F64(footprint.width) * pose.wipe / 100.0 * pose.scale / 100.0
   angle = pose.rotation.to_radians()
   to_center = width * (0.5 - layer.anchor.share)
   Outline {
-    x: F64(place.x) + pose.x + to_center * angle.cos(),
-    y: F64(place.y) + pose.y + to_center * angle.sin(),
+    x: F64(footprint.x) + pose.x + to_center * angle.cos(),
+    y: F64(footprint.y) + pose.y + to_center * angle.sin(),
     width,
     height: F64(layer.height) * pose.scale / 100.0,
     angle,
@@ -121,9 +121,15 @@ fn Outline.seen_from(self, other: Outline) -> Outline {
 }
 
 // The id of the front layer that shows at this point of the picture.
-pub fn layer_under(x: F64, y: F64, layers: [Layer], places: [Place], scene: [Pose]) -> Int? {
+pub fn layer_under(
+  x: F64,
+  y: F64,
+  layers: [Layer],
+  footprints: [Footprint],
+  scene: [Pose],
+) -> Int? {
   for index, layer in layers {
-    outline = Outline.of(layer, places[index], scene[index])
+    outline = Outline.of(layer, footprints[index], scene[index])
     point = Outline { x, y }.seen_from(outline)
     is_inside = point.x.abs() < outline.width / 2.0 and point.y.abs() < outline.height / 2.0
     if is_inside and scene[index].is_visible() { return layer.id }

@@ -1,6 +1,6 @@
 // A slow, plain version of README.md's rules for what a caption shows, when it can be read and
 // whether it fits. It works from the template's own keyframes, and uses no rig, phrase or still.
-import ./geometry { Place }
+import ./geometry { Footprint }
 import ./layer { Content, Layer, Property }
 import ./rig { Pose }
 import ./template { Template, Words }
@@ -100,18 +100,18 @@ fn Shot.is_clear(self, layers: [Layer], content: Content, may_move: Bool) -> Boo
 }
 
 // The most pixels by which anything leaves the middle 90% of the picture, or its background.
-pub fn Shot.overhang(self, layers: [Layer], places: [Place]) -> F64 {
+pub fn Shot.overhang(self, layers: [Layer], footprints: [Footprint]) -> F64 {
   title_safe = [(1920.0 * 0.05, 1080.0 * 0.05), (1920.0 * 0.95, 1080.0 * 0.95)]
   var furthest = 0.0
   for index, layer in layers {
     pose = @poses[index]
     if layer.content == :box and layer.fits == :nothing and layer.follows == :nothing { continue }
-    if places[index].width == 0 or [pose.opacity, pose.wipe, pose.scale].has(0.0) { continue }
-    own = corners(layer, places[index], pose)
+    if footprints[index].width == 0 or [pose.opacity, pose.wipe, pose.scale].has(0.0) { continue }
+    own = corners(layer, footprints[index], pose)
     furthest = max(furthest, beyond(own, title_safe, 0.0))
     for behind, other in layers {
       if other.id != layer.background { continue }
-      outer = corners(other, places[behind], @poses[behind])
+      outer = corners(other, footprints[behind], @poses[behind])
       furthest = max(furthest, beyond(own, outer, @poses[behind].rotation))
     }
   }
@@ -119,13 +119,14 @@ pub fn Shot.overhang(self, layers: [Layer], places: [Place]) -> F64 {
   furthest
 }
 
-pub fn corners(layer: Layer, place: Place, pose: Pose) -> List<(F64, F64)> {
+pub fn corners(layer: Layer, footprint: Footprint, pose: Pose) -> List<(F64, F64)> {
   angle = pose.rotation.to_radians()
   [(0.0, -0.5), (1.0, -0.5), (0.0, 0.5), (1.0, 0.5)].map(((across, down)) => {
-    x = (across - layer.anchor.share) * F64(place.width) * pose.wipe / 100.0 * pose.scale / 100.0
+    x = (across - layer.anchor.share) * F64(footprint.width) * pose.wipe / 100.0 * pose.scale
+      / 100.0
     y = down * F64(layer.height) * pose.scale / 100.0
     (turned_x, turned_y) = (x * angle.cos() - y * angle.sin(), x * angle.sin() + y * angle.cos())
-    (F64(place.x) + pose.x + turned_x, F64(place.y) + pose.y + turned_y)
+    (F64(footprint.x) + pose.x + turned_x, F64(footprint.y) + pose.y + turned_y)
   })
 }
 

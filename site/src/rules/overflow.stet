@@ -4,7 +4,7 @@ import ./containment {
   background_of, counts, has_room, has_room_for, is_judged, one_pose_throughout, stays_in,
   stays_in_between, stays_in_while_moving, stays_in_while_still, sticks_out,
 }
-import ./geometry { Outline, Place, safe_area }
+import ./geometry { Footprint, Outline, safe_area }
 import ./layer { Layer }
 import ./reading { Still, can_see, exact_frames_before, frames_before, texts_move }
 import ./rig { Motion, Pose, Rig }
@@ -15,17 +15,18 @@ import ./timing { Beat, Span, all_suit }
 pub data Overflow { layer: Text, background: Text?, pixels: Int }
 
 // Returns the one that sticks out furthest. In a tie that's the hindmost, which is the background.
-pub fn find_overflow(rig: Rig, places: [Place], words: Words, spans: [Span]) -> Overflow? {
-  proved require all_suit(spans, rig.beats) and places.size == rig.template.layers.size
-  claim (result is none) == has_room(rig, places, words, spans)
+pub fn find_overflow(rig: Rig, footprints: [Footprint], words: Words, spans: [Span]) -> Overflow? {
+  proved require all_suit(spans, rig.beats) and footprints.size == rig.template.layers.size
+  claim (result is none) == has_room(rig, footprints, words, spans)
 
   var worst: Overflow? = none
   for index, layer in rig.template.layers {
     invariant (worst is none)
-      == every done in 0..index { has_room_for(rig, places, words, spans, done) }
+      == every done in 0..index { has_room_for(rig, footprints, words, spans, done) }
 
-    if not depends_on_words(layer) or places[index].width == 0 { continue }
-    worst = worse(worst, Subject.of(rig.template.layers, places, index).overflow(rig, words, spans))
+    if not depends_on_words(layer) or footprints[index].width == 0 { continue }
+    worst =
+      worse(worst, Subject.of(rig.template.layers, footprints, index).overflow(rig, words, spans))
   }
 
   worst
@@ -38,27 +39,28 @@ fn worse(take earlier: Overflow?, take later: Overflow?) -> Overflow? {
 
 // The layer that's being judged. `behind` is the index of its background, or its own if it has
 // none.
-type Subject { layers: [Layer], places: [Place], index: Int, behind: Int }
-  claim 0 <= @index < @layers.size and @places.size == @layers.size
-  claim @behind == background_of(@layers, @index) and is_judged(@layers[@index], @places[@index])
+type Subject { layers: [Layer], footprints: [Footprint], index: Int, behind: Int }
+  claim 0 <= @index < @layers.size and @footprints.size == @layers.size
+  claim @behind == background_of(@layers, @index)
+    and is_judged(@layers[@index], @footprints[@index])
 
-fn Subject.of(layers: [Layer], places: [Place], index: Int) -> Subject {
-  proved require 0 <= index < layers.size and places.size == layers.size
-  proved require is_judged(layers[index], places[index])
+fn Subject.of(layers: [Layer], footprints: [Footprint], index: Int) -> Subject {
+  proved require 0 <= index < layers.size and footprints.size == layers.size
+  proved require is_judged(layers[index], footprints[index])
 
   behind = layers.find_where(other => other.id == layers[index].background) else index
-  Subject { layers, places, index, behind }
+  Subject { layers, footprints, index, behind }
 }
 
 fn Subject.overflow(self, rig: Rig, words: Words, spans: [Span]) -> Overflow? {
   proved require all_suit(spans, rig.beats) and identical(@layers, rig.template.layers)
-  claim (result is none) == has_room_for(rig, @places, words, spans, @index)
+  claim (result is none) == has_room_for(rig, @footprints, words, spans, @index)
 
   var worst = @overflow_while_still(rig, words, spans)
   for part in 0..spans.size {
     invariant (worst is none)
-      == (stays_in_while_still(rig, @places, words, spans, @index) and every done in 0..part {
-        stays_in_while_moving(rig, @places, words, spans, done, @index)
+      == (stays_in_while_still(rig, @footprints, words, spans, @index) and every done in 0..part {
+        stays_in_while_moving(rig, @footprints, words, spans, done, @index)
       })
 
     worst = worse(worst, @overflow_while_moving(rig, words, spans, part))
@@ -69,17 +71,17 @@ fn Subject.overflow(self, rig: Rig, words: Words, spans: [Span]) -> Overflow? {
 
 fn Subject.overflow_while_still(self, rig: Rig, words: Words, spans: [Span]) -> Overflow? {
   proved require all_suit(spans, rig.beats) and identical(@layers, rig.template.layers)
-  claim (result is none) == stays_in_while_still(rig, @places, words, spans, @index)
+  claim (result is none) == stays_in_while_still(rig, @footprints, words, spans, @index)
 
   var worst: Overflow? = none, settled_part: Int? = none
   for at, still in rig.stills {
     invariant (worst is none) == every done in rig.stills[..at] {
-      if counts(rig, words, spans, done) { stays_in(rig, @places, spans, done, @index) }
+      if counts(rig, words, spans, done) { stays_in(rig, @footprints, spans, done, @index) }
     }
 
     invariant every other in rig.stills {
       if worst is none and other.part == settled_part {
-        stays_in(rig, @places, spans, other, @index)
+        stays_in(rig, @footprints, spans, other, @index)
       }
     }
 
@@ -122,7 +124,7 @@ fn Subject.overflow_when_stretched(
   spec start = exact_frames_before(beat, span, still.start)
   spec end = exact_frames_before(beat, span, still.end)
   claim (result is none)
-    == stays_in_between(@layers, @places, @index, motions, beat, span, start, end)
+    == stays_in_between(@layers, @footprints, @index, motions, beat, span, start, end)
 
   var worst: Overflow? = none
   for offset in frames_before(beat, span, still.start)..frames_before(beat, span, still.end) {
@@ -142,7 +144,7 @@ fn Subject.overflow_while_moving(
 ) -> Overflow? {
   proved require all_suit(spans, rig.beats) and identical(@layers, rig.template.layers)
   proved require 0 <= part < spans.size
-  claim (result is none) == stays_in_while_moving(rig, @places, words, spans, part, @index)
+  claim (result is none) == stays_in_while_moving(rig, @footprints, words, spans, part, @index)
 
   motions = rig.motions[part]
   (beat, span) = (rig.beats[part], spans[part])
@@ -169,14 +171,14 @@ fn Subject.overflow_in(self, motions: [Motion], beat: Beat, span: Span, offset: 
 }
 
 fn Subject.overflow_at(self, pose: Pose, pose_behind: Pose) -> Overflow? {
-  claim (result is not none) == sticks_out(@layers, @places, @index, pose, pose_behind)
+  claim (result is not none) == sticks_out(@layers, @footprints, @index, pose, pose_behind)
 
   if not pose.is_visible() { return none }
   layer = @layers[@index]
-  outline = Outline.of(layer, @places[@index], pose)
+  outline = Outline.of(layer, @footprints[@index], pose)
   pixels = outline.bounds().overhang(safe_area)
   if @behind != @index {
-    spilled = outline.overhang(Outline.of(@layers[@behind], @places[@behind], pose_behind))
+    spilled = outline.overhang(Outline.of(@layers[@behind], @footprints[@behind], pose_behind))
     if spilled > 0 and spilled >= pixels {
       return Overflow { layer: layer.name, background: @layers[@behind].name, pixels: spilled }
     }

@@ -1,5 +1,5 @@
 import ./caption { Caption }
-import ./geometry { place_layers }
+import ./geometry { footprints_of }
 import ./layer { Anchor, Property }
 import ./model { shots }
 import ./presets { Preset }
@@ -12,7 +12,7 @@ import ./track { Ease }
 fn overflow_with(template: Template, characters: Int) -> Overflow? {
   text = measured("x".repeat(characters))
   rig = Rig(template)
-  find_overflow(rig, place_layers(template, text), text.words, rig.as_drawn())
+  find_overflow(rig, footprints_of(template, text), text.words, rig.as_drawn())
 }
 
 test "a plate overflows once it passes the safe area" {
@@ -96,7 +96,7 @@ fn worst_overhang(template: Template, caption: Caption) -> F64 {
   })
 
   drawn = shots(template, spans).filter(it => it.can_be_read(layers, caption.words))
-  (own + drawn).map(shot => shot.overhang(layers, caption.places)).max() else 0.0
+  (own + drawn).map(shot => shot.overhang(layers, caption.footprints)).max() else 0.0
 }
 
 test "the overflow is what a look at every frame finds" (

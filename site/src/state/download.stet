@@ -60,7 +60,7 @@ fn pack(job: Job, index: Int) -> File {
     for frame in 0..caption.schedule.played_frames() {
       scene = job.rig.scene(caption.schedule.spans, frame)
       if scene != painted {
-        png = Painter.paint(job.rig.template, caption.places, scene) else fail NoPicture {}
+        png = Painter.paint(job.rig.template, caption.footprints, scene) else fail NoPicture {}
         painted = scene
       }
 

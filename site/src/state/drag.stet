@@ -61,7 +61,7 @@ pub fn press_stage(event: PointerEvent) {
     event.x * scale,
     event.y * scale,
     project.template.layers,
-    project.sample_places,
+    project.sample_footprints,
     editor.scene,
   ) else return
   editor.select_layer(id)

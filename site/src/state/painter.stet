@@ -2,7 +2,7 @@
 import browser
 import codec
 import ../rules/figure { Figure }
-import ../rules/geometry { Place, picture_height, picture_width }
+import ../rules/geometry { Footprint, picture_height, picture_width }
 import ../rules/layer { Layer }
 import ../rules/rig { Pose }
 import ../rules/template { Template }
@@ -10,7 +10,7 @@ import ./ruler { font_family }
 
 // The answer is none if the browser couldn't make the picture.
 pub port Painter {
-  paint(template: Template, places: [Place], scene: [Pose]) -> List<u8>?
+  paint(template: Template, footprints: [Footprint], scene: [Pose]) -> List<u8>?
 }
 
 // The picture's own canvas, and a spare one. They're kept, since each takes 8 MB.
@@ -19,22 +19,22 @@ var pens: (CanvasRenderingContext2D, CanvasRenderingContext2D)? = none
 pub data CanvasPainter {}
 
 pub CanvasPainter is Painter {
-  fn paint(self, template: Template, places: [Place], scene: [Pose]) -> List<u8>? {
+  fn paint(self, template: Template, footprints: [Footprint], scene: [Pose]) -> List<u8>? {
     (pen, scratch) = painter.pens else (try new_pen(), try new_pen())
     painter.pens = (pen, scratch)
     pen.reset()
     for index, layer in reverse template.layers {
-      (place, pose) = (places[index], scene[index])
+      (footprint, pose) = (footprints[index], scene[index])
       if not pose.is_visible() { continue }
       pen.save()
       pen.global_alpha = pose.opacity / 100.0
       if layer.is_text() and pose.opacity < 100.0 {
         // A text fades as a whole, or it would be darker where its letters join.
         scratch.reset()
-        draw(scratch, layer, place, pose, template.font)
+        draw(scratch, layer, footprint, pose, template.font)
         pen.draw_image(scratch.canvas, 0, 0)
       } else {
-        draw(pen, layer, place, pose, template.font)
+        draw(pen, layer, footprint, pose, template.font)
       }
 
       pen.restore()
@@ -53,8 +53,8 @@ fn new_pen() -> CanvasRenderingContext2D? {
   canvas.get_context("2d", will_read_frequently: true)
 }
 
-fn draw(pen: CanvasRenderingContext2D, layer: Layer, place: Place, pose: Pose, font: Str) {
-  figure = Figure.of(layer, place, pose)
+fn draw(pen: CanvasRenderingContext2D, layer: Layer, footprint: Footprint, pose: Pose, font: Str) {
+  figure = Figure.of(layer, footprint, pose)
   pen.translate(figure.x, figure.y)
   pen.rotate(pose.rotation.to_radians())
   pen.scale(pose.scale / 100.0, pose.scale / 100.0)
@@ -76,5 +76,5 @@ fn draw(pen: CanvasRenderingContext2D, layer: Layer, place: Place, pose: Pose, f
   pen.text_rendering = :geometric_precision
   pen.direction = if figure.direction == :rtl { :rtl } else { :ltr }
   pen.text_align = :left
-  pen.fill_text(place.text, figure.text_x, figure.text_y)
+  pen.fill_text(footprint.text, figure.text_x, figure.text_y)
 }

@@ -3,7 +3,7 @@ import json { Json }
 import storage
 import extra/undo { History }
 import ../rules/entry { Entry }
-import ../rules/geometry { place_layers, tie_box }
+import ../rules/geometry { footprints_of, tie_box }
 import ../rules/layer { Tie }
 import ../rules/lineup { line_up }
 import ../rules/presets
@@ -43,7 +43,7 @@ var before_drag: Snapshot? = none
 
 pub live template = @current.template
 pub live rig = Rig(@template)
-pub live sample_places = place_layers(@template, @widths.of(@template.sample))
+pub live sample_footprints = footprints_of(@template, @widths.of(@template.sample))
 pub live saved_template = @saved.value.template
 pub live is_saved_work_unreadable = @saved.is_unreadable
 pub live has_font = @widths.has_font

@@ -31,7 +31,7 @@ fn pictures_of(folder: Str, name: Str, frames: Int) -> List<(Text, Text)> {
     frames,
     frame => (
       "{folder}/{folder}_{"{frame}".pad_start(5, fill: '0')}.png",
-      described(rig.template, caption.places, rig.scene(caption.schedule.spans, frame)),
+      described(rig.template, caption.footprints, rig.scene(caption.schedule.spans, frame)),
     ),
   )
 }

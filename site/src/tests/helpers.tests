@@ -2,7 +2,7 @@
 import csv
 import json
 import test_tabs { BrowserTab, TestFile, css, open_blank_tab, open_tab }
-import ../rules/geometry { Place }
+import ../rules/geometry { Footprint }
 import ../rules/layer { Property }
 import ../rules/rig { Pose }
 import ../rules/template { Template }
@@ -20,18 +20,22 @@ pub EvenRuler is Ruler {
 pub data FakePainter {}
 
 pub FakePainter is Painter {
-  fn paint(self, template: Template, places: [Place], scene: [Pose]) -> List<u8>? {
-    if places[0].text == "Void" { none } else { described(template, places, scene).into_bytes() }
+  fn paint(self, template: Template, footprints: [Footprint], scene: [Pose]) -> List<u8>? {
+    if footprints[0].text == "Void" {
+      none
+    } else {
+      described(template, footprints, scene).into_bytes()
+    }
   }
 }
 
-pub fn described(template: Template, places: [Place], scene: [Pose]) -> Text {
+pub fn described(template: Template, footprints: [Footprint], scene: [Pose]) -> Text {
   poses = scene.map(
     it => [it.x, it.y, it.wipe, it.scale, it.rotation, it.opacity]
       .map(value => value.to_fixed(3))
       .join(",")
   )
-  "{places[0].text} in {template.font}: {poses.join(" ")}"
+  "{footprints[0].text} in {template.font}: {poses.join(" ")}"
 }
 
 // The ids of the first template's layers.

@@ -1,6 +1,6 @@
 // One caption beside the original, at the same point of the animation.
 import ../rules/caption { Caption }
-import ../rules/geometry { Place, picture_height, picture_width }
+import ../rules/geometry { Footprint, picture_height, picture_width }
 import ../rules/segments { what_became_of }
 import ../rules/timing { Span }
 import ../state/project
@@ -15,14 +15,14 @@ pub view Comparison(caption: Caption) {
     <Monitor
       class="original"
       heading="Original"
-      places={project.sample_places}
+      footprints={project.sample_footprints}
       spans={project.rig.as_drawn()}
       frame={review.source_frame}
     />
     <Monitor
       class="result"
       heading="Caption {caption.number}"
-      places={caption.places}
+      footprints={caption.footprints}
       spans={caption.schedule.spans}
       frame={review.playhead.frame}
     />
@@ -41,11 +41,11 @@ pub view Comparison(caption: Caption) {
   </ul>
 }
 
-view Monitor(heading: Str, places: List<Place>, spans: List<Span>, frame: Int, ...figure) {
+view Monitor(heading: Str, footprints: List<Footprint>, spans: List<Span>, frame: Int, ...figure) {
   <figure ...>
     <svg viewBox="0 0 {picture_width} {picture_height}" role="img" aria-label={heading}>
       <Footage/>
-      <Layers places={places} scene={project.rig.scene(spans, frame)}/>
+      <Layers footprints={footprints} scene={project.rig.scene(spans, frame)}/>
     </svg>
     <figcaption><b>{heading}</b>" frame {frame}"</figcaption>
   </figure>

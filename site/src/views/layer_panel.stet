@@ -38,7 +38,7 @@ pub view LayerPanel(layer: Layer) {
       />
     </div>
     if layer.is_text() { <TextSettings layer={layer}/> } else { <BoxSettings layer={layer}/> }
-    <Placement layer={layer}/>
+    <AnchorSettings layer={layer}/>
   </div>
   <div class="settings" on.focusin={editor.playhead.pause()}>
     <h2>"At frame {editor.playhead.frame}"</h2>
@@ -99,7 +99,7 @@ view BoxSettings(layer: Layer) {
   />
 }
 
-view Placement(layer: Layer) {
+view AnchorSettings(layer: Layer) {
   <label class="setting">
     <span>"Anchor"</span>
     <select value={layer.anchor} on.change={change(layer, it => it.anchor = value)}>

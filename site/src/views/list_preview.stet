@@ -36,14 +36,14 @@ pub view ListPreview(entries: List<Entry>) {
       match field {
         "name" => <span class="words"><Words text={row.name}/></span>
         "role" => <span class="words"><Words text={row.role}/></span>
-        "place" => if entries.get(row.number - 1) is some(entry) { <Place entry={entry}/> }
+        "place" => if entries.get(row.number - 1) is some(entry) { <InAndOut entry={entry}/> }
         else => <Time frames={row.frames}/>
       }
     }
   </data_table.Table>
 }
 
-view Place(entry: Entry) {
+view InAndOut(entry: Entry) {
   placement = Cue.of(entry, project.template).placement
 
   <Timecodes entry={entry} slot={placement.slot}/>

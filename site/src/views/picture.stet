@@ -1,7 +1,7 @@
 // Draws a caption, and a stand-in for the footage behind it. These go inside an <svg>.
 // state/painter.stet has to draw a caption the same way.
 import ../rules/figure { Figure }
-import ../rules/geometry { Bounds, Place, picture_height, picture_width, safe_area }
+import ../rules/geometry { Bounds, Footprint, picture_height, picture_width, safe_area }
 import ../rules/layer { Layer }
 import ../rules/rig { Pose }
 import ../state/project
@@ -22,16 +22,16 @@ pub view Frame(bounds: Bounds, ...rect) {
   />
 }
 
-pub view Layers(places: List<Place>, scene: List<Pose>) {
+pub view Layers(footprints: List<Footprint>, scene: List<Pose>) {
   <g font-family={font_family(project.template.font)}>
     for index, layer in reverse project.template.layers key index {
-      <Drawing layer={layer} place={places[index]} pose={scene[index]}/>
+      <Drawing layer={layer} footprint={footprints[index]} pose={scene[index]}/>
     }
   </g>
 }
 
-view Drawing(layer: Layer, place: Place, pose: Pose) {
-  live figure = Figure.of(layer, place, pose)
+view Drawing(layer: Layer, footprint: Footprint, pose: Pose) {
+  live figure = Figure.of(layer, footprint, pose)
 
   <g
     data-layer={layer.id}
@@ -48,7 +48,7 @@ view Drawing(layer: Layer, place: Place, pose: Pose) {
         fill="{layer.color}"
       />
     } else if pose.wipe >= 100.0 {
-      <Lettering layer={layer} place={place} figure={@figure}/>
+      <Lettering layer={layer} footprint={footprint} figure={@figure}/>
     } else if @figure.width > 0.0 {
       // An inner <svg> clips what's in it, and unlike a clip path it needs no id.
       <svg
@@ -58,13 +58,13 @@ view Drawing(layer: Layer, place: Place, pose: Pose) {
         height={2.0 * @figure.height}
         viewBox="{@figure.left} {-@figure.height} {@figure.width} {2.0 * @figure.height}"
       >
-        <Lettering layer={layer} place={place} figure={@figure}/>
+        <Lettering layer={layer} footprint={footprint} figure={@figure}/>
       </svg>
     }
   </g>
 }
 
-view Lettering(layer: Layer, place: Place, figure: Figure) {
+view Lettering(layer: Layer, footprint: Footprint, figure: Figure) {
   <text
     x={figure.text_x}
     y={figure.text_y}
@@ -74,6 +74,6 @@ view Lettering(layer: Layer, place: Place, figure: Figure) {
     font-weight={if layer.is_bold { 700 } else { 400 }}
     fill="{layer.color}"
   >
-    {place.text}
+    {footprint.text}
   </text>
 }

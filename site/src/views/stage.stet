@@ -39,7 +39,7 @@ pub view Stage() {
         on.pointercancel={drag.cancel()}
       >
         <Footage/>
-        <Layers places={project.sample_places} scene={editor.scene}/>
+        <Layers footprints={project.sample_footprints} scene={editor.scene}/>
         if editor.subject == :layer and not editor.playhead.is_playing { <Selection/> }
       </svg>
     </div>
@@ -50,7 +50,7 @@ view Selection() {
   for index, layer in project.template.layers if layer.id == editor.layer?.id {
     <Frame
       class="selection"
-      bounds={Outline.of(layer, project.sample_places[index], editor.scene[index]).bounds()}
+      bounds={Outline.of(layer, project.sample_footprints[index], editor.scene[index]).bounds()}
     />
   }
 }

@@ -57,7 +57,10 @@ view Tile(caption: Caption) {
   >
     <svg viewBox="0 {@band_top} {picture_width} {band_height}" aria-hidden="true">
       if @frame < @frames {
-        <Layers places={caption.places} scene={project.rig.scene(caption.schedule.spans, @frame)}/>
+        <Layers
+          footprints={caption.footprints}
+          scene={project.rig.scene(caption.schedule.spans, @frame)}
+        />
       }
     </svg>
     <i class="elapsed" style.scale="{F64(@frame) / F64(max(@frames, 1))} 1"></i>

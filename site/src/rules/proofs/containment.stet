@@ -16,14 +16,14 @@ pub proof fn one_pose_throughout(rig: Rig, part: Int, index: Int) {
 
 proof fn a_layer_stays_in(
   rig: Rig,
-  places: [Place],
+  footprints: [Footprint],
   spans: [Span],
   still: Still,
   offset: Int,
   index: Int,
 ) {
   require all_suit(spans, rig.beats) and still.is_true_to(rig.beats, rig.motions)
-  require 0 <= index < rig.template.layers.size and stays_in(rig, places, spans, still, index)
+  require 0 <= index < rig.template.layers.size and stays_in(rig, footprints, spans, still, index)
 
   spec (beat, span, motions) = (rig.beats[still.part], spans[still.part], rig.motions[still.part])
   spec behind = background_of(rig.template.layers, index)
@@ -35,7 +35,7 @@ proof fn a_layer_stays_in(
 
   claim if motions[index].pose_in(beat, span, offset) returns pose
       and motions[behind].pose_in(beat, span, offset) returns pose_behind {
-    not sticks_out(rig.template.layers, places, index, pose, pose_behind)
+    not sticks_out(rig.template.layers, footprints, index, pose, pose_behind)
   }
 
   if is_stretched(rig, still, index) {
@@ -49,7 +49,7 @@ proof fn a_layer_stays_in(
 
 proof fn a_frame_has_room(
   rig: Rig,
-  places: [Place],
+  footprints: [Footprint],
   words: Words,
   spans: [Span],
   part: Int,
@@ -57,13 +57,13 @@ proof fn a_frame_has_room(
 ) {
   spec offset = frame - first_frame(spans, part)
 
-  require all_suit(spans, rig.beats) and has_room(rig, places, words, spans)
+  require all_suit(spans, rig.beats) and has_room(rig, footprints, words, spans)
   require is_at(spans, frame, part, offset)
     and is_still(rig, words, spans, part, offset)
     and frame <= Int.max_value()
 
   claim if rig.scene(spans, frame) returns scene {
-    is_contained(rig.template.layers, places, scene)
+    is_contained(rig.template.layers, footprints, scene)
   }
 
   drawn = drawn_offset(rig.beats[part], spans[part], offset)
@@ -80,35 +80,35 @@ proof fn a_frame_has_room(
     prove every index, pose in scene {
       not sticks_out(
         rig.template.layers,
-        places,
+        footprints,
         index,
         pose,
         scene[background_of(rig.template.layers, index)],
       )
     } by {
-      a_layer_stays_in(rig, places, spans, still, offset, index)
+      a_layer_stays_in(rig, footprints, spans, still, offset, index)
     }
   }
 }
 
-pub proof fn every_frame_has_room(rig: Rig, places: [Place], words: Words, spans: [Span]) {
+pub proof fn every_frame_has_room(rig: Rig, footprints: [Footprint], words: Words, spans: [Span]) {
   require all_suit(spans, rig.beats)
-  claim if has_room(rig, places, words, spans) {
-    is_contained_while_read(rig, places, words, spans)
+  claim if has_room(rig, footprints, words, spans) {
+    is_contained_while_read(rig, footprints, words, spans)
   }
 
-  if has_room(rig, places, words, spans) {
+  if has_room(rig, footprints, words, spans) {
     prove every part in 0..spans.size {
       every frame: Int {
         offset = frame - first_frame(spans, part)
         if is_at(spans, frame, part, offset)
             and is_still(rig, words, spans, part, offset)
             and rig.scene(spans, frame) returns scene {
-          is_contained(rig.template.layers, places, scene)
+          is_contained(rig.template.layers, footprints, scene)
         }
       }
     } by {
-      a_frame_has_room(rig, places, words, spans, part, frame)
+      a_frame_has_room(rig, footprints, words, spans, part, frame)
     }
   }
 }
@@ -149,7 +149,7 @@ proof fn clear_and_at_rest(
 
 proof fn a_clear_frame_has_room(
   rig: Rig,
-  places: [Place],
+  footprints: [Footprint],
   words: Words,
   spans: [Span],
   part: Int,
@@ -158,7 +158,7 @@ proof fn a_clear_frame_has_room(
   spec offset = frame - first_frame(spans, part)
   spec layers = rig.template.layers
 
-  require all_suit(spans, rig.beats) and has_room(rig, places, words, spans)
+  require all_suit(spans, rig.beats) and has_room(rig, footprints, words, spans)
   require is_at(spans, frame, part, offset)
     and rig.beats[part].pace != :fixed
     and frame <= Int.max_value()
@@ -166,7 +166,7 @@ proof fn a_clear_frame_has_room(
   claim if rig.scene(spans, frame) returns scene
       and shows_clearly(layers, scene, :name_text)
       and (words.role.is_empty() or shows_clearly(layers, scene, :role_text)) {
-    is_contained(layers, places, scene)
+    is_contained(layers, footprints, scene)
   }
 
   (motions, beat, span) = (rig.motions[part], rig.beats[part], spans[part])
@@ -180,7 +180,7 @@ proof fn a_clear_frame_has_room(
         clear_and_at_rest(rig, spans, part, offset, scene, :role_text)
       }
 
-      a_frame_has_room(rig, places, words, spans, part, frame)
+      a_frame_has_room(rig, footprints, words, spans, part, frame)
     } else {
       // This frame was judged, or the one like it in the first cycle.
       judged = if beat.pace == :cycle { offset % beat.frames } else { offset }
@@ -192,22 +192,27 @@ proof fn a_clear_frame_has_room(
       prove is_clear_in(layers, motions, :name_text, beat, span, judged)
       prove words.role.is_empty() or is_clear_in(layers, motions, :role_text, beat, span, judged)
       prove every index, pose in scene {
-        not sticks_out(layers, places, index, pose, scene[background_of(layers, index)])
+        not sticks_out(layers, footprints, index, pose, scene[background_of(layers, index)])
       } by {
-        prove stays_in_while_moving(rig, places, words, spans, part, index)
+        prove stays_in_while_moving(rig, footprints, words, spans, part, index)
       }
     }
   }
 }
 
-pub proof fn every_clear_frame_has_room(rig: Rig, places: [Place], words: Words, spans: [Span]) {
+pub proof fn every_clear_frame_has_room(
+  rig: Rig,
+  footprints: [Footprint],
+  words: Words,
+  spans: [Span],
+) {
   require all_suit(spans, rig.beats)
-  claim if has_room(rig, places, words, spans) {
-    is_contained_while_clear(rig, places, words, spans)
+  claim if has_room(rig, footprints, words, spans) {
+    is_contained_while_clear(rig, footprints, words, spans)
   }
 
   layers = rig.template.layers
-  if has_room(rig, places, words, spans) {
+  if has_room(rig, footprints, words, spans) {
     prove every part in 0..rig.template.parts.size {
       every frame: Int {
         if rig.template.parts[part].kind != :fixed
@@ -215,11 +220,11 @@ pub proof fn every_clear_frame_has_room(rig: Rig, places: [Place], words: Words,
             and rig.scene(spans, frame) returns scene
             and shows_clearly(layers, scene, :name_text)
             and (words.role.is_empty() or shows_clearly(layers, scene, :role_text)) {
-          is_contained(layers, places, scene)
+          is_contained(layers, footprints, scene)
         }
       }
     } by {
-      a_clear_frame_has_room(rig, places, words, spans, part, frame)
+      a_clear_frame_has_room(rig, footprints, words, spans, part, frame)
     }
   }
 }
