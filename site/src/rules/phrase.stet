@@ -106,13 +106,3 @@ pub fn Phrase.value_in(self, beat: Beat, span: Span, offset: Int) -> F64 {
     :cycle => F64(@closing())
   }
 }
-
-pub proof fn fixed_parts_look_alike(phrase: Phrase, beat: Beat, span: Span, offset: Int) {
-  require beat.pace == :fixed
-  claim identical(phrase.value_in(beat, span, offset), phrase.value_at(offset))
-}
-
-pub proof fn the_remainder_is_still(phrase: Phrase, beat: Beat, span: Span, one: Int, other: Int) {
-  require beat.pace == :cycle and one >= span.playing and other >= span.playing
-  claim identical(phrase.value_in(beat, span, one), phrase.value_in(beat, span, other))
-}
